@@ -1,0 +1,27 @@
+expect admissions_in("I have loved you") == [:loved]
+expect admissions_in("I have loved you for years") == [:loved]
+expect admissions_in("I have loved your pie for years") == [:pie]
+expect admissions_in("I have loved your for years") == []
+expect admissions_in("I have loved yo") == []
+expect admissions_in("The van is yours. You made a bad joint.") == [:van, :bad_joint]
+
+test "a letter can be cut at any moment of its draft, and no other" {
+  last = drafts.of(:teo).last_moment()
+  expect Letter.of(:teo, 0)?.text == ""
+  expect Letter.of(:teo, 9)?.text == "Teo,\n\nYou"
+  expect Letter.of(:teo, last) is not none
+  expect Letter.of(:teo, last + 1) is none
+  expect Letter.of(:teo, -1) is none
+}
+
+test "every admission is in some version that can be sent" {
+  var found = Set<Admission>()
+  for neighbor in Neighbor.all {
+    draft = drafts.of(neighbor.file())
+    for change in draft.history.edits {
+      for admission in admissions_in(draft.text_at(change.end())) { found.add(admission) }
+    }
+  }
+
+  expect found == Set.of(Admission.all)
+}
