@@ -22,3 +22,38 @@ pub fn town_after(sent: [(Neighbor, Str)]) -> Town {
 
   town
 }
+
+pub const kindest_letters: List<(Neighbor, Str)> = [
+  (:june, "boat with me"), (:teo, "van is yours"), (:pym, "buy that piano"),
+  (:walt, "owed the Grange"), (:rao, "that machine"),
+]
+
+// Multiplying spreads the small numbers that a test tends to draw over the whole of a draft.
+pub fn any_letter(to: Neighbor, pick: u16) -> Letter {
+  Letter.of(to, Int(pick) * 7919 % (drafts.of(to.file()).last_moment() + 1))
+    else panic("no such version")
+}
+
+// One letter for each set of admissions that a draft ever had.
+fn distinct_letters(to: Neighbor) -> List<Letter> {
+  versions = List.filled_by(
+    drafts.of(to.file()).last_moment() + 1,
+    moment => Letter.of(to, moment) else panic("no such version"),
+  )
+  Map.of(versions, letter => (letters.admissions_in(letter.text), letter)).values()
+}
+
+pub fn towns_after_two_letters() -> List<Town> {
+  choices = Neighbor.all.flat_map(to => distinct_letters(to))
+  var towns = List<Town>()
+  for i, first in choices {
+    for second in choices[i..] {
+      var town = Town()
+      town.deliver(first)
+      town.deliver(second)
+      towns.push(town)
+    }
+  }
+
+  towns
+}

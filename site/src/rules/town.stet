@@ -1,15 +1,18 @@
 // Who has read which letter, and how they took it.
 import ../story/admissions { Admission }
+import ../story/habits { Habit }
 import ../story/neighbors { Neighbor }
 import ../story/reactions { Reaction, first_warmth }
 import ./letters { Letter }
 
-// One person reading one letter. Each reading brings the player a message.
-pub data Reading { reader: Neighbor, letter: Letter, reactions: List<Reaction> }
+// One person reading one letter. `shown` says who showed it to them, if it didn't come by mail.
+pub data Reading { reader: Neighbor, letter: Letter, shown: Habit?, reactions: List<Reaction> }
 
 pub type Town { pub readonly readings: List<Reading> }
   // Nobody reacts to a passage unless its very words are in a letter that they had read by then.
   claim every i, reading in @readings { is_grounded(reading, @readings[..i]) }
+  // Nobody reads a letter unless it was sent to them, or shown by someone who had already read it.
+  claim every i, reading in @readings { has_source(reading, @readings[..i]) }
 
 pub spec fn has_seen(readings: [Reading], reader: Neighbor, admission: Admission) -> Bool {
   any reading in readings {
@@ -22,6 +25,13 @@ spec fn is_grounded(reading: Reading, earlier: [Reading]) -> Bool {
     reaction.reader == reading.reader and every admission in reaction.needs {
       reading.letter.text.contains(admission.words) or has_seen(earlier, reading.reader, admission)
     }
+  }
+}
+
+spec fn has_source(reading: Reading, earlier: [Reading]) -> Bool {
+  habit = reading.shown else return reading.letter.to == reading.reader
+  habit.to == reading.reader and any other in earlier {
+    other.reader == habit.from and other.letter == reading.letter
   }
 }
 
@@ -49,15 +59,56 @@ pub fn Town.warmth(self, neighbor: Neighbor) -> Int {
 
 pub fn Town.is_coming(self, neighbor: Neighbor) -> Bool { @warmth(neighbor) > 0 }
 
-// Each neighbor gets one letter, so a second is ignored.
+// Delivers a letter, and lets the neighbors talk until there's nothing left to show. Each of them
+// gets one letter, so a second is ignored.
 pub fn Town.deliver(edit self, letter: Letter) {
+  claim if old @letter_to(letter.to) is none {
+    @readings.size > old @readings.size and @readings[old @readings.size].letter == letter
+  } else {
+    identical(self, old self)
+  }
+
+  // What has been read can't be unread.
+  claim @readings[..old @readings.size] == old @readings
+
   if @letter_to(letter.to) is not none { return }
-  @add_reading(letter.to, letter)
+  @readings.push(@reading_of(letter, letter.to, none))
+  while @next_showing() is some(reading) { @readings.push(reading) }
 }
 
-fn Town.add_reading(edit self, reader: Neighbor, letter: Letter) {
+fn Town.next_showing(self) -> Reading? {
+  claim if result is some(next) { is_grounded(next, @readings) and has_source(next, @readings) }
+
+  for reading in @readings {
+    for habit in Habit.all {
+      if habit.from == reading.reader and @would_show(habit, reading.letter) {
+        return @reading_of(reading.letter, habit.to, habit)
+      }
+    }
+  }
+
+  none
+}
+
+fn Town.would_show(self, habit: Habit, letter: Letter) -> Bool {
+  if @readings.any(reading => reading.reader == habit.to and reading.letter.to == letter.to) {
+    return false
+  }
+
+  match habit.occasion {
+    :on_reading(admission) => letters.says(letter.text, admission)
+    :comparing(secrets) => {
+      has_secret = secrets.any(secret => letters.says(letter.text, secret))
+      letter.to == habit.from and @letter_to(habit.to) is not none and not has_secret
+    }
+  }
+}
+
+fn Town.reading_of(self, letter: Letter, reader: Neighbor, shown: Habit?) -> Reading {
+  claim is_grounded(result, @readings)
+
   reactions = Reaction.all.filter(reaction => @provokes(letter, reader, reaction))
-  @readings.push(Reading { reader, letter, reactions })
+  Reading { reader, letter, shown, reactions }
 }
 
 // Whether this letter gives the reader the last of the passages that a reaction needs.

@@ -25,6 +25,34 @@ pub fn words(reaction: Reaction) -> Text {
       I had the wrong idea, and it's as well to know.
       """
     :june_new_washer => "I know she did. It hasn't dripped once. I can't tell you how I hate it."
+    :june_skipped_scan => """
+      I remember that morning. She stayed three hours and I kept cutting her more pie so she
+      wouldn't go. I was pleased with myself. I kept her there. How am I supposed to open up
+      tomorrow?
+      """
+    :june_loved_and_skipped_scan => """
+      I have laid the one letter next to the other. If that's how she felt, then she spent that
+      morning where she wanted to. I'm going to try to let her have it.
+      """
+    :june_five_months => """
+      That was a wicked thing to write to Nalini, and I'm surprised at you for putting a stamp on
+      it.
+      """
+    :june_bad_joint => """
+      That boy has been ordering toast since January because he can't run to eggs. He didn't need
+      telling twice.
+      """
+    :june_her_joint => """
+      Oh, Dot. So that's why she quit coming in at the hour he does. I could shake her.
+      """
+    :june_van => """
+      I'll be glad to see it out front again. I'll look up every time, but I'll be glad.
+      """
+    :june_bought_piano => "She told me she'd gone off fishing."
+    :june_boat_and_bought_piano => """
+      So she asked me out on it, and then she went and turned it into a piano. I suppose I can wear
+      the hat to a recital.
+      """
 
     :teo_bad_joint => """
       yeah she mentioned. in front of everybody i know. i still go through all eight of them at
@@ -43,6 +71,21 @@ pub fn words(reaction: Reaction) -> Text {
       three years and the most i ever got was \"that'll do.\" i've read this line like forty times
       """
     :teo_van => "she never even let me drive it. i'm not moving the seat"
+    :teo_boy_to_blame => "so it's in writing now. \"the boy.\" she was at my graduation"
+    :teo_better_hands_and_boy_to_blame => """
+      so i get the nice one and the lady with the lawyer gets that one. which was she lying in
+      """
+    :teo_nobodys_fault_and_her_joint => """
+      so it was somebody's fault after all. she could tell other people but not me. that's her all
+      over
+      """
+    :teo_took_money_and_for_irene => """
+      i wanted to hit him and then i got to the part about his wife. she used to give me suckers out
+      of the nail bin. we just stood there. i did his car for free
+      """
+    :teo_old_washer => "I KNEW IT. she never once let me do the diner"
+    :teo_pie => "it was not about the pie. i was there. she used to comb her hair in the van"
+    :teo_too_busy => "she did it to June too?? who was she even keeping"
 
     :pym_boy_to_blame => """
       Thank you. It is what I asked for, and I have filed it. I had expected to feel rather better
@@ -64,6 +107,21 @@ pub fn words(reaction: Reaction) -> Text {
     :pym_bought_piano => """
       I wrote the Rotary four pages. They have had it FRAMED. Oh, the impossible woman. It is a
       perfectly dreadful instrument and I shall play it until I die.
+      """
+    :pym_boy_to_blame_and_her_joint => """
+      I now have it in writing both ways. One of these was set down to please me, and I am ashamed
+      to see that it did.
+      """
+    :pym_took_money => """
+      I have sat beside that man at every meeting since the flood, and he has passed me the mints.
+      """
+    :pym_took_money_and_for_irene => """
+      Irene turned pages for me for nineteen years. I find that the minutes need not record
+      everything.
+      """
+    :pym_cheated => """
+      I cannot think why he was so pleased about it. He was weeping with laughter. I had to move
+      that we adjourn.
       """
 
     :walt_cheated => """
@@ -90,6 +148,17 @@ pub fn words(reaction: Reaction) -> Text {
       I THOUGHT THE BANK HAD MADE A MISTAKE. HOW DO YOU THANK A PERSON FOR THAT. HOW DO YOU SIT IN A
       ROOM WITH HER PICTURE.
       """
+    :walt_oil_dry => """
+      SHE COULD HAVE SAID IT TO MY FACE AND LEFT IT THERE. I HAD TO READ IT OFF SOMEBODY ELSE'S MAIL
+      WITH A CUSTOMER WAITING. IT IS TRUE. I HAVE CLOSED EARLY.
+      """
+    :walt_oil_dry_and_for_irene => """
+      I AM GOING TO BELIEVE SHE WROTE THE HARD ONE FIRST. DO NOT TELL ME IF I AM WRONG.
+      """
+    :walt_boy_to_blame => """
+      I WAS ASKED IF I DID NOT THINK THAT SETTLED IT. I SAID I SUPPOSED SO. I HAVE NOT BEEN ABLE TO
+      EAT.
+      """
 
     :rao_scan_clean => """
       There was no scan that winter. County told me she never checked in. She would sooner lie to me
@@ -106,6 +175,19 @@ pub fn words(reaction: Reaction) -> Text {
     :rao_skipped_scan => """
       As her doctor, I am appalled. I have also seen what we would have found that morning, and what
       little we could have done about it. I am not sure that I could have prescribed better.
+      """
+    :rao_loved => """
+      I took her pulse once while June was crossing the street outside. I very nearly referred her
+      to a cardiologist.
+      """
+    :rao_too_busy => """
+      I have seen this often enough: they get their news, and they start picking fights with whoever
+      it will hurt most to leave. It had not occurred to me until now that she might have been doing
+      it to me, too.
+      """
+    :rao_new_washer => """
+      I know what that hand could do by the end. It would have been like threading a needle in a
+      mitten. She was not only my patient, and I had rather lost sight of that.
       """
   }
 }
