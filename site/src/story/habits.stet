@@ -6,20 +6,21 @@ import ./neighbors { Neighbor }
 // the secrets. `on_reading` sends them straight over with any letter that has that passage.
 pub type Occasion = comparing(secrets: List<Admission>) | on_reading(Admission)
 
-pub table Habit       | from: Neighbor | to: Neighbor | occasion: Occasion {
-  june_walks_with_rao | :june          | :rao         | :comparing([])
-  rao_walks_with_june | :rao           | :june        | :comparing([])
-  june_serves_teo     | :june          | :teo         | :comparing([:loved, :boat])
-  teo_eats_at_junes   | :teo           | :june        | :comparing([])
-  walt_sits_with_pym  | :walt          | :pym         | :comparing([:took_money, :paid_debt])
-  pym_sits_with_walt  | :pym           | :walt        | :comparing([:listened])
-  teo_clears_his_name | :teo           | :pym         | :on_reading(:her_joint)
-  pym_makes_amends    | :pym           | :teo         | :on_reading(:her_joint)
-  pym_rubs_it_in      | :pym           | :teo         | :on_reading(:boy_to_blame)
-  walt_owns_up        | :walt          | :teo         | :on_reading(:go_tell)
-  teo_confronts_walt  | :teo           | :walt        | :on_reading(:oil_dry)
-  pym_confronts_walt  | :pym           | :walt        | :on_reading(:oil_dry)
-  pym_tells_the_diner | :pym           | :june        | :on_reading(:bought_piano)
+pub table Habit        | from: Neighbor | to: Neighbor | occasion: Occasion {
+  june_walks_with_rao  | :june          | :rao         | :comparing([])
+  rao_walks_with_june  | :rao           | :june        | :comparing([])
+  june_serves_teo      | :june          | :teo         | :comparing([:loved, :boat])
+  teo_eats_at_junes    | :teo           | :june        | :comparing([])
+  walt_sits_with_pym   | :walt          | :pym         | :comparing([:took_money, :paid_debt])
+  pym_sits_with_walt   | :pym           | :walt        | :comparing([:listened])
+  teo_clears_his_name  | :teo           | :pym         | :on_reading(:her_joint)
+  pym_makes_amends     | :pym           | :teo         | :on_reading(:her_joint)
+  pym_rubs_it_in       | :pym           | :teo         | :on_reading(:boy_to_blame)
+  pym_shares_the_blame | :pym           | :teo         | :on_reading(:oil_dry)
+  walt_owns_up         | :walt          | :teo         | :on_reading(:go_tell)
+  teo_confronts_walt   | :teo           | :walt        | :on_reading(:oil_dry)
+  pym_confronts_walt   | :pym           | :walt        | :on_reading(:oil_dry)
+  pym_tells_the_diner  | :pym           | :june        | :on_reading(:bought_piano)
 }
 
 // How it happened, as told by the one who was shown the letter.
@@ -44,6 +45,7 @@ pub fn Habit.scene(self) -> Text {
       Mrs. Pym came to the car wash. on foot. she handed me a letter and stood there in the spray
       """
     :pym_rubs_it_in => "Mrs. Pym sent me a photocopy of hers. for my records, she says"
+    :pym_shares_the_blame => "Mrs. Pym left a copy of hers under my wiper. no note"
     :walt_owns_up => "Walt drove into the car wash with his window down and handed me his letter"
     :teo_confronts_walt => "TEO CAME IN AND LAID A LETTER ON MY COUNTER AND DID NOT SAY ANYTHING."
     :pym_confronts_walt => "ADELAIDE CAME IN THE STORE WITH A LETTER AND HELD IT UP TO MY FACE."

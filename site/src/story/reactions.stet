@@ -23,7 +23,7 @@ pub table Reaction                  | reader: Neighbor | needs: List<Admission> 
   teo_nobodys_fault                 | :teo             | [:nobodys_fault]               | -1
   teo_better_hands                  | :teo             | [:better_hands]                | 2
   teo_van                           | :teo             | [:van]                         | 2
-  teo_boy_to_blame                  | :teo             | [:boy_to_blame]                | -3
+  teo_boy_to_blame                  | :teo             | [:boy_to_blame]                | -2
   teo_better_hands_and_boy_to_blame | :teo             | [:better_hands, :boy_to_blame] | -1
   teo_nobodys_fault_and_her_joint   | :teo             | [:nobodys_fault, :her_joint]   | 0
   teo_took_money_and_for_irene      | :teo             | [:took_money, :for_irene]      | 1

@@ -1,0 +1,28 @@
+import ./helpers { town_after }
+
+fn tributes(town: Town) -> List<Tribute> { Neighbor.all.map(it => tribute_from(it, town)) }
+
+test "with no letters, June speaks alone" {
+  expect tributes(Town()) == [:june_plain, :teo_away, :pym_away, :walt_away, :rao_away]
+}
+
+test "the kindest letters bring the fullest speeches" {
+  expect tributes(town_after(helpers.kindest_letters))
+    == [:june_boat, :teo_better_hands, :pym_both_pianos, :walt_paid_debt, :rao_absolved]
+}
+
+test "someone who was sent nothing can speak of what they were shown" {
+  expect tributes(town_after([(:pym, "was mine. Do")]))[1..3]
+    == [:teo_her_joint, :pym_away_her_joint]
+}
+
+test "there's a tribute for everyone, whatever they know" {
+  (neighbor, is_present) = (Neighbor.all[each(0..5)], each(true, false))
+  last = Tribute.all.last_where(it => it.from == neighbor and it.is_present == is_present)
+  expect last?.needs.size == 0
+}
+
+test "every tribute that's about a passage can come about" {
+  heard = Set.of(helpers.towns_after_two_letters().flat_map(town => tributes(town)))
+  expect Tribute.all.filter(it => not it.needs.is_empty() and not heard.has(it)) == []
+}
