@@ -1,0 +1,36 @@
+// Which windows are open on Dot's desktop, and where.
+
+pub table App | title: Str {
+  note        | "Read Me"
+}
+
+// From the back to the front.
+pub var open_apps: List<App> = [:note]
+
+// How far each window has been dragged from its usual place, in pixels.
+var offsets = Map<App, (F64, F64)>()
+
+pub fn offset_of(app: App) -> (F64, F64) { @offsets.get(app) else (0.0, 0.0) }
+
+pub fn move(app: App, x: F64, y: F64) { @offsets[app] = (x, y) }
+
+pub fn close(app: App) { @open_apps.retain(other => other != app) }
+
+pub fn raise(app: App) {
+  if @open_apps.last() == app { return }
+  close(app)
+  @open_apps.push(app)
+}
+
+pub fn open(app: App) {
+  raise(app)
+  Window.focus("window-{app.name}")
+}
+
+// A window that was dragged aside could be left out of reach on a smaller screen.
+task tidy_after_resize {
+  loop {
+    await Window.wait_for(["resize"])
+    @offsets.clear()
+  }
+}

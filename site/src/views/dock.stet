@@ -1,0 +1,24 @@
+import icons { Icon }
+import ../state/desk { App }
+
+pub view Dock() {
+  <nav aria-label="Programs">
+    for app in App.all {
+      <button
+        class="plain"
+        class.running={desk.open_apps.has(app)}
+        aria-label="Open {app.title}"
+        on.click={desk.open(app)}
+      >
+        <span class="tile tile-{app.name}"><Icon name={icon_for(app)}/></span>
+        {app.title}
+      </button>
+    }
+  </nav>
+}
+
+fn icon_for(app: App) -> icons.Drawing {
+  match app {
+    :note => icons.sticky_note
+  }
+}

@@ -1,0 +1,24 @@
+import ../rules/dates
+import ../story/events
+
+pub view Note() {
+  <article>
+    <p class="lead">
+      "Your aunt Dot fixed every pipe in Pell's Ferry, and never finished a letter."
+    </p>
+    <p>
+      "She died on {dates.weekday(events.day_she_died)}. The memorial is on "
+      "{dates.weekday(events.memorial_day)}, and of the five people she kept writing to, only one "
+      "was planning to come. Her computer remembers every key she pressed."
+    </p>
+    <ol>
+      <li><b>"Wind a draft back."</b> " Drag the red valve to see what she wrote and unwrote."</li>
+      <li><b>"Find out why."</b> " Check the dates against her calendar and invoices."</li>
+      <li>
+        <b>"Send each person one version."</b> " Any that ever existed, even half a sentence."
+      </li>
+      <li><b>"Hold the memorial,"</b> " and hear what they have to say."</li>
+    </ol>
+    <p class="caution">"It's a small town. People show each other their mail."</p>
+  </article>
+}
