@@ -27,6 +27,12 @@ button:not(.plain, .link, [role="tab"], table *, .toast *) {
   font-weight: 700;
 }
 
+p, h1, h2, h3, blockquote { margin: 0; }
+
+button:not(.plain, .link, .primary, .danger, [role="tab"], table *, .toast *, :hover) {
+  background: var(--paper);
+}
+
 mark { background: var(--highlighter); color: inherit; padding: 0; border-radius: 0; }
 
 .eyebrow {

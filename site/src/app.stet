@@ -1,8 +1,10 @@
 import icons { Icon }
+import widgets/tooltips
 import ./rules/dates
 import ./state/desk { App }
 import ./story/events
 import ./views/dock { Dock }
+import ./views/editor { Editor }
 import ./views/note { Note }
 import ./views/wallpaper { Wallpaper }
 import ./views/window { AppWindow }
@@ -18,6 +20,7 @@ view Page() {
         if desk.open_apps.has(app) { <AppWindow app={app}><Program app={app}/></AppWindow> }
       }
     </main>
+    <tooltips.Tooltips/>
   </div>
 }
 
@@ -30,6 +33,7 @@ view MenuBar() {
 
 view Program(app: App) {
   match app {
+    :drafts => <Editor/>
     :note => <Note/>
   }
 }

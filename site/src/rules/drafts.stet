@@ -23,6 +23,15 @@ pub fn Draft.sitting_at(self, moment: Int) -> Sitting {
   @stretches.first_where(stretch => moment <= stretch.end)?.sitting else panic("no such moment")
 }
 
+// The nearest moments on each side at which an edit was complete, or else the ends of the history.
+pub fn Draft.pause_before(self, moment: Int) -> Int {
+  @history.edits.last_where(change => change.end() < moment)?.end() else 0
+}
+
+pub fn Draft.pause_after(self, moment: Int) -> Int {
+  @history.edits.first_where(change => change.end() > moment)?.end() else @last_moment()
+}
+
 fn play(file: DraftFile) -> Draft {
   var history = History(), stretches = List<Stretch>()
   for sitting in Sitting.all.filter(it => it.file == file) {

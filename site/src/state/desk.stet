@@ -1,11 +1,12 @@
 // Which windows are open on Dot's desktop, and where.
 
 pub table App | title: Str {
+  drafts      | "Drafts"
   note        | "Read Me"
 }
 
 // From the back to the front.
-pub var open_apps: List<App> = [:note]
+pub var open_apps: List<App> = [:drafts, :note]
 
 // How far each window has been dragged from its usual place, in pixels.
 var offsets = Map<App, (F64, F64)>()

@@ -35,6 +35,7 @@ button:hover, .running { background: #06171a40; }
 }
 
 .tile :global(svg) { width: 24px; height: 24px; }
+.tile-drafts { background: #fffcf3; }
 .tile-note { background: #fcefb4; }
 
 @media (max-width: 899px) {

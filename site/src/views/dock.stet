@@ -19,6 +19,7 @@ pub view Dock() {
 
 fn icon_for(app: App) -> icons.Drawing {
   match app {
+    :drafts => icons.file_pen_line
     :note => icons.sticky_note
   }
 }

@@ -12,4 +12,5 @@ article {
 ol { display: grid; gap: 6px; margin: 0; padding-left: 1.3em; }
 li { margin: 0; }
 li::marker { color: var(--copper); font-weight: 700; }
+button { justify-self: start; font-family: var(--font-sans); }
 .caution { font-style: italic; }

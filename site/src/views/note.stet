@@ -1,4 +1,5 @@
 import ../rules/dates
+import ../state/winding
 import ../story/events
 
 pub view Note() {
@@ -20,5 +21,6 @@ pub view Note() {
       <li><b>"Hold the memorial,"</b> " and hear what they have to say."</li>
     </ol>
     <p class="caution">"It's a small town. People show each other their mail."</p>
+    <button on.click={winding.watch(:june)}>"Watch her write to June"</button>
   </article>
 }

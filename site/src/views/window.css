@@ -66,6 +66,7 @@ h2::before, h2::after {
   overflow: auto;
 }
 
+.window-drafts { left: 0; width: 59%; height: 100%; }
 .window-note { top: 18px; right: 2.5%; width: 35%; max-height: calc(100% - 18px); }
 
 /* A small screen has room for just the front window. */

@@ -1,0 +1,14 @@
+// Steps and questions that the page tests share.
+import test_tabs { BrowserTab, css }
+import ./rules/helpers { moment_with }
+import ./story/neighbors { Neighbor }
+
+// The simulated browser reports each run of white space as one space.
+pub fn text_of(tab: BrowserTab, selector: Str) -> Text { tab.texts(css(selector)).join(" | ") }
+
+// Opens a neighbor's draft at the first moment that it had these words.
+pub fn wind_to(tab: BrowserTab, neighbor: Neighbor, words: Str) {
+  tab.click("Open Drafts")
+  tab.click(neighbor.file().file_name)
+  tab.type("Wind the draft", "{moment_with(neighbor, words)}")
+}

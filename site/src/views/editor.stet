@@ -1,0 +1,46 @@
+// Dot's word processor, in which a draft can be wound but never changed.
+import widgets/tabs
+import ../rules/dates
+import ../rules/ink
+import ../state/winding
+import ../story/neighbors { Neighbor }
+import ./paper { Paper }
+import ./timeline { Timeline, Transport }
+
+pub view Editor() {
+  live files = Neighbor.all.map(neighbor => neighbor.file())
+
+  <tabs.Tabs
+    id="files"
+    class="files"
+    aria-label="Files"
+    items={@files}
+    selected={winding.file}
+    on.select={winding.choose(value)}
+  >
+    view label(file) { {file.file_name} }
+  </tabs.Tabs>
+  <tabs.Panel id="files" class="editor">
+    <Sheet/>
+    <footer>
+      <Timeline/>
+      <div class="buttons"><Transport/></div>
+    </footer>
+  </tabs.Panel>
+}
+
+view Sheet() {
+  live runs = ink.runs(winding.draft.history.version_at(winding.moment))
+
+  task follow_caret {
+    restart on @runs
+
+    Window.scroll_into_view("caret")
+  }
+
+  <div class="heading">
+    <p class="stamp eyebrow">"{dates.long(winding.sitting.date())} · {winding.sitting.clock}"</p>
+    <p class="key"><ins>"just typed"</ins><del>"just erased"</del><mark>"will be noticed"</mark></p>
+  </div>
+  <div class="sheet"><Paper runs={@runs}/></div>
+}
