@@ -3,6 +3,7 @@ import widgets/tooltips
 import ./rules/dates
 import ./state/desk { App }
 import ./story/events
+import ./views/calendar { Calendar }
 import ./views/dock { Dock }
 import ./views/editor { Editor }
 import ./views/note { Note }
@@ -34,6 +35,7 @@ view MenuBar() {
 view Program(app: App) {
   match app {
     :drafts => <Editor/>
+    :calendar => <Calendar/>
     :note => <Note/>
   }
 }

@@ -8,6 +8,8 @@ pub fn month_and_day(date: Date) -> Text { zone.format("%B %-d", date.start_of_d
 // As in "Mar 12".
 pub fn short(date: Date) -> Text { zone.format("%b %-d", date.start_of_day()) }
 
+pub fn month_and_year(date: Date) -> Text { zone.format("%B %Y", date.start_of_day()) }
+
 pub fn weekday(date: Date) -> Text { zone.format("%A", date.start_of_day()) }
 
 // As in "Wednesday, March 12".

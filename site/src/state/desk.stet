@@ -2,6 +2,7 @@
 
 pub table App | title: Str {
   drafts      | "Drafts"
+  calendar    | "Calendar"
   note        | "Read Me"
 }
 

@@ -1,6 +1,7 @@
 // Which draft is open, and the moment that each has been wound to.
 import ../rules/drafts
 import ../story/neighbors { DraftFile }
+import ../story/sittings { Sitting }
 import ./desk
 
 const key_time = 34ms
@@ -33,6 +34,16 @@ pub fn wind_to(target: Int) {
 pub fn play() {
   if @moment == @draft.last_moment() { wind_to(0) }
   @is_playing = true
+}
+
+// Opens a draft as it was at the end of a sitting.
+pub fn show(shown: Sitting) {
+  choose(shown.file)
+  for stretch in @draft.stretches {
+    if stretch.sitting == shown { wind_to(stretch.end) }
+  }
+
+  desk.open(:drafts)
 }
 
 pub fn watch(chosen: DraftFile) {

@@ -20,6 +20,7 @@ pub view Dock() {
 fn icon_for(app: App) -> icons.Drawing {
   match app {
     :drafts => icons.file_pen_line
+    :calendar => icons.calendar_days
     :note => icons.sticky_note
   }
 }

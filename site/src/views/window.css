@@ -5,7 +5,7 @@
   display: flex;
   flex-direction: column;
   width: calc(41% - 16px);
-  max-height: 100%;
+  height: 100%;
   overflow: hidden;
   border: 2px solid var(--ink);
   border-radius: 8px;
@@ -66,8 +66,8 @@ h2::before, h2::after {
   overflow: auto;
 }
 
-.window-drafts { left: 0; width: 59%; height: 100%; }
-.window-note { top: 18px; right: 2.5%; width: 35%; max-height: calc(100% - 18px); }
+.window-drafts { left: 0; width: 59%; }
+.window-note { top: 18px; right: 2.5%; width: 35%; height: auto; max-height: calc(100% - 18px); }
 
 /* A small screen has room for just the front window. */
 @media (max-width: 899px) {

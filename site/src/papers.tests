@@ -1,0 +1,41 @@
+import test_tabs { css, open_tab }
+import ./player { text_of }
+
+with test_tabs
+
+test "the calendar follows the draft, and rings its day" {
+  tab = open_tab("/")
+  tab.click("Open Calendar")
+  expect text_of(tab, ".month") == "September 2003" and text_of(tab, ".ringed") == "26"
+  tab.click("Feb 14")
+  expect text_of(tab, ".month") == "February 2003" and text_of(tab, ".ringed") == "14"
+  expect tab.count(css(".square")) == 28
+  expect text_of(tab, ".square:not([disabled])") == "6 | 11 | 14 | 17 | 20"
+  expect text_of(tab, "#day-11 b") == "Scan, County General, 9:00 | Ferry Diner: Kitchen faucet"
+}
+
+test "a day is drawn under its weekday" {
+  tab = open_tab("/")
+  tab.click("Open Calendar")
+  for (heading, day) in [("Fri", "Friday, September 26"), ("Sun", "Sunday, September 7")] {
+    expect tab.bounding_box(css(".month-grid span", text: heading)).x == tab.bounding_box(day).x
+  }
+}
+
+test "the calendar runs from January to October" {
+  tab = open_tab("/")
+  tab.click("Open Calendar")
+  tab.click("Next month")
+  expect tab.is_disabled("Next month") and text_of(tab, ".day > p") == "Saturday, October 4"
+  for _ in 0..9 { tab.click("Previous month") }
+  expect tab.is_disabled("Previous month") and text_of(tab, ".month") == "January 2003"
+}
+
+test "an edit in the calendar opens that draft on that day" {
+  tab = open_tab("/")
+  tab.click("Close Drafts")
+  tab.click("Open Calendar")
+  tab.click("Edited walt.txt, 8:00 pm")
+  expect text_of(tab, ".stamp") == "Thursday, September 4 · 8:00 pm"
+  expect text_of(tab, ".paper").starts_with("Walt,")
+}
