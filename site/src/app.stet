@@ -6,6 +6,7 @@ import ./story/events
 import ./views/calendar { Calendar }
 import ./views/dock { Dock }
 import ./views/editor { Editor }
+import ./views/invoice_book { InvoiceBook }
 import ./views/note { Note }
 import ./views/wallpaper { Wallpaper }
 import ./views/window { AppWindow }
@@ -36,6 +37,7 @@ view Program(app: App) {
   match app {
     :drafts => <Editor/>
     :calendar => <Calendar/>
+    :invoices => <InvoiceBook/>
     :note => <Note/>
   }
 }

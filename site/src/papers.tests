@@ -1,5 +1,6 @@
-import test_tabs { css, open_tab }
+import test_tabs { css, open_tab, wait }
 import ./player { text_of }
+import ./story/invoices { Invoice }
 
 with test_tabs
 
@@ -38,4 +39,30 @@ test "an edit in the calendar opens that draft on that day" {
   tab.click("Edited walt.txt, 8:00 pm")
   expect text_of(tab, ".stamp") == "Thursday, September 4 · 8:00 pm"
   expect text_of(tab, ".paper").starts_with("Walt,")
+}
+
+test "an invoice is found by its remarks, and adds up" {
+  tab = open_tab("/")
+  tab.click("Open Invoices")
+  expect tab.count(css("tbody button")) == 20
+  tab.type(css(".bar input"), "torch")
+  wait(1s)
+  expect text_of(tab, "tbody td") == "Jan 15 | Grange Hall: New line over the stage | $450.50"
+  tab.click("Invoice 4102, Grange Hall")
+  expect tab.texts(css(".invoice dd"))[..2] == ["4102", "Wednesday, January 15, 2003"]
+  expect text_of(tab, ".sums dd") == "$266.00 | $184.50 | $450.50"
+}
+
+test "every invoice is in the calendar under the date that's printed on it" {
+  tab = open_tab("/")
+  tab.click("Open Invoices")
+  for invoice in Invoice.all {
+    tab.click("Invoice {invoice.number()}, {invoice.customer}")
+    printed = tab.texts(css(".invoice dd"))[1]
+    tab.click("See that day")
+    expect text_of(tab, ".chosen > p") + ", 2003" == printed
+    tab.click(css(".chosen button", text: "Read invoice {invoice.number()}"))
+    expect text_of(tab, ".front h2") == "Invoices"
+    tab.click("All invoices")
+  }
 }

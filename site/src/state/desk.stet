@@ -3,6 +3,7 @@
 pub table App | title: Str {
   drafts      | "Drafts"
   calendar    | "Calendar"
+  invoices    | "Invoices"
   note        | "Read Me"
 }
 

@@ -1,10 +1,25 @@
-// Where the player is in Dot's calendar.
+// Where the player is in Dot's calendar and invoices.
 import time { Date }
+import ../story/invoices { Invoice }
+import ./desk
 import ./winding
 
 pub var day: Date = winding.sitting.date()
+pub var invoice: Invoice? = none
 
 pub fn turn_to(date: Date) { @day = date }
+
+pub fn open_calendar(date: Date) {
+  turn_to(date)
+  desk.open(:calendar)
+}
+
+pub fn open_invoice(chosen: Invoice) {
+  @invoice = chosen
+  desk.open(:invoices)
+}
+
+pub fn list_invoices() { @invoice = none }
 
 // The calendar keeps up with the draft, so that the two can be read side by side.
 task follow_draft {

@@ -13,7 +13,7 @@ pub table Event   | month: time.Month | day: time.Day | title: Str {
   cribbage        | 1                 | 9             | "Cribbage at Walt's"
   grange_line     | 1                 | 15            | "New line over the stage"
   checkup         | 1                 | 21            | "Dr. Rao, about the hand"
-  flood           | 1                 | 26            | "Emergency: flood"
+  flood           | 1                 | 26            | "Flood"
   grange_meeting  | 1                 | 28            | "Grange meeting"
   teo_leaves      | 1                 | 31            | "Teo's last day"
   no_cribbage     | 2                 | 6             | "Cribbage (off again)"

@@ -8,6 +8,7 @@ h3 { font: 700 1.3rem/1.2 var(--font-serif); }
   display: flex;
   align-items: center;
   gap: 2px;
+  justify-content: start;
   height: 27px;
   padding: 0 2px 0 5px;
   border: 1px solid var(--rule);

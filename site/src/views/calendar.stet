@@ -89,6 +89,12 @@ view Entry(event: Event) {
   <div class="entry">
     <EventIcon event={event}/>
     <b>{invoices.label(event)}</b>
-    if invoices.for_event(event) is none { <p>{remarks.about(event)}</p> }
+    if invoices.for_event(event) is some(invoice) {
+      <button class="link" on.click={papers.open_invoice(invoice)}>
+        "Read invoice {invoice.number()}"
+      </button>
+    } else {
+      <p>{remarks.about(event)}</p>
+    }
   </div>
 }

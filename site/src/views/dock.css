@@ -37,6 +37,7 @@ button:hover, .running { background: #06171a40; }
 .tile :global(svg) { width: 24px; height: 24px; }
 .tile-drafts { background: #fffcf3; }
 .tile-calendar { background: #f3b9a4; }
+.tile-invoices { background: #fde9e4; }
 .tile-note { background: #fcefb4; }
 
 @media (max-width: 899px) {

@@ -21,6 +21,7 @@ fn icon_for(app: App) -> icons.Drawing {
   match app {
     :drafts => icons.file_pen_line
     :calendar => icons.calendar_days
+    :invoices => icons.receipt_text
     :note => icons.sticky_note
   }
 }

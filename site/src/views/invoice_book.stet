@@ -1,0 +1,91 @@
+import fields
+import icons { Icon }
+import locale
+import time { Date }
+import extra/data_table
+import ../rules/dates
+import ../state/papers
+import ../story/invoices { Invoice, Usd }
+import ../story/remarks
+
+data Row { invoice: Invoice, date: Date, customer: Text, job: Text, remarks: Text, total: Usd }
+pub Row is fields.Fields
+
+fn row_for(invoice: Invoice) -> Row {
+  event = invoice.event
+  Row {
+    invoice,
+    date: event.date(),
+    customer: invoice.customer,
+    job: event.title,
+    remarks: remarks.about(event),
+    total: invoice.total(),
+  }
+}
+
+fn dollars(amount: Usd) -> Text { locale.money(amount, "USD") }
+
+pub view InvoiceBook() {
+  live rows = Invoice.all.map(invoice => row_for(invoice))
+  live columns = [
+    data_table.column("date", "Date"),
+    data_table.column("customer", "Job", cell_class: "wrap", also_shows: ["job", "remarks"]),
+    data_table.column("total", "Total"),
+  ]
+  live table = data_table.table(@rows, row => row.invoice.name, @columns, default_sort: "date")
+
+  if papers.invoice is some(invoice) {
+    <div class="bar">
+      <button on.click={papers.list_invoices()}>
+        <Icon name={icons.chevron_left}/>"All invoices"
+      </button>
+      <button on.click={papers.open_calendar(invoice.event.date())}>
+        <Icon name={icons.calendar_days}/>"See that day"
+      </button>
+    </div>
+    <Sheet invoice={invoice}/>
+  } else {
+    <div class="bar"><data_table.Search table={@table}/></div>
+    <data_table.Table table={@table} label="Invoices" cards={false} class="book">
+      view cell(row, field) {
+        match field {
+          "date" => "{dates.short(row.date)}"
+          "total" => "{dollars(row.total)}"
+          else => <button
+            class="link"
+            aria-label="Invoice {row.invoice.number()}, {row.customer}"
+            on.click={papers.open_invoice(row.invoice)}
+          >
+            {invoices.label(row.invoice.event)}
+          </button>
+        }
+      }
+    </data_table.Table>
+  }
+}
+
+view Sheet(invoice: Invoice) {
+  date = invoice.event.date()
+
+  <article class="invoice">
+    <header>
+      <h3>"D. Havlik, Plumbing & Heating"</h3>
+      <p>"Pell's Ferry, Ohio · “It's probably the washer.”"</p>
+    </header>
+    <dl>
+      <dt>"No."</dt><dd>"{invoice.number()}"</dd>
+      <dt>"Date"</dt><dd>"{dates.long(date)}, {date.year}"</dd>
+      <dt>"For"</dt><dd>{invoice.customer}</dd>
+      <dt>"Job"</dt><dd>{invoice.event.title}</dd>
+    </dl>
+    <p class="remarks">{remarks.about(invoice.event)}</p>
+    <footer>
+      <p class="rubber-stamp">{invoice.stamp}</p>
+      <dl class="sums">
+        <dt>"Labor, {invoice.hours} hr"</dt><dd>{dollars(invoice.labor())}</dd>
+        <dt>"Parts"</dt><dd>{dollars(invoice.parts)}</dd>
+        <dt>"Total"</dt><dd><b>{dollars(invoice.total())}</b></dd>
+      </dl>
+    </footer>
+  </article>
+}
