@@ -2,7 +2,9 @@ import icons { Icon }
 import widgets/tooltips
 import ./rules/dates
 import ./state/desk { App }
+import ./state/game
 import ./story/events
+import ./story/insights
 import ./views/calendar { Calendar }
 import ./views/dock { Dock }
 import ./views/editor { Editor }
@@ -29,6 +31,9 @@ view Page() {
 view MenuBar() {
   <header>
     <h1><Icon name={icons.wrench}/>"The Plumber's Unsent Drafts"</h1>
+    <p class="explained">
+      "{game.progress.explained_count()} of {insights.turning_points.size} changes of mind explained"
+    </p>
     <p class="today">"{dates.long(events.today)}, {events.year}"</p>
   </header>
 }

@@ -1,5 +1,6 @@
 // The times that Dot sat down at a draft. Each is dated from the event that sent her there, which
 // is what the player has to work out.
+import json { Json }
 import time { Date }
 import ./events { Event }
 import ./neighbors { DraftFile }
@@ -33,6 +34,8 @@ pub table Sitting | file: DraftFile | cause: Event     | days_later: Int | clock
   kiddo_2         | :kiddo          | :kiddo_phones    | 0               | "11:41 pm"
   kiddo_3         | :kiddo          | :finish_letters  | 4               | "5:26 am"
 }
+
+pub Sitting is Json
 
 pub fn Sitting.date(self) -> Date {
   Date.from_day_number(@cause.date().day_number() + @days_later)

@@ -31,5 +31,5 @@ h3 { font: 700 1.3rem/1.2 var(--font-serif); }
 .chosen { background: #e9f1f5; }
 
 .entry { display: grid; grid-template-columns: 24px 1fr; align-items: center; justify-items: start; row-gap: 3px; font-size: 0.88rem; }
-.entry > :not(:first-child) { grid-column: 2; }
+.entry > :global(:not(:first-child)) { grid-column: 2; }
 .entry p { font: 1rem/1.35 var(--font-serif); }

@@ -6,6 +6,7 @@ import ../state/winding
 import ../story/events { Event }
 import ../story/invoices
 import ../story/remarks
+import ./question { Guess }
 
 const weekdays = ["Sun", "Mon", "Tue", "Wed", "Thu", "Fri", "Sat"]
 
@@ -95,6 +96,7 @@ view Entry(event: Event) {
       </button>
     } else {
       <p>{remarks.about(event)}</p>
+      <Guess event={event}/>
     }
   </div>
 }

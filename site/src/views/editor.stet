@@ -5,6 +5,7 @@ import ../rules/ink
 import ../state/winding
 import ../story/neighbors { Neighbor }
 import ./paper { Paper }
+import ./question { Question }
 import ./timeline { Timeline, Transport }
 
 pub view Editor() {
@@ -22,6 +23,7 @@ pub view Editor() {
   </tabs.Tabs>
   <tabs.Panel id="files" class="editor">
     <Sheet/>
+    <Question/>
     <footer>
       <Timeline/>
       <div class="buttons"><Transport/></div>

@@ -7,6 +7,7 @@ import ../rules/dates
 import ../state/papers
 import ../story/invoices { Invoice, Usd }
 import ../story/remarks
+import ./question { Guess }
 
 data Row { invoice: Invoice, date: Date, customer: Text, job: Text, remarks: Text, total: Usd }
 pub Row is fields.Fields
@@ -44,6 +45,7 @@ pub view InvoiceBook() {
       </button>
     </div>
     <Sheet invoice={invoice}/>
+    <div class="bar"><Guess event={invoice.event}/></div>
   } else {
     <div class="bar"><data_table.Search table={@table}/></div>
     <data_table.Table table={@table} label="Invoices" cards={false} class="book">

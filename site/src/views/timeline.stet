@@ -1,6 +1,7 @@
 // A draft's history, drawn as a pipe with a valve that slides along it.
 import icons { Icon }
 import ../rules/dates
+import ../state/game
 import ../state/winding
 
 const degrees_per_key = 4
@@ -29,6 +30,7 @@ pub view Timeline() {
       for stretch in winding.draft.stretches {
         <button
           class="plain"
+          class.unexplained={game.progress.is_unexplained(stretch.sitting)}
           aria-pressed={stretch.sitting == winding.sitting}
           style.width="{percent(stretch.end - stretch.start)}%"
           on.click={winding.wind_to(stretch.end)}

@@ -1,0 +1,43 @@
+import test_tabs { css, open_tab }
+import ./player { text_of }
+
+with test_tabs
+
+test "the right invoice explains a change of mind, and that's remembered" {
+  tab = open_tab("/")
+  tab.click("Mar 27")
+  tab.click("Check the dates")
+  tab.click("Read invoice 4109")
+  tab.click(css(".window-invoices .guess button"))
+  expect text_of(tab, ".insight .eyebrow") == "Mar 25 · Ferry Diner: Kitchen faucet"
+  expect tab.count(css(".guess")) == 0
+  tab.reload()
+  expect text_of(tab, ".explained") == "1 of 19 changes of mind explained"
+  expect text_of(tab, ".unexplained") == "May 26 | Jun 18 | Sep 26"
+}
+
+test "a wrong guess is told why, until the question changes" {
+  tab = open_tab("/")
+  tab.click("Jun 18")
+  tab.click("Check the dates")
+  tab.click(css("#day-10 .guess button"))
+  tab.click(css("#day-24 .guess button"))
+  expect tab.texts(css(".guess p")) == [
+    "Too long before. Dot never stewed for more than a week.",
+    "It can't. This hadn't happened yet.",
+  ]
+  tab.click("May 26")
+  tab.click(css("#day-26 .guess button"))
+  expect text_of(tab, ".guess p") == "The date fits, but the story doesn't. Read what she changed."
+  tab.click("mrs_pym.txt")
+  tab.click("May 21")
+  expect text_of(tab, ".guess p") == ""
+  expect text_of(tab, ".explained") == "0 of 19 changes of mind explained"
+}
+
+test "starting a draft needs no explaining" {
+  tab = open_tab("/")
+  tab.click("Check the dates")
+  tab.click("Feb 14")
+  expect tab.count(css(".question, .insight, .guess")) == 0
+}

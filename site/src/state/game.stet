@@ -1,0 +1,13 @@
+// The player's progress, which is kept in the browser and shared between tabs.
+import storage
+import ../rules/progress { Progress, Verdict }
+import ../story/events { Event }
+import ../story/sittings { Sitting }
+
+live saved = storage.slot("progress", Progress())
+
+pub live progress = @saved.value
+
+pub fn guess(sitting: Sitting, event: Event) -> Verdict {
+  @saved.change(it => it.guess(sitting, event))
+}
