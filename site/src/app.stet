@@ -1,4 +1,5 @@
 import icons { Icon }
+import widgets/toasts
 import widgets/tooltips
 import ./rules/dates
 import ./state/desk { App }
@@ -24,6 +25,7 @@ view Page() {
         if desk.open_apps.has(app) { <AppWindow app={app}><Program app={app}/></AppWindow> }
       }
     </main>
+    <toasts.ToastList/>
     <tooltips.Tooltips/>
   </div>
 }

@@ -12,3 +12,9 @@ pub fn wind_to(tab: BrowserTab, neighbor: Neighbor, words: Str) {
   tab.click(neighbor.file().file_name)
   tab.type("Wind the draft", "{moment_with(neighbor, words)}")
 }
+
+pub fn send(tab: BrowserTab, neighbor: Neighbor, words: Str) {
+  wind_to(tab, neighbor, words)
+  tab.click("Send this version…")
+  tab.click("Send it")
+}

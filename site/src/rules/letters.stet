@@ -1,4 +1,5 @@
 // A letter is one version of a draft, addressed to the neighbor that it was written for.
+import time { Date }
 import ../story/admissions { Admission }
 import ../story/neighbors { Neighbor }
 import ./drafts
@@ -17,6 +18,8 @@ pub fn Letter.of(to: Neighbor, moment: Int) -> Letter? {
   if not (0 <= moment <= draft.last_moment()) { return none }
   Letter { to, moment, text: draft.text_at(moment) }
 }
+
+pub fn Letter.date(self) -> Date { drafts.of(@to.file()).sitting_at(@moment).date() }
 
 // The passage has to end where a word does, since loving your pie isn't loving you.
 pub fn says(text: Str, admission: Admission) -> Bool {

@@ -2,12 +2,43 @@
 import json { Json }
 import ../story/events { Event }
 import ../story/insights { turning_points }
+import ../story/neighbors { Neighbor }
 import ../story/sittings { Sitting }
+import ./letters { Letter }
+import ./town { Town }
 
-pub type Progress { explained: List<Sitting> = [] }
+// A letter's text isn't saved, so a save that's been tampered with can't put words in her mouth.
+pub data Posting is Json { to: Neighbor, moment: Int }
+
+pub type Progress { explained: List<Sitting> = [], sent: List<Posting> = [] }
 pub Progress is Json
 
 pub fn Progress.new() -> Progress { Progress {} }
+
+pub fn Progress.town(self) -> Town {
+  var town = Town()
+  for posting in @sent {
+    town.deliver(Letter.of(posting.to, posting.moment) else continue)
+  }
+
+  town
+}
+
+pub fn Progress.can_send(self, to: Neighbor) -> Bool { @town().letter_to(to) is none }
+
+// Returns false if it's too late, as when another tab has written to the same neighbor.
+pub fn Progress.send(edit self, letter: Letter) -> Bool {
+  claim result == old @can_send(letter.to)
+  claim if result {
+    @sent == old @sent + [Posting { to: letter.to, moment: letter.moment }]
+  } else {
+    identical(self, old self)
+  }
+
+  if not @can_send(letter.to) { return false }
+  @sent.push(Posting { to: letter.to, moment: letter.moment })
+  true
+}
 
 pub type Verdict = right | too_late | too_early | unrelated
 

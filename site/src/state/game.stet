@@ -1,5 +1,6 @@
 // The player's progress, which is kept in the browser and shared between tabs.
 import storage
+import ../rules/letters { Letter }
 import ../rules/progress { Progress, Verdict }
 import ../story/events { Event }
 import ../story/sittings { Sitting }
@@ -7,6 +8,9 @@ import ../story/sittings { Sitting }
 live saved = storage.slot("progress", Progress())
 
 pub live progress = @saved.value
+pub live town = @progress.town()
+
+pub fn send(letter: Letter) -> Bool { @saved.change(it => it.send(letter)) }
 
 pub fn guess(sitting: Sitting, event: Event) -> Verdict {
   @saved.change(it => it.guess(sitting, event))

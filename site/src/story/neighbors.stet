@@ -1,4 +1,5 @@
 // The people Dot wrote to, and the files that she wrote in.
+import json { Json }
 
 pub table Neighbor | short_name: Str | full_name: Str   | role: Str {
   june             | "June"          | "June Albrecht"  | "runs the Ferry Diner"
@@ -7,6 +8,8 @@ pub table Neighbor | short_name: Str | full_name: Str   | role: Str {
   walt             | "Walt"          | "Walt Brandvold" | "sells hardware, and keeps the Grange's books"
   rao              | "Dr. Rao"       | "Dr. Nalini Rao" | "was her doctor"
 }
+
+pub Neighbor is Json
 
 // The last file is the player's own.
 pub table DraftFile | file_name: Str | recipient: Neighbor? {

@@ -1,11 +1,14 @@
 // Dot's word processor, in which a draft can be wound but never changed.
+import icons { Icon }
 import widgets/tabs
 import ../rules/dates
 import ../rules/ink
+import ../state/game
 import ../state/winding
 import ../story/neighbors { Neighbor }
 import ./paper { Paper }
 import ./question { Question }
+import ./sending { Sending }
 import ./timeline { Timeline, Transport }
 
 pub view Editor() {
@@ -19,14 +22,22 @@ pub view Editor() {
     selected={winding.file}
     on.select={winding.choose(value)}
   >
-    view label(file) { {file.file_name} }
+    view label(file) {
+      {file.file_name}
+      if file.recipient is some(to) and game.town.letter_to(to) is not none {
+        <Icon name={icons.check}/>
+      }
+    }
   </tabs.Tabs>
   <tabs.Panel id="files" class="editor">
     <Sheet/>
     <Question/>
     <footer>
       <Timeline/>
-      <div class="buttons"><Transport/></div>
+      <div class="buttons">
+        <Transport/>
+        if winding.file.recipient is some(to) { <Sending to={to}/> }
+      </div>
     </footer>
   </tabs.Panel>
 }

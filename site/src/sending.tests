@@ -1,0 +1,54 @@
+import test_tabs { css, open_tab, wait }
+import ./player { send, text_of, wind_to }
+
+with test_tabs
+
+test "the preview leaves out what she had just erased" {
+  tab = open_tab("/")
+  tab.click("Mar 27")
+  tab.click("Previous edit")
+  expect text_of(tab, ".paper del").contains("old washer")
+  tab.click("Send this version…")
+  expect text_of(tab, "dialog .paper")
+    == "June, About your faucet. I have loved your pie for twenty-nine years."
+  expect text_of(tab, "dialog .eyebrow") == "As it stood on Thursday, March 27"
+}
+
+test "backing out of the preview sends nothing" {
+  tab = open_tab("/")
+  tab.click("Send this version…")
+  if each(true, false) { tab.click("Keep looking") } else { tab.press("escape") }
+  expect tab.count(css("dialog")) == 0 and tab.is_visible("Send this version…")
+}
+
+test "a version that's caught while playing is the one that's sent, and kept" {
+  tab = open_tab("/")
+  tab.click("Play")
+  wait(1s)
+  tab.click("Send this version…")
+  wait(10s)
+  tab.click("Send it")
+  tab.reload()
+  expect not tab.is_visible("Send this version…")
+  tab.click("Show the version you sent")
+  expect text_of(tab, ".sheet .paper") == "June, About your faucet."
+}
+
+test "two tabs can't both write to one neighbor" {
+  (first, second) = (open_tab("/"), open_tab("/"))
+  wind_to(second, :june, "Dayton")
+  second.click("Send this version…")
+  send(first, :june, "About")
+  second.click("Send it")
+  expect second.is_visible("That wasn't sent, because of something you did in another tab.")
+  second.click("Show the version you sent")
+  expect text_of(second, ".sheet .paper") == "June, About"
+}
+
+test "a saved version that never existed isn't delivered" {
+  tab = open_tab("/")
+  tab.store(:local, "progress", `{"sent":[{"to":"june","moment":9999},{"to":"teo","moment":4}]}`)
+  expect tab.is_visible("Send this version…")
+  tab.click("teo.txt")
+  expect tab.is_visible("Show the version you sent")
+}
