@@ -10,6 +10,7 @@ import ./views/calendar { Calendar }
 import ./views/dock { Dock }
 import ./views/editor { Editor }
 import ./views/invoice_book { InvoiceBook }
+import ./views/mail { Mail }
 import ./views/note { Note }
 import ./views/wallpaper { Wallpaper }
 import ./views/window { AppWindow }
@@ -45,6 +46,7 @@ view Program(app: App) {
     :drafts => <Editor/>
     :calendar => <Calendar/>
     :invoices => <InvoiceBook/>
+    :mail => <Mail/>
     :note => <Note/>
   }
 }

@@ -34,3 +34,11 @@ pub fn admissions_in(text: Str) -> List<Admission> {
   found = Admission.all.filter(admission => says(text, admission))
   found.sorted_by(admission => text.cut_text(admission.words).0.size)
 }
+
+// The last few words of a text that stops in the middle of a sentence.
+pub fn broken_ending(text: Str) -> Text? {
+  line = try text.trim().lines().last()
+  if line.ends_with(".") or line.ends_with("?") { return none }
+  words = line.split(' ').list()
+  words[max(0, words.size - 4)..].join(" ")
+}

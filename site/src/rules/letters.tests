@@ -5,6 +5,10 @@ expect admissions_in("I have loved your for years") == []
 expect admissions_in("I have loved yo") == []
 expect admissions_in("The van is yours. You made a bad joint.") == [:van, :bad_joint]
 
+expect broken_ending("June,\n\nWhat I have been meaning to ") == "have been meaning to"
+expect broken_ending("June,\n\nAb") == "Ab"
+expect broken_ending(each("", "All done.", "Thursday?\n")) is none
+
 test "a letter can be cut at any moment of its draft, and no other" {
   last = drafts.of(:teo).last_moment()
   expect Letter.of(:teo, 0)?.text == ""

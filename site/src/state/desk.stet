@@ -4,6 +4,7 @@ pub table App | title: Str {
   drafts      | "Drafts"
   calendar    | "Calendar"
   invoices    | "Invoices"
+  mail        | "Mail"
   note        | "Read Me"
 }
 

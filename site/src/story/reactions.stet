@@ -53,6 +53,7 @@ pub table Reaction                  | reader: Neighbor | needs: List<Admission> 
   rao_five_months                   | :rao             | [:five_months]                 | -3
   rao_absolved                      | :rao             | [:absolved]                    | 3
   rao_skipped_scan                  | :rao             | [:skipped_scan]                | 1
+  rao_no_complaints                 | :rao             | [:no_complaints]               | 0
   rao_loved                         | :rao             | [:loved]                       | 1
   rao_too_busy                      | :rao             | [:too_busy]                    | 2
   rao_new_washer                    | :rao             | [:new_washer]                  | 1

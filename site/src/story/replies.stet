@@ -176,6 +176,10 @@ pub fn words(reaction: Reaction) -> Text {
       As her doctor, I am appalled. I have also seen what we would have found that morning, and what
       little we could have done about it. I am not sure that I could have prescribed better.
       """
+    :rao_no_complaints => """
+      That is what one writes on the card in a motel. It was civil of her. I have enough complaints
+      about the service for both of us.
+      """
     :rao_loved => """
       I took her pulse once while June was crossing the street outside. I very nearly referred her
       to a cardiologist.

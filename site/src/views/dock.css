@@ -38,6 +38,7 @@ button:hover, .running { background: #06171a40; }
 .tile-drafts { background: #fffcf3; }
 .tile-calendar { background: #f3b9a4; }
 .tile-invoices { background: #fde9e4; }
+.tile-mail { background: #bfe0ea; }
 .tile-note { background: #fcefb4; }
 
 @media (max-width: 899px) {

@@ -22,6 +22,7 @@ fn icon_for(app: App) -> icons.Drawing {
     :drafts => icons.file_pen_line
     :calendar => icons.calendar_days
     :invoices => icons.receipt_text
+    :mail => icons.mail
     :note => icons.sticky_note
   }
 }

@@ -4,6 +4,7 @@ import widgets/toasts
 import ../rules/dates
 import ../rules/ink
 import ../rules/letters { Letter }
+import ../state/desk
 import ../state/game
 import ../state/winding
 import ../story/neighbors { Neighbor }
@@ -20,7 +21,9 @@ pub view Sending(to: Neighbor) {
 
   fn send() {
     letter = @chosen.take() else return
-    if not game.send(letter) {
+    if game.send(letter) {
+      desk.open(:mail)
+    } else {
       toasts.show("That wasn't sent, because of something you did in another tab.")
     }
   }

@@ -1,0 +1,27 @@
+.no-mail { display: grid; justify-items: center; gap: 12px; max-width: 18rem; margin: auto; color: var(--faint); text-align: center; }
+.no-mail :global(svg) { width: 56px; height: 56px; }
+
+.news { display: flex; flex-wrap: wrap; align-items: center; gap: 8px; padding: 8px 14px 10px; border-bottom: 1px solid var(--rule); }
+.thread { flex: 1 1 0; overflow: auto; }
+
+.message {
+  display: grid;
+  gap: 8px;
+  margin: 12px 12px 0;
+  padding: 14px 16px;
+  scroll-margin: 12px;
+  border: 1px solid var(--rule);
+  border-radius: 6px;
+  background: var(--paper);
+}
+
+.message:last-child { margin-bottom: 12px; }
+.message > p { font: 1.02rem/1.38 var(--font-serif); }
+
+header { display: flex; align-items: center; gap: 12px; }
+h3 { font: 700 1.15rem/1.3 var(--font-serif); }
+
+blockquote { margin-top: 4px; padding: 0 0 0 10px; border-left: 3px solid var(--rule); color: var(--ink); font: 0.85rem/1.5 var(--font-typed); }
+
+details { --paper-size: 0.8rem; }
+summary { color: var(--faint); font-size: 0.8rem; }
