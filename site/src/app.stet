@@ -12,6 +12,7 @@ import ./views/editor { Editor }
 import ./views/invoice_book { InvoiceBook }
 import ./views/mail { Mail }
 import ./views/note { Note }
+import ./views/street { Street }
 import ./views/wallpaper { Wallpaper }
 import ./views/window { AppWindow }
 
@@ -47,6 +48,7 @@ view Program(app: App) {
     :calendar => <Calendar/>
     :invoices => <InvoiceBook/>
     :mail => <Mail/>
+    :street => <Street/>
     :note => <Note/>
   }
 }

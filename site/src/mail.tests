@@ -36,3 +36,20 @@ test "whoever is shown a letter says whose it was, and who showed it" {
   expect text_of(tab, ".message .eyebrow")
     == "Re: Dot's letter | Walt's letter, shown by Walt | Walt's letter, shown by Teo"
 }
+
+test "Neighbors shows what each has read, and whether they're coming" {
+  tab = open_tab("/")
+  tab.click("Open Neighbors")
+  expect text_of(tab, ".answer") == "Coming | Not coming | Not coming | Not coming | Not coming"
+  expect tab.count(css(".water")) == 0
+
+  // Teo goes from -3 to 1, and takes his letter to Mrs. Pym, who goes from -1 to -2.
+  send(tab, :teo, "was mine")
+  expect text_of(tab, ".answer") == "Coming | Coming | Not coming | Not coming | Not coming"
+  expect tab.texts(css(".has-read"))[..3]
+    == ["Has read nothing", "Has read teo.txt", "Has read teo.txt"]
+  expect tab.attribute(css("li:nth-child(2) .needle"), "transform") == "rotate(7)"
+  expect tab.attribute(css("li:nth-child(3) .needle"), "transform") == "rotate(-35)"
+  expect ["x1", "y1", "x2", "y2"].map(name => tab.attribute(css(".water"), name) else "")
+    == ["295", "54", "295", "190"]
+}

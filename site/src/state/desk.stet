@@ -5,6 +5,7 @@ pub table App | title: Str {
   calendar    | "Calendar"
   invoices    | "Invoices"
   mail        | "Mail"
+  street      | "Neighbors"
   note        | "Read Me"
 }
 

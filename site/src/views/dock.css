@@ -39,6 +39,7 @@ button:hover, .running { background: #06171a40; }
 .tile-calendar { background: #f3b9a4; }
 .tile-invoices { background: #fde9e4; }
 .tile-mail { background: #bfe0ea; }
+.tile-street { background: #cfdcb0; }
 .tile-note { background: #fcefb4; }
 
 @media (max-width: 899px) {

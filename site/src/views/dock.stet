@@ -23,6 +23,7 @@ fn icon_for(app: App) -> icons.Drawing {
     :calendar => icons.calendar_days
     :invoices => icons.receipt_text
     :mail => icons.mail
+    :street => icons.users
     :note => icons.sticky_note
   }
 }

@@ -1,0 +1,97 @@
+// Who has shown a letter to whom, and how each neighbor feels about coming.
+import ../state/game
+import ../story/habits { Habit }
+import ../story/neighbors { Neighbor }
+import ./portraits { Bust }
+
+table place_of(neighbor: Neighbor) -> (Int, Int) {
+  :rao  => (45, 122)
+  :june => (175, 122)
+  :teo  => (295, 54)
+  :pym  => (295, 190)
+  :walt => (415, 122)
+}
+
+pub view Street() {
+  <PipeMap/>
+  <ul>
+    for neighbor in Neighbor.all { <Standing neighbor={neighbor}/> }
+  </ul>
+}
+
+view PipeMap() {
+  <figure>
+    <svg viewBox="0 0 460 246" role="img" aria-label="Who talks to whom">
+      for habit in Habit.all { <Pipe habit={habit} layer="casing"/> }
+      for habit in Habit.all { <Pipe habit={habit} layer="bore"/> }
+      for i, reading in game.town.readings key i {
+        if reading.shown is some(habit) { <Pipe habit={habit} layer="water"/> }
+      }
+      for neighbor in Neighbor.all { <Person neighbor={neighbor}/> }
+    </svg>
+    <figcaption>
+      "Pipes join people who talk. One runs blue once a letter has gone along it."
+    </figcaption>
+  </figure>
+}
+
+view Pipe(habit: Habit, layer: Literal) {
+  (from, to) = (place_of(habit.from), place_of(habit.to))
+
+  <line class={layer} x1={from.0} y1={from.1} x2={to.0} y2={to.1}/>
+}
+
+view Person(neighbor: Neighbor) {
+  (x, y) = place_of(neighbor)
+
+  <g transform="translate({x} {y})">
+    <rect
+      class="frame"
+      class.lit={game.town.is_coming(neighbor)}
+      x="-31"
+      y="-31"
+      width="62"
+      height="62"
+      rx="8"
+    />
+    <g transform="translate(-32 -33) scale(0.64)"><Bust of={neighbor}/></g>
+    <text y={if neighbor == :teo { -38 } else { 47 }}>
+      {neighbor.short_name}
+    </text>
+  </g>
+}
+
+view Standing(neighbor: Neighbor) {
+  is_coming = game.town.is_coming(neighbor)
+
+  <li>
+    <div>
+      <p><b>{neighbor.short_name}</b> " {neighbor.role}"</p>
+      <p class="has-read">{letters_read_by(neighbor)}</p>
+    </div>
+    <div class="answer" class.yes={is_coming}>
+      <Gauge warmth={game.town.warmth(neighbor)}/>
+      if is_coming { "Coming" } else { "Not coming" }
+    </div>
+  </li>
+}
+
+fn letters_read_by(reader: Neighbor) -> Text {
+  names =
+    game.town.readings.filter(it => it.reader == reader).map(it => it.letter.to.file().file_name)
+  if names.is_empty() { "Has read nothing" } else { "Has read {names.join(", ")}" }
+}
+
+// The needle is in the green, right of center, just when the warmth is above zero.
+view Gauge(warmth: Int) {
+  <svg viewBox="-30 -28 60 32" aria-hidden="true">
+    <path d="M-23 0 A23 23 0 0 1 0 -23" fill="none" stroke="#e0a293" stroke-width="8"/>
+    <path d="M0 -23 A23 23 0 0 1 23 0" fill="none" stroke="#7fb78a" stroke-width="8"/>
+    <path
+      class="needle"
+      d="M-2.5 0 L0 -26 L2.5 0Z"
+      transform="rotate({(warmth * 14 - 7).clamp(-85, 85)})"
+    />
+    <circle r="4"/>
+  </svg>
+}
