@@ -1,4 +1,5 @@
 import icons { Icon }
+import widgets/dialog
 import widgets/toasts
 import widgets/tooltips
 import ./rules/dates
@@ -12,9 +13,12 @@ import ./views/editor { Editor }
 import ./views/invoice_book { InvoiceBook }
 import ./views/mail { Mail }
 import ./views/note { Note }
+import ./views/service { Memorial }
 import ./views/street { Street }
 import ./views/wallpaper { Wallpaper }
 import ./views/window { AppWindow }
+
+claim before game.take_back_letters() { dialog.confirm returned true }
 
 view Page() {
   <div class="computer light">
@@ -27,18 +31,21 @@ view Page() {
         if desk.open_apps.has(app) { <AppWindow app={app}><Program app={app}/></AppWindow> }
       }
     </main>
+    <dialog.ConfirmDialog/>
     <toasts.ToastList/>
     <tooltips.Tooltips/>
   </div>
 }
 
 view MenuBar() {
+  today = if game.progress.is_memorial_held { events.memorial_day } else { events.today }
+
   <header>
     <h1><Icon name={icons.wrench}/>"The Plumber's Unsent Drafts"</h1>
     <p class="explained">
       "{game.progress.explained_count()} of {insights.turning_points.size} changes of mind explained"
     </p>
-    <p class="today">"{dates.long(events.today)}, {events.year}"</p>
+    <p class="today">"{dates.long(today)}, {today.year}"</p>
   </header>
 }
 
@@ -49,6 +56,7 @@ view Program(app: App) {
     :invoices => <InvoiceBook/>
     :mail => <Mail/>
     :street => <Street/>
+    :memorial => <Memorial/>
     :note => <Note/>
   }
 }

@@ -10,7 +10,12 @@ import ./town { Town }
 // A letter's text isn't saved, so a save that's been tampered with can't put words in her mouth.
 pub data Posting is Json { to: Neighbor, moment: Int }
 
-pub type Progress { explained: List<Sitting> = [], sent: List<Posting> = [] }
+pub type Progress {
+  explained: List<Sitting> = [],
+  sent: List<Posting> = [],
+  pub readonly is_memorial_held: Bool = false,
+}
+
 pub Progress is Json
 
 pub fn Progress.new() -> Progress { Progress {} }
@@ -24,7 +29,9 @@ pub fn Progress.town(self) -> Town {
   town
 }
 
-pub fn Progress.can_send(self, to: Neighbor) -> Bool { @town().letter_to(to) is none }
+pub fn Progress.can_send(self, to: Neighbor) -> Bool {
+  not @is_memorial_held and @town().letter_to(to) is none
+}
 
 // Returns false if it's too late, as when another tab has written to the same neighbor.
 pub fn Progress.send(edit self, letter: Letter) -> Bool {
@@ -38,6 +45,13 @@ pub fn Progress.send(edit self, letter: Letter) -> Bool {
   if not @can_send(letter.to) { return false }
   @sent.push(Posting { to: letter.to, moment: letter.moment })
   true
+}
+
+pub fn Progress.hold_memorial(edit self) { @is_memorial_held = true }
+
+pub fn Progress.take_back_letters(edit self) {
+  @sent.clear()
+  @is_memorial_held = false
 }
 
 pub type Verdict = right | too_late | too_early | unrelated

@@ -6,6 +6,7 @@ pub table App | title: Str {
   invoices    | "Invoices"
   mail        | "Mail"
   street      | "Neighbors"
+  memorial    | "Memorial"
   note        | "Read Me"
 }
 
@@ -16,6 +17,9 @@ pub var open_apps: List<App> = [:drafts, :note]
 var offsets = Map<App, (F64, F64)>()
 
 pub fn offset_of(app: App) -> (F64, F64) { @offsets.get(app) else (0.0, 0.0) }
+
+// The memorial has the screen to itself, or else is out of sight.
+pub fn is_set_aside(app: App) -> Bool { (app == :memorial) != (@open_apps.last() == :memorial) }
 
 pub fn move(app: App, x: F64, y: F64) { @offsets[app] = (x, y) }
 

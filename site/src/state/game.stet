@@ -15,3 +15,7 @@ pub fn send(letter: Letter) -> Bool { @saved.change(it => it.send(letter)) }
 pub fn guess(sitting: Sitting, event: Event) -> Verdict {
   @saved.change(it => it.guess(sitting, event))
 }
+
+pub fn hold_memorial() { @saved.change(it => it.hold_memorial()) }
+
+pub fn take_back_letters() { @saved.change(it => it.take_back_letters()) }

@@ -221,3 +221,29 @@ pub fn Tribute.words(self) -> Text {
     :rao_away => "She is on call. She asked to be."
   }
 }
+
+pub fn afterward(guests: Int) -> Text {
+  match guests {
+    0 => """
+      You fold the chairs by yourself. All over town people are running baths and filling kettles,
+      and nothing leaks.
+      """
+    1 => """
+      Two of you fold the chairs. It doesn't take long. Somewhere in her drafts there were words
+      that would have brought the others.
+      """
+    2 | 3 => """
+      They stay to help with the chairs, and are careful with the ones that nobody sat in. Some of
+      it got through. Dot would have called it a partial blockage.
+      """
+    4 => """
+      Nobody wants to go home. Somebody puts a plate together, covers it with a napkin, and sets off
+      to take it to the one who didn't come.
+      """
+    else => """
+      They are still there at dark, passing the letters around and arguing about what she meant. It
+      comes to you that this is how they get finished. Overhead, the pipe ticks as it warms, and
+      holds.
+      """
+  }
+}

@@ -40,6 +40,7 @@ button:hover, .running { background: #06171a40; }
 .tile-invoices { background: #fde9e4; }
 .tile-mail { background: #bfe0ea; }
 .tile-street { background: #cfdcb0; }
+.tile-memorial { background: #dccdea; }
 .tile-note { background: #fcefb4; }
 
 @media (max-width: 899px) {

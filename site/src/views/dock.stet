@@ -24,6 +24,7 @@ fn icon_for(app: App) -> icons.Drawing {
     :invoices => icons.receipt_text
     :mail => icons.mail
     :street => icons.users
+    :memorial => icons.flower_2
     :note => icons.sticky_note
   }
 }

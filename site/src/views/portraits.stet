@@ -101,3 +101,13 @@ view Rao() {
     stroke-width="3"
   />
 }
+
+pub view Dot() {
+  <g class="bust">
+    <path d="M28 56 q-5 -14 3 -24 h38 q8 10 3 24Z" fill="#c9c5c0"/>
+    <Figure skin="#f0c4a0" clothes="#d9a441"/>
+    <path d="M30 36 q0 -19 20 -19 q20 0 20 19 l9 3 q-26 -3 -49 0Z" fill="#b23527"/>
+    <path d="M33 100 V72 h6 v13 h22 V72 h6 v28Z" fill="#35618f"/>
+    <path d="M45 59 q6 2 11 -2" fill="none"/>
+  </g>
+}

@@ -66,7 +66,10 @@ h2::before, h2::after {
   overflow: auto;
 }
 
+.aside { visibility: hidden; }
+
 .window-drafts { left: 0; width: 59%; }
+.window-memorial { right: 5%; width: 90%; }
 .window-note { top: 18px; right: 2.5%; width: 35%; height: auto; max-height: calc(100% - 18px); }
 
 /* A small screen has room for just the front window. */

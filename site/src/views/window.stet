@@ -20,6 +20,7 @@ pub view AppWindow(app: App, children: view()) {
     id="window-{app.name}"
     class="window window-{app.name}"
     class.front={desk.open_apps.last() == app}
+    class.aside={desk.is_set_aside(app)}
     aria-label="{app.title} window"
     tabindex="-1"
     style.z-index="{desk.open_apps.find(app) else 0}"

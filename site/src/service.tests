@@ -1,0 +1,81 @@
+import test_tabs { BrowserTab, css, open_tab }
+import ./player { send, text_of }
+import ./rules/helpers
+
+with test_tabs
+
+// Sits through the service, and returns each heading.
+fn attend(tab: BrowserTab) -> List<Text> {
+  var headings: List<Text> = [text_of(tab, ".caption h3")]
+  for _ in 0..5 {
+    tab.click("Next")
+    headings.push(text_of(tab, ".caption h3"))
+  }
+
+  headings
+}
+
+fn begin_early(tab: BrowserTab) {
+  tab.click("Open Memorial")
+  tab.click("Open the doors")
+  tab.click("Begin")
+}
+
+test "the kindest letters fill every chair" {
+  tab = open_tab("/")
+  for (to, words) in helpers.kindest_letters { send(tab, to, words) }
+  tab.click("Open Memorial")
+  expect text_of(tab, ".words").ends_with("sent 5 letters, and 5 people are coming.")
+  tab.click("Open the doors")
+  expect text_of(tab, ".words").starts_with("“Excuse the hat.")
+  expect tab.count(css(".guest")) == 5 and tab.count(css(".guest-june.speaking")) == 1
+  expect tab.count(css(".hat")) == 1 and text_of(tab, ".today") == "Saturday, October 18, 2003"
+  expect attend(tab).last() == "5 of the 5 came"
+}
+
+test "those who stay away leave an empty chair" {
+  tab = open_tab("/")
+  send(tab, :june, "Dayton")
+  send(tab, :walt, "cribbage")
+  tab.click("Open Memorial")
+  expect text_of(tab, ".words").ends_with("sent 2 letters, and 1 person is coming.")
+  begin_early(tab)
+  expect text_of(tab, ".words").contains("Too busy to come by.")
+  expect [".guest", ".guest-walt", ".speaking"].map(it => tab.count(css(it))) == [1, 1, 0]
+  expect attend(tab) == [
+    "June's chair is empty",
+    "Teo's chair is empty",
+    "Mrs. Pym's chair is empty",
+    "Walt Brandvold stands up",
+    "Dr. Rao's chair is empty",
+    "1 of the 5 came",
+  ]
+}
+
+test "letters can be sent until the memorial has really begun" {
+  tab = open_tab("/")
+  tab.click("Open Memorial")
+  tab.click("Open the doors")
+  tab.press("escape")
+  tab.click("Not yet")
+  expect tab.is_visible("Send this version…")
+  begin_early(tab)
+  tab.reload()
+  expect not tab.is_visible("Send this version…")
+}
+
+test "choosing again forgets the letters, and keeps what was worked out" {
+  tab = open_tab("/")
+  tab.click("May 26")
+  tab.click("Check the dates")
+  tab.click(css("#day-24 .guess button"))
+  send(tab, :june, "Dayton")
+  begin_early(tab)
+  _ = attend(tab)
+  tab.click("Choose again…")
+  tab.click("Take them back")
+  expect tab.is_visible("Send this version…") and tab.count(css(".no-mail")) == 1
+  expect text_of(tab, ".explained") == "1 of 19 changes of mind explained"
+  begin_early(tab)
+  expect text_of(tab, ".caption h3") == "June Albrecht stands up"
+}

@@ -1,0 +1,95 @@
+// The memorial, which goes round the five chairs one at a time.
+import widgets/dialog
+import ../rules/dates
+import ../rules/memorial
+import ../state/desk
+import ../state/game
+import ../state/winding
+import ../story/events
+import ../story/neighbors { Neighbor }
+import ../story/tributes
+import ./hall { Hall }
+
+live coming = Neighbor.all.filter(neighbor => game.town.is_coming(neighbor))
+
+pub view Memorial() {
+  if game.progress.is_memorial_held { <Service/> } else { <Invitation/> }
+}
+
+view Invitation() {
+  live sent = Neighbor.all.count(neighbor => game.town.letter_to(neighbor) is not none)
+
+  action begin() {
+    skip if running
+
+    detail = "You can't send any more letters afterward."
+    if @sent == Neighbor.all.size
+        or await dialog.confirm("Leave the rest unsent?", detail: detail, accept: "Begin") {
+      game.hold_memorial()
+    }
+  }
+
+  <Hall guests={[]} turn={none}/>
+  <div class="caption">
+    <p class="eyebrow">"{dates.long(events.memorial_day)} · Grange Hall"</p>
+    <h3>"In memory of Dorothy Havlik, plumber"</h3>
+    <p class="words">
+      "You have saved five chairs. So far you've sent {@sent.with_noun("letter", "letters")}, and {@coming.size.with_noun("person is", "people are")} coming."
+    </p>
+  </div>
+  <footer>
+    <button on.click={back_to_drafts()}>"Not yet"</button>
+    <button class="primary" on.click={begin()}>"Open the doors"</button>
+  </footer>
+}
+
+view Service() {
+  var step = 0
+  live turn: Neighbor? = Neighbor.all.get(@step)
+
+  <Hall guests={@coming} turn={@turn}/>
+  <div class="caption" aria-live="polite">
+    if @turn is some(neighbor) { <Turn neighbor={neighbor}/> } else { <Afterward/> }
+  </div>
+  <footer>
+    <button disabled={@step == 0} on.click={@step -= 1}>"Back"</button>
+    if @turn is none {
+      <button on.click={start_over()}>"Choose again…"</button>
+    } else {
+      <button class="primary" autofocus on.click={@step += 1}>"Next"</button>
+    }
+  </footer>
+}
+
+view Turn(neighbor: Neighbor) {
+  tribute = memorial.tribute_from(neighbor, game.town)
+
+  if tribute.is_present {
+    <h3>"{neighbor.full_name} stands up"</h3>
+    <p class="words">"“{tribute.words()}”"</p>
+  } else {
+    <h3>"{neighbor.short_name}'s chair is empty"</h3>
+    <p class="words"><i>{tribute.words()}</i></p>
+  }
+}
+
+view Afterward() {
+  <h3>"{@coming.size} of the 5 came"</h3>
+  <p class="words">{tributes.afterward(@coming.size)}</p>
+}
+
+fn back_to_drafts() {
+  desk.close(:memorial)
+  desk.open(:drafts)
+}
+
+action start_over() {
+  skip if running
+
+  detail = "The neighbors will forget them. You'll keep what you've worked out."
+  if await dialog.confirm("Take back every letter?", detail: detail, accept: "Take them back") {
+    game.take_back_letters()
+    winding.choose(:june)
+    back_to_drafts()
+  }
+}
