@@ -1,4 +1,4 @@
-import test_tabs { BrowserTab, css, open_tab }
+import test_tabs { BrowserTab, css, open_tab, wait }
 import ./player { send, text_of }
 import ./rules/helpers
 
@@ -78,4 +78,18 @@ test "choosing again forgets the letters, and keeps what was worked out" {
   expect text_of(tab, ".explained") == "1 of 19 changes of mind explained"
   begin_early(tab)
   expect text_of(tab, ".caption h3") == "June Albrecht stands up"
+}
+
+test "her letter to the player turns up after the memorial, and goes on choosing again" {
+  tab = open_tab("/")
+  expect not tab.is_visible("kiddo.txt")
+  begin_early(tab)
+  _ = attend(tab)
+  tab.click("There's one more file")
+  wait(1m)
+  expect tab.is_visible("kiddo.txt") and text_of(tab, ".paper").ends_with("Love, Do")
+  expect text_of(tab, ".stamp") == "Wednesday, October 8 · 5:26 am"
+  tab.click("Choose again…")
+  tab.click("Take them back")
+  expect not tab.is_visible("kiddo.txt") and text_of(tab, ".paper").starts_with("June,")
 }

@@ -25,6 +25,8 @@ pub fn move(app: App, x: F64, y: F64) { @offsets[app] = (x, y) }
 
 pub fn close(app: App) { @open_apps.retain(other => other != app) }
 
+pub fn close_all() { @open_apps.clear() }
+
 pub fn raise(app: App) {
   if @open_apps.last() == app { return }
   close(app)
@@ -34,6 +36,11 @@ pub fn raise(app: App) {
 pub fn open(app: App) {
   raise(app)
   Window.focus("window-{app.name}")
+}
+
+pub fn leave_memorial() {
+  close(:memorial)
+  open(:drafts)
 }
 
 // A window that was dragged aside could be left out of reach on a smaller screen.

@@ -3,16 +3,22 @@ import ../rules/drafts
 import ../story/neighbors { DraftFile }
 import ../story/sittings { Sitting }
 import ./desk
+import ./game
 
 const key_time = 34ms
 const backspace_time = 16ms
 const pause_between_edits = 700ms
 const pause_between_sittings = 2s
 
-pub var file = DraftFile.june
+var chosen_file = DraftFile.june
 pub var is_playing = false
 var moments = Map<DraftFile, Int>()
 
+// The player's own letter turns up only after the memorial.
+pub live files =
+  DraftFile.all.filter(it => it.recipient is not none or game.progress.is_memorial_held)
+
+pub live file = if @files.has(@chosen_file) { @chosen_file } else { DraftFile.june }
 pub live draft = drafts.of(@file)
 
 // A draft opens as she left it.
@@ -23,7 +29,7 @@ pub fn stop() { @is_playing = false }
 
 pub fn choose(chosen: DraftFile) {
   stop()
-  @file = chosen
+  @chosen_file = chosen
 }
 
 pub fn wind_to(target: Int) {

@@ -5,20 +5,17 @@ import ../rules/dates
 import ../rules/ink
 import ../state/game
 import ../state/winding
-import ../story/neighbors { Neighbor }
 import ./paper { Paper }
 import ./question { Question }
-import ./sending { Sending }
+import ./sending { ChooseAgain, Sending }
 import ./timeline { Timeline, Transport }
 
 pub view Editor() {
-  live files = Neighbor.all.map(neighbor => neighbor.file())
-
   <tabs.Tabs
     id="files"
     class="files"
     aria-label="Files"
-    items={@files}
+    items={winding.files}
     selected={winding.file}
     on.select={winding.choose(value)}
   >
@@ -36,7 +33,7 @@ pub view Editor() {
       <Timeline/>
       <div class="buttons">
         <Transport/>
-        if winding.file.recipient is some(to) { <Sending to={to}/> }
+        if winding.file.recipient is some(to) { <Sending to={to}/> } else { <ChooseAgain/> }
       </div>
     </footer>
   </tabs.Panel>

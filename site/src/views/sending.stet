@@ -61,3 +61,18 @@ view Preview(letter: Letter, on.send, on.close) {
     </footer>
   </dialog.Dialog>
 }
+
+pub view ChooseAgain() {
+  <button on.click={start_over()}>"Choose again…"</button>
+}
+
+action start_over() {
+  skip if running
+
+  detail = "The neighbors will forget them. You'll keep what you've worked out."
+  if await dialog.confirm("Take back every letter?", detail: detail, accept: "Take them back") {
+    winding.choose(:june)
+    game.take_back_letters()
+    desk.leave_memorial()
+  }
+}

@@ -9,6 +9,7 @@ import ../story/events
 import ../story/neighbors { Neighbor }
 import ../story/tributes
 import ./hall { Hall }
+import ./sending { ChooseAgain }
 
 live coming = Neighbor.all.filter(neighbor => game.town.is_coming(neighbor))
 
@@ -38,7 +39,7 @@ view Invitation() {
     </p>
   </div>
   <footer>
-    <button on.click={back_to_drafts()}>"Not yet"</button>
+    <button on.click={desk.leave_memorial()}>"Not yet"</button>
     <button class="primary" on.click={begin()}>"Open the doors"</button>
   </footer>
 }
@@ -54,7 +55,8 @@ view Service() {
   <footer>
     <button disabled={@step == 0} on.click={@step -= 1}>"Back"</button>
     if @turn is none {
-      <button on.click={start_over()}>"Choose again…"</button>
+      <ChooseAgain/>
+      <button class="primary" autofocus on.click={read_last_file()}>"There's one more file"</button>
     } else {
       <button class="primary" autofocus on.click={@step += 1}>"Next"</button>
     }
@@ -78,18 +80,7 @@ view Afterward() {
   <p class="words">{tributes.afterward(@coming.size)}</p>
 }
 
-fn back_to_drafts() {
-  desk.close(:memorial)
-  desk.open(:drafts)
-}
-
-action start_over() {
-  skip if running
-
-  detail = "The neighbors will forget them. You'll keep what you've worked out."
-  if await dialog.confirm("Take back every letter?", detail: detail, accept: "Take them back") {
-    game.take_back_letters()
-    winding.choose(:june)
-    back_to_drafts()
-  }
+fn read_last_file() {
+  desk.close_all()
+  winding.watch(:kiddo)
 }
