@@ -1,4 +1,5 @@
 import test_tabs { css, open_tab }
+import ./player { send, text_of }
 
 with test_tabs
 
@@ -26,4 +27,33 @@ test "a window follows its title bar until it's let go, and stays in reach" {
 
   tab.resize(1280, 700)
   expect tab.bounding_box(title) == before
+}
+
+test "the valve stays under the pointer that drags it" {
+  tab = open_tab("/")
+  tab.resize(1280, 720)
+  pipe = tab.bounding_box(css(".pipe"))
+  tab.point_at(css(".pipe"), pipe.width - 1.0, 24.0)
+  tab.pointer_down()
+  tab.point_at(css(".pipe"), pipe.width / 10.0, 24.0)
+  tab.pointer_up()
+  nut = tab.bounding_box(css(".nut"))
+  expect (nut.x + nut.width / 2.0 - pipe.x - pipe.width / 10.0).abs() < 2.0
+  expect text_of(tab, ".stamp") == "Friday, February 14 · 11:52 pm"
+}
+
+test "every window fits a phone" {
+  tab = open_tab("/")
+  tab.resize(360, 720)
+  send(tab, :walt, "owed the Grange")
+  for app in App.all {
+    tab.click("Open {app.title}")
+    expect not tab.overflows_horizontally(css("html"))
+    expect not tab.overflows_horizontally(css(".front .contents"))
+  }
+}
+
+test "no run of random steps breaks the page" {
+  set_time_limit(120s)
+  simulate(only: [], () => open_tab("/").run_random_steps(60))
 }

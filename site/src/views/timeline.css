@@ -28,9 +28,9 @@ input:focus-visible + svg .outline { stroke: var(--water); stroke-width: 13; }
 .erasing { fill: #a92a1e; }
 .unwritten { fill: var(--chrome); opacity: 0.68; }
 
-.outline { fill: none; stroke: var(--ink); stroke-width: 9; }
+.outline { fill: var(--chrome); stroke: var(--ink); stroke-width: 9; }
 .rim { fill: none; stroke: #de4431; stroke-width: 5.5; }
-.valve path { stroke: #8d2015; stroke-width: 4; }
+.valve path { stroke: #b92f20; stroke-width: 4; }
 
 .sittings { display: flex; }
 
@@ -56,3 +56,8 @@ input:focus-visible + svg .outline { stroke: var(--water); stroke-width: 13; }
 
 .transport { display: flex; gap: 5px; }
 .play { width: 5.6rem; }
+
+/* A short sitting has no room for its date on a phone, so there they share the width evenly. */
+@media (max-width: 599px) {
+  .sittings button { flex: 1 1 0; padding: 8px 0; white-space: nowrap; }
+}
