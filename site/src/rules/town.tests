@@ -75,3 +75,8 @@ test "each reaction comes once, to all who know enough, in any order of sending"
     expect backward.reactions_of(reader).sorted_by(it => Int(it)) == due
   }
 }
+
+test "an accusation goes straight to Walt's store, even if he has a letter to compare" {
+  shown = showings(town_after([(:walt, "cribbage"), (:pym, "run dry")]))
+  expect shown.has(:pym_confronts_walt) and not shown.has(:pym_sits_with_walt)
+}

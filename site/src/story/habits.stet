@@ -6,13 +6,8 @@ import ./neighbors { Neighbor }
 // the secrets. `on_reading` sends them straight over with any letter that has that passage.
 pub type Occasion = comparing(secrets: List<Admission>) | on_reading(Admission)
 
+// The first row that fits is used, so urgent news doesn't wait for the next committee meeting.
 pub table Habit        | from: Neighbor | to: Neighbor | occasion: Occasion {
-  june_walks_with_rao  | :june          | :rao         | :comparing([])
-  rao_walks_with_june  | :rao           | :june        | :comparing([])
-  june_serves_teo      | :june          | :teo         | :comparing([:loved, :boat])
-  teo_eats_at_junes    | :teo           | :june        | :comparing([])
-  walt_sits_with_pym   | :walt          | :pym         | :comparing([:took_money, :paid_debt])
-  pym_sits_with_walt   | :pym           | :walt        | :comparing([:listened])
   teo_clears_his_name  | :teo           | :pym         | :on_reading(:her_joint)
   pym_makes_amends     | :pym           | :teo         | :on_reading(:her_joint)
   pym_rubs_it_in       | :pym           | :teo         | :on_reading(:boy_to_blame)
@@ -21,6 +16,12 @@ pub table Habit        | from: Neighbor | to: Neighbor | occasion: Occasion {
   teo_confronts_walt   | :teo           | :walt        | :on_reading(:oil_dry)
   pym_confronts_walt   | :pym           | :walt        | :on_reading(:oil_dry)
   pym_tells_the_diner  | :pym           | :june        | :on_reading(:bought_piano)
+  june_walks_with_rao  | :june          | :rao         | :comparing([])
+  rao_walks_with_june  | :rao           | :june        | :comparing([])
+  june_serves_teo      | :june          | :teo         | :comparing([:loved, :boat])
+  teo_eats_at_junes    | :teo           | :june        | :comparing([])
+  walt_sits_with_pym   | :walt          | :pym         | :comparing([:took_money, :paid_debt])
+  pym_sits_with_walt   | :pym           | :walt        | :comparing([:listened])
 }
 
 // How it happened, as told by the one who was shown the letter.
