@@ -8,6 +8,7 @@ test "at every moment of every draft, the runs spell its text and mark its admis
       kept = runs(draft.history.version_at(moment)).filter(run => run.ink != :erased)
       text = draft.text_at(moment)
       expect kept.map(run => run.text).join("") == text
+      expect printed_runs(text).map(run => run.text).join("") == text
       marked = kept.filter(run => run.is_admission).map(run => run.text).join("")
       expect marked == letters.admissions_in(text).map(it => it.words).join("")
     }
