@@ -10,6 +10,7 @@ test "the right invoice explains a change of mind, and that's remembered" {
   tab.click("Read invoice 4109")
   tab.click(css(".window-invoices .guess button"))
   expect text_of(tab, ".insight .eyebrow") == "Mar 25 · Ferry Diner: Kitchen faucet"
+  expect text_of(tab, ".insight").contains("lost her nerve")
   expect tab.count(css(".guess")) == 0
   tab.reload()
   expect text_of(tab, ".explained") == "1 of 19 changes of mind explained"

@@ -50,6 +50,8 @@ test "an invoice is found by its remarks, and adds up" {
   expect text_of(tab, "tbody td") == "Jan 15 | Grange Hall: New line over the stage | $450.50"
   tab.click("Invoice 4102, Grange Hall")
   expect tab.texts(css(".invoice dd"))[..2] == ["4102", "Wednesday, January 15, 2003"]
+  expect text_of(tab, ".remarks").contains("I did 9 to 14")
+    and text_of(tab, ".rubber-stamp") == "Paid"
   expect text_of(tab, ".sums dd") == "$266.00 | $184.50 | $450.50"
 }
 

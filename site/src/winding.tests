@@ -66,3 +66,15 @@ test "playing gives way to the player" {
   wait(5s)
   expect text_of(tab, ".paper") == stopped and tab.is_visible("Play")
 }
+
+test "the pipe draws each edit where it happened, and at its length" {
+  tab = open_tab("/")
+
+  // Of the 942 keys in June's draft, the first erasure is the 114 that follow the first 185.
+  keys = ["x", "width"].map(name => {
+    percent = tab.attribute(css("rect.erasing:nth-of-type(7)"), name) else panic("not drawn")
+    ((percent.replace("%", "").to_float() else panic("not a number")) * 9.42).round()
+  })
+
+  expect keys == [185.0, 114.0]
+}
