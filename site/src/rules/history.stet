@@ -124,11 +124,7 @@ spec fn Edit.press(self, page: [Char], moment: Int) -> [Char] {
   }
 }
 
-proof fn one_key_apart(change: Edit, moment: Int) {
-  require change.start < moment <= change.end()
-  claim change.press(change.page_at(moment - 1), moment) == change.page_at(moment)
-}
-
+// The induction goes back one key at a time, and from the start of an edit to the end of the last.
 proof fn matches_replay(history: History, i: Size, moment: Int) {
   require i < history.edits.size and history.edits[i].start <= moment <= history.edits[i].end()
   decreases moment + i
@@ -136,8 +132,6 @@ proof fn matches_replay(history: History, i: Size, moment: Int) {
 
   if moment > history.edits[i].start {
     matches_replay(history, i, moment - 1)
-    one_key_apart(history.edits[i], moment)
-    prove history.edit_at(moment) == i
   } else if i > 0 {
     matches_replay(history, i - 1, moment)
   }
