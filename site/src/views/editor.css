@@ -1,4 +1,4 @@
-.files { flex: none; gap: 2px; margin: 0; padding: 6px 10px 0; border: 0; box-shadow: inset 0 -1px var(--rule); overflow-x: auto; }
+.files { flex: none; flex-wrap: wrap; gap: 2px; margin: 0; padding: 6px 10px 0; border: 0; box-shadow: inset 0 -1px var(--rule); }
 
 .files :global([role="tab"]) {
   gap: 4px;
