@@ -30,7 +30,13 @@ h1 {
   letter-spacing: 0;
 }
 
-main { position: relative; grid-area: desk; max-width: 1500px; max-height: 860px; margin: 14px 18px 18px 2px; }
+main {
+  position: relative;
+  grid-area: desk;
+  max-width: 1500px;
+  max-height: 860px;
+  margin: 14px 18px 18px 2px;
+}
 
 @media (max-width: 899px) {
   .computer { grid-template: "bar" auto "desk" minmax(0, 1fr) "dock" auto / minmax(0, 1fr); }

@@ -1,6 +1,14 @@
 .bar { display: flex; flex-wrap: wrap; gap: 8px; padding: 10px 14px; }
 
-.book { flex: 1 1 0; min-height: 0; margin: 0 14px 14px; overflow: auto; border: 1px solid var(--rule); background: var(--paper); }
+.book {
+  flex: 1 1 0;
+  min-height: 0;
+  margin: 0 14px 14px;
+  overflow: auto;
+  border: 1px solid var(--rule);
+  background: var(--paper);
+}
+
 .link { text-align: left; white-space: normal; }
 
 .invoice {
@@ -17,7 +25,14 @@ header { padding-bottom: 10px; border-bottom: 3px double var(--ink); text-align:
 h3 { font: 700 1.3rem/1.3 var(--font-serif); }
 header p { font: italic 0.9rem var(--font-serif); }
 
-dl { display: grid; grid-template-columns: auto 1fr; align-items: baseline; gap: 2px 14px; margin: 0; }
+dl {
+  display: grid;
+  grid-template-columns: auto 1fr;
+  align-items: baseline;
+  gap: 2px 14px;
+  margin: 0;
+}
+
 dt { color: var(--faint); font-size: 0.72rem; font-weight: 700; text-transform: uppercase; }
 dd, .remarks { margin: 0; color: #27357e; font: 0.9rem/1.5 var(--font-typed); }
 

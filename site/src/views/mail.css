@@ -1,7 +1,24 @@
-.no-mail { display: grid; justify-items: center; gap: 12px; max-width: 18rem; margin: auto; color: var(--faint); text-align: center; }
+.no-mail {
+  display: grid;
+  justify-items: center;
+  gap: 12px;
+  max-width: 18rem;
+  margin: auto;
+  color: var(--faint);
+  text-align: center;
+}
+
 .no-mail :global(svg) { width: 56px; height: 56px; }
 
-.news { display: flex; flex-wrap: wrap; align-items: center; gap: 8px; padding: 8px 14px 10px; border-bottom: 1px solid var(--rule); }
+.news {
+  display: flex;
+  flex-wrap: wrap;
+  align-items: center;
+  gap: 8px;
+  padding: 8px 14px 10px;
+  border-bottom: 1px solid var(--rule);
+}
+
 .thread { flex: 1 1 0; overflow: auto; }
 
 .message {
@@ -21,7 +38,13 @@
 header { display: flex; align-items: center; gap: 12px; }
 h3 { font: 700 1.15rem/1.3 var(--font-serif); }
 
-blockquote { margin-top: 4px; padding: 0 0 0 10px; border-left: 3px solid var(--rule); color: var(--ink); font: 0.85rem/1.5 var(--font-typed); }
+blockquote {
+  margin-top: 4px;
+  padding: 0 0 0 10px;
+  border-left: 3px solid var(--rule);
+  color: var(--ink);
+  font: 0.85rem/1.5 var(--font-typed);
+}
 
 details { --paper-size: 0.8rem; }
 summary { color: var(--faint); font-size: 0.8rem; }

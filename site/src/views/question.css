@@ -1,6 +1,18 @@
-aside { margin: 0 16px 10px; padding: 8px 12px; border-radius: 6px; font: 1rem/1.3 var(--font-serif); }
+aside {
+  margin: 0 16px 10px;
+  padding: 8px 12px;
+  border-radius: 6px;
+  font: 1rem/1.3 var(--font-serif);
+}
 
-.question { display: flex; align-items: center; justify-content: space-between; gap: 12px; border: 1.5px dashed var(--copper); }
+.question {
+  display: flex;
+  align-items: center;
+  justify-content: space-between;
+  gap: 12px;
+  border: 1.5px dashed var(--copper);
+}
+
 .question button { flex: none; font: 700 0.85rem var(--font-sans); }
 
 .insight { border: 1.5px solid #a9c6a6; background: #e9f3e2; animation: settle 0.4s; }

@@ -13,7 +13,15 @@
 h3 { color: var(--copper); font: 700 1.35rem/1.2 var(--font-serif); }
 .words { max-width: 50rem; font: 1.22rem/1.4 var(--font-serif); }
 
-footer { display: flex; flex-wrap: wrap; justify-content: center; gap: 10px; padding: 8px 12px 18px; background: var(--paper); }
+footer {
+  display: flex;
+  flex-wrap: wrap;
+  justify-content: center;
+  gap: 10px;
+  padding: 8px 12px 18px;
+  background: var(--paper);
+}
+
 footer button { min-width: 6rem; }
 
 @media (max-width: 899px) {

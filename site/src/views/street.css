@@ -1,11 +1,24 @@
-figure { margin: 0; padding: 8px 14px 10px; border-bottom: 2px solid var(--ink); background: #1d484e; color: #fff8ea; }
+figure {
+  margin: 0;
+  padding: 8px 14px 10px;
+  border-bottom: 2px solid var(--ink);
+  background: #1d484e;
+  color: #fff8ea;
+}
+
 figure > svg { width: 100%; max-height: 300px; }
 figcaption { color: inherit; font-size: 0.78rem; text-align: center; }
 text { fill: currentColor; font-size: 14px; font-weight: 700; text-anchor: middle; }
 
 .casing { stroke: #c9793f; stroke-width: 14; }
 .bore { stroke: #4d2a15; stroke-width: 7; }
-.water { stroke: #6cc4ff; stroke-width: 7; stroke-dasharray: 13 3; animation: flow 0.9s linear infinite; }
+
+.water {
+  stroke: #6cc4ff;
+  stroke-width: 7;
+  stroke-dasharray: 13 3;
+  animation: flow 0.9s linear infinite;
+}
 
 @keyframes flow { to { stroke-dashoffset: -16; } }
 
@@ -13,11 +26,28 @@ text { fill: currentColor; font-size: 14px; font-weight: 700; text-anchor: middl
 .lit { fill: #f6cf7a; }
 
 ul { flex: 1; margin: 0; padding: 0 16px; background: var(--paper); list-style: none; }
-li { display: flex; align-items: center; justify-content: space-between; gap: 12px; margin: 0; padding: 7px 0; }
+
+li {
+  display: flex;
+  align-items: center;
+  justify-content: space-between;
+  gap: 12px;
+  margin: 0;
+  padding: 7px 0;
+}
+
 li + li { border-top: 1px solid var(--chrome-dark); }
 li p { font: 1rem/1.3 var(--font-serif); }
 li .has-read { color: var(--faint); font: 0.8rem/1.5 var(--font-sans); }
 
-.answer { display: grid; flex: 0 0 5rem; justify-items: center; color: var(--rust); font-size: 0.75rem; font-weight: 700; }
+.answer {
+  display: grid;
+  flex: 0 0 5rem;
+  justify-items: center;
+  color: var(--rust);
+  font-size: 0.75rem;
+  font-weight: 700;
+}
+
 .answer svg { width: 52px; fill: var(--ink); }
 .yes { color: var(--moss); }

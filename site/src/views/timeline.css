@@ -50,9 +50,21 @@ input:focus-visible + svg .outline { stroke: var(--water); stroke-width: 13; }
 }
 
 .sittings button:hover { text-decoration: underline; }
-.sittings [aria-pressed="true"] { background: var(--chrome-dark); color: var(--ink); font-weight: 700; }
 
-.unexplained::after { content: ""; flex: none; width: 7px; height: 7px; border-radius: 50%; background: var(--copper); }
+.sittings [aria-pressed="true"] {
+  background: var(--chrome-dark);
+  color: var(--ink);
+  font-weight: 700;
+}
+
+.unexplained::after {
+  content: "";
+  flex: none;
+  width: 7px;
+  height: 7px;
+  border-radius: 50%;
+  background: var(--copper);
+}
 
 .transport { display: flex; gap: 5px; }
 .play { width: 5.6rem; }

@@ -74,7 +74,15 @@ h2::before, h2::after {
 
 /* A small screen has room for just the front window. */
 @media (max-width: 899px) {
-  .window { inset: 0; width: auto; height: auto; max-height: none; translate: none !important; box-shadow: none; }
+  .window {
+    inset: 0;
+    width: auto;
+    height: auto;
+    max-height: none;
+    translate: none !important;
+    box-shadow: none;
+  }
+
   .window:not(.front) { display: none; }
   h2 { cursor: default; }
 }
