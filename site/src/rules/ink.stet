@@ -29,7 +29,7 @@ pub fn printed_runs(text: Str) -> List<Run> { split(text.char_list(), admission_
 fn admission_marks(text: Str) -> List<Bool> {
   var marks = List.filled(text.char_count(), false)
   for admission in letters.admissions_in(text) {
-    start = text.cut_text(admission.words).0.char_count()
+    start = letters.start_of(admission, text)
     for i in start..start + admission.words.char_count() { marks[i] = true }
   }
 

@@ -14,3 +14,9 @@ test "at every moment of every draft, the runs spell its text and mark its admis
     }
   }
 }
+
+test "a passage is marked where it stands as whole words" {
+  marked = printed_runs("Café. I have loved your hat. I have loved you.")
+  expect marked.map(run => (run.text, run.is_admission))
+    == [("Café. I have loved your hat. ", false), ("I have loved you", true), (".", false)]
+}

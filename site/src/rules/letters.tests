@@ -4,6 +4,8 @@ expect admissions_in("I have loved your pie for years") == [:pie]
 expect admissions_in("I have loved your for years") == []
 expect admissions_in("I have loved yo") == []
 expect admissions_in("The van is yours. You made a bad joint.") == [:van, :bad_joint]
+expect admissions_in(each("bathe boy is to blame", "The van is yoursIt")) == []
+expect admissions_in("I have loved your pie. I have loved you.") == [:pie, :loved]
 
 expect broken_ending("June,\n\nWhat I have been meaning to ") == "have been meaning to"
 expect broken_ending("June,\n\nAb") == "Ab"

@@ -3,7 +3,7 @@ import ../story/admissions { Admission }
 import ../story/habits { Habit }
 import ../story/neighbors { Neighbor }
 import ../story/reactions { Reaction, first_warmth }
-import ./letters { Letter }
+import ./letters { Letter, has_passage }
 
 // One person reading one letter. `shown` says who showed it to them, if it didn't come by mail.
 pub data Reading { reader: Neighbor, letter: Letter, shown: Habit?, reactions: List<Reaction> }
@@ -16,14 +16,14 @@ pub type Town { pub readonly readings: List<Reading> }
 
 pub spec fn has_seen(readings: [Reading], reader: Neighbor, admission: Admission) -> Bool {
   any reading in readings {
-    reading.reader == reader and reading.letter.text.contains(admission.words)
+    reading.reader == reader and has_passage(reading.letter.text, admission)
   }
 }
 
 spec fn is_grounded(reading: Reading, earlier: [Reading]) -> Bool {
   every reaction in reading.reactions {
     reaction.reader == reading.reader and every admission in reaction.needs {
-      reading.letter.text.contains(admission.words) or has_seen(earlier, reading.reader, admission)
+      has_passage(reading.letter.text, admission) or has_seen(earlier, reading.reader, admission)
     }
   }
 }
@@ -42,7 +42,7 @@ pub fn Town.letter_to(self, neighbor: Neighbor) -> Letter? {
 }
 
 pub fn Town.knows(self, reader: Neighbor, admission: Admission) -> Bool {
-  claim if result { has_seen(@readings, reader, admission) }
+  claim result == has_seen(@readings, reader, admission)
 
   @readings.any(
     reading => reading.reader == reader and letters.says(reading.letter.text, admission)
