@@ -11,8 +11,19 @@ pub data Reading { reader: Neighbor, letter: Letter, shown: Habit?, reactions: L
 pub type Town { pub readonly readings: List<Reading> }
   // Nobody reacts to a passage unless its very words are in a letter that they had read by then.
   claim every i, reading in @readings { is_grounded(reading, @readings[..i]) }
-  // Nobody reads a letter unless it was sent to them, or shown by someone who had already read it.
+  // Nobody reads a letter unless it was sent to them, or shown by someone who had already read it
+  // and had occasion to.
   claim every i, reading in @readings { has_source(reading, @readings[..i]) }
+  // Nobody hands over a letter with their own secret in it.
+  claim every reading in @readings { not gives_away_a_secret(reading) }
+  // Each neighbor has one letter, and nobody reads it twice.
+  claim every j, later in @readings {
+    every earlier in @readings[..j] {
+      if earlier.letter.to == later.letter.to {
+        earlier.letter == later.letter and earlier.reader != later.reader
+      }
+    }
+  }
 
 pub spec fn has_seen(readings: [Reading], reader: Neighbor, admission: Admission) -> Bool {
   any reading in readings {
@@ -30,8 +41,46 @@ spec fn is_grounded(reading: Reading, earlier: [Reading]) -> Bool {
 
 spec fn has_source(reading: Reading, earlier: [Reading]) -> Bool {
   habit = reading.shown else return reading.letter.to == reading.reader
-  habit.to == reading.reader and any other in earlier {
-    other.reader == habit.from and other.letter == reading.letter
+  habit.to == reading.reader
+    and is_occasion(habit, reading.letter, earlier)
+    and any other in earlier {
+      other.reader == habit.from and other.letter == reading.letter
+    }
+}
+
+spec fn is_occasion(habit: Habit, letter: Letter, readings: [Reading]) -> Bool {
+  match habit.occasion {
+    :on_reading(admission) => has_passage(letter.text, admission)
+    :comparing(secrets) => {
+      letter.to == habit.from
+        and (any reading in readings { reading.letter.to == habit.to })
+        and every secret in secrets { not has_passage(letter.text, secret) }
+    }
+  }
+}
+
+// Whether this reader has shown the letter to everyone that they have occasion to.
+spec fn is_passed_on(reading: Reading, readings: [Reading]) -> Bool {
+  every habit: Habit {
+    if habit.from == reading.reader and is_occasion(habit, reading.letter, readings) {
+      any other in readings {
+        other.reader == habit.to and other.letter.to == reading.letter.to
+      }
+    }
+  }
+}
+
+// What each of them couldn't bear to have another see. This takes nothing from the habits' lists of
+// secrets, so a slip there, or a new habit, can't change it. Only an accusation would outweigh
+// Mrs. Pym's secret, and no version of her letter has both.
+spec fn gives_away_a_secret(reading: Reading) -> Bool {
+  habit = reading.shown else return false
+  text = reading.letter.text
+  match (habit.from, reading.reader) {
+    (:june, :teo) => has_passage(text, :loved) or has_passage(text, :boat)
+    (:walt, :pym) => has_passage(text, :took_money) or has_passage(text, :paid_debt)
+    (:pym, :walt) => has_passage(text, :listened) and not has_passage(text, :oil_dry)
+    else => false
   }
 }
 
@@ -68,6 +117,11 @@ pub fn Town.deliver(edit self, letter: Letter) {
     identical(self, old self)
   }
 
+  // The talk doesn't stop early.
+  claim if old @letter_to(letter.to) is none {
+    every reading in @readings { is_passed_on(reading, @readings) }
+  }
+
   // What has been read can't be unread.
   claim @readings[..old @readings.size] == old @readings
 
@@ -78,6 +132,15 @@ pub fn Town.deliver(edit self, letter: Letter) {
 
 fn Town.next_showing(self) -> Reading? {
   claim if result is some(next) { is_grounded(next, @readings) and has_source(next, @readings) }
+  claim if result is some(next) {
+    every other in @readings {
+      other.reader != next.reader or other.letter.to != next.letter.to
+    }
+  }
+
+  claim if result is none {
+    every reading in @readings { is_passed_on(reading, @readings) }
+  }
 
   for reading in @readings {
     for habit in Habit.all {
