@@ -23,6 +23,8 @@ pub fn Letter.date(self) -> Date { drafts.of(@to.file()).sitting_at(@moment).dat
 
 // This defines "a passage that's in a text": its words are there, and aren't part of longer ones.
 pub spec fn has_passage(text: Str, admission: Admission) -> Bool {
+  opaque
+
   any start in 0..=text.size { stands_at(text, admission.words, start) }
 }
 

@@ -10,6 +10,15 @@ pub fn tribute_from(neighbor: Neighbor, town: Town) -> Tribute {
   // Nobody speaks of a passage that they haven't read.
   claim every admission in result.needs { has_seen(town.readings, neighbor, admission) }
 
+  // Nor do they pass over a fuller tribute, if they've read all that it needs.
+  claim every fuller: Tribute {
+    if Int(fuller) < Int(result)
+        and fuller.from == neighbor
+        and fuller.is_present == result.is_present {
+      any admission in fuller.needs { not has_seen(town.readings, neighbor, admission) }
+    }
+  }
+
   is_coming = town.is_coming(neighbor)
   fitting = Tribute.all.first_where(tribute => {
     tribute.from == neighbor
@@ -17,5 +26,7 @@ pub fn tribute_from(neighbor: Neighbor, town: Town) -> Tribute {
       and tribute.needs.all(admission => town.knows(neighbor, admission))
   })
 
+  prove every tribute: Tribute { Tribute.all[Int(tribute)] == tribute }
+  prove every i, tribute in Tribute.all { Int(tribute) == i }
   fitting else panic("everyone has a tribute that needs nothing")
 }

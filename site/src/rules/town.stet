@@ -11,6 +11,8 @@ pub data Reading { reader: Neighbor, letter: Letter, shown: Habit?, reactions: L
 pub type Town { pub readonly readings: List<Reading> }
   // Nobody reacts to a passage unless its very words are in a letter that they had read by then.
   claim every i, reading in @readings { is_grounded(reading, @readings[..i]) }
+  // Each reaction does come, once, with the letter that brings the last passage that it needs.
+  claim every i, reading in @readings { is_answered(reading, @readings[..i]) }
   // Nobody reads a letter unless it was sent to them, or shown by someone who had already read it
   // and had occasion to.
   claim every i, reading in @readings { has_source(reading, @readings[..i]) }
@@ -37,6 +39,25 @@ spec fn is_grounded(reading: Reading, earlier: [Reading]) -> Bool {
       has_passage(reading.letter.text, admission) or has_seen(earlier, reading.reader, admission)
     }
   }
+}
+
+spec fn is_due(reaction: Reaction, readings: [Reading]) -> Bool {
+  every admission in reaction.needs { has_seen(readings, reaction.reader, admission) }
+}
+
+spec fn is_answered(reading: Reading, earlier: [Reading]) -> Bool {
+  every reaction: Reaction {
+    reading.reactions.count_of(reaction)
+      == if completes(reading, reaction, earlier) { 1 } else { 0 }
+  }
+}
+
+spec fn completes(reading: Reading, reaction: Reaction, earlier: [Reading]) -> Bool {
+  reaction.reader == reading.reader
+    and not is_due(reaction, earlier)
+    and every admission in reaction.needs {
+      has_passage(reading.letter.text, admission) or has_seen(earlier, reading.reader, admission)
+    }
 }
 
 spec fn has_source(reading: Reading, earlier: [Reading]) -> Bool {
@@ -98,7 +119,10 @@ pub fn Town.knows(self, reader: Neighbor, admission: Admission) -> Bool {
   )
 }
 
+// These are all that can move someone to come, or to stay away.
 pub fn Town.reactions_of(self, reader: Neighbor) -> List<Reaction> {
+  claim every reaction in result { reaction.reader == reader and is_due(reaction, @readings) }
+
   @readings.filter(reading => reading.reader == reader).flat_map(reading => reading.reactions)
 }
 
@@ -132,6 +156,7 @@ pub fn Town.deliver(edit self, letter: Letter) {
 
 fn Town.next_showing(self) -> Reading? {
   claim if result is some(next) { is_grounded(next, @readings) and has_source(next, @readings) }
+  claim if result is some(next) { is_answered(next, @readings) }
   claim if result is some(next) {
     every other in @readings {
       other.reader != next.reader or other.letter.to != next.letter.to
@@ -168,7 +193,7 @@ fn Town.would_show(self, habit: Habit, letter: Letter) -> Bool {
 }
 
 fn Town.reading_of(self, letter: Letter, reader: Neighbor, shown: Habit?) -> Reading {
-  claim is_grounded(result, @readings)
+  claim is_grounded(result, @readings) and is_answered(result, @readings)
 
   reactions = Reaction.all.filter(reaction => @provokes(letter, reader, reaction))
   Reading { reader, letter, shown, reactions }
