@@ -57,3 +57,19 @@ pub fn towns_after_two_letters() -> List<Town> {
 
   towns
 }
+
+// Visits the town after each way of choosing what to send: to each neighbor nothing, or one letter
+// for each set of admissions that their draft ever had.
+pub fn for_every_town(visit: fn(Town)) {
+  visit_towns(Town(), Neighbor.all.map(to => distinct_letters(to)), visit)
+}
+
+fn visit_towns(town: Town, choices: [List<Letter>], visit: fn(Town)) {
+  versions = choices.first() else return visit(town)
+  visit_towns(town, choices[1..], visit)
+  for letter in versions {
+    var next = copy town
+    next.deliver(letter)
+    visit_towns(next, choices[1..], visit)
+  }
+}

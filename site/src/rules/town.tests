@@ -80,3 +80,88 @@ test "an accusation goes straight to Walt's store, even if he has a letter to co
   shown = showings(town_after([(:walt, "cribbage"), (:pym, "run dry")]))
   expect shown.has(:pym_confronts_walt) and not shown.has(:pym_sits_with_walt)
 }
+
+// The rest of this file checks the town against a plain model of the story. Its habits are written
+// out afresh, so don't make them read the table in habits.stet.
+
+// `is_comparing` means that the letter is the shower's own, and that the other has had one too.
+fn model_shows(from: Neighbor, to: Neighbor, said: [Admission], is_comparing: Bool) -> Bool {
+  match (from, to) {
+    (:june, :rao) | (:rao, :june) | (:teo, :june) => is_comparing
+    (:june, :teo) => is_comparing and not said.has(:loved) and not said.has(:boat)
+    (:teo, :pym) => said.has(:her_joint)
+    (:teo, :walt) => said.has(:oil_dry)
+    (:pym, :june) => said.has(:bought_piano)
+    (:pym, :teo) => said.has(:her_joint) or said.has(:boy_to_blame) or said.has(:oil_dry)
+    (:pym, :walt) => said.has(:oil_dry) or (is_comparing and not said.has(:listened))
+    (:walt, :teo) => said.has(:go_tell)
+    (:walt, :pym) => is_comparing and not said.has(:took_money) and not said.has(:paid_debt)
+    else => false
+  }
+}
+
+data ModelLetter { to: Neighbor, said: List<Admission>, readers: List<Neighbor> }
+
+fn model_letter(letter: Letter, written_to: [Neighbor]) -> ModelLetter {
+  said = letters.admissions_in(letter.text)
+  var readers: List<Neighbor> = [letter.to], asked = 0
+  while readers.get(asked) is some(from) {
+    asked += 1
+    for to in Neighbor.all {
+      is_comparing = from == letter.to and written_to.has(to)
+      if not readers.has(to) and model_shows(from, to, said, is_comparing) { readers.push(to) }
+    }
+  }
+
+  ModelLetter { to: letter.to, said, readers }
+}
+
+fn expect_as_modeled(town: Town, sent: [Letter]) {
+  written_to = sent.map(letter => letter.to)
+  model = sent.map(letter => model_letter(letter, written_to))
+  for reader in Neighbor.all {
+    seen = model.filter(letter => letter.readers.has(reader))
+    readings = town.readings.filter(it => it.reader == reader)
+    expect readings.map(it => it.letter.to).sorted_by(it => Int(it)) == seen.map(it => it.to)
+
+    known = seen.flat_map(letter => letter.said)
+    due = Reaction.all.filter(it => it.reader == reader and it.needs.all(need => known.has(need)))
+    expect town.reactions_of(reader).sorted_by(it => Int(it)) == due
+    expect town.is_coming(reader) == (first_warmth(reader) + due.sum(it => it.warmth) > 0)
+  }
+}
+
+fn expect_secrets_kept(town: Town) {
+  expect not town.knows(:walt, :listened)
+  for outsider in [Neighbor.teo, :pym, :walt] {
+    expect not town.knows(outsider, :loved) and not town.knows(outsider, :boat)
+  }
+
+  // The oil money gets out only if Dot tells Walt to own up.
+  if town.knows(:pym, :took_money) or town.knows(:pym, :paid_debt) {
+    expect town.knows(:walt, :go_tell)
+  }
+}
+
+test "every choice of letters ends as the model says, and no secret gets out at second hand" {
+  set_time_limit(120s)
+  var towns = 0, attendances = [0; 5]
+  helpers.for_every_town(town => {
+    expect_as_modeled(town, Neighbor.all.filter_map(to => town.letter_to(to)))
+    expect_secrets_kept(town)
+    towns += 1
+    for guest in coming(town) { attendances[Int(guest)] += 1 }
+  })
+
+  // The attendances were recorded from a run, so that a change to anyone's warmth gets noticed.
+  expect towns == 10 * 9 * 8 * 13 * 7
+  expect attendances == [51805, 21574, 25270, 27790, 21528]
+}
+
+test "any versions, sent in any order, end as the model says" (picks: List<(Neighbor, u16)>) {
+  sent = picks.map(((to, pick)) => helpers.any_letter(to, pick))
+  var town = Town()
+  for letter in sent { town.deliver(letter) }
+  expect_as_modeled(town, Neighbor.all.filter_map(to => sent.first_where(it => it.to == to)))
+  expect_secrets_kept(town)
+}
