@@ -40,7 +40,7 @@ test "those who stay away leave an empty chair" {
   tab.click("Open Memorial")
   expect text_of(tab, ".words").ends_with("sent 2 letters, and 1 person is coming.")
   begin_early(tab)
-  expect text_of(tab, ".words").contains("Too busy to come by.")
+  expect text_of(tab, ".words").contains("Get a mourner from Dayton.")
   expect [".guest", ".guest-walt", ".speaking"].map(it => tab.count(css(it))) == [1, 1, 0]
   expect attend(tab) == [
     "June's chair is empty",

@@ -1,7 +1,13 @@
-import ../story/neighbors { Neighbor }
+import ../story/neighbors { DraftFile, Neighbor }
 import ./drafts
 import ./letters { Letter }
 import ./town { Town }
+
+// A draft's text at each of its moments.
+pub fn every_version(file: DraftFile) -> List<Text> {
+  draft = drafts.of(file)
+  List.filled_by(draft.last_moment() + 1, moment => draft.text_at(moment))
+}
 
 // The first moment at which a neighbor's draft had these words in it.
 pub fn moment_with(neighbor: Neighbor, words: Str) -> Int {

@@ -1,5 +1,6 @@
 // What the neighbors write back about each passage. The words may draw on the passages that the
 // reaction needs, and on the writer's own life, but on nothing else in the drafts.
+// responses.tests checks that, and needs a cue for each new reply.
 import ./reactions { Reaction }
 
 pub fn words(reaction: Reaction) -> Text {

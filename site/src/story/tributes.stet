@@ -25,16 +25,16 @@ pub table Tribute        | from: Neighbor | is_present: Bool | needs: List<Admis
   teo_away_bad_joint     | :teo           | false            | [:bad_joint]
   teo_away               | :teo           | false            | []
   pym_both_pianos        | :pym           | true             | [:bought_piano, :her_joint]
-  pym_bought_piano       | :pym           | true             | [:bought_piano]
+  pym_bought_piano       | :pym           | true             | [:listened, :bought_piano]
   pym_listened           | :pym           | true             | [:listened]
   pym_oil_dry            | :pym           | true             | [:oil_dry]
   pym_boy_to_blame       | :pym           | true             | [:boy_to_blame]
   pym_plain              | :pym           | true             | []
   pym_away_her_joint     | :pym           | false            | [:her_joint]
   pym_away               | :pym           | false            | []
-  walt_paid_debt         | :walt          | true             | [:go_tell, :paid_debt]
+  walt_paid_debt         | :walt          | true             | [:took_money, :go_tell, :paid_debt]
   walt_go_tell           | :walt          | true             | [:go_tell]
-  walt_for_irene         | :walt          | true             | [:for_irene]
+  walt_for_irene         | :walt          | true             | [:took_money, :for_irene]
   walt_cheated           | :walt          | true             | [:cheated]
   walt_plain             | :walt          | true             | []
   walt_away_threat       | :walt          | false            | [:threat]
@@ -90,8 +90,8 @@ pub fn Tribute.words(self) -> Text {
       to be. I can't face this one.\"
       """
     :june_away_too_busy => """
-      A tray of sandwiches, with an invoice. Across the bottom June has written: \"Too busy to come
-      by.\"
+      A tray of sandwiches, with an invoice. Across the bottom June has written: \"Get a mourner
+      from Dayton.\"
       """
     :june_away => """
       The coffee urn from the diner, and a note: \"I'd sooner remember her the way I had her last

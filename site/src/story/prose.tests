@@ -1,0 +1,60 @@
+// Gathers the story's prose for the tests that read it.
+import ./admissions { Admission }
+import ./habits { Habit }
+import ./manners
+import ./neighbors { Neighbor }
+import ./reactions { Reaction }
+import ./replies
+import ./tributes { Tribute }
+
+// Something that a neighbor says or does, and the passages that they're sure to have read by then.
+pub data Response { name: Text, words: Text, needs: List<Admission> = [] }
+
+pub fn responses() -> List<Response> {
+  var all = List<Response>()
+  for it in Reaction.all {
+    all.push(Response { name: "reply {it.name}", words: replies.words(it), needs: it.needs })
+  }
+
+  for it in Tribute.all {
+    all.push(Response { name: "tribute {it.name}", words: it.words(), needs: it.needs })
+  }
+
+  for it in Habit.all {
+    all.push(Response { name: "scene {it.name}", words: it.scene() })
+  }
+
+  for it in Neighbor.all {
+    all.push(Response { name: "manners {it.name}", words: manners_of(it) })
+  }
+
+  all
+}
+
+fn manners_of(reader: Neighbor) -> Text {
+  """
+    {manners.on_opening(reader)}. {manners.on_a_blank_page(reader)}.
+    {manners.on_nothing_new(reader)}. {manners.on_breaking_off(reader, "")}
+    """
+}
+
+const spaces_and_stops = ascii_set(" \n.,;?!()\"")
+
+// A text's words in small letters, with a space on each side of each, so that one of these contains
+// another only as whole words.
+pub fn plain(text: Str) -> Text {
+  lower = text.lower_ascii().replace(": ", " ")
+  " {lower.split_in(spaces_and_stops).filter(word => not word.is_empty()).join(" ")} "
+}
+
+expect plain("She said: \"Don't.\"\nAt 9:00") == " she said don't at 9:00 "
+
+// The plain words of a text, with a dash in place of each of these phrases.
+pub fn without(text: Str, phrases: [Text]) -> Text {
+  var rest = plain(text)
+  for phrase in phrases { rest = rest.replace(plain(phrase), " - ") }
+
+  rest
+}
+
+expect without("The van is in the vanguard.", ["the van"]) == " - is in the vanguard "

@@ -1,0 +1,170 @@
+// The proofs say that a response comes only once its author has read what it `needs`. These tests
+// tie that list to the response's own words.
+import ../rules/drafts
+import ../rules/helpers
+import ../rules/letters
+import ../rules/memorial
+import ./admissions { Admission }
+import ./habits { Habit }
+import ./neighbors { Neighbor }
+import ./prose { plain }
+import ./tributes { Tribute }
+
+// The words by which a response shows that its author has read a passage. They're taken from the
+// prose, and never from a list of needs.
+table cues(admission: Admission) -> List<Text> {
+  :old_washer    => ["old washer", "her doing", "took some doing", "let me do the diner"]
+  :loved         => ["love", "loved", "said yes", "how she felt", "cardiologist"]
+  :pie           => ["pie"]
+  :boat          => ["that boat", "the boat", "asked out", "asked me out"]
+  :too_busy      => ["Dayton", "too busy", "did it to June", "picking fights", "rude"]
+  :new_washer    => ["new washer", "hasn't dripped", "fixed my faucet", "threading a needle"]
+  :bad_joint     => ["bad joint", "telling twice", "she mentioned", "good wrench"]
+  :her_joint     => [
+    "it was her", "it was hers", "wasn't my joint", "somebody's fault", "trust my own hands",
+    "why she quit", "license board", "both ways", "persecute", "two of us crossing",
+  ]
+  :oil_dry       => [
+    "oil tank", "no heat", "so cold", "like a tomb", "said it to my face", "the hard one", "blinds",
+  ]
+  :nobodys_fault => ["nobody's fault", "nobody lost", "fault after all"]
+  :better_hands  => ["better hands", "that'll do", "the nice one"]
+  :van           => ["van", "out front again", "drive it"]
+  :boy_to_blame  => [
+    "the boy", "it was me", "her staff", "gets that one", "what I asked for", "both ways",
+    "settled it",
+  ]
+  :listened      => ["listening", "audience", "window on the street side"]
+  :bought_piano  => ["piano", "Rotary", "sold her boat", "gone off fishing"]
+  :cheated       => ["cheated", "extra holes", "weeping with laughter"]
+  :took_money    => [
+    "oil money",
+    "so she knew",
+    "worst thing about me",
+    "wanted to hit him",
+    "sat beside that man",
+    "need not record",
+  ]
+  :threat        => ["charged", "within her rights", "keys"]
+  :for_irene     => ["Irene", "his wife", "county home", "found out why", "hard one first"]
+  :go_tell       => ["heavy end", "own up", "left instructions"]
+  :paid_debt     => ["paid it back", "the bank", "installment"]
+  :scan_clean    => ["came back clean", "lie to me", "never used"]
+  :five_months   => ["five months", "wicked thing", "already counted", "away from medicine"]
+  :absolved      => ["that sentence", "house call"]
+  :skipped_scan  => ["skipped", "that morning", "a morning", "place she needed to be"]
+  :no_complaints => ["complaints", "printed card"]
+}
+
+// These have a cue in them, but come from the speaker's own life.
+const own_knowledge: List<Text> = [
+  "cutting her more pie", "pie at the back", "she is in Dayton", "comb her hair in the van",
+  "I knew the van", "my mother's piano",
+]
+
+fn passages_spoken_of(words: Str) -> List<Admission> {
+  rest = prose.without(words, own_knowledge)
+  Admission.all.filter(admission => cues(admission).any(cue => rest.contains(plain(cue))))
+}
+
+test "a response needs just the passages that it speaks of" {
+  var wrong = List<Text>()
+  for response in prose.responses() {
+    spoken_of = passages_spoken_of(response.words)
+    if spoken_of != response.needs.sorted_by(it => Int(it)) {
+      wrong.push("{response.name} speaks of [{spoken_of.map(it => it.name).join(", ")}]")
+    }
+  }
+
+  expect wrong == []
+}
+
+// Each run of three words within a sentence.
+fn phrases_in(text: Str) -> List<Text> {
+  var phrases = List<Text>()
+  for sentence in text.split('.').list().map(it => plain(it)) {
+    words = sentence.words().list()
+    for end in 3..=words.size { phrases.push(plain(words[end - 3..end].join(" "))) }
+  }
+
+  phrases
+}
+
+expect phrases_in("Too busy to come. Sorry.") == [" too busy to ", " busy to come "]
+
+// Dot and a neighbor both happen to use these, about different things.
+const coincidences: List<Text> = [
+  "I have been", "told people it", "people it was", "it was not", "it is a",
+  "if I am", "would have held", "I ever had",
+]
+
+fn her_phrases() -> Set<Text> {
+  texts = Neighbor.all.flat_map(to => {
+    draft = drafts.of(to.file())
+    draft.history.edits.map(change => draft.text_at(change.end()))
+  })
+
+  Set.of(texts.flat_map(text => phrases_in(text)))
+}
+
+data Page { words: Text, said: List<Admission> }
+
+fn every_page() -> List<Page> {
+  texts = Neighbor.all.flat_map(to => helpers.every_version(to.file()))
+  texts.map(text => Page { words: plain(text), said: letters.admissions_in(text) })
+}
+
+// This needs no cues, so it also covers the parts of her letters that aren't highlighted.
+test "a response echoes her words only if they always come with a passage that it needs" {
+  set_time_limit(120s)
+  pages = every_page()
+  hers = her_phrases()
+  var unread = List<(Text, Text)>()
+  for response in prose.responses() {
+    for phrase in phrases_in(response.words) {
+      if not hers.has(phrase) or coincidences.any(it => plain(it) == phrase) { continue }
+      lacking = pages.filter(page => not page.words.contains(phrase))
+      if response.needs.all(need => lacking.any(page => page.said.has(need))) {
+        unread.push((response.name, phrase))
+      }
+    }
+  }
+
+  expect unread == []
+}
+
+// A passage that a tribute's words show its author hasn't read.
+table unaware_of(tribute: Tribute) -> Admission? {
+  :june_pie or :june_old_washer or :june_plain => :loved
+  :teo_van or :teo_away or :teo_away_bad_joint or :pym_boy_to_blame => :her_joint
+  else                                         => none
+}
+
+test "whatever is sent, a tribute is true of what its author has and hasn't read" {
+  set_time_limit(120s)
+  helpers.for_every_town(town => {
+    for neighbor in Neighbor.all {
+      tribute = memorial.tribute_from(neighbor, town)
+      if unaware_of(tribute) is some(passage) { expect not town.knows(neighbor, passage) }
+      if tribute.words().contains("I've told Teo") { expect town.knows(:teo, :took_money) }
+    }
+  })
+}
+
+test "whatever is sent, a scene is true of whose letter was shown, and of the swap" {
+  set_time_limit(120s)
+  about_own_letter = Habit.all.filter(
+    habit => ["hers", "her letter", "his letter", "his own letter", "left his"].any(
+      it => plain(habit.scene()).contains(plain(it))
+    )
+  )
+  helpers.for_every_town(town => {
+    for reading in town.readings {
+      habit = reading.shown else continue
+      if about_own_letter.has(habit) { expect reading.letter.to == habit.from }
+      if habit.scene().contains("I'd shown her mine") {
+        expect town.readings.any(it => it.reader == habit.from and it.letter.to == habit.to)
+      }
+    }
+  })
+}
