@@ -58,7 +58,8 @@ pub table Event   | month: time.Month | day: time.Day | title: Str {
 
 pub fn Event.date(self) -> Date { Date { year, month: @month, day: @day } }
 
-// Any date in the story's prose is written with this.
+// Any date in the story's prose is written with this. chronology.tests checks that it's the right
+// event's, along with the weekdays, months and spans of time that the prose spells out.
 pub fn day_of(event: Event) -> Text { dates.month_and_day(event.date()) }
 
 // The table is in order, which is how the invoices are numbered, and she wrote all of it herself.
@@ -72,6 +73,13 @@ claim every event: Event { event.date() < day_she_died }
 
 // Her letter to Dr. Rao says that she was at the diner when she should have been having the scan.
 claim Event.scan.date() == Event.february_faucet.date()
+
+// Dr. Rao has counted the days from her guess to the diagnosis.
+claim Event.results.date().day_number() - Event.checkup.date().day_number() == 140
+
+// The Read Me gives these two by their weekdays alone.
+claim 0 < today.day_number() - day_she_died.day_number() < 7
+claim 0 < memorial_day.day_number() - today.day_number() < 7
 
 pub fn on_day(date: Date) -> List<Event> {
   claim every event: Event { result.has(event) == (event.date() == date) }

@@ -5,6 +5,7 @@ pub type Usd = Decimal(2)
 
 pub const hourly_rate: Usd = 38.00
 const first_number = 4101
+const tuesday = 2
 
 pub table Invoice | event: Event     | customer: Str          | hours: Int | parts: Usd | stamp: Str {
   january_faucet  | :january_faucet  | "Ferry Diner"          | 1          | 0.00       | "Paid in pie"
@@ -40,6 +41,11 @@ claim every a: Invoice {
   }
 }
 
+// June remembers her coming in on Tuesdays.
+claim every invoice: Invoice {
+  if invoice.customer == "Ferry Diner" { invoice.event.date().weekday() == tuesday }
+}
+
 // The calendar finds its jobs with this, so it has every invoice on that invoice's day.
 pub fn for_event(event: Event) -> Invoice? {
   claim every invoice: Invoice { (result == invoice) == (invoice.event == event) }
@@ -52,6 +58,7 @@ pub fn label(event: Event) -> Text {
   if for_event(event) is some(invoice) { "{invoice.customer}: {event.title}" } else { event.title }
 }
 
+expect Invoice.all.all(invoice => invoice.event.name == invoice.name)
 expect Invoice.last_faucet.number() == 4120
 expect Invoice.grange_line.total() == 450.50
 expect for_event(:cribbage) is none
