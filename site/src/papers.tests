@@ -1,6 +1,8 @@
 import test_tabs { css, open_tab, wait }
 import ./player { text_of }
+import ./story/events { Event }
 import ./story/invoices { Invoice }
+import ./story/sittings { Sitting }
 
 with test_tabs
 
@@ -66,5 +68,67 @@ test "every invoice is in the calendar under the date that's printed on it" {
     tab.click(css(".chosen button", text: "Read invoice {invoice.number()}"))
     expect text_of(tab, ".front h2") == "Invoices"
     tab.click("All invoices")
+  }
+}
+
+const month_names = [
+  "January", "February", "March", "April", "May", "June", "July", "August", "September", "October",
+]
+
+const month_lengths = [31, 28, 31, 30, 31, 30, 31, 31, 30, 31]
+
+// 2003 began on a Wednesday.
+const weekday_names = ["Wednesday", "Thursday", "Friday", "Saturday", "Sunday", "Monday", "Tuesday"]
+
+// Counts on its fingers, so that it shares no code with the page.
+fn written_out(month: Int, day: Int) -> Text {
+  weekday = weekday_names[(month_lengths[..month - 1].sum() + day - 1) % 7]
+  "{weekday}, {month_names[month - 1]} {day}"
+}
+
+test "every month has all its days, and each event under its own date" {
+  tab = open_tab("/")
+  tab.click("Open Calendar")
+  tab.click("Next month")
+  for month in reverse 1..=10 {
+    expect text_of(tab, ".month") == "{month_names[month - 1]} 2003"
+    expect tab.texts(css(".square")) == List.filled_by(month_lengths[month - 1], i => "{i + 1}")
+    listed = Event.all.filter(event => event.month == month)
+    expect tab.count(css(".entry > b")) == listed.size
+    for event in listed {
+      expect text_of(tab, "#day-{event.day} > p") == written_out(month, event.day)
+      expect text_of(tab, "#day-{event.day} b").contains(event.title)
+    }
+
+    if month > 1 { tab.click("Previous month") }
+  }
+}
+
+test "every sitting has the same date in the editor, the preview and the calendar" {
+  tab = open_tab("/")
+  tab.click("Open Calendar")
+  for sitting in Sitting.all.filter(it => it.file != :kiddo) {
+    date = sitting.date()
+    written = written_out(date.month, date.day)
+    tab.click(sitting.file.file_name)
+    tab.click("{month_names[date.month - 1][..3]} {date.day}")
+    expect text_of(tab, ".stamp") == "{written} · {sitting.clock}"
+    expect text_of(tab, ".chosen > p") == written
+    expect tab.attribute(css(".ringed"), "aria-label") == written
+    expect tab.texts(css(".chosen button")).has("Edited {sitting.file.file_name}, {sitting.clock}")
+    tab.click("Send this version…")
+    expect text_of(tab, "dialog .eyebrow") == "As it stood on {written}"
+    tab.click("Keep looking")
+  }
+}
+
+test "the list of invoices gives each one its job's date" {
+  tab = open_tab("/")
+  tab.click("Open Invoices")
+  cells = tab.texts(css("tbody td"))
+  for i, invoice in Invoice.all {
+    job = invoice.event
+    expect cells[3 * i] == "{month_names[job.month - 1][..3]} {job.day}"
+    expect cells[3 * i + 1] == "{invoice.customer}: {job.title}"
   }
 }

@@ -9,8 +9,12 @@ pub fn Day.is_empty(self) -> Bool { @events.is_empty() and @sittings.is_empty() 
 
 // The file that she hid from the player isn't listed.
 pub fn day(date: Date) -> Day {
+  claim result.date == date
   claim every event: Event { result.events.has(event) == (event.date() == result.date) }
   claim every sitting in result.sittings { sitting.date() == result.date }
+  claim every sitting in Sitting.all {
+    if sitting.date() == date and sitting.file.recipient is not none { result.sittings.has(sitting) }
+  }
 
   sittings = Sitting.all.filter(it => it.date() == date and it.file.recipient is not none)
   Day { date, events: events.on_day(date), sittings }
