@@ -13,7 +13,9 @@ pub fn day(date: Date) -> Day {
   claim every event: Event { result.events.has(event) == (event.date() == result.date) }
   claim every sitting in result.sittings { sitting.date() == result.date }
   claim every sitting in Sitting.all {
-    if sitting.date() == date and sitting.file.recipient is not none { result.sittings.has(sitting) }
+    if sitting.date() == date and sitting.file.recipient is not none {
+      result.sittings.has(sitting)
+    }
   }
 
   sittings = Sitting.all.filter(it => it.date() == date and it.file.recipient is not none)

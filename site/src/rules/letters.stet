@@ -7,6 +7,7 @@ import ./drafts
 // No other file can make or change one, so every letter is her draft at that moment, character for
 // character.
 pub type Letter { pub readonly to: Neighbor, pub readonly moment: Int, pub readonly text: Text }
+  claim 0 <= @moment <= drafts.of(@to.file()).last_moment()
   claim @text.char_list() == drafts.of(@to.file()).history.replay(@moment)
 
 // Any version that once existed can be sent, and no other.

@@ -4,6 +4,7 @@ import ../story/events { Event }
 import ../story/insights { turning_points }
 import ../story/neighbors { Neighbor }
 import ../story/sittings { Sitting }
+import ./drafts
 import ./letters { Letter }
 import ./town { Town }
 
@@ -20,9 +21,21 @@ pub Progress is Json
 
 pub fn Progress.new() -> Progress { Progress {} }
 
+// What counts is the first posting to a neighbor of a version that existed.
+spec fn moment_sent(to: Neighbor, sent: [Posting]) -> Int? {
+  last = sent.last() else return none
+  if moment_sent(to, sent[..sent.size - 1]) is some(earlier) { return earlier }
+  if last.to != to or not (0 <= last.moment <= drafts.of(to.file()).last_moment()) { return none }
+  last.moment
+}
+
 pub fn Progress.town(self) -> Town {
+  claim every to: Neighbor { result.letter_to(to)?.moment == moment_sent(to, @sent) }
+
   var town = Town()
-  for posting in @sent {
+  for done, posting in @sent {
+    invariant every to: Neighbor { town.letter_to(to)?.moment == moment_sent(to, @sent[..done]) }
+
     town.deliver(Letter.of(posting.to, posting.moment) else continue)
   }
 
@@ -30,6 +43,9 @@ pub fn Progress.town(self) -> Town {
 }
 
 pub fn Progress.can_send(self, to: Neighbor) -> Bool {
+  // Explaining her changes of mind has no part in it.
+  claim result == (not @is_memorial_held and moment_sent(to, @sent) is none)
+
   not @is_memorial_held and @town().letter_to(to) is none
 }
 
@@ -40,6 +56,12 @@ pub fn Progress.send(edit self, letter: Letter) -> Bool {
     @sent == old @sent + [Posting { to: letter.to, moment: letter.moment }]
   } else {
     identical(self, old self)
+  }
+
+  // The moment that was chosen is the one that the town gets, and nobody else's changes.
+  claim if result { moment_sent(letter.to, @sent) == letter.moment }
+  claim every other: Neighbor {
+    if other != letter.to { moment_sent(other, @sent) == moment_sent(other, old @sent) }
   }
 
   if not @can_send(letter.to) { return false }

@@ -108,6 +108,14 @@ spec fn gives_away_a_secret(reading: Reading) -> Bool {
 pub fn Town.new() -> Town { Town { readings: [] } }
 
 pub fn Town.letter_to(self, neighbor: Neighbor) -> Letter? {
+  claim if result is some(letter) {
+    letter.to == neighbor and any reading in @readings { reading.letter == letter }
+  }
+
+  claim every reading in @readings {
+    if reading.letter.to == neighbor { result == reading.letter }
+  }
+
   @readings.first_where(reading => reading.letter.to == neighbor)?.letter
 }
 
@@ -141,6 +149,12 @@ pub fn Town.deliver(edit self, letter: Letter) {
     identical(self, old self)
   }
 
+  // It reaches the neighbor that it's addressed to, and nobody else's letter changes.
+  claim @letter_to(letter.to) == (old @letter_to(letter.to) else letter)
+  claim every other: Neighbor {
+    if other != letter.to { @letter_to(other) == (old self).letter_to(other) }
+  }
+
   // The talk doesn't stop early.
   claim if old @letter_to(letter.to) is none {
     every reading in @readings { is_passed_on(reading, @readings) }
@@ -151,7 +165,14 @@ pub fn Town.deliver(edit self, letter: Letter) {
 
   if @letter_to(letter.to) is not none { return }
   @readings.push(@reading_of(letter, letter.to, none))
-  while @next_showing() is some(reading) { @readings.push(reading) }
+  while @next_showing() is some(reading) {
+    // Showing a letter never makes a new one.
+    invariant every later in @readings {
+      later.letter == letter or any earlier in old @readings { earlier.letter == later.letter }
+    }
+
+    @readings.push(reading)
+  }
 }
 
 fn Town.next_showing(self) -> Reading? {
