@@ -1,5 +1,6 @@
 import ../story/events { Event, day_of }
 import ../story/remarks
+import ./helpers
 
 fn text_after(sitting: Sitting) -> Text {
   draft = of(sitting.file)
@@ -15,6 +16,70 @@ test "June's draft reads as it should after each sitting" {
     == opening
       + "It is old and not worth the trouble. "
       + "Get a man from Dayton. I am too busy to keep coming by."
+}
+
+// Follows a file's scripts a key at a time, with no History, and notes each page and its sitting.
+fn type_out(file: DraftFile) -> List<(Sitting, Text)> {
+  var page = "", pages = List<(Sitting, Text)>()
+  for sitting in Sitting.all.filter(it => it.file == file) {
+    var left = copy page, right = ""
+    for step in scripts.steps(sitting) {
+      (first, last) = match step {
+        :write(words) => {
+          for char in words.chars {
+            left.push_char(char)
+            pages.push((sitting, left + right))
+          }
+
+          continue
+        }
+        :move_after(words) => ("", words)
+        :erase(words) => (words, words)
+        :erase_span(from, to) => (from, to)
+      }
+
+      whole = left + right
+      caret = whole.cut_text(last).0.size + last.size
+      left = whole[..caret]
+      right = whole[caret..]
+      if first.is_empty() { continue }
+      while left != whole.cut_text(first).0 {
+        left.truncate(left.first_chars(left.char_count() - 1).size)
+        pages.push((sitting, left + right))
+      }
+    }
+
+    page = left + right
+  }
+
+  pages
+}
+
+test "every moment of every draft is what a plain typist gets from her scripts" {
+  file = DraftFile.all[each(0..DraftFile.all.size)]
+  typed = type_out(file)
+  expect helpers.every_version(file) == [""] + typed.map(it => it.1)
+  expect List.filled_by(typed.size, i => of(file).sitting_at(i + 1)) == typed.map(it => it.0)
+}
+
+fn transcript() -> Text {
+  var text = ""
+  for stretch in all.flat_map(draft => draft.stretches) {
+    sitting = stretch.sitting
+    text.add(
+      "== {sitting.name}, on {sitting.date()}, to key {stretch.end}\n{text_after(sitting)}\n"
+    )
+  }
+
+  text
+}
+
+const recorded: [u8] = embed "drafts_transcript.txt"
+
+// A save holds the number of a keystroke, so a change to a script changes what old saves have sent.
+// If that's meant, make the same change in drafts_transcript.txt.
+test "each sitting has the date, the keys and the words that saved games rely on" {
+  expect transcript().lines() == recorded.utf8_lossy().lines()
 }
 
 test "a sitting owns its last key, and the next key is the next sitting's" {
