@@ -1,5 +1,9 @@
 import test_tabs { css, open_tab }
-import ./player { send, text_of }
+import ./player { send, squeezed, text_of }
+import ./rules/helpers
+import ./story/manners
+import ./story/neighbors { Neighbor }
+import ./story/replies
 
 with test_tabs
 
@@ -52,4 +56,37 @@ test "Neighbors shows what each has read, and whether they're coming" {
   expect tab.attribute(css("li:nth-child(3) .needle"), "transform") == "rotate(-35)"
   expect ["x1", "y1", "x2", "y2"].map(name => tab.attribute(css(".water"), name) else "")
     == ["295", "54", "295", "190"]
+}
+
+// These go round the town a good deal, and each ends with a whole sentence.
+const gossip: List<(Neighbor, Str)> = [
+  (:june, "for once."), (:teo, "van is yours."), (:pym, "buy that piano."),
+  (:walt, "this letter."), (:rao, "where I go."),
+]
+
+test "each message has just its reader's reactions, and encloses the letter that they read" {
+  tab = open_tab("/")
+  for (to, words) in gossip { send(tab, to, words) }
+  readings = helpers.town_after(gossip).readings
+  expect tab.count(css(".message")) == 11 and readings.size == 11
+  for i, reading in readings {
+    reader = reading.reader
+    opening = reading.shown?.scene() else manners.on_opening(reader)
+    var answers = reading.reactions.map(it => replies.words(it))
+    if answers.is_empty() { answers.push(manners.on_nothing_new(reader)) }
+    quoted = reading.reactions.flat_map(it => it.needs).map(it => it.words)
+
+    expect text_of(tab, "#message-{i} h3") == reader.full_name
+    expect tab.texts(css("#message-{i} > p")) == ([opening] + answers).map(it => squeezed(it))
+    expect text_of(tab, "#message-{i} blockquote") == quoted.join(" | ")
+    tab.click(css("#message-{i} summary"))
+    expect text_of(tab, "#message-{i} .paper") == squeezed(reading.letter.text)
+  }
+}
+
+test "June doesn't take her pie's praise for her own" {
+  tab = open_tab("/")
+  send(tab, :june, "loved your pie")
+  expect text_of(tab, ".message blockquote")
+    == "I put the old washer back every time | I have loved your pie"
 }

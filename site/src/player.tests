@@ -6,6 +6,9 @@ import ./story/neighbors { Neighbor }
 // The simulated browser reports each run of white space as one space.
 pub fn text_of(tab: BrowserTab, selector: Str) -> Text { tab.texts(css(selector)).join(" | ") }
 
+// A text as `text_of` would report it.
+pub fn squeezed(text: Str) -> Text { text.words().list().join(" ") }
+
 // Opens a neighbor's draft at the first moment that it had these words.
 pub fn wind_to(tab: BrowserTab, neighbor: Neighbor, words: Str) {
   tab.click("Open Drafts")

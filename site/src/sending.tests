@@ -1,5 +1,9 @@
 import test_tabs { css, open_tab, wait }
-import ./player { send, text_of, wind_to }
+import ./player { send, squeezed, text_of, wind_to }
+import ./rules/drafts
+import ./rules/history { Stroke }
+import ./rules/letters { Letter }
+import ./story/neighbors { Neighbor }
 
 with test_tabs
 
@@ -12,6 +16,41 @@ test "the preview leaves out what she had just erased" {
   expect text_of(tab, "dialog .paper")
     == "June, About your faucet. I have loved your pie for twenty-nine years."
   expect text_of(tab, "dialog .eyebrow") == "As it stood on Thursday, March 27"
+}
+
+test "a half-finished edit reads the same in the editor, the preview and the mail" {
+  (to, stroke) = (Neighbor.all[each(0..5)], each(Stroke.typing, Stroke.erasing))
+  edits = drafts.of(to.file()).history.edits
+  change = edits.last_where(it => it.stroke == stroke) else panic("no such edit")
+  letter = Letter.of(to, change.start + change.passage.size / 2) else panic("no such version")
+
+  tab = open_tab("/")
+  tab.click(to.file().file_name)
+  tab.type("Wind the draft", "{letter.moment}")
+  kept = tab.texts(css(".sheet .kept")).join("")
+  expect kept.replace(" ", "") == squeezed(letter.text).replace(" ", "")
+
+  tab.click("Send this version…")
+  expect text_of(tab, "dialog .paper") == squeezed(letter.text)
+  tab.click("Send it")
+  tab.reload()
+  tab.click("Open Mail")
+  tab.click(css("#message-0 summary"))
+  expect text_of(tab, "#message-0 h3") == to.full_name
+  expect text_of(tab, "#message-0 .paper") == squeezed(letter.text)
+}
+
+test "a letter keeps her line breaks" {
+  tab = open_tab("/")
+  var heights = List<F64>()
+  for words in ["June,", "June,\n\nAbout"] {
+    wind_to(tab, :june, words)
+    tab.click("Send this version…")
+    heights.push(tab.bounding_box(css("dialog .paper")).height)
+    tab.click("Keep looking")
+  }
+
+  expect (heights[1] / heights[0]).round() == 3.0
 }
 
 test "backing out of the preview sends nothing" {

@@ -1,6 +1,7 @@
 import test_tabs { BrowserTab, css, open_tab, wait }
-import ./player { send, text_of }
+import ./player { send, squeezed, text_of }
 import ./rules/helpers
+import ./story/tributes { Tribute }
 
 with test_tabs
 
@@ -31,6 +32,23 @@ test "the kindest letters fill every chair" {
   expect tab.count(css(".guest")) == 5 and tab.count(css(".guest-june.speaking")) == 1
   expect tab.count(css(".hat")) == 1 and text_of(tab, ".today") == "Saturday, October 18, 2003"
   expect attend(tab).last() == "5 of the 5 came"
+}
+
+test "each neighbor gives the tribute that their own reading led to" {
+  tab = open_tab("/")
+  send(tab, :walt, "Go and show Teo")
+  begin_early(tab)
+  for tribute in [
+    Tribute.june_plain,
+    :teo_her_joint,
+    :pym_away_her_joint,
+    :walt_go_tell,
+    :rao_away,
+  ] {
+    words = squeezed(tribute.words())
+    expect text_of(tab, ".words") == if tribute.is_present { "“{words}”" } else { words }
+    tab.click("Next")
+  }
 }
 
 test "those who stay away leave an empty chair" {

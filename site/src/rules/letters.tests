@@ -1,3 +1,5 @@
+import ./helpers
+
 expect admissions_in("I have loved you") == [:loved]
 expect admissions_in("I have loved you for years") == [:loved]
 expect admissions_in("I have loved your pie for years") == [:pie]
@@ -10,6 +12,12 @@ expect admissions_in("I have loved your pie. I have loved you.") == [:pie, :love
 expect broken_ending("June,\n\nWhat I have been meaning to ") == "have been meaning to"
 expect broken_ending("June,\n\nAb") == "Ab"
 expect broken_ending(each("", "All done.", "Thursday?\n")) is none
+
+test "the words at which a letter is said to break off are its own last words" {
+  for text in Neighbor.all.flat_map(to => helpers.every_version(to.file())) {
+    if broken_ending(text) is some(words) { expect text.trim().ends_with(words) }
+  }
+}
 
 test "a letter can be cut at any moment of its draft, and no other" {
   last = drafts.of(:teo).last_moment()
