@@ -18,7 +18,7 @@ Progress is kept in the browser. The page is written in Stet, whose pages are ex
 ## Where the brief was silent
 
 - A version is the page after any keystroke, and not just after a finished edit.
-- A passage counts once all of its highlighted words are in the letter. The neighbors don't weigh the rest, though they notice where their own letter breaks off.
+- A passage counts once all of its highlighted words are in the letter, as whole words. The neighbors don't weigh the rest, though they notice where their own letter breaks off.
 - News travels at once, so the order of sending doesn't change who comes.
 - Explaining her changes of mind gives hints, and is never needed in order to send a version.
 
@@ -28,16 +28,25 @@ The proofs are about calls that return, and none covers what a view draws. Page 
 
 **Every version you send matches her draft at that moment, character for character.**
 - Proved: a letter's text is what you get by pressing that draft's keys one at a time on a blank page, up to the chosen moment. There's a letter for every moment of the draft, and for no other.
-- Only tested: turning her scripts into those keys; that the editor, the preview and the mail show that text; and that the moment you chose is the one that's delivered and comes back after a reload. A save holds the moment, and never the text.
+- Proved: until the memorial, you can send to any neighbor who has no letter. The moment that you send is the one that they get, and sending another letter doesn't change it.
+- Only tested: turning her scripts into those keys, which is compared with a plain typist at every keystroke; that the editor, the preview and the mail show that text; and that it comes back after a reload. Page tests can't tell one space from several, and look at line breaks only in the preview.
+- A save holds the moment, and never the text, so editing a script can change what an old save has sent. A test notices if a sitting's text or its number of keys differs from rules/drafts_transcript.txt.
 
 **Recipients respond only to passages they received or were shown by someone else.**
-- Proved: nobody reads a letter unless it was sent to them, or shown by someone who had already read it. Each reaction and each memorial speech lists the passages that it's about, and is used only if their exact words are in letters that its author had read by then.
-- Only tested: that every reaction that's due does come, and just once; who shows what to whom; and who decides to attend.
-- Neither: that the prose of a reply keeps to the passages that it lists. That was checked by reading it.
+- Proved: a passage is in a letter just when its words are there as whole words, so "I have loved your pie" doesn't say "I have loved you".
+- Proved: nobody reads a letter unless it was sent to them, or shown by someone who had already read it. It's shown just when the table of habits calls for it, and nobody reads it twice.
+- Proved, whatever that table says: June never shows Teo her love letter or the boat, and Walt never shows Mrs. Pym that he took the oil money or that it was repaid. Mrs. Pym never shows Walt that Dot listened to her play, unless the same letter accuses him.
+- Proved: each reaction and each memorial speech lists the passages that it's about, and is used only if its author had read them all by then. A reaction does come, once, with the letter that completes its list. The speech is the first in that person's table that fits.
+- Only tested, on all 65,520 choices of which passages to send to whom: that the habits and who attends match a plain model; that no secret gets out by another road, except Walt's when Dot tells him to own up; that everyone has a speech or an empty chair; and that nobody speaks as if unaware of her love or her bad joint after reading of it. Other orders of sending are tried at random.
+- Only tested: that the prose of each reply and speech speaks of just the passages that it lists, and borrows no three words in a row that its author may not have read. The first goes by a list of cues that was made by reading the prose, so an allusion in new words could get past it. The cues and the excused phrases are in story/responses.tests.
 
 **Dates in the drafts, invoices and calendar always agree.** One table dates every event, and all three take their dates from it.
-- Proved: a day of the calendar has just the events of that date, and each invoice is found from its own event. Invoice numbers run in order of date. A draft's sittings do too, and none is before the event that caused it, or after her death.
-- Only tested: the dates as they're printed, including those inside her sentences, and the calendar's grid.
+- Proved: a day of the calendar has just the events of that date, and all of that date's sittings at the neighbors' drafts. Each invoice is found from its own event. Invoice numbers run in order of date. A draft's sittings do too, and each is within the week after the event that caused it, and before her death.
+- Proved: every job at the diner is on a Tuesday, one of them is on the day of the scan, and the diagnosis comes 140 days after the checkup.
+- Only tested: that the dates, weekdays, months and spans of time inside the prose agree with the table. story/chronology.tests lists each one, or marks it as off the calendar, and fails on a new one that has any of its words for time.
+- Only tested: the dates as they're printed for every event, invoice and sitting in the calendar, and the calendar's grid.
+
+Checked as the page is built: the words that a script erases or moves to are on the page, just once. Checked as it runs: a draft is never wound to a moment that it doesn't have.
 
 ## The code
 
