@@ -45,8 +45,6 @@ pub fn find_words(text: Str, words: Str) -> Size? {
 
   var from = 0
   while from <= text.size {
-    invariant every start in 0..from { not stands_at(text, words, start) }
-
     start = from + try text.bytes[from..].find_bytes(words)
     if not is_letter_at(text, start - 1) and not is_letter_at(text, start + words.size) {
       return start

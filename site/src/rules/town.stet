@@ -200,6 +200,12 @@ fn Town.next_showing(self) -> Reading? {
 }
 
 fn Town.would_show(self, habit: Habit, letter: Letter) -> Bool {
+  spec is_new = every reading in @readings {
+    reading.reader != habit.to or reading.letter.to != letter.to
+  }
+
+  claim result == (is_new and is_occasion(habit, letter, @readings))
+
   if @readings.any(reading => reading.reader == habit.to and reading.letter.to == letter.to) {
     return false
   }
