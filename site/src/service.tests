@@ -70,6 +70,15 @@ test "those who stay away leave an empty chair" {
   ]
 }
 
+test "Teo doesn't bring back a wrench that his letter never asked for" {
+  tab = open_tab("/")
+  send(tab, :teo, "You made a bad joint")
+  begin_early(tab)
+  tab.click("Next")
+  expect text_of(tab, ".words") == squeezed(Tribute.teo_away_bad_joint.words())
+  expect not text_of(tab, ".words").contains("wrench")
+}
+
 test "letters can be sent until the memorial has really begun" {
   tab = open_tab("/")
   tab.click("Open Memorial")
