@@ -79,23 +79,34 @@ test "a response needs just the passages that it speaks of" {
   expect wrong == []
 }
 
-// Each run of three words within a sentence.
+const small_words = plain("""
+  a an the this that and if as than about at by for in on out to under with
+  I it you they there what how why now no not all ever every
+  am is was been do does had has have can't could would will
+  """)
+
+// Each run of three words within a sentence, and each run of two that has no small word.
 fn phrases_in(text: Str) -> List<Text> {
   var phrases = List<Text>()
   for sentence in text.split('.').list().map(it => plain(it)) {
     words = sentence.words().list()
     for end in 3..=words.size { phrases.push(plain(words[end - 3..end].join(" "))) }
+    for end in 2..=words.size {
+      pair = words[end - 2..end]
+      if not pair.any(it => small_words.contains(" {it} ")) { phrases.push(plain(pair.join(" "))) }
+    }
   }
 
   phrases
 }
 
-expect phrases_in("Too busy to come. Sorry.") == [" too busy to ", " busy to come "]
+expect phrases_in("Too busy to come. Sorry.") == [" too busy to ", " busy to come ", " too busy "]
 
 // Dot and a neighbor both happen to use these, about different things.
 const coincidences: List<Text> = [
   "I have been", "told people it", "people it was", "it was not", "it is a",
   "if I am", "would have held", "I ever had",
+  "told people", "since January", "twenty-nine years", "very quiet",
 ]
 
 fn her_phrases() -> Set<Text> {
