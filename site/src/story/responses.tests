@@ -19,7 +19,7 @@ table cues(admission: Admission) -> List<Text> {
   :boat          => ["that boat", "the boat", "asked out", "asked me out"]
   :too_busy      => ["Dayton", "too busy", "did it to June", "picking fights", "rude"]
   :new_washer    => ["new washer", "hasn't dripped", "fixed my faucet", "threading a needle"]
-  :bad_joint     => ["bad joint", "telling twice", "she mentioned", "good wrench"]
+  :bad_joint     => ["bad joint", "telling twice", "she mentioned"]
   :her_joint     => [
     "it was her", "it was hers", "wasn't my joint", "somebody's fault", "trust my own hands",
     "why she quit", "license board", "both ways", "persecute", "two of us crossing",

@@ -133,7 +133,9 @@ pub fn Tribute.words(self) -> Text {
       Nothing on the chair. But Dot's van is across the street with the engine running, and it stays
       there until the end.
       """
-    :teo_away_bad_joint => "Her good wrench, cleaned and oiled. There's no note."
+    :teo_away_bad_joint => """
+      A foot of copper pipe, with one perfect seam of solder around it. The tag says: \"bad joint.\"
+      """
     :teo_away => "He picked up a Saturday shift. He still thinks that he flooded this hall."
 
     :pym_both_pianos => """
