@@ -1,11 +1,9 @@
 // The replies, with one message for each time that someone reads a letter.
 import icons { Icon }
+import ../rules/answers { Paragraph }
 import ../rules/ink
-import ../rules/letters
 import ../rules/town { Reading }
 import ../state/game
-import ../story/manners
-import ../story/replies
 import ./paper { Paper }
 import ./portraits { Portrait }
 
@@ -37,13 +35,15 @@ pub view Mail() {
     </div>
     <div class="thread">
       for i, reading in @readings key i {
-        <article id="message-{i}" class="message"><Message reading={reading}/></article>
+        <article id="message-{i}" class="message">
+          <Message reading={reading} reply={answers.reply(game.town, i)}/>
+        </article>
       }
     </div>
   }
 }
 
-view Message(reading: Reading) {
+view Message(reading: Reading, reply: [Paragraph]) {
   <header>
     <Portrait of={reading.reader}/>
     <div>
@@ -51,7 +51,10 @@ view Message(reading: Reading) {
       <p class="eyebrow">{subject(reading)}</p>
     </div>
   </header>
-  <Reply reading={reading}/>
+  for i, paragraph in reply key i {
+    for admission in paragraph.quotes { <blockquote><mark>{admission.words}</mark></blockquote> }
+    <p>{paragraph.words}</p>
+  }
   <details>
     <summary>"The letter that {reading.reader.short_name} read"</summary>
     <Paper runs={ink.printed_runs(reading.letter.text)}/>
@@ -61,27 +64,4 @@ view Message(reading: Reading) {
 fn subject(reading: Reading) -> Text {
   habit = reading.shown else return "Re: Dot's letter"
   "{reading.letter.to.short_name}'s letter, shown by {habit.from.short_name}"
-}
-
-view Reply(reading: Reading) {
-  reader = reading.reader
-  text = reading.letter.text
-
-  if reading.shown is some(habit) {
-    <p>{habit.scene()}</p>
-  } else {
-    <p>{manners.on_opening(reader)}</p>
-  }
-  for reaction in reading.reactions {
-    for admission in reaction.needs { <blockquote><mark>{admission.words}</mark></blockquote> }
-    <p>{replies.words(reaction)}</p>
-  }
-  if text.is_empty() {
-    <p>{manners.on_a_blank_page(reader)}</p>
-  } else if reading.reactions.is_empty() {
-    <p>{manners.on_nothing_new(reader)}</p>
-  }
-  if reading.shown is none and letters.broken_ending(text) is some(last_words) {
-    <p>{manners.on_breaking_off(reader, last_words)}</p>
-  }
 }
