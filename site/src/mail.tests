@@ -90,3 +90,11 @@ test "June doesn't take her pie's praise for her own" {
   expect text_of(tab, ".message blockquote")
     == "I put the old washer back every time | I have loved your pie"
 }
+
+test "Teo stops hunting for his bad joint once he has read that it was hers" {
+  tab = open_tab("/")
+  is_cleared = each(false, true)
+  if is_cleared { send(tab, :walt, "Go and show Teo") }
+  send(tab, :teo, "You made a bad joint")
+  expect text_of(tab, ".message > p").contains("i still go through all eight") == not is_cleared
+}
