@@ -41,7 +41,7 @@ pub fn any_letter(to: Neighbor, pick: u16) -> Letter {
 }
 
 // One letter for each set of admissions that a draft ever had.
-fn distinct_letters(to: Neighbor) -> List<Letter> {
+pub fn distinct_letters(to: Neighbor) -> List<Letter> {
   versions = List.filled_by(
     drafts.of(to.file()).last_moment() + 1,
     moment => Letter.of(to, moment) else panic("no such version"),
