@@ -1,6 +1,7 @@
 // What a neighbor writes back after reading a letter.
 import ../story/admissions { Admission }
 import ../story/manners
+import ../story/reactions { Reaction }
 import ../story/replies
 import ./letters
 import ./town { Town }
@@ -16,7 +17,7 @@ pub fn reply(town: Town, position: Size) -> List<Paragraph> {
   var all = List<Paragraph>()
   all.push(Paragraph { words: reading.shown?.scene() else manners.on_opening(reader) })
   for reaction in reading.reactions {
-    all.push(Paragraph { quotes: reaction.needs, words: replies.words(reaction) })
+    all.push(Paragraph { quotes: reaction.needs, words: words_for(reaction, town, position) })
   }
 
   if text.is_empty() {
@@ -30,4 +31,11 @@ pub fn reply(town: Town, position: Size) -> List<Paragraph> {
   }
 
   all
+}
+
+fn words_for(reaction: Reaction, town: Town, position: Size) -> Text {
+  match replies.in_hindsight(reaction) {
+    some(wiser) if town.knew(reaction.reader, wiser.knowing, position + 1) => wiser.words
+    else => replies.words(reaction)
+  }
 }

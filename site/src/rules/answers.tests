@@ -24,12 +24,17 @@ table signs_of_ignorance(admission: Admission) -> List<Text> {
   else        => []
 }
 
+// The passages that a reply's writer had read by the time of writing it.
+fn read_by_then(town: Town, position: Size) -> List<Admission> {
+  own = town.readings[..position + 1].filter(it => it.reader == town.readings[position].reader)
+  own.flat_map(it => letters.admissions_in(it.letter.text))
+}
+
 fn lapses_of_memory(town: Town) -> List<Text> {
   var lapses = List<Text>()
-  for i, reading in town.readings {
+  for i in 0..town.readings.size {
     written = plain(reply(town, i).map(it => it.words).join(" "))
-    read_by_then = town.readings[..i + 1].filter(it => it.reader == reading.reader)
-    for known in read_by_then.flat_map(it => letters.admissions_in(it.letter.text)) {
+    for known in read_by_then(town, i) {
       lapses.append(signs_of_ignorance(known).filter(sign => written.contains(plain(sign))))
     }
   }
@@ -41,7 +46,18 @@ test "after any two letters, nobody writes as if they hadn't read what they have
   expect Set.of(every_exchange().flat_map(town => lapses_of_memory(town))) == Set<Text>()
 }
 
-test "replies keep to that for any versions, in any order" (picks: List<(Neighbor, u16)>) {
+test "nobody writes in hindsight of a passage that has yet to reach them" {
+  for town in every_exchange() {
+    for i, reading in town.readings {
+      for wiser in reading.reactions.filter_map(it => replies.in_hindsight(it)) {
+        expect reply(town, i).any(it => it.words == wiser.words)
+          == read_by_then(town, i).has(wiser.knowing)
+      }
+    }
+  }
+}
+
+test "nobody forgets a passage, whatever is sent" (picks: List<(Neighbor, u16)>) {
   town = town_with(picks.map(((to, pick)) => helpers.any_letter(to, pick)))
   expect lapses_of_memory(town) == []
 }

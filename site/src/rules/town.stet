@@ -122,7 +122,15 @@ pub fn Town.letter_to(self, neighbor: Neighbor) -> Letter? {
 pub fn Town.knows(self, reader: Neighbor, admission: Admission) -> Bool {
   claim result == has_seen(@readings, reader, admission)
 
-  @readings.any(
+  @knew(reader, admission, @readings.size)
+}
+
+// Whether a passage had reached the reader within the town's first so many readings.
+pub fn Town.knew(self, reader: Neighbor, admission: Admission, count: Size) -> Bool {
+  require count <= @readings.size
+  claim result == has_seen(@readings[..count], reader, admission)
+
+  @readings[..count].any(
     reading => reading.reader == reader and letters.says(reading.letter.text, admission)
   )
 }

@@ -14,6 +14,10 @@ pub fn responses() -> List<Response> {
   var all = List<Response>()
   for it in Reaction.all {
     all.push(Response { name: "reply {it.name}", words: replies.words(it), needs: it.needs })
+    if replies.in_hindsight(it) is some(wiser) {
+      needs = it.needs + [wiser.knowing]
+      all.push(Response { name: "hindsight {it.name}", words: wiser.words, needs })
+    }
   }
 
   for it in Tribute.all {
