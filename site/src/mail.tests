@@ -98,3 +98,12 @@ test "Teo stops hunting for his bad joint once he has read that it was hers" {
   send(tab, :teo, "You made a bad joint")
   expect text_of(tab, ".message > p").contains("i still go through all eight") == not is_cleared
 }
+
+test "Teo answers her confession to him, though he had seen it in Mrs. Pym's letter" {
+  tab = open_tab("/")
+  send(tab, :pym, "was mine. Do")
+  send(tab, :teo, "was mine.")
+  expect text_of(tab, "#message-2 header :is(h3, p)") == "Teo Barragan | Re: Dot's letter"
+  expect text_of(tab, "#message-2 blockquote") == "The joint that let go was mine"
+  expect not text_of(tab, "#message-2 > p").contains(manners.on_nothing_new(:teo))
+}
