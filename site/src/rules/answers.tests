@@ -61,3 +61,21 @@ test "nobody forgets a passage, whatever is sent" (picks: List<(Neighbor, u16)>)
   town = town_with(picks.map(((to, pick)) => helpers.any_letter(to, pick)))
   expect lapses_of_memory(town) == []
 }
+
+// The passages in anyone's own letter that their reply doesn't quote.
+fn passed_over(town: Town) -> List<(Neighbor, Admission)> {
+  var missed = List<(Neighbor, Admission)>()
+  for i, reading in town.readings {
+    if reading.letter.to != reading.reader { continue }
+    quoted = reply(town, i).flat_map(it => it.quotes)
+    for passage in letters.admissions_in(reading.letter.text) {
+      if not quoted.has(passage) { missed.push((reading.reader, passage)) }
+    }
+  }
+
+  missed
+}
+
+test "after any two letters, everyone has answered every passage in their own" {
+  expect Set.of(every_exchange().flat_map(town => passed_over(town))) == Set()
+}
