@@ -20,7 +20,10 @@ pub fn reply(town: Town, position: Size) -> List<Paragraph> {
     all.push(Paragraph { quotes: reaction.needs, words: words_for(reaction, town, position) })
   }
 
-  if text.is_empty() {
+  repeated = old_news(town, position)
+  if not repeated.is_empty() {
+    all.push(Paragraph { quotes: repeated, words: manners.on_old_news(reader) })
+  } else if text.is_empty() {
     all.push(Paragraph { words: manners.on_a_blank_page(reader) })
   } else if reading.reactions.is_empty() {
     all.push(Paragraph { words: manners.on_nothing_new(reader) })
@@ -38,4 +41,14 @@ fn words_for(reaction: Reaction, town: Town, position: Size) -> Text {
     some(wiser) if town.knew(reaction.reader, wiser.knowing, position + 1) => wiser.words
     else => replies.words(reaction)
   }
+}
+
+// The passages in someone's own letter that draw no reaction, because they had seen them elsewhere.
+fn old_news(town: Town, position: Size) -> List<Admission> {
+  reading = town.readings[position]
+  if reading.shown is not none { return [] }
+  letters.admissions_in(reading.letter.text).filter(passage => {
+    town.knew(reading.reader, passage, position)
+      and not reading.reactions.any(reaction => reaction.needs.has(passage))
+  })
 }

@@ -25,6 +25,14 @@ pub table on_nothing_new(reader: Neighbor) -> Str {
   :rao  => "It sounds like her. It doesn't change my findings."
 }
 
+pub table on_old_news(reader: Neighbor) -> Str {
+  :june => "I'd seen that already. It's different with my name at the top."
+  :teo  => "already saw that in somebody else's. it's different with my name on it"
+  :pym  => "I had read as much in another person's letter. It is quite another thing to be told."
+  :walt => "I HAD SEEN THAT ALREADY BUT NOT WITH MY NAME ON TOP."
+  :rao  => "I had seen that at second hand. I would rather have it from the patient."
+}
+
 pub fn on_breaking_off(reader: Neighbor, last_words: Str) -> Text {
   match reader {
     :june => "And then it stops. “{last_words}” what, Dot?"

@@ -38,7 +38,8 @@ pub fn responses() -> List<Response> {
 fn manners_of(reader: Neighbor) -> Text {
   """
     {manners.on_opening(reader)}. {manners.on_a_blank_page(reader)}.
-    {manners.on_nothing_new(reader)}. {manners.on_breaking_off(reader, "")}
+    {manners.on_nothing_new(reader)}. {manners.on_old_news(reader)}.
+    {manners.on_breaking_off(reader, "")}
     """
 }
 
