@@ -11,6 +11,7 @@ expect admissions_in("I have loved your pie. I have loved you.") == [:pie, :love
 
 expect broken_ending("June,\n\nWhat I have been meaning to ") == "have been meaning to"
 expect broken_ending("June,\n\nAb") == "Ab"
+expect broken_ending("Dear Mrs.") == "Dear Mrs."
 expect broken_ending(each("", "All done.", "Thursday?\n")) is none
 
 test "the words at which a letter is said to break off are its own last words" {
