@@ -20,6 +20,12 @@ test "the words at which a letter is said to break off are its own last words" {
   }
 }
 
+test "every version that stops within its greeting is seen to break off" {
+  versions = Neighbor.all.flat_map(to => helpers.every_version(to.file()))
+  greetings = versions.filter(text => text.trim().lines().size == 1)
+  expect greetings.filter(text => broken_ending(text) != text.trim()) == []
+}
+
 test "a letter can be cut at any moment of its draft, and no other" {
   last = drafts.of(:teo).last_moment()
   expect Letter.of(:teo, 0)?.text == ""
