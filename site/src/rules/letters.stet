@@ -79,10 +79,14 @@ pub fn start_of(admission: Admission, text: Str) -> Int {
   text[..(find_words(text, admission.words) else panic("the text doesn't say that"))].char_count()
 }
 
+// The period after one of these doesn't end a sentence.
+const titles = ["Dr.", "Mr.", "Mrs."]
+
 // The last few words of a text that stops in the middle of a sentence.
 pub fn broken_ending(text: Str) -> Text? {
   line = try text.trim().lines().last()
-  if line.ends_with(".") or line.ends_with("?") { return none }
+  is_title = titles.any(title => line.ends_with(title))
+  if (line.ends_with(".") and not is_title) or line.ends_with("?") { return none }
   words = line.split(' ').list()
   words[max(0, words.size - 4)..].join(" ")
 }
