@@ -1,5 +1,5 @@
 import test_tabs { css, open_tab, wait }
-import ./player { text_of }
+import ./player { begin_early, text_of }
 import ./story/events { Event }
 import ./story/invoices { Invoice }
 import ./story/sittings { Sitting }
@@ -131,4 +131,13 @@ test "the list of invoices gives each one its job's date" {
     expect cells[3 * i] == "{month_names[job.month - 1][..3]} {job.day}"
     expect cells[3 * i + 1] == "{invoice.customer}: {job.title}"
   }
+}
+
+test "once her last letter has turned up, the calendar has the day that she wrote it" {
+  tab = open_tab("/")
+  begin_early(tab)
+  tab.click("Open Calendar")
+  tab.click("kiddo.txt")
+  expect text_of(tab, ".stamp") == "Wednesday, October 8 · 5:26 am"
+  expect text_of(tab, "#day-8 button") == "Edited kiddo.txt, 5:26 am"
 }

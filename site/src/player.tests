@@ -21,3 +21,10 @@ pub fn send(tab: BrowserTab, neighbor: Neighbor, words: Str) {
   tab.click("Send this version…")
   tab.click("Send it")
 }
+
+// Holds the memorial while some letters are still unsent.
+pub fn begin_early(tab: BrowserTab) {
+  tab.click("Open Memorial")
+  tab.click("Open the doors")
+  tab.click("Begin")
+}

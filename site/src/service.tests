@@ -1,5 +1,5 @@
 import test_tabs { BrowserTab, css, open_tab, wait }
-import ./player { send, squeezed, text_of }
+import ./player { begin_early, send, squeezed, text_of }
 import ./rules/helpers
 import ./story/tributes { Tribute }
 
@@ -14,12 +14,6 @@ fn attend(tab: BrowserTab) -> List<Text> {
   }
 
   headings
-}
-
-fn begin_early(tab: BrowserTab) {
-  tab.click("Open Memorial")
-  tab.click("Open the doors")
-  tab.click("Begin")
 }
 
 test "the kindest letters fill every chair" {
