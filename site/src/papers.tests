@@ -141,3 +141,17 @@ test "once her last letter has turned up, the calendar has the day that she wrot
   expect text_of(tab, ".stamp") == "Wednesday, October 8 · 5:26 am"
   expect text_of(tab, "#day-8 button") == "Edited kiddo.txt, 5:26 am"
 }
+
+test "the calendar lists the edits of just the files that Drafts has" {
+  tab = open_tab("/")
+  if each(false, true) { begin_early(tab) }
+  tab.click("Open Calendar")
+  tab.click("Next month")
+  files = tab.texts(css("[role=tab]"))
+  for month in reverse 1..=10 {
+    sittings = Sitting.all.filter(it => it.date().month == month and files.has(it.file.file_name))
+    expect tab.texts(css(".entry button")).filter(it => it.starts_with("Edited"))
+      == sittings.sorted_by(it => it.date()).map(it => "Edited {it.file.file_name}, {it.clock}")
+    if month > 1 { tab.click("Previous month") }
+  }
+}
