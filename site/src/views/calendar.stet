@@ -11,7 +11,7 @@ import ./question { Guess }
 const weekdays = ["Sun", "Mon", "Tue", "Wed", "Thu", "Fri", "Sat"]
 
 pub view Calendar() {
-  live days = agenda.month_around(papers.day)
+  live days = agenda.month_around(papers.day, winding.files)
   live month = papers.day.month
 
   task show_day {
