@@ -1,4 +1,4 @@
-import test_tabs { css, open_tab, wait }
+import test_tabs { BrowserTab, css, open_tab, wait }
 import ./player { begin_early, text_of }
 import ./story/events { Event }
 import ./story/invoices { Invoice }
@@ -154,4 +154,19 @@ test "the calendar lists the edits of just the files that Drafts has" {
       == sittings.sorted_by(it => it.date()).map(it => "Edited {it.file.file_name}, {it.clock}")
     if month > 1 { tab.click("Previous month") }
   }
+}
+
+fn is_chosen_day_in_sight(tab: BrowserTab) -> Bool {
+  (list, heading) = (tab.bounding_box(css(".agenda")), tab.bounding_box(css(".chosen > p")))
+  list.y <= heading.y and heading.y + heading.height <= list.y + list.height
+}
+
+test "on a phone, checking the dates a second time shows the new day" {
+  tab = open_tab("/")
+  tab.resize(390, 700)
+  for step in ["Open Drafts", "Check the dates", "Open Drafts", "Mar 27", "Check the dates"] {
+    tab.click(step)
+  }
+
+  expect is_chosen_day_in_sight(tab)
 }
