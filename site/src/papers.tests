@@ -170,3 +170,32 @@ test "on a phone, checking the dates a second time shows the new day" {
 
   expect is_chosen_day_in_sight(tab)
 }
+
+// Each begins in the calendar, which is turned to March 25 but scrolled away from it.
+const ways_to_a_day: List<List<Text>> = [
+  ["Tuesday, March 25"],
+  ["Thursday, March 27"],
+  ["Open Invoices", "Invoice 4109, Ferry Diner", "See that day"],
+  ["Open Drafts", "Check the dates"],
+  ["Open Drafts", "May 26", "Open Calendar"],
+  ["Close Calendar", "Open Calendar"],
+]
+
+test "every way of asking for a day brings it into sight" {
+  set_time_limit(120s)
+  tab = open_tab("/")
+  tab.resize(each(390, 1280), 700)
+  var lost = List<Text>()
+  for steps in ways_to_a_day {
+    for step in ["Open Drafts", "Mar 27", "Check the dates", "Tuesday, March 25"] {
+      tab.click(step)
+    }
+
+    tab.scroll_by(css(".agenda"), 0.0, -5000.0)
+    expect not is_chosen_day_in_sight(tab)
+    for step in steps { tab.click(step) }
+    if not is_chosen_day_in_sight(tab) { lost.push(steps[steps.size - 1]) }
+  }
+
+  expect lost == []
+}
