@@ -14,12 +14,6 @@ pub view Calendar() {
   live days = agenda.month_around(papers.day, winding.files)
   live month = papers.day.month
 
-  task show_day {
-    restart on papers.day
-
-    Window.scroll_into_view("day-{papers.day.day}")
-  }
-
   <header>
     <button class="icon" aria-label="Previous month" disabled={@month == 1} on.click={turn(-1)}>
       <Icon name={icons.chevron_left}/>

@@ -1,5 +1,6 @@
 import icons { Icon }
 import ../state/desk { App }
+import ../state/papers
 
 pub view Dock() {
   <nav aria-label="Programs">
@@ -8,13 +9,17 @@ pub view Dock() {
         class="plain"
         class.running={desk.open_apps.has(app)}
         aria-label="Open {app.title}"
-        on.click={desk.open(app)}
+        on.click={open(app)}
       >
         <span class="tile tile-{app.name}"><Icon name={icon_for(app)}/></span>
         {app.title}
       </button>
     }
   </nav>
+}
+
+fn open(app: App) {
+  if app == :calendar { papers.open_calendar(papers.day) } else { desk.open(app) }
 }
 
 fn icon_for(app: App) -> icons.Drawing {
