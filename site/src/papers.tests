@@ -57,6 +57,14 @@ test "an invoice is found by its remarks, and adds up" {
   expect text_of(tab, ".sums dd") == "$266.00 | $184.50 | $450.50"
 }
 
+test "the date in Teo's draft finds the invoice for that job" {
+  tab = open_tab("/")
+  tab.click("Open Invoices")
+  tab.type(css(".bar input"), "January 15")
+  wait(1s)
+  expect text_of(tab, "tbody button") == "Grange Hall: New line over the stage"
+}
+
 test "every invoice is in the calendar under the date that's printed on it" {
   tab = open_tab("/")
   tab.click("Open Invoices")
