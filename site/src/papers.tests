@@ -141,6 +141,24 @@ test "the list of invoices gives each one its job's date" {
   }
 }
 
+test "every invoice is found by each name that the rest of the page has for it" {
+  set_time_limit(120s)
+  tab = open_tab("/")
+  tab.click("Open Invoices")
+  var missed = List<Text>()
+  for invoice in Invoice.all {
+    job = invoice.event
+    label = "{invoice.customer}: {job.title}"
+    for name in [written_out(job.month, job.day), "{invoice.number()}", label] {
+      tab.type(css(".bar input"), name)
+      wait(1s)
+      if not tab.texts(css("tbody button")).has(label) { missed.push(name) }
+    }
+  }
+
+  expect missed == []
+}
+
 test "once her last letter has turned up, the calendar has the day that she wrote it" {
   tab = open_tab("/")
   begin_early(tab)
