@@ -9,7 +9,8 @@ import ../story/invoices { Invoice, Usd }
 import ../story/remarks
 import ./question { Guess }
 
-data Row { invoice: Invoice, date: Date, customer: Text, job: Text, remarks: Text, total: Usd }
+// `details` is searched but not shown. It has the date as the drafts and the calendar write it.
+data Row { invoice: Invoice, date: Date, job: Text, details: Text, total: Usd }
 pub Row is fields.Fields
 
 fn row_for(invoice: Invoice) -> Row {
@@ -17,9 +18,8 @@ fn row_for(invoice: Invoice) -> Row {
   Row {
     invoice,
     date: event.date(),
-    customer: invoice.customer,
-    job: event.title,
-    remarks: remarks.about(event),
+    job: invoices.label(event),
+    details: "{invoice.number()} {dates.long(event.date())} {remarks.about(event)}",
     total: invoice.total(),
   }
 }
@@ -30,7 +30,7 @@ pub view InvoiceBook() {
   live rows = Invoice.all.map(invoice => row_for(invoice))
   live columns = [
     data_table.column("date", "Date"),
-    data_table.column("customer", "Job", cell_class: "wrap", also_shows: ["job", "remarks"]),
+    data_table.column("job", "Job", cell_class: "wrap", also_shows: ["details"]),
     data_table.column("total", "Total"),
   ]
   live table = data_table.table(@rows, row => row.invoice.name, @columns, default_sort: "date")
@@ -55,10 +55,10 @@ pub view InvoiceBook() {
           "total" => "{dollars(row.total)}"
           else => <button
             class="link"
-            aria-label="Invoice {row.invoice.number()}, {row.customer}"
+            aria-label="Invoice {row.invoice.number()}, {row.invoice.customer}"
             on.click={papers.open_invoice(row.invoice)}
           >
-            {invoices.label(row.invoice.event)}
+            {row.job}
           </button>
         }
       }
