@@ -29,6 +29,26 @@ test "a window follows its title bar until it's let go, and stays in reach" {
   expect tab.bounding_box(title) == before
 }
 
+test "with only a keyboard, any window can be moved across the desk and back" {
+  set_time_limit(120s)
+  tab = open_tab("/")
+  tab.resize(1280, 720)
+  desk_box = tab.bounding_box(css("main"))
+  for app in App.all.filter(it => it != :memorial) {
+    window = css(".window-{app.name}")
+    tab.press_in("Open {app.title}", "enter")
+    before = tab.bounding_box(window)
+    tab.press("tab")
+    expect tab.is_focused("Move {app.title} across")
+    tab.press("enter")
+    after = tab.bounding_box(window)
+    far_side = if app == :drafts { desk_box.width - after.width } else { 0.0 }
+    expect (after.x - desk_box.x).round() == far_side.round()
+    tab.press("enter")
+    expect tab.bounding_box(window) == before
+  }
+}
+
 test "the valve stays under the pointer that drags it" {
   tab = open_tab("/")
   tab.resize(1280, 720)
