@@ -48,7 +48,7 @@ h2::before, h2::after {
   opacity: 0.35;
 }
 
-.close {
+.control {
   display: grid;
   place-items: center;
   width: 24px;
@@ -56,7 +56,7 @@ h2::before, h2::after {
   border-radius: 4px;
 }
 
-.close:hover { background: #0003; }
+.control:hover { background: #0003; }
 
 .contents {
   display: flex;
@@ -72,6 +72,11 @@ h2::before, h2::after {
 .window-memorial { right: 5%; width: 90%; }
 .window-note { top: 18px; right: 2.5%; width: 35%; height: auto; max-height: calc(100% - 18px); }
 
+@media (width > 899px) {
+  .across { right: auto; left: 0; }
+  .window-drafts.across { right: 0; left: auto; }
+}
+
 /* A small screen has room for just the front window. */
 @media (max-width: 899px) {
   .window {
@@ -83,6 +88,6 @@ h2::before, h2::after {
     box-shadow: none;
   }
 
-  .window:not(.front) { display: none; }
+  .window:not(.front), .mover { display: none; }
   h2 { cursor: default; }
 }

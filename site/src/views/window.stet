@@ -20,6 +20,7 @@ pub view AppWindow(app: App, children: view()) {
     id="window-{app.name}"
     class="window window-{app.name}"
     class.front={desk.open_apps.last() == app}
+    class.across={desk.moved_across.has(app)}
     class.aside={desk.is_set_aside(app)}
     aria-label="{app.title} window"
     tabindex="-1"
@@ -41,7 +42,17 @@ pub view AppWindow(app: App, children: view()) {
       >
         {app.title}
       </h2>
-      <button class="plain close" aria-label="Close {app.title}" on.click={desk.close(app)}>
+      if app != :memorial {
+        <button
+          class="plain control mover"
+          aria-label="Move {app.title} across"
+          data-tip="Move across"
+          on.click={desk.move_across(app)}
+        >
+          <Icon name={icons.arrow_left_right}/>
+        </button>
+      }
+      <button class="plain control" aria-label="Close {app.title}" on.click={desk.close(app)}>
         <Icon name={icons.x}/>
       </button>
     </header>
