@@ -1,3 +1,5 @@
+import codec
+import sha256
 import ../story/events { Event, day_of }
 import ../story/remarks
 import ./helpers
@@ -80,6 +82,15 @@ const recorded: [u8] = embed "drafts_transcript.txt"
 // If that's meant, make the same change in drafts_transcript.txt.
 test "each sitting has the date, the keys and the words that saved games rely on" {
   expect transcript().lines() == recorded.utf8_lossy().lines()
+}
+
+// The transcript has only each sitting's end, and a save can hold any moment in between.
+test "every version that can be sent is still what saved games take it to be" {
+  digests = DraftFile.all.filter(file => file.recipient is not none).map(file => {
+    codec.hex(sha256.sha256(helpers.every_version(file).join("|"))[..4])
+  })
+
+  expect digests == ["304abe72", "91132dfa", "bcebb60d", "0f287853", "5fe8161f"]
 }
 
 test "a sitting owns its last key, and the next key is the next sitting's" {
