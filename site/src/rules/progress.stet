@@ -52,6 +52,7 @@ pub fn Progress.can_send(self, to: Neighbor) -> Bool {
 // Returns false if it's too late, as when another tab has written to the same neighbor.
 pub fn Progress.send(edit self, letter: Letter) -> Bool {
   claim result == old @can_send(letter.to)
+  claim identical(self, Progress { ..old self, sent: @sent })
   claim if result {
     @sent == old @sent + [Posting { to: letter.to, moment: letter.moment }]
   } else {
@@ -69,9 +70,15 @@ pub fn Progress.send(edit self, letter: Letter) -> Bool {
   true
 }
 
-pub fn Progress.hold_memorial(edit self) { @is_memorial_held = true }
+pub fn Progress.hold_memorial(edit self) {
+  claim identical(self, Progress { ..old self, is_memorial_held: true })
+
+  @is_memorial_held = true
+}
 
 pub fn Progress.take_back_letters(edit self) {
+  claim identical(self, Progress { explained: old @explained })
+
   @sent.clear()
   @is_memorial_held = false
 }
@@ -86,6 +93,10 @@ pub fn Progress.explained_count(self) -> Int { turning_points.count(it => @expla
 
 // The player suggests that this event is what changed her mind.
 pub fn Progress.guess(edit self, sitting: Sitting, event: Event) -> Verdict {
+  // No guess, right or wrong, loses anything that the player has done.
+  claim identical(self, Progress { ..old self, explained: @explained })
+  claim every earlier in old @explained { @explained.has(earlier) }
+
   if event == sitting.cause {
     if @is_unexplained(sitting) { @explained.push(sitting) }
     return :right

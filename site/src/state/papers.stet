@@ -7,8 +7,8 @@ import ./winding
 pub var day: Date = winding.sitting.date()
 pub var invoice: Invoice? = none
 
-// This scrolls even if the day is the same, since the calendar may have been hidden when it changed,
-// or scrolled away since.
+// This scrolls even if the day is the same, since the calendar may have been hidden when it
+// changed, or scrolled away since.
 pub fn turn_to(date: Date) {
   @day = date
   Window.scroll_into_view("day-{date.day}")
