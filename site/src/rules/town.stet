@@ -70,12 +70,11 @@ spec fn has_source(reading: Reading, earlier: [Reading]) -> Bool {
 }
 
 spec fn is_occasion(habit: Habit, letter: Letter, readings: [Reading]) -> Bool {
+  if (any secret in habit.secrets { has_passage(letter.text, secret) }) { return false }
   match habit.occasion {
     :on_reading(admission) => has_passage(letter.text, admission)
-    :comparing(secrets) => {
-      letter.to == habit.from
-        and (any reading in readings { reading.letter.to == habit.to })
-        and every secret in secrets { not has_passage(letter.text, secret) }
+    :comparing => {
+      letter.to == habit.from and any reading in readings { reading.letter.to == habit.to }
     }
   }
 }
@@ -92,15 +91,14 @@ spec fn is_passed_on(reading: Reading, readings: [Reading]) -> Bool {
 }
 
 // What each of them couldn't bear to have another see. This takes nothing from the habits' lists of
-// secrets, so a slip there, or a new habit, can't change it. Only an accusation would outweigh
-// Mrs. Pym's secret, and no version of her letter has both.
+// secrets, so a slip there, or a new habit, can't change it.
 spec fn gives_away_a_secret(reading: Reading) -> Bool {
   habit = reading.shown else return false
   text = reading.letter.text
   match (habit.from, reading.reader) {
     (:june, :teo) => has_passage(text, :loved) or has_passage(text, :boat)
     (:walt, :pym) => has_passage(text, :took_money) or has_passage(text, :paid_debt)
-    (:pym, :walt) => has_passage(text, :listened) and not has_passage(text, :oil_dry)
+    (:pym, :walt) => has_passage(text, :listened)
     else => false
   }
 }
@@ -218,12 +216,10 @@ fn Town.would_show(self, habit: Habit, letter: Letter) -> Bool {
     return false
   }
 
+  if habit.secrets.any(secret => letters.says(letter.text, secret)) { return false }
   match habit.occasion {
     :on_reading(admission) => letters.says(letter.text, admission)
-    :comparing(secrets) => {
-      has_secret = secrets.any(secret => letters.says(letter.text, secret))
-      letter.to == habit.from and @letter_to(habit.to) is not none and not has_secret
-    }
+    :comparing => letter.to == habit.from and @letter_to(habit.to) is not none
   }
 }
 

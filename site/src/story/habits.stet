@@ -2,26 +2,27 @@
 import ./admissions { Admission }
 import ./neighbors { Neighbor }
 
-// Two who are `comparing` have each had a letter, and the one shows their own, unless it has any of
-// the secrets. `on_reading` sends them straight over with any letter that has that passage.
-pub type Occasion = comparing(secrets: List<Admission>) | on_reading(Admission)
+// Two who are `comparing` have each had a letter, and the one shows their own. `on_reading` sends
+// them straight over with any letter that has that passage.
+pub type Occasion = comparing | on_reading(Admission)
 
 // The first row that fits is used, so urgent news doesn't wait for the next committee meeting.
-pub table Habit        | from: Neighbor | to: Neighbor | occasion: Occasion {
-  teo_clears_his_name  | :teo           | :pym         | :on_reading(:her_joint)
-  pym_makes_amends     | :pym           | :teo         | :on_reading(:her_joint)
-  pym_rubs_it_in       | :pym           | :teo         | :on_reading(:boy_to_blame)
-  pym_shares_the_blame | :pym           | :teo         | :on_reading(:oil_dry)
-  walt_owns_up         | :walt          | :teo         | :on_reading(:go_tell)
-  teo_confronts_walt   | :teo           | :walt        | :on_reading(:oil_dry)
-  pym_confronts_walt   | :pym           | :walt        | :on_reading(:oil_dry)
-  pym_tells_the_diner  | :pym           | :june        | :on_reading(:bought_piano)
-  june_walks_with_rao  | :june          | :rao         | :comparing([])
-  rao_walks_with_june  | :rao           | :june        | :comparing([])
-  june_serves_teo      | :june          | :teo         | :comparing([:loved, :boat])
-  teo_eats_at_junes    | :teo           | :june        | :comparing([])
-  walt_sits_with_pym   | :walt          | :pym         | :comparing([:took_money, :paid_debt])
-  pym_sits_with_walt   | :pym           | :walt        | :comparing([:listened])
+// A row doesn't fit a letter that has any of its secrets.
+pub table Habit        | from: Neighbor | to: Neighbor | occasion: Occasion         | secrets: List<Admission> {
+  teo_clears_his_name  | :teo           | :pym         | :on_reading(:her_joint)    | []
+  pym_makes_amends     | :pym           | :teo         | :on_reading(:her_joint)    | []
+  pym_rubs_it_in       | :pym           | :teo         | :on_reading(:boy_to_blame) | []
+  pym_shares_the_blame | :pym           | :teo         | :on_reading(:oil_dry)      | []
+  walt_owns_up         | :walt          | :teo         | :on_reading(:go_tell)      | []
+  teo_confronts_walt   | :teo           | :walt        | :on_reading(:oil_dry)      | []
+  pym_confronts_walt   | :pym           | :walt        | :on_reading(:oil_dry)      | [:listened]
+  pym_tells_the_diner  | :pym           | :june        | :on_reading(:bought_piano) | []
+  june_walks_with_rao  | :june          | :rao         | :comparing                 | []
+  rao_walks_with_june  | :rao           | :june        | :comparing                 | []
+  june_serves_teo      | :june          | :teo         | :comparing                 | [:loved, :boat]
+  teo_eats_at_junes    | :teo           | :june        | :comparing                 | []
+  walt_sits_with_pym   | :walt          | :pym         | :comparing                 | [:took_money, :paid_debt]
+  pym_sits_with_walt   | :pym           | :walt        | :comparing                 | [:listened]
 }
 
 // How it happened, as told by the one who was shown the letter.
