@@ -4,13 +4,22 @@ import ../story/manners
 import ../story/reactions { Reaction }
 import ../story/replies
 import ./letters
-import ./town { Town }
+import ./town { Town, has_seen }
 
 // Some of a neighbor's own words, under the passages that they answer.
 pub data Paragraph { quotes: List<Admission> = [], words: Text }
 
 // The reply to the reading at this position.
 pub fn reply(town: Town, position: Size) -> List<Paragraph> {
+  require position < town.readings.size
+
+  // Nobody quotes a passage that they hadn't read by then.
+  claim every paragraph in result {
+    every passage in paragraph.quotes {
+      has_seen(town.readings[..position + 1], town.readings[position].reader, passage)
+    }
+  }
+
   reading = town.readings[position]
   (reader, text) = (reading.reader, reading.letter.text)
 
