@@ -8,6 +8,8 @@ Your aunt Dot fixed every pipe in Pell's Ferry, and never finished a letter. Thi
 - **Mail and Neighbors.** They reply, show each other their letters, and decide whether to come.
 - **Memorial.** Hear what they say, and then choose again if you like. All five chairs can be filled.
 
+To read two windows side by side, drag one by its title, or press its Move across button.
+
 Progress is kept in the browser. The page is written in Stet, whose pages are experimental, and has been tried only in Chromium. It needs Node 22.15 or later.
 
     stet run --watch    # serves it at http://127.0.0.1:8080
@@ -15,10 +17,20 @@ Progress is kept in the browser. The page is written in Stet, whose pages are ex
     stet test           # runs the tests
     stet release        # writes the site to site/dist
 
+## Questions for the owner
+
+The brief doesn't settle these. Each says what the page does today, and then the alternative.
+
+- **Should Mrs. Pym rub in a blame that she knows is false?** She sends Teo a copy of "the boy is to blame" even after she has read Dot's confession, and that can keep him away. If she held it back, the order of sending would change who comes.
+- **Should a retraction count?** "The boy is to blame. No." still blames him. It could be a passage that cancels the first.
+- **Should two secrets travel this far?** If Mrs. Pym's letter has the piano, she shows it to June, along with Dot's listening. If Walt owns up, Teo takes the letter on to Mrs. Pym, oil money and all. Either could be stopped by listing the secret in story/habits.stet, which would change some endings.
+- **Will the drafts be edited once people have saved games?** Nothing migrates a save, so that could change a letter that was already sent. Saves could name their edition instead, and start over when it changes.
+
 ## Where the brief was silent
 
 - A version is the page after any keystroke, and not just after a finished edit.
-- A passage counts once all of its highlighted words are in the letter, as whole words. The neighbors don't weigh the rest, though they notice where their own letter breaks off.
+- A passage counts once all of its highlighted words are in the letter, as whole words. The neighbors don't weigh the rest, though they notice if their own letter ends in the middle of a sentence.
+- A passage moves a neighbor only once. If their own letter has one that they've already been shown, they say so.
 - News travels at once, so the order of sending doesn't change who comes.
 - Explaining her changes of mind gives hints, and is never needed in order to send a version.
 
@@ -28,23 +40,24 @@ The proofs are about calls that return, and none covers what a view draws. Page 
 
 **Every version you send matches her draft at that moment, character for character.**
 - Proved: a letter's text is what you get by pressing that draft's keys one at a time on a blank page, up to the chosen moment. There's a letter for every moment of the draft, and for no other.
-- Proved: until the memorial, you can send to any neighbor who has no letter. The moment that you send is the one that they get, and sending another letter doesn't change it.
+- Proved: until the memorial, you can send to any neighbor who has no letter. The moment that you send is the one that they get, and sending another letter, guessing or holding the memorial doesn't change it.
 - Only tested: turning her scripts into those keys, which is compared with a plain typist at every keystroke; that the editor, the preview and the mail show that text; and that it comes back after a reload. Page tests can't tell one space from several, and look at line breaks only in the preview.
-- A save holds the moment, and never the text, so editing a script can change what an old save has sent. A test notices if a sitting's text or its number of keys differs from rules/drafts_transcript.txt.
+- A save holds the moment, and never the text, so editing a script can change what an old save has sent. The tests in rules/drafts.tests notice a change to any version that can be sent.
 
 **Recipients respond only to passages they received or were shown by someone else.**
 - Proved: a passage is in a letter just when its words are there as whole words, so "I have loved your pie" doesn't say "I have loved you".
 - Proved: nobody reads a letter unless it was sent to them, or shown by someone who had already read it. It's shown just when the table of habits calls for it, and nobody reads it twice.
-- Proved, whatever that table says: June never shows Teo her love letter or the boat, and Walt never shows Mrs. Pym that he took the oil money or that it was repaid. Mrs. Pym never shows Walt that Dot listened to her play, unless the same letter accuses him.
-- Proved: each reaction and each memorial speech lists the passages that it's about, and is used only if its author had read them all by then. A reaction does come, once, with the letter that completes its list. The speech is the first in that person's table that fits.
-- Only tested, on all 65,520 choices of which passages to send to whom: that the habits and who attends match a plain model; that no secret gets out by another road, except Walt's when Dot tells him to own up; that everyone has a speech or an empty chair; and that nobody speaks as if unaware of her love or her bad joint after reading of it. Other orders of sending are tried at random.
-- Only tested: that the prose of each reply and speech speaks of just the passages that it lists, and borrows no three words in a row that its author may not have read. The first goes by a list of cues that was made by reading the prose, so an allusion in new words could get past it. The cues and the excused phrases are in story/responses.tests.
+- Proved, whatever that table says: June never shows Teo her love letter or the boat, and Walt never shows Mrs. Pym that he took the oil money or that it was repaid. Mrs. Pym never shows Walt that Dot listened to her play.
+- Proved: each reaction and each memorial speech lists the passages that it's about, and is used only if its author had read them all by then. A reaction does come, once, with the letter that completes its list. The speech is the first in that person's table that fits. A reply quotes only passages that its writer had read by then.
+- Only tested, on all 65,520 choices of which passages to send to whom: that the habits and who attends match a plain model; that none of those secrets reaches that person by another road, except Walt's when Dot tells him to own up; that everyone has a speech or an empty chair; and that nobody at the memorial speaks as if unaware of her love or her bad joint after reading of it. The model is also compared with other orders of sending, at random.
+- Only tested, on every two such letters in both orders: that everyone answers each passage in their own letter, and that no reply is written as if unaware of her love, her bad joint or the oil money after reading of it. The second goes by a list of telltale phrases in rules/answers.tests.
+- Only tested: that the prose of each reply and speech speaks of just the passages that it lists, and borrows no three words in a row, or two that aren't small ones, that its author may not have read. The first goes by a list of cues that was made by reading the prose, so an allusion in new words could get past it. The cues and the excused phrases are in story/responses.tests.
 
 **Dates in the drafts, invoices and calendar always agree.** One table dates every event, and all three take their dates from it.
-- Proved: a day of the calendar has just the events of that date, and all of that date's sittings at the neighbors' drafts. Each invoice is found from its own event. Invoice numbers run in order of date. A draft's sittings do too, and each is within the week after the event that caused it, and before her death.
+- Proved: a day of the calendar has just the events of that date, and just that date's sittings at the files that it's given. Each invoice is found from its own event. Invoice numbers run in order of date. A draft's sittings do too, and each is within the week after the event that caused it, and before her death.
 - Proved: every job at the diner is on a Tuesday, one of them is on the day of the scan, and the diagnosis comes 140 days after the checkup.
 - Only tested: that the dates, weekdays, months and spans of time inside the prose agree with the table. story/chronology.tests lists each one, or marks it as off the calendar, and fails on a new one that has any of its words for time.
-- Only tested: the dates as they're printed for every event, invoice and sitting in the calendar, and the calendar's grid.
+- Only tested: the dates as they're printed for every event, invoice and sitting in the calendar, the calendar's grid, and that it's given the files that the player can see.
 
 Checked as the page is built: the words that a script erases or moves to are on the page, just once. Checked as it runs: a draft is never wound to a moment that it doesn't have.
 
