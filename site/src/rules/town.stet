@@ -18,6 +18,8 @@ pub type Town { pub readonly readings: List<Reading> }
   claim every i, reading in @readings { has_source(reading, @readings[..i]) }
   // Nobody hands over a letter with their own secret in it.
   claim every reading in @readings { not gives_away_a_secret(reading) }
+  // Once Mrs. Pym has read that the joint was Dot's, she never passes on the blame without that.
+  claim every i, reading in @readings { not is_slander(reading, @readings[..i]) }
   // Each neighbor has one letter, and nobody reads it twice.
   claim every j, later in @readings {
     every earlier in @readings[..j] {
@@ -101,6 +103,15 @@ spec fn gives_away_a_secret(reading: Reading) -> Bool {
     (:pym, :walt) => has_passage(text, :listened)
     else => false
   }
+}
+
+// This too takes nothing from the story's tables, so it covers any habit that she's ever given.
+spec fn is_slander(reading: Reading, earlier: [Reading]) -> Bool {
+  habit = reading.shown else return false
+  habit.from == :pym
+    and has_seen(earlier, :pym, :her_joint)
+    and has_passage(reading.letter.text, :boy_to_blame)
+    and not has_passage(reading.letter.text, :her_joint)
 }
 
 pub fn Town.new() -> Town { Town { readings: [] } }
