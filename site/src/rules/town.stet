@@ -1,6 +1,6 @@
 // Who has read which letter, and how they took it.
 import ../story/admissions { Admission }
-import ../story/habits { Habit }
+import ../story/habits { Habit, scruple_of }
 import ../story/neighbors { Neighbor }
 import ../story/reactions { Reaction, first_warmth }
 import ./letters { Letter, has_passage }
@@ -73,12 +73,20 @@ spec fn has_source(reading: Reading, earlier: [Reading]) -> Bool {
 
 spec fn is_occasion(habit: Habit, letter: Letter, readings: [Reading]) -> Bool {
   if (any secret in habit.secrets { has_passage(letter.text, secret) }) { return false }
+  if is_known_lie(letter, habit.from, readings) { return false }
   match habit.occasion {
     :on_reading(admission) => has_passage(letter.text, admission)
     :comparing => {
       letter.to == habit.from and any reading in readings { reading.letter.to == habit.to }
     }
   }
+}
+
+spec fn is_known_lie(letter: Letter, reader: Neighbor, readings: [Reading]) -> Bool {
+  scruple = scruple_of(reader) else return false
+  has_passage(letter.text, scruple.lie)
+    and not has_passage(letter.text, scruple.truth)
+    and has_seen(readings, reader, scruple.truth)
 }
 
 // Whether this reader has shown the letter to everyone that they have occasion to.
@@ -228,6 +236,13 @@ fn Town.would_show(self, habit: Habit, letter: Letter) -> Bool {
   }
 
   if habit.secrets.any(secret => letters.says(letter.text, secret)) { return false }
+  if scruple_of(habit.from) is some(scruple)
+      and letters.says(letter.text, scruple.lie)
+      and not letters.says(letter.text, scruple.truth)
+      and @knows(habit.from, scruple.truth) {
+    return false
+  }
+
   match habit.occasion {
     :on_reading(admission) => letters.says(letter.text, admission)
     :comparing => letter.to == habit.from and @letter_to(habit.to) is not none

@@ -67,12 +67,19 @@ test "each reaction comes once, to all who know enough, in any order of sending"
   for letter in sent { forward.deliver(letter) }
   for letter in sent.reversed() { backward.deliver(letter) }
 
+  for town in [forward, backward] {
+    for reader in Neighbor.all {
+      due = Reaction.all.filter(
+        it => it.reader == reader and it.needs.all(need => town.knows(reader, need))
+      )
+      expect town.reactions_of(reader).sorted_by(it => Int(it)) == due
+    }
+  }
+
+  // All that the order can change is whether the blame reaches Teo and Walt.
   for reader in Neighbor.all {
-    due = Reaction.all.filter(
-      it => it.reader == reader and it.needs.all(need => forward.knows(reader, need))
-    )
-    expect forward.reactions_of(reader).sorted_by(it => Int(it)) == due
-    expect backward.reactions_of(reader).sorted_by(it => Int(it)) == due
+    differing = Admission.all.filter(it => forward.knows(reader, it) != backward.knows(reader, it))
+    expect differing == [] or (differing == [:boy_to_blame] and reader is :teo | :walt)
   }
 }
 
@@ -102,23 +109,41 @@ fn model_shows(from: Neighbor, to: Neighbor, said: [Admission], is_comparing: Bo
 
 data ModelLetter { to: Neighbor, said: List<Admission>, readers: List<Neighbor> }
 
-fn model_letter(letter: Letter, written_to: [Neighbor]) -> ModelLetter {
-  said = letters.admissions_in(letter.text)
-  var readers: List<Neighbor> = [letter.to], asked = 0
+fn model_readers(letter: ModelLetter, model: [ModelLetter]) -> List<Neighbor> {
+  pym_holds_back = letter.said.has(:boy_to_blame)
+    and not letter.said.has(:her_joint)
+    and model.any(it => it.said.has(:her_joint) and it.readers.has(:pym))
+
+  var readers = letter.readers, asked = 0
   while readers.get(asked) is some(from) {
     asked += 1
+    if from == :pym and pym_holds_back { continue }
     for to in Neighbor.all {
-      is_comparing = from == letter.to and written_to.has(to)
-      if not readers.has(to) and model_shows(from, to, said, is_comparing) { readers.push(to) }
+      is_comparing = from == letter.to and model.any(it => it.to == to)
+      if not readers.has(to) and model_shows(from, to, letter.said, is_comparing) {
+        readers.push(to)
+      }
     }
   }
 
-  ModelLetter { to: letter.to, said, readers }
+  readers
+}
+
+// After each letter comes, all of them go as far as they can, the oldest first.
+fn model_after(sent: [Letter]) -> List<ModelLetter> {
+  var model = List<ModelLetter>()
+  for letter in sent {
+    if model.any(it => it.to == letter.to) { continue }
+    said = letters.admissions_in(letter.text)
+    model.push(ModelLetter { to: letter.to, said, readers: [letter.to] })
+    for i in 0..model.size { model[i].readers = model_readers(model[i], model) }
+  }
+
+  model
 }
 
 fn expect_as_modeled(town: Town, sent: [Letter]) {
-  written_to = sent.map(letter => letter.to)
-  model = sent.map(letter => model_letter(letter, written_to))
+  model = model_after(sent).sorted_by(it => Int(it.to))
   for reader in Neighbor.all {
     seen = model.filter(letter => letter.readers.has(reader))
     readings = town.readings.filter(it => it.reader == reader)
@@ -147,7 +172,7 @@ test "every choice of letters ends as the model says, and no secret gets out at 
   set_time_limit(120s)
   var towns = 0, attendances = [0; 5]
   helpers.for_every_town(town => {
-    expect_as_modeled(town, Neighbor.all.filter_map(to => town.letter_to(to)))
+    expect_as_modeled(town, town.readings.filter(it => it.shown is none).map(it => it.letter))
     expect_secrets_kept(town)
     towns += 1
     for guest in coming(town) { attendances[Int(guest)] += 1 }
@@ -155,13 +180,13 @@ test "every choice of letters ends as the model says, and no secret gets out at 
 
   // The attendances were recorded from a run, so that a change to anyone's warmth gets noticed.
   expect towns == 10 * 9 * 8 * 13 * 7
-  expect attendances == [51805, 21574, 25270, 27790, 21528]
+  expect attendances == [51805, 23191, 25270, 28140, 21528]
 }
 
 test "any versions, sent in any order, end as the model says" (picks: List<(Neighbor, u16)>) {
   sent = picks.map(((to, pick)) => helpers.any_letter(to, pick))
   var town = Town()
   for letter in sent { town.deliver(letter) }
-  expect_as_modeled(town, Neighbor.all.filter_map(to => sent.first_where(it => it.to == to)))
+  expect_as_modeled(town, sent)
   expect_secrets_kept(town)
 }

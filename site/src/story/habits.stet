@@ -25,6 +25,15 @@ pub table Habit        | from: Neighbor | to: Neighbor | occasion: Occasion     
   pym_sits_with_walt   | :pym           | :walt        | :comparing                 | [:listened]
 }
 
+// Someone who has read the `truth` shows nobody a letter that has the `lie` without it, whatever
+// their habits.
+pub data Scruple { lie: Admission, truth: Admission }
+
+pub table scruple_of(neighbor: Neighbor) -> Scruple? {
+  :pym => Scruple { lie: :boy_to_blame, truth: :her_joint }
+  else => none
+}
+
 // How it happened, as told by the one who was shown the letter.
 pub fn Habit.scene(self) -> Text {
   match self {
