@@ -65,17 +65,24 @@ pub fn towns_after_two_letters() -> List<Town> {
 }
 
 // Visits the town after each way of choosing what to send: to each neighbor nothing, or one letter
-// for each set of admissions that their draft ever had.
+// for each set of admissions that their draft ever had. Those of one round go in every order.
 pub fn for_every_town(visit: fn(Town)) {
-  visit_towns(Town(), Neighbor.all.map(to => distinct_letters(to)), visit)
+  visit_towns(Town(), Neighbor.all.flat_map(to => distinct_letters(to)), visit)
 }
 
-fn visit_towns(town: Town, choices: [List<Letter>], visit: fn(Town)) {
-  versions = choices.first() else return visit(town)
-  visit_towns(town, choices[1..], visit)
-  for letter in versions {
+// The order matters only among the drafts that ever had the blame or the confession.
+pub table round_of(neighbor: Neighbor) -> Int {
+  :june                 => 1
+  :teo or :pym or :walt => 2
+  :rao                  => 3
+}
+
+fn visit_towns(town: Town, choices: [Letter], visit: fn(Town)) {
+  visit(town)
+  for letter in choices {
     var next = copy town
     next.deliver(letter)
-    visit_towns(next, choices[1..], visit)
+    later = choices.filter(it => it.to != letter.to and round_of(it.to) >= round_of(letter.to))
+    visit_towns(next, later, visit)
   }
 }

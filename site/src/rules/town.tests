@@ -178,9 +178,12 @@ test "every choice of letters ends as the model says, and no secret gets out at 
     for guest in coming(town) { attendances[Int(guest)] += 1 }
   })
 
+  // Teo, Mrs. Pym and Walt have 8, 7 and 12 letters to choose from, which go in any order.
+  sequences = 1 + (8 + 7 + 12) + 2 * (8 * 7 + 8 * 12 + 7 * 12) + 6 * 8 * 7 * 12
+  expect towns == 10 * sequences * 7
+
   // The attendances were recorded from a run, so that a change to anyone's warmth gets noticed.
-  expect towns == 10 * 9 * 8 * 13 * 7
-  expect attendances == [51805, 23191, 25270, 28140, 21528]
+  expect attendances == [250657, 114800, 130900, 140210, 104236]
 }
 
 test "any versions, sent in any order, end as the model says" (picks: List<(Neighbor, u16)>) {
@@ -189,4 +192,16 @@ test "any versions, sent in any order, end as the model says" (picks: List<(Neig
   for letter in sent { town.deliver(letter) }
   expect_as_modeled(town, sent)
   expect_secrets_kept(town)
+}
+
+// This is why the tests of every town needn't try these two letters in every position.
+test "it makes no difference when June and Dr. Rao get theirs" (picks: [(u8, u16); 5]) {
+  order = Neighbor.all.sorted_by(to => picks[Int(to)].0)
+  sent = order.map(to => helpers.any_letter(to, picks[Int(to)].1))
+  var shuffled = Town(), in_rounds = Town()
+  for letter in sent { shuffled.deliver(letter) }
+  for letter in sent.sorted_by(it => helpers.round_of(it.to)) { in_rounds.deliver(letter) }
+
+  expect Set.of(shuffled.readings.map(it => (it.reader, it.letter.to, it.shown)))
+    == Set.of(in_rounds.readings.map(it => (it.reader, it.letter.to, it.shown)))
 }
