@@ -17,21 +17,17 @@ Progress is kept in the browser. The page is written in Stet, whose pages are ex
     stet test           # runs the tests
     stet release        # writes the site to site/dist
 
-## Questions for the owner
-
-The brief doesn't settle these. Each says what the page does today, and then the alternative.
-
-- **Should Mrs. Pym rub in a blame that she knows is false?** She sends Teo a copy of "the boy is to blame" even after she has read Dot's confession, and that can keep him away. If she held it back, the order of sending would change who comes.
-- **Should a retraction count?** "The boy is to blame. No." still blames him. It could be a passage that cancels the first.
-- **Should two secrets travel this far?** If Mrs. Pym's letter has the piano, she shows it to June, along with Dot's listening. If Walt owns up, Teo takes the letter on to Mrs. Pym, oil money and all. Either could be stopped by listing the secret in story/habits.stet, which would change some endings.
-- **Will the drafts be edited once people have saved games?** Nothing migrates a save, so that could change a letter that was already sent. Saves could name their edition instead, and start over when it changes.
-
 ## Where the brief was silent
 
 - A version is the page after any keystroke, and not just after a finished edit.
 - A passage counts once all of its highlighted words are in the letter, as whole words. The neighbors don't weigh the rest, though they notice if their own letter ends in the middle of a sentence.
+- A retraction doesn't cancel a passage. While "the boy is to blame" is highlighted it counts, even with "No." after it.
 - A passage moves a neighbor only once. If their own letter has one that they've already been shown, they say so.
-- News travels at once, so the order of sending doesn't change who comes.
+- Once Mrs. Pym has read "The joint that let go was mine", in anybody's letter, she shows nobody a letter that has "the boy is to blame" without that confession. A letter with both still travels. She still answers her own letter, and others still show her theirs.
+- What counts is what she had read when she would have shown it, so the order of sending can change who comes. A copy that went out before she knew has been read, and its replies and its effect stay.
+- News travels before the next letter is sent, and older letters go round first. So if Mrs. Pym is waiting to compare letters with Walt, she shows him hers before a confession in his can reach her.
+- Two secrets do travel. Mrs. Pym shows June the letter with the piano, along with Dot's listening. If Walt owns up, Teo takes that letter on to Mrs. Pym, oil money and all.
+- A saved game keeps its letters and their order, and all the rest is worked out from those by these rules. The five drafts that can be sent are final, key for key, so saves need no edition.
 - Explaining her changes of mind gives hints, and is never needed in order to send a version.
 
 ## The rules that it keeps
@@ -42,16 +38,24 @@ The proofs are about calls that return, and none covers what a view draws. Page 
 - Proved: a letter's text is what you get by pressing that draft's keys one at a time on a blank page, up to the chosen moment. There's a letter for every moment of the draft, and for no other.
 - Proved: until the memorial, you can send to any neighbor who has no letter. The moment that you send is the one that they get, and sending another letter, guessing or holding the memorial doesn't change it.
 - Only tested: turning her scripts into those keys, which is compared with a plain typist at every keystroke; that the editor, the preview and the mail show that text; and that it comes back after a reload. Page tests can't tell one space from several, and look at line breaks only in the preview.
-- A save holds the moment, and never the text, so editing a script can change what an old save has sent. The tests in rules/drafts.tests notice a change to any version that can be sent.
+- A save holds the moment, and never the text, so it relies on the drafts being final. The tests in rules/drafts.tests pin every version that can be sent.
 
 **Recipients respond only to passages they received or were shown by someone else.**
 - Proved: a passage is in a letter just when its words are there as whole words, so "I have loved your pie" doesn't say "I have loved you".
-- Proved: nobody reads a letter unless it was sent to them, or shown by someone who had already read it. It's shown just when the table of habits calls for it, and nobody reads it twice.
-- Proved, whatever that table says: June never shows Teo her love letter or the boat, and Walt never shows Mrs. Pym that he took the oil money or that it was repaid. Mrs. Pym never shows Walt that Dot listened to her play.
+- Proved: nobody reads a letter unless it was sent to them, or shown by someone who had already read it. It's shown only when the tables of habits and scruples call for it, the talk goes on until they call for no more, and nobody reads it twice.
+- Proved, whatever those tables say: June never shows Teo her love letter or the boat, and Walt never shows Mrs. Pym that he took the oil money or that it was repaid. Mrs. Pym never shows Walt that Dot listened to her play.
 - Proved: each reaction and each memorial speech lists the passages that it's about, and is used only if its author had read them all by then. A reaction does come, once, with the letter that completes its list. The speech is the first in that person's table that fits. A reply quotes only passages that its writer had read by then.
-- Only tested, on all 65,520 choices of which passages to send to whom: that the habits and who attends match a plain model; that none of those secrets reaches that person by another road, except Walt's when Dot tells him to own up; that everyone has a speech or an empty chair; and that nobody at the memorial speaks as if unaware of her love or her bad joint after reading of it. The model is also compared with other orders of sending, at random.
+- Only tested, on all 65,520 choices of which passages to send to whom, with Teo's, Mrs. Pym's and Walt's letters in every order, which makes 317,240 games: that the habits and who attends match a plain model; that none of those secrets reaches that person by another road, except Walt's when Dot tells him to own up; that everyone has a speech or an empty chair; and that nobody at the memorial speaks as if unaware of her love or her bad joint after reading of it. Tests of random games compare other orders with the model, and check that it makes no difference when June and Dr. Rao get their letters.
 - Only tested, on every two such letters in both orders: that everyone answers each passage in their own letter, and that no reply is written as if unaware of her love, her bad joint or the oil money after reading of it. The second goes by a list of telltale phrases in rules/answers.tests.
 - Only tested: that the prose of each reply and speech speaks of just the passages that it lists, and borrows no three words in a row, or two that aren't small ones, that its author may not have read. The first goes by a list of cues that was made by reading the prose, so an allusion in new words could get past it. The cues and the excused phrases are in story/responses.tests.
+
+**Mrs. Pym never passes on the blame without the confession once she has read that the joint was Dot's.**
+- Proved, for any letters in any order, and whatever her habits.
+- Only tested: that older letters go round first, which decides what she has read when the blame and the confession cross.
+
+**Sending a letter never takes back or rewrites anything that a neighbor has already read or written.**
+- Proved: delivering a letter leaves every earlier reading as it was: who read which letter, who showed it to them, and how they took it.
+- Only tested, on every two letters in both orders and on random games: that the earlier mail comes out the same, word for word, when it's worked out again after another letter is sent.
 
 **Dates in the drafts, invoices and calendar always agree.** One table dates every event, and all three take their dates from it.
 - Proved: a day of the calendar has just the events of that date, and just that date's sittings at the files that it's given. Each invoice is found from its own event. Invoice numbers run in order of date. A draft's sittings do too, and each is within the week after the event that caused it, and before her death.

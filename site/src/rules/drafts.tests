@@ -79,7 +79,7 @@ fn transcript() -> Text {
 const recorded: [u8] = embed "drafts_transcript.txt"
 
 // A save holds the number of a keystroke, so a change to a script changes what old saves have sent.
-// If that's meant, make the same change in drafts_transcript.txt.
+// The five drafts that can be sent are final. If kiddo.txt changes, so must drafts_transcript.txt.
 test "each sitting has the date, the keys and the words that saved games rely on" {
   expect transcript().lines() == recorded.utf8_lossy().lines()
 }
