@@ -5,6 +5,7 @@ Your aunt Dot fixed every pipe in Pell's Ferry, and never finished a letter. Thi
 - **Drafts.** Drag the valve along the pipe to wind a letter back and forth. The arrow keys turn it one keystroke at a time, and Play lets you watch her write.
 - **Calendar and Invoices.** She changed her mind 19 times. Find the record that explains each one.
 - **Send** each neighbor one version. It can be any that ever existed, even half a sentence or the blank page.
+- **Visit** a neighbor with a record that you've found. There's time for one visit a day, from Monday to Friday.
 - **Mail and Neighbors.** They reply, show each other their letters, and decide whether to come.
 - **Memorial.** Hear what they say, and then choose again if you like. All five chairs can be filled.
 
@@ -23,12 +24,29 @@ Progress is kept in the browser. The page is written in Stet, whose pages are ex
 - A passage counts once all of its highlighted words are in the letter, as whole words. The neighbors don't weigh the rest, though they notice if their own letter ends in the middle of a sentence.
 - A retraction doesn't cancel a passage. While "the boy is to blame" is highlighted it counts, even with "No." after it.
 - A passage moves a neighbor only once. If their own letter has one that they've already been shown, they say so.
-- Once Mrs. Pym has read "The joint that let go was mine", in anybody's letter, she shows nobody a letter that has "the boy is to blame" without that confession. A letter with both still travels. She still answers her own letter, and others still show her theirs.
+- Once Mrs. Pym has read "The joint that let go was mine", in anybody's letter, or seen the March 12 invoice, she shows nobody a letter that has "the boy is to blame" without that confession. A letter with both still travels. She still answers her own letter, and others still show her theirs.
 - What counts is what she had read when she would have shown it, so the order of sending can change who comes. A copy that went out before she knew has been read, and its replies and its effect stay.
 - News travels before the next letter is sent, and older letters go round first. So if Mrs. Pym is waiting to compare letters with Walt, she shows him hers before a confession in his can reach her.
 - Two secrets do travel. Mrs. Pym shows June the letter with the piano, along with Dot's listening. If Walt owns up, Teo takes that letter on to Mrs. Pym, oil money and all.
-- A saved game keeps its letters and their order, and all the rest is worked out from those by these rules. The five drafts that can be sent are final, key for key, so saves need no edition.
-- Explaining her changes of mind gives hints, and is never needed in order to send a version.
+- A saved game keeps its letters, its visits and their order, and all the rest is worked out from those by these rules. The five drafts that can be sent are final, key for key, so saves need no edition.
+- Explaining her changes of mind gives hints and offers visits, and is never needed in order to send a version.
+
+## Visits
+
+- Explaining a change of mind offers one visit, which shows that invoice or calendar entry to the neighbor whose draft it changed. It's offered under the explanation, and in Neighbors. Nothing gives away one that hasn't been found.
+- The neighbor must have had their own letter, and must not have seen that record. If a visit can't be made, the page says why.
+- A visit ends the day, and letters take no time. The week begins on Monday, October 13. On Saturday letters still go, but there are no visits. Opening the doors skips to Saturday.
+- story/exhibits.stet has what each record does to each neighbor's warmth. Some count only with a passage, or with "the truth", which is the confession or the March 12 invoice. A row counts once, when its neighbor has both halves, in either order, and that reply joins them. The invoice isn't the confession, which still moves its reader.
+- The same day, Teo takes March 12 on to Mrs. Pym, and April 8 on to Walt unless Walt has seen it. They reply even if they've had no letter. No other record travels.
+- Whoever a record has moved mentions one such record at the memorial. If several have, it's the one that pulled hardest toward coming for a guest, and toward staying away for an empty chair.
+- No reply, speech or chair reads as if unaware of a record that its author had seen by then.
+- Every message shows its day, and says so if it changed whether its writer is coming. That compares before and after the whole message.
+- Choosing again takes back the visits too, returns to Monday, and keeps the explanations. A save from before there were visits opens on Monday.
+
+These must always hold:
+- Nobody responds to a record that they haven't been shown, or to a passage that they haven't read.
+- The player shows only records that they have found, at most one a day, and none after Friday.
+- No visit or letter takes back, rewrites or redates anything that a neighbor has already read or written.
 
 ## The rules that it keeps
 
