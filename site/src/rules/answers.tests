@@ -1,7 +1,10 @@
+import codec
+import sha256 { Sha256 }
 import ../story/neighbors { Neighbor }
 import ../story/prose { plain }
 import ./helpers
 import ./letters { Letter }
+import ./memorial
 
 fn town_with(sent: [Letter]) -> Town {
   var town = Town()
@@ -78,4 +81,22 @@ fn passed_over(town: Town) -> List<(Neighbor, Admission)> {
 
 test "after any two letters, everyone has answered every passage in their own" {
   expect Set.of(every_exchange().flat_map(town => passed_over(town))) == Set()
+}
+
+// The digest was recorded before there were visits.
+test "with no visits, any two letters draw the replies and speeches that they always did" {
+  var said = Sha256()
+  for town in every_exchange() {
+    for i, reading in town.readings {
+      for it in reply(town, i) {
+        said.add("{reading.reader.name}|{it.quotes.map(quote => quote.words).join("|")}|{it.words}")
+      }
+    }
+
+    for it in Neighbor.all {
+      said.add("{town.warmth(it)}|{memorial.tribute_from(it, town).words()}")
+    }
+  }
+
+  expect codec.hex(said.digest()[..8]) == "0b989c3593b62024"
 }
