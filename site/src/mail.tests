@@ -107,3 +107,22 @@ test "Teo answers her confession to him, though he had seen it in Mrs. Pym's let
   expect text_of(tab, "#message-2 blockquote") == "The joint that let go was mine"
   expect not text_of(tab, "#message-2 > p").contains(manners.on_nothing_new(:teo))
 }
+
+test "a message says so just when it changed whether its writer is coming" {
+  tab = open_tab("/")
+  send(tab, :june, "Dayton")
+  send(tab, :walt, "Go and show Teo")
+  expect List.filled_by(4, i => text_of(tab, "#message-{i} .plan")) == [
+    "June is no longer coming to the memorial.",
+    "Walt is coming to the memorial.",
+    "Teo is coming to the memorial.",
+    "",
+  ]
+}
+
+test "when someone writes twice, Latest says what each message is about" {
+  tab = open_tab("/")
+  send(tab, :walt, "cribbage")
+  send(tab, :pym, "hear you play")
+  expect text_of(tab, ".news button") == "Mrs. Pym, on mrs_pym.txt | Mrs. Pym, on walt.txt"
+}

@@ -45,6 +45,13 @@ pub fn reply(town: Town, position: Size) -> List<Paragraph> {
   all
 }
 
+// Whether the reader is now coming, if the reading at this position changed that.
+pub fn change_of_plan(town: Town, position: Size) -> Bool? {
+  reader = town.readings[position].reader
+  is_coming = town.as_of(position + 1).is_coming(reader)
+  if is_coming == town.as_of(position).is_coming(reader) { none } else { is_coming }
+}
+
 fn words_for(reaction: Reaction, town: Town, position: Size) -> Text {
   match replies.in_hindsight(reaction) {
     some(wiser) if town.knew(reaction.reader, wiser.knowing, position + 1) => wiser.words

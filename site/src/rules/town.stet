@@ -152,6 +152,14 @@ pub fn Town.knew(self, reader: Neighbor, admission: Admission, count: Size) -> B
   )
 }
 
+// The town as it was after its first so many readings.
+pub fn Town.as_of(self, count: Size) -> Town {
+  require count <= @readings.size
+  claim result.readings == @readings[..count]
+
+  Town { readings: @readings[..count] }
+}
+
 // These are all that can move someone to come, or to stay away.
 pub fn Town.reactions_of(self, reader: Neighbor) -> List<Reaction> {
   claim every reaction in result { reaction.reader == reader and is_due(reaction, @readings) }

@@ -46,5 +46,8 @@ blockquote {
   font: 0.85rem/1.5 var(--font-typed);
 }
 
+.plan { color: var(--rust); font-size: 0.85rem; }
+.plan.yes { color: var(--moss); }
+
 details { --paper-size: 0.8rem; }
 summary { color: var(--faint); font-size: 0.8rem; }

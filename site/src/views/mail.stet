@@ -29,21 +29,28 @@ pub view Mail() {
       <span class="eyebrow">"Latest"</span>
       for i in @first_new..@readings.size {
         <button class="small" on.click={Window.scroll_to("message-{i}")}>
-          {@readings[i].reader.short_name}
+          {headline(@readings[i], @readings[@first_new..])}
         </button>
       }
     </div>
     <div class="thread">
       for i, reading in @readings key i {
         <article id="message-{i}" class="message">
-          <Message reading={reading} reply={answers.reply(game.town, i)}/>
+          <Message reading={reading} reply={answers.reply(game.town, i)} new_plan={answers.change_of_plan(game.town, i)}/>
         </article>
       }
     </div>
   }
 }
 
-view Message(reading: Reading, reply: [Paragraph]) {
+// Someone who has written more than once is told apart by what they were writing about.
+fn headline(reading: Reading, news: [Reading]) -> Text {
+  name = reading.reader.short_name
+  if news.count(it => it.reader == reading.reader) == 1 { return name }
+  "{name}, on {reading.letter.to.file().file_name}"
+}
+
+view Message(reading: Reading, reply: [Paragraph], new_plan: Bool?) {
   <header>
     <Portrait of={reading.reader}/>
     <div>
@@ -54,6 +61,11 @@ view Message(reading: Reading, reply: [Paragraph]) {
   for i, paragraph in reply key i {
     for admission in paragraph.quotes { <blockquote><mark>{admission.words}</mark></blockquote> }
     <p>{paragraph.words}</p>
+  }
+  if new_plan is some(is_coming) {
+    <strong class="plan" class.yes={is_coming}>
+      "{reading.reader.short_name} is {if is_coming { "coming" } else { "no longer coming" }} to the memorial."
+    </strong>
   }
   <details>
     <summary>"The letter that {reading.reader.short_name} read"</summary>
