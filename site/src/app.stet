@@ -38,7 +38,7 @@ view Page() {
 }
 
 view MenuBar() {
-  today = if game.progress.is_memorial_held { events.memorial_day } else { events.today }
+  today = if game.progress.is_memorial_held { events.memorial_day } else { events.first_day }
 
   <header>
     <h1><Icon name={icons.wrench}/>"The Plumber's Unsent Drafts"</h1>

@@ -80,7 +80,7 @@ test "each message has just its reader's reactions, and encloses the letter that
     expect tab.texts(css("#message-{i} > p")) == ([opening] + answers).map(it => squeezed(it))
     expect text_of(tab, "#message-{i} blockquote") == quoted.join(" | ")
     tab.click(css("#message-{i} summary"))
-    expect text_of(tab, "#message-{i} .paper") == squeezed(reading.letter.text)
+    expect text_of(tab, "#message-{i} .paper") == squeezed(helpers.letter_in(reading).text)
   }
 }
 

@@ -21,7 +21,8 @@ pub fn reply(town: Town, position: Size) -> List<Paragraph> {
   }
 
   reading = town.readings[position]
-  (reader, text) = (reading.reader, reading.letter.text)
+  :letter(letter) = reading.document else return []
+  (reader, text) = (reading.reader, letter.text)
 
   var all = List<Paragraph>()
   all.push(Paragraph { words: reading.shown?.scene() else manners.on_opening(reader) })
@@ -29,7 +30,7 @@ pub fn reply(town: Town, position: Size) -> List<Paragraph> {
     all.push(Paragraph { quotes: reaction.needs, words: words_for(reaction, town, position) })
   }
 
-  repeated = old_news(town, position)
+  repeated = old_news(text, town, position)
   if not repeated.is_empty() {
     all.push(Paragraph { quotes: repeated, words: manners.on_old_news(reader) })
   } else if text.is_empty() {
@@ -60,10 +61,10 @@ fn words_for(reaction: Reaction, town: Town, position: Size) -> Text {
 }
 
 // The passages in someone's own letter that draw no reaction, because they had seen them elsewhere.
-fn old_news(town: Town, position: Size) -> List<Admission> {
+fn old_news(text: Str, town: Town, position: Size) -> List<Admission> {
   reading = town.readings[position]
   if reading.shown is not none { return [] }
-  letters.admissions_in(reading.letter.text).filter(passage => {
+  letters.admissions_in(text).filter(passage => {
     town.knew(reading.reader, passage, position)
       and not reading.reactions.any(reaction => reaction.needs.has(passage))
   })

@@ -30,7 +30,7 @@ table signs_of_ignorance(admission: Admission) -> List<Text> {
 // The passages that a reply's writer had read by the time of writing it.
 fn read_by_then(town: Town, position: Size) -> List<Admission> {
   own = town.readings[..position + 1].filter(it => it.reader == town.readings[position].reader)
-  own.flat_map(it => letters.admissions_in(it.letter.text))
+  own.filter_map(it => it.document.as_letter()).flat_map(it => letters.admissions_in(it.text))
 }
 
 fn lapses_of_memory(town: Town) -> List<Text> {
@@ -69,9 +69,9 @@ test "nobody forgets a passage, whatever is sent" (picks: List<(Neighbor, u16)>)
 fn passed_over(town: Town) -> List<(Neighbor, Admission)> {
   var missed = List<(Neighbor, Admission)>()
   for i, reading in town.readings {
-    if reading.letter.to != reading.reader { continue }
+    if reading.document.to() != reading.reader { continue }
     quoted = reply(town, i).flat_map(it => it.quotes)
-    for passage in letters.admissions_in(reading.letter.text) {
+    for passage in letters.admissions_in(helpers.letter_in(reading).text) {
       if not quoted.has(passage) { missed.push((reading.reader, passage)) }
     }
   }

@@ -1,7 +1,9 @@
+import ../story/exhibits { Exhibit }
 import ../story/neighbors { DraftFile, Neighbor }
+import ../story/sittings { Sitting }
 import ./drafts
 import ./letters { Letter }
-import ./town { Town }
+import ./town { Reading, Town }
 
 // A draft's text at each of its moments.
 pub fn every_version(file: DraftFile) -> List<Text> {
@@ -24,6 +26,34 @@ pub fn town_after(sent: [(Neighbor, Str)]) -> Town {
   var town = Town()
   for (to, words) in sent {
     town.deliver(Letter.of(to, moment_with(to, words)) else panic("no such version"))
+  }
+
+  town
+}
+
+pub fn letter_in(reading: Reading) -> Letter {
+  reading.document.as_letter() else panic("not a letter")
+}
+
+// A draft as she left it at the end of a sitting.
+pub fn letter_after(sitting: Sitting) -> Letter {
+  end = drafts.of(sitting.file).stretches.first_where(it => it.sitting == sitting)?.end
+    else panic("no such sitting")
+  Letter.of(sitting.file.recipient else panic("not a neighbor's"), end)
+    else panic("no such version")
+}
+
+pub type Move = send(Letter) | visit(Exhibit)
+
+pub fn send(sitting: Sitting) -> Move { :send(letter_after(sitting)) }
+
+pub fn play(moves: [Move]) -> Town {
+  var town = Town()
+  for move in moves {
+    match move {
+      :send(letter) => town.deliver(letter)
+      :visit(exhibit) => town.visit(exhibit)
+    }
   }
 
   town

@@ -1,44 +1,91 @@
-// Who has read which letter, and how they took it.
+// Who has read which letter or seen which record, on what day, and how they took it.
 import ../story/admissions { Admission }
+import ../story/events { Event, visiting_days }
+import ../story/exhibits { Exhibit, Fact }
 import ../story/habits { Habit, scruple_of }
 import ../story/neighbors { Neighbor }
 import ../story/reactions { Reaction, first_warmth }
-import ./letters { Letter, has_passage }
+import ./documents { Document }
+import ./letters { Letter }
 
-// One person reading one letter. `shown` says who showed it to them, if it didn't come by mail.
-pub data Reading { reader: Neighbor, letter: Letter, shown: Habit?, reactions: List<Reaction> }
+// One person reading one document. `shown` says who showed it to them, unless the player did.
+pub data Reading {
+  reader: Neighbor,
+  document: Document,
+  shown: Habit?,
+  day: Int,
+  reactions: List<Reaction>,
+}
+
+pub fn Reading.is_visit(self) -> Bool { @shown is none and @document is :record(_) }
 
 pub type Town { pub readonly readings: List<Reading> }
   // Nobody reacts to a passage unless its very words are in a letter that they had read by then.
   claim every i, reading in @readings { is_grounded(reading, @readings[..i]) }
   // Each reaction does come, once, with the letter that brings the last passage that it needs.
   claim every i, reading in @readings { is_answered(reading, @readings[..i]) }
-  // Nobody reads a letter unless it was sent to them, or shown by someone who had already read it
-  // and had occasion to.
+  // Nobody reads anything unless the player sent or took it to them, or it was shown by someone who
+  // had already read it and had occasion to.
   claim every i, reading in @readings { has_source(reading, @readings[..i]) }
+  // Only a visit moves the day on, and news travels on the day that it comes.
+  claim every i, reading in @readings { is_on_time(reading, @readings[..i]) }
+  // There's no visit after Friday, and there are never two in a day.
+  claim every j, later in @readings {
+    if later.is_visit() {
+      later.day < 5 and every earlier in @readings[..j] {
+        if earlier.is_visit() { earlier.day < later.day }
+      }
+    }
+  }
   // Nobody hands over a letter with their own secret in it.
   claim every reading in @readings { not gives_away_a_secret(reading) }
-  // Once Mrs. Pym has read that the joint was Dot's, she never passes on the blame without that.
+  // No record travels but the two that Teo takes on.
+  claim every reading in @readings { not is_stray_record(reading) }
+  // Once Mrs. Pym knows that the joint was Dot's, she never passes on the blame without that.
   claim every i, reading in @readings { not is_slander(reading, @readings[..i]) }
-  // Each neighbor has one letter, and nobody reads it twice.
+  // Each neighbor has one letter, and nobody reads anything twice.
   claim every j, later in @readings {
     every earlier in @readings[..j] {
-      if earlier.letter.to == later.letter.to {
-        earlier.letter == later.letter and earlier.reader != later.reader
+      if earlier.document == later.document {
+        earlier.reader != later.reader
+      } else {
+        later.document.to() is none or earlier.document.to() != later.document.to()
       }
     }
   }
 
 pub spec fn has_seen(readings: [Reading], reader: Neighbor, admission: Admission) -> Bool {
   any reading in readings {
-    reading.reader == reader and has_passage(reading.letter.text, admission)
+    reading.reader == reader and reading.document.has_passage(admission)
   }
+}
+
+pub spec fn has_read(readings: [Reading], reader: Neighbor, document: Document) -> Bool {
+  any reading in readings { reading.reader == reader and reading.document == document }
+}
+
+pub spec fn has_letter(readings: [Reading], neighbor: Neighbor) -> Bool {
+  any reading in readings { reading.document.to() == neighbor }
+}
+
+pub spec fn has_learned(readings: [Reading], reader: Neighbor, fact: Fact) -> Bool {
+  match fact {
+    :passage(admission) => has_seen(readings, reader, admission)
+    :record(event) => has_read(readings, reader, :record(event))
+    :truth =>
+      has_seen(readings, reader, :her_joint) or has_read(readings, reader, :record(:ceiling))
+  }
+}
+
+pub spec fn has_both_halves(readings: [Reading], exhibit: Exhibit) -> Bool {
+  has_read(readings, exhibit.reader, :record(exhibit.record))
+    and if exhibit.only_with is some(fact) { has_learned(readings, exhibit.reader, fact) }
 }
 
 spec fn is_grounded(reading: Reading, earlier: [Reading]) -> Bool {
   every reaction in reading.reactions {
     reaction.reader == reading.reader and every admission in reaction.needs {
-      has_passage(reading.letter.text, admission) or has_seen(earlier, reading.reader, admission)
+      reading.document.has_passage(admission) or has_seen(earlier, reading.reader, admission)
     }
   }
 }
@@ -58,44 +105,48 @@ spec fn completes(reading: Reading, reaction: Reaction, earlier: [Reading]) -> B
   reaction.reader == reading.reader
     and not is_due(reaction, earlier)
     and every admission in reaction.needs {
-      has_passage(reading.letter.text, admission) or has_seen(earlier, reading.reader, admission)
+      reading.document.has_passage(admission) or has_seen(earlier, reading.reader, admission)
     }
 }
 
 spec fn has_source(reading: Reading, earlier: [Reading]) -> Bool {
-  habit = reading.shown else return reading.letter.to == reading.reader
+  if reading.is_visit() { return has_letter(earlier, reading.reader) }
+  habit = reading.shown else return reading.document.to() == reading.reader
   habit.to == reading.reader
-    and is_occasion(habit, reading.letter, earlier)
-    and any other in earlier {
-      other.reader == habit.from and other.letter == reading.letter
-    }
+    and is_occasion(habit, reading.document, earlier)
+    and has_read(earlier, habit.from, reading.document)
 }
 
-spec fn is_occasion(habit: Habit, letter: Letter, readings: [Reading]) -> Bool {
-  if (any secret in habit.secrets { has_passage(letter.text, secret) }) { return false }
-  if is_known_lie(letter, habit.from, readings) { return false }
-  match habit.occasion {
-    :on_reading(admission) => has_passage(letter.text, admission)
-    :comparing => {
-      letter.to == habit.from and any reading in readings { reading.letter.to == habit.to }
-    }
+spec fn is_on_time(reading: Reading, earlier: [Reading]) -> Bool {
+  if reading.shown is none {
+    reading.day == earlier.count(it => it.is_visit())
+  } else {
+    earlier.last()?.day == reading.day
   }
 }
 
-spec fn is_known_lie(letter: Letter, reader: Neighbor, readings: [Reading]) -> Bool {
-  scruple = scruple_of(reader) else return false
-  has_passage(letter.text, scruple.lie)
-    and not has_passage(letter.text, scruple.truth)
-    and has_seen(readings, reader, scruple.truth)
+spec fn is_occasion(habit: Habit, document: Document, readings: [Reading]) -> Bool {
+  if (any secret in habit.secrets { document.has_passage(secret) }) { return false }
+  if is_known_lie(document, habit.from, readings) { return false }
+  match habit.occasion {
+    :on_reading(admission) => document.has_passage(admission)
+    :on_seeing(event) => document == :record(event)
+    :comparing => document.to() == habit.from and has_letter(readings, habit.to)
+  }
 }
 
-// Whether this reader has shown the letter to everyone that they have occasion to.
+spec fn is_known_lie(document: Document, reader: Neighbor, readings: [Reading]) -> Bool {
+  scruple = scruple_of(reader) else return false
+  document.has_passage(scruple.lie)
+    and not document.has_passage(scruple.confession)
+    and has_learned(readings, reader, scruple.knowing)
+}
+
+// Whether this reader has shown the document to everyone that they have occasion to.
 spec fn is_passed_on(reading: Reading, readings: [Reading]) -> Bool {
   every habit: Habit {
-    if habit.from == reading.reader and is_occasion(habit, reading.letter, readings) {
-      any other in readings {
-        other.reader == habit.to and other.letter.to == reading.letter.to
-      }
+    if habit.from == reading.reader and is_occasion(habit, reading.document, readings) {
+      has_read(readings, habit.to, reading.document)
     }
   }
 }
@@ -104,36 +155,53 @@ spec fn is_passed_on(reading: Reading, readings: [Reading]) -> Bool {
 // secrets, so a slip there, or a new habit, can't change it.
 spec fn gives_away_a_secret(reading: Reading) -> Bool {
   habit = reading.shown else return false
-  text = reading.letter.text
+  shown = reading.document
   match (habit.from, reading.reader) {
-    (:june, :teo) => has_passage(text, :loved) or has_passage(text, :boat)
-    (:walt, :pym) => has_passage(text, :took_money) or has_passage(text, :paid_debt)
-    (:pym, :walt) => has_passage(text, :listened)
+    (:june, :teo) => shown.has_passage(:loved) or shown.has_passage(:boat)
+    (:walt, :pym) => shown.has_passage(:took_money) or shown.has_passage(:paid_debt)
+    (:pym, :walt) => shown.has_passage(:listened)
     else => false
   }
 }
 
-// This too takes nothing from the story's tables, so it covers any habit that she's ever given.
+// These two also take nothing from the story's tables, so they cover any habit that's ever added.
+spec fn is_stray_record(reading: Reading) -> Bool {
+  habit = reading.shown else return false
+  :record(event) = reading.document else return false
+  (habit.from, reading.reader, event) is not (:teo, :pym, :ceiling) | (:teo, :walt, :dry_tank)
+}
+
 spec fn is_slander(reading: Reading, earlier: [Reading]) -> Bool {
   habit = reading.shown else return false
   habit.from == :pym
-    and has_seen(earlier, :pym, :her_joint)
-    and has_passage(reading.letter.text, :boy_to_blame)
-    and not has_passage(reading.letter.text, :her_joint)
+    and (has_seen(earlier, :pym, :her_joint) or has_read(earlier, :pym, :record(:ceiling)))
+    and reading.document.has_passage(:boy_to_blame)
+    and not reading.document.has_passage(:her_joint)
 }
 
 pub fn Town.new() -> Town { Town { readings: [] } }
 
+// The town as it was after its first so many readings.
+pub fn Town.as_of(self, count: Size) -> Town {
+  require count <= @readings.size
+  claim result.readings == @readings[..count]
+
+  Town { readings: @readings[..count] }
+}
+
+// Each visit ends a day.
+pub fn Town.day(self) -> Int { @readings.count(it => it.is_visit()) }
+
 pub fn Town.letter_to(self, neighbor: Neighbor) -> Letter? {
   claim if result is some(letter) {
-    letter.to == neighbor and any reading in @readings { reading.letter == letter }
+    letter.to == neighbor and any reading in @readings { reading.document == :letter(letter) }
   }
 
   claim every reading in @readings {
-    if reading.letter.to == neighbor { result == reading.letter }
+    if reading.document.to() == neighbor { result == reading.document.as_letter() }
   }
 
-  @readings.first_where(reading => reading.letter.to == neighbor)?.letter
+  @readings.first_where(reading => reading.document.to() == neighbor)?.document.as_letter()
 }
 
 pub fn Town.knows(self, reader: Neighbor, admission: Admission) -> Bool {
@@ -147,37 +215,66 @@ pub fn Town.knew(self, reader: Neighbor, admission: Admission, count: Size) -> B
   require count <= @readings.size
   claim result == has_seen(@readings[..count], reader, admission)
 
-  @readings[..count].any(
-    reading => reading.reader == reader and letters.says(reading.letter.text, admission)
-  )
+  @readings[..count].any(reading => reading.reader == reader and reading.document.says(admission))
 }
 
-// The town as it was after its first so many readings.
-pub fn Town.as_of(self, count: Size) -> Town {
-  require count <= @readings.size
-  claim result.readings == @readings[..count]
+fn Town.has_reached(self, reader: Neighbor, document: Document) -> Bool {
+  claim result == has_read(@readings, reader, document)
 
-  Town { readings: @readings[..count] }
+  @readings.any(reading => reading.reader == reader and reading.document == document)
 }
 
-// These are all that can move someone to come, or to stay away.
+pub fn Town.is_aware(self, reader: Neighbor, fact: Fact) -> Bool {
+  claim result == has_learned(@readings, reader, fact)
+
+  match fact {
+    :passage(admission) => @knows(reader, admission)
+    :record(event) => @has_reached(reader, :record(event))
+    :truth => @has_reached(reader, :record(:ceiling)) or @knows(reader, :her_joint)
+  }
+}
+
+// Reactions and exhibits are all that can move someone to come, or to stay away.
 pub fn Town.reactions_of(self, reader: Neighbor) -> List<Reaction> {
   claim every reaction in result { reaction.reader == reader and is_due(reaction, @readings) }
 
   @readings.filter(reading => reading.reader == reader).flat_map(reading => reading.reactions)
 }
 
+pub fn Town.exhibits_moving(self, reader: Neighbor) -> List<Exhibit> {
+  // Each counts once, whichever half came first.
+  claim every exhibit: Exhibit {
+    result.has(exhibit)
+      == (exhibit.reader == reader and exhibit.warmth != 0 and has_both_halves(@readings, exhibit))
+  }
+
+  claim every exhibit: Exhibit { result.count_of(exhibit) <= 1 }
+
+  Exhibit.all.filter(exhibit => exhibit.reader == reader and @is_moved_by(exhibit))
+}
+
+fn Town.is_moved_by(self, exhibit: Exhibit) -> Bool {
+  if exhibit.warmth == 0 or not @has_reached(exhibit.reader, :record(exhibit.record)) {
+    return false
+  }
+
+  @is_aware(exhibit.reader, exhibit.only_with else return true)
+}
+
 pub fn Town.warmth(self, neighbor: Neighbor) -> Int {
-  first_warmth(neighbor) + @reactions_of(neighbor).sum(reaction => reaction.warmth)
+  first_warmth(neighbor)
+    + @reactions_of(neighbor).sum(reaction => reaction.warmth)
+    + @exhibits_moving(neighbor).sum(exhibit => exhibit.warmth)
 }
 
 pub fn Town.is_coming(self, neighbor: Neighbor) -> Bool { @warmth(neighbor) > 0 }
 
-// Delivers a letter, and lets the neighbors talk until there's nothing left to show. Each of them
-// gets one letter, so a second is ignored.
+// Delivers a letter, and lets the neighbors talk. Each of them gets one letter, so a second is
+// ignored.
 pub fn Town.deliver(edit self, letter: Letter) {
   claim if old @letter_to(letter.to) is none {
-    @readings.size > old @readings.size and @readings[old @readings.size].letter == letter
+    @readings.size > old @readings.size
+      and @readings[old @readings.size].document == :letter(letter)
   } else {
     identical(self, old self)
   }
@@ -193,29 +290,68 @@ pub fn Town.deliver(edit self, letter: Letter) {
     every reading in @readings { is_passed_on(reading, @readings) }
   }
 
-  // What has been read can't be unread.
+  // What has been read can't be unread, and a letter takes no time.
   claim @readings[..old @readings.size] == old @readings
+  claim every reading in @readings[old @readings.size..] { not reading.is_visit() }
 
-  if @letter_to(letter.to) is not none { return }
-  @readings.push(@reading_of(letter, letter.to, none))
-  while @next_showing() is some(reading) {
-    // Showing a letter never makes a new one.
+  if @letter_to(letter.to) is none { @hand_over(:letter(letter), letter.to) }
+}
+
+pub type Obstacle = already_seen | too_late | no_letter
+
+pub fn Town.obstacle_to(self, visit: Exhibit) -> Obstacle? {
+  claim (result is none)
+    == (has_letter(@readings, visit.reader)
+      and not has_read(@readings, visit.reader, :record(visit.record))
+      and @day() < 5)
+
+  if @has_reached(visit.reader, :record(visit.record)) { return :already_seen }
+  if @day() >= visiting_days { return :too_late }
+  if @letter_to(visit.reader) is none { return :no_letter }
+  none
+}
+
+// Shows a neighbor a record, and lets them talk. A visit that can't be made is ignored.
+pub fn Town.visit(edit self, exhibit: Exhibit) {
+  claim if old @obstacle_to(exhibit) is none {
+    has_read(@readings, exhibit.reader, :record(exhibit.record))
+      and every reading in @readings { is_passed_on(reading, @readings) }
+  } else {
+    identical(self, old self)
+  }
+
+  // It takes nothing back, changes nobody's letter, and is the only visit that's added.
+  claim @readings[..old @readings.size] == old @readings
+  claim every to: Neighbor { @letter_to(to) == (old self).letter_to(to) }
+  claim every reading in @readings[old @readings.size..] {
+    if reading.is_visit() {
+      reading.reader == exhibit.reader and reading.document == :record(exhibit.record)
+    }
+  }
+
+  if @obstacle_to(exhibit) is none { @hand_over(:record(exhibit.record), exhibit.reader) }
+}
+
+// The player gives someone a document, and the neighbors talk until there's nothing left to show.
+fn Town.hand_over(edit self, document: Document, reader: Neighbor) {
+  day = @day()
+  @readings.push(@reading_of(document, reader, none, day))
+  while @next_showing(day) is some(reading) {
+    // Showing a document never makes a new one.
     invariant every later in @readings {
-      later.letter == letter or any earlier in old @readings { earlier.letter == later.letter }
+      later.document == document
+        or any earlier in old @readings { earlier.document == later.document }
     }
 
     @readings.push(reading)
   }
 }
 
-fn Town.next_showing(self) -> Reading? {
+fn Town.next_showing(self, day: Int) -> Reading? {
   claim if result is some(next) { is_grounded(next, @readings) and has_source(next, @readings) }
   claim if result is some(next) { is_answered(next, @readings) }
-  claim if result is some(next) {
-    every other in @readings {
-      other.reader != next.reader or other.letter.to != next.letter.to
-    }
-  }
+  claim if result is some(next) { not has_read(@readings, next.reader, next.document) }
+  claim if result is some(next) { next.shown is not none and next.day == day }
 
   claim if result is none {
     every reading in @readings { is_passed_on(reading, @readings) }
@@ -223,8 +359,8 @@ fn Town.next_showing(self) -> Reading? {
 
   for reading in @readings {
     for habit in Habit.all {
-      if habit.from == reading.reader and @would_show(habit, reading.letter) {
-        return @reading_of(reading.letter, habit.to, habit)
+      if habit.from == reading.reader and @would_show(habit, reading.document) {
+        return @reading_of(reading.document, habit.to, habit, day)
       }
     }
   }
@@ -232,41 +368,36 @@ fn Town.next_showing(self) -> Reading? {
   none
 }
 
-fn Town.would_show(self, habit: Habit, letter: Letter) -> Bool {
-  spec is_new = every reading in @readings {
-    reading.reader != habit.to or reading.letter.to != letter.to
-  }
+fn Town.would_show(self, habit: Habit, document: Document) -> Bool {
+  claim result
+    == (not has_read(@readings, habit.to, document) and is_occasion(habit, document, @readings))
 
-  claim result == (is_new and is_occasion(habit, letter, @readings))
-
-  if @readings.any(reading => reading.reader == habit.to and reading.letter.to == letter.to) {
-    return false
-  }
-
-  if habit.secrets.any(secret => letters.says(letter.text, secret)) { return false }
+  if @has_reached(habit.to, document) { return false }
+  if habit.secrets.any(secret => document.says(secret)) { return false }
   if scruple_of(habit.from) is some(scruple)
-      and letters.says(letter.text, scruple.lie)
-      and not letters.says(letter.text, scruple.truth)
-      and @knows(habit.from, scruple.truth) {
+      and document.says(scruple.lie)
+      and not document.says(scruple.confession)
+      and @is_aware(habit.from, scruple.knowing) {
     return false
   }
 
   match habit.occasion {
-    :on_reading(admission) => letters.says(letter.text, admission)
-    :comparing => letter.to == habit.from and @letter_to(habit.to) is not none
+    :on_reading(admission) => document.says(admission)
+    :on_seeing(event) => document == :record(event)
+    :comparing => document.to() == habit.from and @letter_to(habit.to) is not none
   }
 }
 
-fn Town.reading_of(self, letter: Letter, reader: Neighbor, shown: Habit?) -> Reading {
+fn Town.reading_of(self, document: Document, reader: Neighbor, shown: Habit?, day: Int) -> Reading {
   claim is_grounded(result, @readings) and is_answered(result, @readings)
 
-  reactions = Reaction.all.filter(reaction => @provokes(letter, reader, reaction))
-  Reading { reader, letter, shown, reactions }
+  reactions = Reaction.all.filter(reaction => @provokes(document, reader, reaction))
+  Reading { reader, document, shown, day, reactions }
 }
 
-// Whether this letter gives the reader the last of the passages that a reaction needs.
-fn Town.provokes(self, letter: Letter, reader: Neighbor, reaction: Reaction) -> Bool {
+// Whether this document gives the reader the last of the passages that a reaction needs.
+fn Town.provokes(self, document: Document, reader: Neighbor, reaction: Reaction) -> Bool {
   reaction.reader == reader
-    and reaction.needs.all(it => @knows(reader, it) or letters.says(letter.text, it))
+    and reaction.needs.all(it => @knows(reader, it) or document.says(it))
     and not reaction.needs.all(it => @knows(reader, it))
 }

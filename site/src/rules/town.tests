@@ -1,4 +1,4 @@
-import ./helpers { town_after }
+import ./helpers { play, send, town_after }
 
 fn coming(town: Town) -> List<Neighbor> { Neighbor.all.filter(it => town.is_coming(it)) }
 
@@ -52,7 +52,8 @@ test "everyone can be brought to the memorial" {
 
 test "every reaction and every habit can come about" {
   var reactions = Set<Reaction>(), habits = Set<Habit>()
-  for town in helpers.towns_after_two_letters() {
+  with_records = play([send(:teo_1), :visit(:teo_ceiling), :visit(:teo_dry_tank)])
+  for town in helpers.towns_after_two_letters() + [with_records] {
     for reaction in town.readings.flat_map(it => it.reactions) { reactions.add(reaction) }
     for habit in showings(town) { habits.add(habit) }
   }
@@ -86,6 +87,31 @@ test "each reaction comes once, to all who know enough, in any order of sending"
 test "an accusation goes straight to Walt's store, even if he has a letter to compare" {
   shown = showings(town_after([(:walt, "cribbage"), (:pym, "run dry")]))
   expect shown.has(:pym_confronts_walt) and not shown.has(:pym_sits_with_walt)
+}
+
+test "a record that needs the truth counts whichever comes first, and not before" {
+  call = helpers.Move.visit(:pym_nephew_phones)
+  expect play([send(:pym_4), call]).warmth(:pym) == 1
+  expect play([send(:pym_4), send(:teo_2)]).warmth(:pym) == 0
+  expect play([send(:pym_4), call, send(:teo_2)]).warmth(:pym) == 3
+  expect play([send(:pym_4), send(:teo_2), call]).warmth(:pym) == 3
+}
+
+test "the confession still moves someone who has seen the invoice" {
+  town = play([send(:teo_1), :visit(:teo_ceiling), send(:pym_2)])
+  expect town.warmth(:teo) == -3 - 2 + 1 + 4 and town.warmth(:pym) == -1 - 1
+}
+
+test "Teo takes the invoice on the same day, and it makes Mrs. Pym hold back the blame" {
+  town = play([send(:teo_5), :visit(:teo_ceiling), send(:pym_1), send(:walt_1)])
+  expect town.readings.map(it => (it.reader, it.day))
+    == [(:teo, 0), (:teo, 0), (:pym, 0), (:pym, 1), (:walt, 1), (:pym, 1)]
+  expect showings(town) == [:teo_proves_it, :walt_sits_with_pym]
+}
+
+test "being shown another's letter isn't enough for a visit" {
+  town = play([send(:teo_2)])
+  expect town.knows(:pym, :her_joint) and town.obstacle_to(:pym_radiator) == :no_letter
 }
 
 // The rest of this file checks the town against a plain model of the story. Its habits are written
@@ -147,7 +173,8 @@ fn expect_as_modeled(town: Town, sent: [Letter]) {
   for reader in Neighbor.all {
     seen = model.filter(letter => letter.readers.has(reader))
     readings = town.readings.filter(it => it.reader == reader)
-    expect readings.map(it => it.letter.to).sorted_by(it => Int(it)) == seen.map(it => it.to)
+    expect readings.map(it => helpers.letter_in(it).to).sorted_by(it => Int(it))
+      == seen.map(it => it.to)
 
     known = seen.flat_map(letter => letter.said)
     due = Reaction.all.filter(it => it.reader == reader and it.needs.all(need => known.has(need)))
@@ -172,7 +199,10 @@ test "every choice of letters ends as the model says, and no secret gets out at 
   set_time_limit(120s)
   var towns = 0, attendances = [0; 5]
   helpers.for_every_town(town => {
-    expect_as_modeled(town, town.readings.filter(it => it.shown is none).map(it => it.letter))
+    expect_as_modeled(
+      town,
+      town.readings.filter(it => it.shown is none).map(it => helpers.letter_in(it)),
+    )
     expect_secrets_kept(town)
     towns += 1
     for guest in coming(town) { attendances[Int(guest)] += 1 }
@@ -202,6 +232,6 @@ test "it makes no difference when June and Dr. Rao get theirs" (picks: [(u8, u16
   for letter in sent { shuffled.deliver(letter) }
   for letter in sent.sorted_by(it => helpers.round_of(it.to)) { in_rounds.deliver(letter) }
 
-  expect Set.of(shuffled.readings.map(it => (it.reader, it.letter.to, it.shown)))
-    == Set.of(in_rounds.readings.map(it => (it.reader, it.letter.to, it.shown)))
+  expect Set.of(shuffled.readings.map(it => (it.reader, it.document.to(), it.shown)))
+    == Set.of(in_rounds.readings.map(it => (it.reader, it.document.to(), it.shown)))
 }

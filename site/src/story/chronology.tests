@@ -90,8 +90,8 @@ fn in_responses() -> List<Mention> {
       "the way I had her last week",
       days(events.day_she_died.monday(), events.memorial_day.monday()) == 7,
     ),
-    holds("all week", days(events.today, events.memorial_day) is 4..=6),
-    holds("down for days", days(events.today, events.memorial_day) > 1),
+    holds("all week", days(events.first_day, events.memorial_day) is 4..=6),
+    holds("down for days", days(events.first_day, events.memorial_day) > 1),
     reads("a {dates.weekday(events.memorial_day)} shift"),
   ]
 }

@@ -5,7 +5,7 @@ import ../rules/dates
 
 pub const year = 2003
 pub const day_she_died = Date { year, month: 10, day: 9 }
-pub const today = Date { year, month: 10, day: 13 }
+pub const first_day = Date { year, month: 10, day: 13 }
 pub const memorial_day = Date { year, month: 10, day: 18 }
 
 pub table Event   | month: time.Month | day: time.Day | title: Str {
@@ -78,8 +78,17 @@ claim Event.scan.date() == Event.february_faucet.date()
 claim Event.results.date().day_number() - Event.checkup.date().day_number() == 140
 
 // The Read Me gives these two by their weekdays alone.
-claim 0 < today.day_number() - day_she_died.day_number() < 7
-claim 0 < memorial_day.day_number() - today.day_number() < 7
+claim 0 < first_day.day_number() - day_she_died.day_number() < 7
+claim 0 < memorial_day.day_number() - first_day.day_number() < 7
+
+// The player's days are numbered from 0, and there's time for a visit on each before the
+// memorial's.
+pub const visiting_days = memorial_day.day_number() - first_day.day_number()
+
+pub fn date_of(day: Int) -> Date { Date.from_day_number(first_day.day_number() + day) }
+
+expect dates.long(date_of(0)) == "Monday, October 13"
+expect dates.long(date_of(visiting_days - 1)) == "Friday, October 17"
 
 pub fn on_day(date: Date) -> List<Event> {
   claim every event: Event { result.has(event) == (event.date() == date) }

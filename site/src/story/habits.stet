@@ -1,10 +1,12 @@
-// When one neighbor shows a letter to another. This is the only way that news travels.
+// When one neighbor shows a letter or a record to another. This is the only way that news travels.
 import ./admissions { Admission }
+import ./events { Event }
+import ./exhibits { Fact }
 import ./neighbors { Neighbor }
 
 // Two who are `comparing` have each had a letter, and the one shows their own. `on_reading` sends
-// them straight over with any letter that has that passage.
-pub type Occasion = comparing | on_reading(Admission)
+// them straight over with any letter that has that passage, and `on_seeing` with that record.
+pub type Occasion = comparing | on_reading(Admission) | on_seeing(Event)
 
 // The first row that fits is used, so urgent news doesn't wait for the next committee meeting.
 // A row doesn't fit a letter that has any of its secrets.
@@ -23,14 +25,16 @@ pub table Habit        | from: Neighbor | to: Neighbor | occasion: Occasion     
   teo_eats_at_junes    | :teo           | :june        | :comparing                 | []
   walt_sits_with_pym   | :walt          | :pym         | :comparing                 | [:took_money, :paid_debt]
   pym_sits_with_walt   | :pym           | :walt        | :comparing                 | [:listened]
+  teo_proves_it        | :teo           | :pym         | :on_seeing(:ceiling)       | []
+  teo_asks_about_oil   | :teo           | :walt        | :on_seeing(:dry_tank)      | []
 }
 
-// Someone who has read the `truth` shows nobody a letter that has the `lie` without it, whatever
-// their habits.
-pub data Scruple { lie: Admission, truth: Admission }
+// Someone `knowing` better shows nobody a letter that has the `lie` without the `confession`,
+// whatever their habits.
+pub data Scruple { knowing: Fact, lie: Admission, confession: Admission }
 
 pub table scruple_of(neighbor: Neighbor) -> Scruple? {
-  :pym => Scruple { lie: :boy_to_blame, truth: :her_joint }
+  :pym => Scruple { knowing: :truth, lie: :boy_to_blame, confession: :her_joint }
   else => none
 }
 
@@ -63,5 +67,10 @@ pub fn Habit.scene(self) -> Text {
     :pym_tells_the_diner => """
       Adelaide Pym came in with no hat on and made me read hers, in the middle of the lunch rush.
       """
+    :teo_proves_it => """
+      Young Mr. Barragan has been here, and showed me one of your aunt's invoices. He had run all the
+      way, and could only point.
+      """
+    :teo_asks_about_oil => "TEO CAME IN AND PUT ONE OF HER INVOICES ON MY SCALE AND WAITED."
   }
 }

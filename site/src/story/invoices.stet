@@ -1,5 +1,5 @@
 // The events that were jobs. An invoice has no date of its own, only its event's.
-import ./events { Event }
+import ./events { Event, day_of }
 
 pub type Usd = Decimal(2)
 
@@ -57,6 +57,13 @@ pub fn for_event(event: Event) -> Invoice? {
 pub fn label(event: Event) -> Text {
   if for_event(event) is some(invoice) { "{invoice.customer}: {event.title}" } else { event.title }
 }
+
+pub fn kind_of(record: Event) -> Str {
+  if for_event(record) is none { "calendar entry" } else { "invoice" }
+}
+
+// As in "the March 12 invoice".
+pub fn name_of(record: Event) -> Text { "the {day_of(record)} {kind_of(record)}" }
 
 expect Invoice.all.all(invoice => invoice.event.name == invoice.name)
 expect Invoice.last_faucet.number() == 4120

@@ -22,7 +22,7 @@ pub view Calendar() {
     <button
       class="icon"
       aria-label="Next month"
-      disabled={@month == events.today.month}
+      disabled={@month == events.first_day.month}
       on.click={turn(1)}
     >
       <Icon name={icons.chevron_right}/>

@@ -36,7 +36,11 @@ pub view Mail() {
     <div class="thread">
       for i, reading in @readings key i {
         <article id="message-{i}" class="message">
-          <Message reading={reading} reply={answers.reply(game.town, i)} new_plan={answers.change_of_plan(game.town, i)}/>
+          <Message
+            reading={reading}
+            reply={answers.reply(game.town, i)}
+            new_plan={answers.change_of_plan(game.town, i)}
+          />
         </article>
       }
     </div>
@@ -47,7 +51,7 @@ pub view Mail() {
 fn headline(reading: Reading, news: [Reading]) -> Text {
   name = reading.reader.short_name
   if news.count(it => it.reader == reading.reader) == 1 { return name }
-  "{name}, on {reading.letter.to.file().file_name}"
+  "{name}, on {reading.document.title()}"
 }
 
 view Message(reading: Reading, reply: [Paragraph], new_plan: Bool?) {
@@ -69,11 +73,16 @@ view Message(reading: Reading, reply: [Paragraph], new_plan: Bool?) {
   }
   <details>
     <summary>"The letter that {reading.reader.short_name} read"</summary>
-    <Paper runs={ink.printed_runs(reading.letter.text)}/>
+    if reading.document is :letter(letter) { <Paper runs={ink.printed_runs(letter.text)}/> }
   </details>
 }
 
 fn subject(reading: Reading) -> Text {
-  habit = reading.shown else return "Re: Dot's letter"
-  "{reading.letter.to.short_name}'s letter, shown by {habit.from.short_name}"
+  match (reading.document, reading.shown) {
+    (:letter(_), none) => "Re: Dot's letter"
+    (:letter(letter), some(habit)) =>
+      "{letter.to.short_name}'s letter, shown by {habit.from.short_name}"
+    (:record(_), none) => "Re: {reading.document.title()}"
+    (:record(_), some(habit)) => "Re: {reading.document.title()}, shown by {habit.from.short_name}"
+  }
 }

@@ -77,8 +77,7 @@ view Standing(neighbor: Neighbor) {
 }
 
 fn letters_read_by(reader: Neighbor) -> Text {
-  names =
-    game.town.readings.filter(it => it.reader == reader).map(it => it.letter.to.file().file_name)
+  names = game.town.readings.filter(it => it.reader == reader).map(it => it.document.title())
   if names.is_empty() { "Has read nothing" } else { "Has read {names.join(", ")}" }
 }
 
