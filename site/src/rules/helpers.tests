@@ -1,3 +1,4 @@
+import random
 import ../story/exhibits { Exhibit }
 import ../story/neighbors { DraftFile, Neighbor }
 import ../story/sittings { Sitting }
@@ -114,5 +115,43 @@ fn visit_towns(town: Town, choices: [Letter], visit: fn(Town)) {
     next.deliver(letter)
     later = choices.filter(it => it.to != letter.to and round_of(it.to) >= round_of(letter.to))
     visit_towns(next, later, visit)
+  }
+}
+
+// Mrs. Pym sees the invoice for the ceiling only from Teo.
+pub fn every_visit() -> List<Exhibit> { Exhibit.all.filter(it => it != :pym_ceiling) }
+
+// Any versions and any visits, in any order, including some that can't be made.
+pub fn any_week(seed: u16) -> List<Move> {
+  var rng = random.new(seed), moves = List<Move>()
+  for to in Neighbor.all { moves.push(:send(any_letter(to, u16(rng.below(65536))))) }
+  visits = every_visit()
+  for _ in 0..14 { moves.push(:visit(visits[rng.below(visits.size)])) }
+  rng.shuffle(edit moves)
+  moves
+}
+
+// Checks the town after each way of sending up to two letters and making up to two visits, in
+// every order.
+pub fn for_every_short_week(check: fn([Move], Town)) {
+  go_on([], Town(), Neighbor.all.flat_map(to => distinct_letters(to)), check)
+}
+
+fn go_on(moves: [Move], town: Town, choices: [Letter], check: fn([Move], Town)) {
+  check(moves, town)
+  if moves.count(it => it is :send(_)) < 2 {
+    for letter in choices.filter(it => town.letter_to(it.to) is none) {
+      var next = copy town
+      next.deliver(letter)
+      go_on(moves + [Move.send(letter)], next, choices, check)
+    }
+  }
+
+  if moves.count(it => it is :visit(_)) < 2 {
+    for exhibit in every_visit().filter(it => town.letter_to(it.reader) is not none) {
+      var next = copy town
+      next.visit(exhibit)
+      go_on(moves + [Move.visit(exhibit)], next, choices, check)
+    }
   }
 }

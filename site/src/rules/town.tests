@@ -1,4 +1,4 @@
-import ./helpers { play, send, town_after }
+import ./helpers { Move, play, send, town_after }
 
 fn coming(town: Town) -> List<Neighbor> { Neighbor.all.filter(it => town.is_coming(it)) }
 
@@ -90,7 +90,7 @@ test "an accusation goes straight to Walt's store, even if he has a letter to co
 }
 
 test "a record that needs the truth counts whichever comes first, and not before" {
-  call = helpers.Move.visit(:pym_nephew_phones)
+  call = Move.visit(:pym_nephew_phones)
   expect play([send(:pym_4), call]).warmth(:pym) == 1
   expect play([send(:pym_4), send(:teo_2)]).warmth(:pym) == 0
   expect play([send(:pym_4), call, send(:teo_2)]).warmth(:pym) == 3
@@ -114,8 +114,8 @@ test "being shown another's letter isn't enough for a visit" {
   expect town.knows(:pym, :her_joint) and town.obstacle_to(:pym_radiator) == :no_letter
 }
 
-// The rest of this file checks the town against a plain model of the story. Its habits are written
-// out afresh, so don't make them read the table in habits.stet.
+// The rest of this file checks the town against a plain model of the story. Its habits and records
+// are written out afresh, so don't make them read the tables in habits.stet or exhibits.stet.
 
 // `is_comparing` means that the letter is the shower's own, and that the other has had one too.
 fn model_shows(from: Neighbor, to: Neighbor, said: [Admission], is_comparing: Bool) -> Bool {
@@ -135,17 +135,18 @@ fn model_shows(from: Neighbor, to: Neighbor, said: [Admission], is_comparing: Bo
 
 data ModelLetter { to: Neighbor, said: List<Admission>, readers: List<Neighbor> }
 
-fn model_readers(letter: ModelLetter, model: [ModelLetter]) -> List<Neighbor> {
+fn model_readers(letter: ModelLetter, model: Model) -> List<Neighbor> {
   pym_holds_back = letter.said.has(:boy_to_blame)
     and not letter.said.has(:her_joint)
-    and model.any(it => it.said.has(:her_joint) and it.readers.has(:pym))
+    and (model.sent.any(it => it.said.has(:her_joint) and it.readers.has(:pym))
+      or model.saw(:pym, "March 12"))
 
   var readers = letter.readers, asked = 0
   while readers.get(asked) is some(from) {
     asked += 1
     if from == :pym and pym_holds_back { continue }
     for to in Neighbor.all {
-      is_comparing = from == letter.to and model.any(it => it.to == to)
+      is_comparing = from == letter.to and model.sent.any(it => it.to == to)
       if not readers.has(to) and model_shows(from, to, letter.said, is_comparing) {
         readers.push(to)
       }
@@ -155,31 +156,89 @@ fn model_readers(letter: ModelLetter, model: [ModelLetter]) -> List<Neighbor> {
   readers
 }
 
-// After each letter comes, all of them go as far as they can, the oldest first.
-fn model_after(sent: [Letter]) -> List<ModelLetter> {
-  var model = List<ModelLetter>()
-  for letter in sent {
-    if model.any(it => it.to == letter.to) { continue }
-    said = letters.admissions_in(letter.text)
-    model.push(ModelLetter { to: letter.to, said, readers: [letter.to] })
-    for i in 0..model.size { model[i].readers = model_readers(model[i], model) }
-  }
+// A record goes by its date, and `day` is the day of the week on which it was seen.
+data ModelSight { who: Neighbor, date: Text, day: Int }
 
-  model
+data Model { sent: List<ModelLetter> = [], sights: List<ModelSight> = [], day: Int = 0 }
+
+fn Model.saw(self, who: Neighbor, date: Str) -> Bool {
+  @sights.any(it => it.who == who and it.date == date)
 }
 
-fn expect_as_modeled(town: Town, sent: [Letter]) {
-  model = model_after(sent).sorted_by(it => Int(it.to))
+// After each letter comes, all of them go as far as they can, the oldest first.
+fn Model.send(edit self, letter: Letter) {
+  if @sent.any(it => it.to == letter.to) { return }
+  said = letters.admissions_in(letter.text)
+  @sent.push(ModelLetter { to: letter.to, said, readers: [letter.to] })
+  for i in 0..@sent.size { @sent[i].readers = model_readers(@sent[i], self) }
+}
+
+fn Model.visit(edit self, who: Neighbor, date: Str) {
+  if @day == 5 or @saw(who, date) or not @sent.any(it => it.to == who) { return }
+  @sights.push(ModelSight { who, date, day: @day })
+  if who == :teo and date == "March 12" { @sights.push(ModelSight { who: :pym, date, day: @day }) }
+  if who == :teo and date == "April 8" and not @saw(:walt, date) {
+    @sights.push(ModelSight { who: :walt, date, day: @day })
+  }
+
+  @day += 1
+}
+
+fn model_warmth(sight: ModelSight, known: [Admission], has_truth: Bool) -> Int {
+  (warmth, counts) = match (sight.who, sight.date[..]) {
+    (:june, "March 25") => (2, known.has(:pie))
+    (:june, "June 17") => (3, known.has(:too_busy))
+    (:june, "September 23") => (1, true)
+    (:teo, "March 12" | "April 8") => (1, true)
+    (:teo, "July 22") => (2, has_truth)
+    (:pym, "March 12") => (-2, known.has(:boy_to_blame))
+    (:pym, "March 18") => (-1, has_truth)
+    (:pym, "April 14") => (3, has_truth)
+    (:pym, "May 20") => (-2, true)
+    (:pym, "August 16") => (2, true)
+    (:walt, "April 8") => (-2, true)
+    (:walt, "May 6") => (1, true)
+    (:walt, "September 2") => (2, known.has(:paid_debt))
+    (:rao, "June 10") => (3, known.has(:five_months))
+    (:rao, "July 7") => (1, true)
+    (:rao, "August 21") => (2, known.has(:no_complaints))
+    else => (0, false)
+  }
+
+  if counts { warmth } else { 0 }
+}
+
+fn expect_as_modeled(town: Town, moves: [Move]) {
+  var model = Model {}
+  for move in moves {
+    match move {
+      :send(letter) => model.send(letter)
+      :visit(exhibit) => model.visit(exhibit.reader, events.day_of(exhibit.record))
+    }
+  }
+
+  expect town.day() == model.day
+  expect model.sights == town.readings.filter_map(it => {
+    :record(event) = it.document else return none
+    ModelSight { who: it.reader, date: events.day_of(event), day: it.day }
+  })
+
   for reader in Neighbor.all {
-    seen = model.filter(letter => letter.readers.has(reader))
+    seen = model.sent.filter(letter => letter.readers.has(reader)).sorted_by(it => Int(it.to))
     readings = town.readings.filter(it => it.reader == reader)
-    expect readings.map(it => helpers.letter_in(it).to).sorted_by(it => Int(it))
+    expect readings.filter_map(it => it.document.to()).sorted_by(it => Int(it))
       == seen.map(it => it.to)
 
     known = seen.flat_map(letter => letter.said)
     due = Reaction.all.filter(it => it.reader == reader and it.needs.all(need => known.has(need)))
     expect town.reactions_of(reader).sorted_by(it => Int(it)) == due
-    expect town.is_coming(reader) == (first_warmth(reader) + due.sum(it => it.warmth) > 0)
+
+    has_truth = known.has(:her_joint) or model.saw(reader, "March 12")
+    sights = model.sights.filter(it => it.who == reader)
+    warmth = first_warmth(reader)
+      + due.sum(it => it.warmth)
+      + sights.sum(it => model_warmth(it, known, has_truth))
+    expect town.warmth(reader) == warmth and town.is_coming(reader) == (warmth > 0)
   }
 }
 
@@ -201,7 +260,7 @@ test "every choice of letters ends as the model says, and no secret gets out at 
   helpers.for_every_town(town => {
     expect_as_modeled(
       town,
-      town.readings.filter(it => it.shown is none).map(it => helpers.letter_in(it)),
+      town.readings.filter(it => it.shown is none).map(it => Move.send(helpers.letter_in(it))),
     )
     expect_secrets_kept(town)
     towns += 1
@@ -220,8 +279,19 @@ test "any versions, sent in any order, end as the model says" (picks: List<(Neig
   sent = picks.map(((to, pick)) => helpers.any_letter(to, pick))
   var town = Town()
   for letter in sent { town.deliver(letter) }
-  expect_as_modeled(town, sent)
+  expect_as_modeled(town, sent.map(it => Move.send(it)))
   expect_secrets_kept(town)
+}
+
+test "any two letters and two visits, in any order, end as the model says" {
+  set_time_limit(120s)
+  helpers.for_every_short_week((moves, town) => expect_as_modeled(town, moves))
+}
+
+test "any week ends as the model says" (seed: u16) {
+  moves = helpers.any_week(seed)
+  expect_as_modeled(play(moves), moves)
+  expect_secrets_kept(play(moves))
 }
 
 // This is why the tests of every town needn't try these two letters in every position.
