@@ -1,36 +1,99 @@
-// What a neighbor writes back after reading a letter.
+// What a neighbor writes back after reading a letter or a record.
 import ../story/admissions { Admission }
+import ../story/events { Event }
+import ../story/exhibits { Exhibit }
+import ../story/impressions
 import ../story/manners
-import ../story/reactions { Reaction }
+import ../story/neighbors { Neighbor }
 import ../story/replies
 import ./letters
-import ./town { Town, has_seen }
+import ./town { Reading, Town, has_read, has_seen }
 
-// Some of a neighbor's own words, under the passages that they answer.
-pub data Paragraph { quotes: List<Admission> = [], words: Text }
+// Some of a neighbor's own words, under the passages that they answer. They may answer a record
+// too.
+pub data Paragraph { quotes: List<Admission> = [], record: Event? = none, words: Text }
+
+spec fn is_informed(paragraph: Paragraph, author: Neighbor, readings: [Reading]) -> Bool {
+  (every passage in paragraph.quotes { has_seen(readings, author, passage) })
+    and if paragraph.record is some(event) { has_read(readings, author, :record(event)) }
+}
 
 // The reply to the reading at this position.
 pub fn reply(town: Town, position: Size) -> List<Paragraph> {
   require position < town.readings.size
 
-  // Nobody quotes a passage that they hadn't read by then.
+  // Nobody quotes a passage that they hadn't read by then, or answers a record that they hadn't
+  // seen.
   claim every paragraph in result {
-    every passage in paragraph.quotes {
-      has_seen(town.readings[..position + 1], town.readings[position].reader, passage)
-    }
+    is_informed(paragraph, town.readings[position].reader, town.readings[..position + 1])
   }
 
-  reading = town.readings[position]
-  :letter(letter) = reading.document else return []
-  (reader, text) = (reading.reader, letter.text)
+  // Nothing that came later is in reach, so nothing can rewrite it.
+  latest_reply(town.as_of(position + 1))
+}
+
+fn latest_reply(town: Town) -> List<Paragraph> {
+  require not town.readings.is_empty()
+  claim every paragraph in result {
+    is_informed(paragraph, town.readings[town.readings.size - 1].reader, town.readings)
+  }
+
+  position = town.readings.size - 1
+  (reading, before) = (town.readings[position], town.as_of(position))
+  reader = reading.reader
 
   var all = List<Paragraph>()
-  all.push(Paragraph { words: reading.shown?.scene() else manners.on_opening(reader) })
-  for reaction in reading.reactions {
-    all.push(Paragraph { quotes: reaction.needs, words: words_for(reaction, town, position) })
+  if not reading.is_visit() {
+    all.push(Paragraph { words: reading.shown?.scene() else manners.on_opening(reader) })
   }
 
-  repeated = old_news(text, town, position)
+  for reaction in reading.reactions {
+    words = town.wording(reader, replies.words(reaction), replies.in_hindsight(reaction))
+    all.push(Paragraph { quotes: reaction.needs, words })
+  }
+
+  joined = joinings(reader, before, town)
+  match reading.document {
+    :record(event) => all + [impression(event, reader, town)] + joined
+    :letter(letter) => all + joined + closing(letter.text, reading, before)
+  }
+}
+
+// Whether the reader is now coming, if the reading at this position changed that.
+pub fn change_of_plan(town: Town, position: Size) -> Bool? {
+  reader = town.readings[position].reader
+  is_coming = town.as_of(position + 1).is_coming(reader)
+  if is_coming == town.as_of(position).is_coming(reader) { none } else { is_coming }
+}
+
+fn impression(record: Event, reader: Neighbor, town: Town) -> Paragraph {
+  exhibit = Exhibit.all.first_where(it => it.reader == reader and it.record == record)
+    else panic("each record that can reach someone has an exhibit")
+  words = town.wording(reader, impressions.words(exhibit), impressions.in_hindsight(exhibit))
+  Paragraph { record, words }
+}
+
+// A paragraph for each exhibit whose second half has just reached the reader.
+fn joinings(reader: Neighbor, before: Town, now: Town) -> List<Paragraph> {
+  claim every paragraph in result { is_informed(paragraph, reader, now.readings) }
+
+  counted = before.exhibits_moving(reader)
+  var all = List<Paragraph>()
+  for exhibit in now.exhibits_moving(reader) {
+    if counted.has(exhibit) { continue }
+    words = impressions.on_joining(exhibit) else continue
+    quotes: List<Admission> = if exhibit.only_with is some(:passage(it)) { [it] } else { [] }
+    all.push(Paragraph { quotes, record: exhibit.record, words })
+  }
+
+  all
+}
+
+// What's left to say about a letter as a whole.
+fn closing(text: Str, reading: Reading, before: Town) -> List<Paragraph> {
+  reader = reading.reader
+  var all = List<Paragraph>()
+  repeated = old_news(text, reading, before)
   if not repeated.is_empty() {
     all.push(Paragraph { quotes: repeated, words: manners.on_old_news(reader) })
   } else if text.is_empty() {
@@ -46,26 +109,11 @@ pub fn reply(town: Town, position: Size) -> List<Paragraph> {
   all
 }
 
-// Whether the reader is now coming, if the reading at this position changed that.
-pub fn change_of_plan(town: Town, position: Size) -> Bool? {
-  reader = town.readings[position].reader
-  is_coming = town.as_of(position + 1).is_coming(reader)
-  if is_coming == town.as_of(position).is_coming(reader) { none } else { is_coming }
-}
-
-fn words_for(reaction: Reaction, town: Town, position: Size) -> Text {
-  match replies.in_hindsight(reaction) {
-    some(wiser) if town.knew(reaction.reader, wiser.knowing, position + 1) => wiser.words
-    else => replies.words(reaction)
-  }
-}
-
 // The passages in someone's own letter that draw no reaction, because they had seen them elsewhere.
-fn old_news(text: Str, town: Town, position: Size) -> List<Admission> {
-  reading = town.readings[position]
+fn old_news(text: Str, reading: Reading, before: Town) -> List<Admission> {
   if reading.shown is not none { return [] }
   letters.admissions_in(text).filter(passage => {
-    town.knew(reading.reader, passage, position)
+    before.knows(reading.reader, passage)
       and not reading.reactions.any(reaction => reaction.needs.has(passage))
   })
 }

@@ -1,8 +1,7 @@
 import codec
 import sha256 { Sha256 }
-import ../story/neighbors { Neighbor }
 import ../story/prose { plain }
-import ./helpers
+import ./helpers { play, send }
 import ./letters { Letter }
 import ./memorial
 
@@ -52,9 +51,9 @@ test "after any two letters, nobody writes as if they hadn't read what they have
 test "nobody writes in hindsight of a passage that has yet to reach them" {
   for town in every_exchange() {
     for i, reading in town.readings {
-      for wiser in reading.reactions.filter_map(it => replies.in_hindsight(it)) {
+      for wiser in reading.reactions.flat_map(it => replies.in_hindsight(it)) {
         expect reply(town, i).any(it => it.words == wiser.words)
-          == read_by_then(town, i).has(wiser.knowing)
+          == read_by_then(town, i).any(it => wiser.knowing == :passage(it))
       }
     }
   }
@@ -99,4 +98,29 @@ test "with no visits, any two letters draw the replies and speeches that they al
   }
 
   expect codec.hex(said.digest()[..8]) == "0b989c3593b62024"
+}
+
+test "the reply to whichever half comes second joins them" {
+  (call, confession) = (helpers.Move.visit(:pym_nephew_phones), send(:teo_2))
+  record_first = latest_reply(play([send(:pym_4), call, confession]))
+  expect record_first.map(it => it.record) == [none, none, :nephew_phones]
+  expect record_first[1].quotes == [:her_joint]
+
+  truth_first = latest_reply(play([send(:pym_4), confession, call]))
+  expect truth_first.size == 2 and truth_first[1] == record_first[2]
+  expect truth_first[1].words.starts_with("I have gone back to my nephew's call.")
+}
+
+test "every record is answered, and every row that counts is joined just once" (seed: u16) {
+  town = play(helpers.any_week(seed))
+  mail = List.filled_by(town.readings.size, i => reply(town, i))
+  for i, reading in town.readings {
+    if reading.document is :record(event) { expect mail[i].any(it => it.record == event) }
+  }
+
+  for exhibit in Exhibit.all {
+    joining = impressions.on_joining(exhibit) else continue
+    expect mail.count(message => message.any(it => it.words == joining))
+      == town.exhibits_moving(exhibit.reader).count(it => it == exhibit)
+  }
 }

@@ -3,6 +3,7 @@ import ../story/admissions { Admission }
 import ../story/events { Event, visiting_days }
 import ../story/exhibits { Exhibit, Fact }
 import ../story/habits { Habit, scruple_of }
+import ../story/hindsight { Hindsight }
 import ../story/neighbors { Neighbor }
 import ../story/reactions { Reaction, first_warmth }
 import ./documents { Document }
@@ -207,15 +208,7 @@ pub fn Town.letter_to(self, neighbor: Neighbor) -> Letter? {
 pub fn Town.knows(self, reader: Neighbor, admission: Admission) -> Bool {
   claim result == has_seen(@readings, reader, admission)
 
-  @knew(reader, admission, @readings.size)
-}
-
-// Whether a passage had reached the reader within the town's first so many readings.
-pub fn Town.knew(self, reader: Neighbor, admission: Admission, count: Size) -> Bool {
-  require count <= @readings.size
-  claim result == has_seen(@readings[..count], reader, admission)
-
-  @readings[..count].any(reading => reading.reader == reader and reading.document.says(admission))
+  @readings.any(reading => reading.reader == reader and reading.document.says(admission))
 }
 
 fn Town.has_reached(self, reader: Neighbor, document: Document) -> Bool {
@@ -232,6 +225,19 @@ pub fn Town.is_aware(self, reader: Neighbor, fact: Fact) -> Bool {
     :record(event) => @has_reached(reader, :record(event))
     :truth => @has_reached(reader, :record(:ceiling)) or @knows(reader, :her_joint)
   }
+}
+
+// The usual words, unless their author knows better.
+pub fn Town.wording(self, author: Neighbor, usual: Str, wiser: [Hindsight]) -> Text {
+  claim if (any it in wiser { has_learned(@readings, author, it.knowing) }) {
+    any it in wiser {
+      has_learned(@readings, author, it.knowing) and result == it.words
+    }
+  } else {
+    result == usual
+  }
+
+  wiser.first_where(it => @is_aware(author, it.knowing))?.words else usual
 }
 
 // Reactions and exhibits are all that can move someone to come, or to stay away.

@@ -85,6 +85,7 @@ fn in_responses() -> List<Mention> {
     reads("in this hall since {month_of(:flood)}"),
     holds("no scan that winter", Event.scan.month <= 2),
     holds("A hundred and forty days", days_between(:checkup, :results) == 140),
+    holds("those five months", Event.results.month - Event.checkup.month == 5),
     holds("rude to you this summer", Sitting.june_4.date().month is 6..=8),
     holds(
       "the way I had her last week",

@@ -1,27 +1,56 @@
 // Gathers the story's prose for the tests that read it.
 import ./admissions { Admission }
+import ./events { Event }
+import ./exhibits { Exhibit, Fact }
 import ./habits { Habit }
+import ./hindsight { Hindsight }
+import ./impressions
 import ./manners
 import ./neighbors { Neighbor }
 import ./reactions { Reaction }
 import ./replies
 import ./tributes { Tribute }
 
-// Something that a neighbor says or does, and the passages that they're sure to have read by then.
-pub data Response { name: Text, words: Text, needs: List<Admission> = [] }
+// Something that a neighbor says or does, and all that they're sure to know by then.
+pub data Response { name: Text, words: Text, known: List<Fact> = [] }
+
+pub fn Response.passages(self) -> List<Admission> {
+  Admission.all.filter(it => @known.has(:passage(it)))
+}
+
+pub fn Response.records(self) -> List<Event> { Event.all.filter(it => @known.has(:record(it))) }
+
+fn as_facts(passages: [Admission]) -> List<Fact> { passages.map(it => Fact.passage(it)) }
+
+fn with_hindsight(usual: Response, wiser: [Hindsight]) -> List<Response> {
+  name = "{usual.name} in hindsight"
+  [usual] + wiser.map(it => Response { name, words: it.words, known: usual.known + [it.knowing] })
+}
 
 pub fn responses() -> List<Response> {
   var all = List<Response>()
   for it in Reaction.all {
-    all.push(Response { name: "reply {it.name}", words: replies.words(it), needs: it.needs })
-    if replies.in_hindsight(it) is some(wiser) {
-      needs = it.needs + [wiser.knowing]
-      all.push(Response { name: "hindsight {it.name}", words: wiser.words, needs })
+    usual = Response {
+      name: "reply {it.name}",
+      words: replies.words(it),
+      known: as_facts(it.needs),
+    }
+
+    all.append(with_hindsight(usual, replies.in_hindsight(it)))
+  }
+
+  for it in Exhibit.all {
+    var known: List<Fact> = [:record(it.record)]
+    usual = Response { name: "impression {it.name}", words: impressions.words(it), known }
+    all.append(with_hindsight(usual, impressions.in_hindsight(it)))
+    if it.only_with is some(fact) { known.push(fact) }
+    if impressions.on_joining(it) is some(words) {
+      all.push(Response { name: "joining {it.name}", words, known })
     }
   }
 
   for it in Tribute.all {
-    all.push(Response { name: "tribute {it.name}", words: it.words(), needs: it.needs })
+    all.push(Response { name: "tribute {it.name}", words: it.words(), known: as_facts(it.needs) })
   }
 
   for it in Habit.all {

@@ -1,7 +1,7 @@
 // What the neighbors write back about each passage. The words may draw on the passages that the
 // reaction needs, and on the writer's own life, but on nothing else in the drafts.
 // responses.tests checks that, and needs a cue for each new reply.
-import ./admissions { Admission }
+import ./hindsight { Hindsight, after }
 import ./reactions { Reaction }
 
 pub fn words(reaction: Reaction) -> Text {
@@ -198,27 +198,28 @@ pub fn words(reaction: Reaction) -> Text {
   }
 }
 
-// What's written in place of a reply that would make no sense from someone `knowing` a passage.
-pub data Hindsight { knowing: Admission, words: Text }
-
-pub fn in_hindsight(reaction: Reaction) -> Hindsight? {
+pub fn in_hindsight(reaction: Reaction) -> List<Hindsight> {
   match reaction {
-    :teo_bad_joint => Hindsight {
-      knowing: :her_joint,
-      words: "yeah she mentioned. funny thing to get in the mail now that i know it was hers",
-    }
-    :teo_oil_dry => Hindsight {
-      knowing: :took_money,
-      words: "i already read about the oil money. still. no heat, and he sold me a snow shovel",
-    }
-    :pym_boy_to_blame => Hindsight {
-      knowing: :her_joint,
-      words: "It is what I asked for. Since it was her own work, I cannot think where to file it.",
-    }
-    :walt_boy_to_blame => Hindsight {
-      knowing: :her_joint,
-      words: "I KNOW IT WAS HERS AND THERE IS THE BOY DOWN FOR IT ANYHOW. I CANNOT EAT.",
-    }
-    else => none
+    :teo_bad_joint => [
+      after(:passage(:her_joint), """
+        yeah she mentioned. funny thing to get in the mail now that i know it was hers
+        """),
+    ]
+    :teo_oil_dry => [
+      after(:passage(:took_money), """
+        i already read about the oil money. still. no heat, and he sold me a snow shovel
+        """),
+    ]
+    :pym_boy_to_blame => [
+      after(:passage(:her_joint), """
+        It is what I asked for. Since it was her own work, I cannot think where to file it.
+        """),
+    ]
+    :walt_boy_to_blame => [
+      after(:passage(:her_joint), """
+        I KNOW IT WAS HERS AND THERE IS THE BOY DOWN FOR IT ANYHOW. I CANNOT EAT.
+        """),
+    ]
+    else => []
   }
 }

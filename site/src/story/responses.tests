@@ -5,9 +5,11 @@ import ../rules/helpers
 import ../rules/letters
 import ../rules/memorial
 import ./admissions { Admission }
+import ./events { Event }
 import ./habits { Habit }
 import ./neighbors { Neighbor }
-import ./prose { plain }
+import ./prose { Response, plain }
+import ./remarks
 import ./tributes { Tribute }
 
 // The words by which a response shows that its author has read a passage. They're taken from the
@@ -62,21 +64,71 @@ const own_knowledge: List<Text> = [
   "I knew the van", "my mother's piano",
 ]
 
-fn passages_spoken_of(words: Str) -> List<Admission> {
-  rest = prose.without(words, own_knowledge)
-  Admission.all.filter(admission => cues(admission).any(cue => rest.contains(plain(cue))))
+fn words_of(records: [Event]) -> Text {
+  records.map(it => "{it.title}. {remarks.about(it)}").join(" ")
+}
+
+// A cue gives away no unread passage if it's there in a record that the author has seen.
+fn passages_spoken_of(response: Response) -> List<Admission> {
+  (rest, seen) = (prose.without(response.words, own_knowledge), plain(words_of(response.records())))
+  Admission.all.filter(admission => {
+    used = cues(admission).map(cue => plain(cue)).filter(cue => rest.contains(cue))
+    used.any(cue => response.passages().has(admission) or not seen.contains(cue))
+  })
 }
 
 test "a response needs just the passages that it speaks of" {
   var wrong = List<Text>()
   for response in prose.responses() {
-    spoken_of = passages_spoken_of(response.words)
-    if spoken_of != response.needs.sorted_by(it => Int(it)) {
+    spoken_of = passages_spoken_of(response)
+    if spoken_of != response.passages() {
       wrong.push("{response.name} speaks of [{spoken_of.map(it => it.name).join(", ")}]")
     }
   }
 
   expect wrong == []
+}
+
+table record_cues(record: Event) -> List<Text> {
+  :march_faucet  => ["carnations"]
+  :wedding       => ["wedding", "danced"]
+  :specialist    => ["specialist", "his shoes"]
+  :last_faucet   => ["last turn"]
+  :ceiling       => ["number 11"]
+  :dry_tank      => ["cobweb", "initials"]
+  :stockroom     => ["cot", "shower"]
+  :car_wash      => ["jewelry"]
+  :license_board => ["the hearing", "heater on"]
+  :nephew_phones => ["nephew", "nephew's"]
+  :radiator      => ["oilcloth", "kitchen table"]
+  :piano_moved   => ["upright"]
+  :maple_court   => ["room 12", "the rates"]
+  :will          => ["debts"]
+  :irene_buried  => ["funeral"]
+  :results       => ["results"]
+  :water_heater  => ["rag", "kitchen light"]
+  :river_path    => ["that bench", "a bench"]
+  else           => []
+}
+
+test "a response needs just the records that it speaks of" {
+  wrong = prose.responses().filter(response => {
+    words = plain(response.words)
+    response.records()
+      != Event.all.filter(it => record_cues(it).any(cue => words.contains(plain(cue))))
+  })
+
+  expect wrong.map(it => it.name) == []
+}
+
+const truth_cues: List<Text> = ["her own work", "wasn't mine"]
+
+test "only someone who has the truth speaks of it" {
+  for response in prose.responses() {
+    if truth_cues.any(cue => plain(response.words).contains(plain(cue))) {
+      expect response.known.any(it => it is :truth | :passage(:her_joint) | :record(:ceiling))
+    }
+  }
 }
 
 const small_words = plain("""
@@ -135,7 +187,7 @@ test "a response echoes her words only if they always come with a passage that i
     for phrase in phrases_in(response.words) {
       if not hers.has(phrase) or coincidences.any(it => plain(it) == phrase) { continue }
       lacking = pages.filter(page => not page.words.contains(phrase))
-      if response.needs.all(need => lacking.any(page => page.said.has(need))) {
+      if response.passages().all(need => lacking.any(page => page.said.has(need))) {
         unread.push((response.name, phrase))
       }
     }
