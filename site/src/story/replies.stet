@@ -200,24 +200,126 @@ pub fn words(reaction: Reaction) -> Text {
 
 pub fn in_hindsight(reaction: Reaction) -> List<Hindsight> {
   match reaction {
+    :june_bought_piano => [
+      after(:record(:specialist), """
+        She told me she'd gone off fishing. After that specialist, I know what she meant.
+        """),
+    ]
     :teo_bad_joint => [
       after(:passage(:her_joint), """
         yeah she mentioned. funny thing to get in the mail now that i know it was hers
         """),
     ]
+    :teo_her_joint => [
+      after(:record(:ceiling), """
+        i already had number 11 so i knew it was hers. didn't think her saying it would matter. i
+        had to go sit in somebody's Buick
+        """),
+    ]
     :teo_oil_dry => [
+      after(:record(:dry_tank), """
+        no heat, yeah. i saw his initials. didn't know she was telling people
+        """),
       after(:passage(:took_money), """
         i already read about the oil money. still. no heat, and he sold me a snow shovel
         """),
     ]
+    :teo_boy_to_blame => [
+      after(:record(:ceiling), """
+        \"the boy.\" i've seen number 11 so that just bounces off. mostly. she was at my graduation
+        """),
+    ]
+    :teo_better_hands_and_boy_to_blame => [
+      after(:record(:ceiling), """
+        so i get the nice one and the lady with the lawyer gets that one. at least number 11 tells
+        me which is the lie
+        """),
+    ]
+    :teo_nobodys_fault_and_her_joint => [
+      after(:record(:ceiling), """
+        so i get \"nobody's fault\" and have to find out it was hers from number 11. she could tell
+        other people but not me. that's her all over
+        """),
+    ]
+    :teo_took_money_and_for_irene => [
+      after(:record(:stockroom), """
+        so that's why the cot. i wanted to hit him and then i got to the part about his wife. we
+        just stood there. i did his car for free
+        """),
+      after(:record(:dry_tank), """
+        i've wanted to hit him since i saw his initials. then i got to the part about his wife. we
+        just stood there. i did his car for free
+        """),
+    ]
     :pym_boy_to_blame => [
+      after(:record(:ceiling), """
+        It is what I asked for. Having been shown number 11, I cannot think where to file it.
+        """),
       after(:passage(:her_joint), """
         It is what I asked for. Since it was her own work, I cannot think where to file it.
         """),
     ]
+    :pym_her_joint => [
+      after(:record(:ceiling), """
+        Number 11 had told me as much, but this is a confession, and the license board shall have a
+        copy. I find that it is worse to hear her say it. She could have done so at any time.
+        """),
+    ]
+    :pym_boy_to_blame_and_her_joint => [
+      after(:record(:ceiling), """
+        I now have it in writing both ways, and number 11 to settle the matter. The false one was
+        set down to please me, and I am ashamed that she thought it would.
+        """),
+    ]
+    :walt_cheated => [
+      after(:record(:dry_tank), """
+        HA. I DRILLED TWO EXTRA HOLES ON HER SIDE IN 1990 TO MAKE IT FAIR. SHE MUST HAVE WRITTEN
+        THIS BEFORE SHE FOUND MY INITIALS. IT IS GOOD TO HEAR FROM HER BACK THEN.
+        """),
+    ]
+    :walt_took_money => [
+      after(:record(:dry_tank), """
+        I DID NOT SUPPOSE SHE COULD SEE MY INITIALS AND NOT WORK OUT THE OIL MONEY. IT WAS GOING TO
+        BE FOR TWO WEEKS AND THE PAPER SAID MILD.
+        """),
+    ]
+    :walt_go_tell => [
+      after(:record(:dry_tank), """
+        SHE ALWAYS DID GIVE ME THE HEAVY END. HE HAS SEEN MY INITIALS SO HE MAY AS WELL HAVE THE
+        REST. I AM GETTING MY COAT.
+        """),
+    ]
+    :walt_paid_debt => [
+      after(:record(:dry_tank), """
+        SO SHE FOUND MY INITIALS AND WHAT SHE DID ABOUT IT WAS GO TO THE BANK. HOW DO YOU SIT IN A
+        ROOM WITH HER PICTURE.
+        """),
+    ]
+    :walt_oil_dry => [
+      after(:record(:dry_tank), """
+        FIRST MY INITIALS IN HER BOOKS AND NOW MY WHOLE NAME IN SOMEBODY ELSE'S MAIL. SHE COULD HAVE
+        SAID IT TO MY FACE AND LEFT IT THERE. I HAVE CLOSED EARLY.
+        """),
+    ]
     :walt_boy_to_blame => [
+      after(:record(:dry_tank), """
+        THERE IS THE BOY DOWN FOR IT, AND ME SITTING THERE KNOWING WHOSE INITIALS ARE IN HER BOOKS.
+        I CANNOT EAT.
+        """),
       after(:passage(:her_joint), """
         I KNOW IT WAS HERS AND THERE IS THE BOY DOWN FOR IT ANYHOW. I CANNOT EAT.
+        """),
+    ]
+    :rao_too_busy => [
+      after(:record(:results), """
+        I have seen this often enough: they get their results, and they start picking fights with
+        whoever it will hurt most to leave. Having read her account of that day, I might have
+        predicted it.
+        """),
+      after(:record(:river_path), """
+        I have seen this often enough: they get their news, and they start picking fights with
+        whoever it will hurt most to leave. And then they sit on a bench and watch that person go
+        by.
         """),
     ]
     else => []

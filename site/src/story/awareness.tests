@@ -1,0 +1,104 @@
+// Nobody writes or speaks as if unaware of what they know, or as if aware of what they don't.
+import ../rules/answers
+import ../rules/helpers
+import ../rules/letters
+import ../rules/town { Reading, Town }
+import ./exhibits { Fact }
+import ./neighbors { Neighbor }
+import ./prose { plain }
+
+// Words that nobody would use once they knew a fact. They were found by reading the prose.
+table signs_of_ignorance(fact: Fact) -> List<Text> {
+  :truth                                      => [
+    "which one it was", "I have filed it", "the one i blew", "she had to add", "nothing to fear",
+  ]
+  :passage(:her_joint)                        => ["wanted to hear it from her", "have been mistaken", "not know what debts"]
+  :passage(:oil_dry) or :passage(:took_money) => ["so the place was freezing"]
+  :passage(:for_irene)                        => ["enjoying being mad"]
+  :passage(:bought_piano)                     => ["then it was she"]
+  :record(:march_faucet)                      => ["if there was more"]
+  :record(:specialist)                        => ["had the wrong idea"]
+  :record(:ceiling)                           => [
+    "trust my own hands",
+    "which was she lying in",
+    "fault after all",
+    "then I have ruined",
+    "ashamed to see that it did",
+  ]
+  :record(:dry_tank)                          => ["why it was so cold", "so she knew", "had to read it off", "made a mistake", "I supposed so"]
+  :record(:piano_moved)                       => ["I wrote the Rotary"]
+  :record(:results) or :record(:river_path)   => ["not occurred to me"]
+  else                                        => []
+}
+
+// Goes by the readings alone, and asks the town nothing.
+fn known_to(reader: Neighbor, readings: [Reading]) -> List<Fact> {
+  var known = List<Fact>()
+  for reading in readings {
+    if reading.reader != reader { continue }
+    match reading.document {
+      :letter(letter) =>
+        known.append(letters.admissions_in(letter.text).map(it => Fact.passage(it)))
+      :record(event) => known.push(:record(event))
+    }
+  }
+
+  if known.has(:passage(:her_joint)) or known.has(:record(:ceiling)) { known.push(:truth) }
+  known
+}
+
+// Something that was said, and all that its author knew at the time.
+data Remark { words: Text, known: List<Fact> }
+
+fn remarks_in(town: Town) -> List<Remark> {
+  var all = List<Remark>()
+  for i, reading in town.readings {
+    known = known_to(reading.reader, town.readings[..i + 1])
+    for it in answers.reply(town, i) { all.push(Remark { words: it.words, known }) }
+  }
+
+  all
+}
+
+fn expect_all_aware(remarks: Set<Remark>) {
+  needs = Map.of(prose.responses(), it => (it.words, it.known))
+  var lapses = Set<Text>()
+  for remark in remarks {
+    words = plain(remark.words)
+    for sign in remark.known.flat_map(it => signs_of_ignorance(it)) {
+      if words.contains(plain(sign)) { lapses.add(sign) }
+    }
+
+    if needs.get(remark.words) is some(needed) and not needed.all(it => remark.known.has(it)) {
+      lapses.add(remark.words)
+    }
+  }
+
+  expect lapses == Set<Text>()
+}
+
+test "each sign of ignorance is in the prose" {
+  story = prose.responses().map(it => plain(it.words)).join("|")
+  signs = prose.responses().flat_map(it => it.known).flat_map(it => signs_of_ignorance(it))
+  expect signs.filter(sign => not story.contains(plain(sign))) == []
+}
+
+test "after any two letters and two visits, all that's said fits what its author knew" {
+  set_time_limit(300s)
+  var remarks = Set<Remark>()
+  helpers.for_every_short_week((_, town) => {
+    for remark in remarks_in(town) { remarks.add(remark) }
+  })
+
+  expect_all_aware(remarks)
+}
+
+test "over whole weeks, all that's said fits what its author knew" {
+  set_time_limit(120s)
+  var remarks = Set<Remark>()
+  for seed in 0..10_000 {
+    for remark in remarks_in(helpers.play(helpers.any_week(u16(seed)))) { remarks.add(remark) }
+  }
+
+  expect_all_aware(remarks)
+}
