@@ -93,7 +93,7 @@ test "with no visits, any two letters draw the replies and speeches that they al
     }
 
     for it in Neighbor.all {
-      said.add("{town.warmth(it)}|{memorial.tribute_from(it, town).words()}")
+      said.add("{town.warmth(it)}|{memorial.words_from(it, town).join("|")}")
     }
   }
 

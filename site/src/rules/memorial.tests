@@ -1,4 +1,4 @@
-import ./helpers { town_after }
+import ./helpers { play, send, town_after }
 
 fn tributes(town: Town) -> List<Tribute> { Neighbor.all.map(it => tribute_from(it, town)) }
 
@@ -25,4 +25,21 @@ test "there's a tribute for everyone, whatever they know" {
 test "every tribute that's about a passage can come about" {
   heard = Set.of(helpers.towns_after_two_letters().flat_map(town => tributes(town)))
   expect Tribute.all.filter(it => not it.needs.is_empty() and not heard.has(it)) == []
+}
+
+test "a guest mentions what drew them, and an empty chair what kept them away" {
+  came = play([send(:pym_4), :visit(:pym_radiator), :visit(:pym_piano_moved)])
+  expect came.is_coming(:pym) and exhibit_mentioned_by(:pym, came) == :pym_piano_moved
+  stayed = play([send(:pym_2), :visit(:pym_radiator), :visit(:pym_piano_moved)])
+  expect not stayed.is_coming(:pym) and exhibit_mentioned_by(:pym, stayed) == :pym_radiator
+}
+
+test "a record that moved nobody isn't mentioned" {
+  town = play([send(:june_4), :visit(:june_march_faucet), :visit(:june_wedding)])
+  expect words_from(:june, town) == [Tribute.june_away_too_busy.words()]
+}
+
+test "Mrs. Pym doesn't praise Dot's honesty when her nephew's call brings her after all" {
+  town = play([send(:pym_1), send(:teo_2), :visit(:pym_nephew_phones)])
+  expect town.is_coming(:pym) and words_from(:pym, town)[0].contains("her own work")
 }

@@ -2,33 +2,40 @@
 import ../rules/answers
 import ../rules/helpers
 import ../rules/letters
+import ../rules/memorial
 import ../rules/town { Reading, Town }
 import ./exhibits { Fact }
 import ./neighbors { Neighbor }
 import ./prose { plain }
 
 // Words that nobody would use once they knew a fact. They were found by reading the prose.
-table signs_of_ignorance(fact: Fact) -> List<Text> {
-  :truth                                      => [
-    "which one it was", "I have filed it", "the one i blew", "she had to add", "nothing to fear",
-  ]
-  :passage(:her_joint)                        => ["wanted to hear it from her", "have been mistaken", "not know what debts"]
-  :passage(:oil_dry) or :passage(:took_money) => ["so the place was freezing"]
-  :passage(:for_irene)                        => ["enjoying being mad"]
-  :passage(:bought_piano)                     => ["then it was she"]
-  :record(:march_faucet)                      => ["if there was more"]
-  :record(:specialist)                        => ["had the wrong idea"]
-  :record(:ceiling)                           => [
-    "trust my own hands",
-    "which was she lying in",
-    "fault after all",
-    "then I have ruined",
-    "ashamed to see that it did",
-  ]
-  :record(:dry_tank)                          => ["why it was so cold", "so she knew", "had to read it off", "made a mistake", "I supposed so"]
-  :record(:piano_moved)                       => ["I wrote the Rotary"]
-  :record(:results) or :record(:river_path)   => ["not occurred to me"]
-  else                                        => []
+fn signs_of_ignorance(fact: Fact) -> List<Text> {
+  match fact {
+    :truth => [
+      "which one it was", "I have filed it", "the one i blew", "she had to add", "nothing to fear",
+      "my joint would have held", "still thinks", "says bad joint", "such honesty",
+    ]
+    :passage(:her_joint) => ["wanted to hear it", "have been mistaken", "not know what debts"]
+    :passage(:oil_dry | :took_money) => ["so the place was freezing"]
+    :passage(:for_irene) => ["enjoying being mad"]
+    :passage(:bought_piano) => ["then it was she"]
+    :record(:march_faucet) => ["if there was more", "thought there might be"]
+    :record(:specialist) => ["had the wrong idea", "get a mourner"]
+    :record(:ceiling) => [
+      "trust my own hands",
+      "which was she lying in",
+      "fault after all",
+      "then I have ruined",
+      "ashamed to see that it did",
+    ]
+    :record(:dry_tank) => [
+      "why it was so cold", "so she knew", "had to read it off", "made a mistake", "I supposed so",
+      "still thinks", "has a cold", "gone to my grave",
+    ]
+    :record(:piano_moved) => ["I wrote the Rotary"]
+    :record(:results | :river_path) => ["not occurred to me"]
+    else => []
+  }
 }
 
 // Goes by the readings alone, and asks the town nothing.
@@ -57,11 +64,18 @@ fn remarks_in(town: Town) -> List<Remark> {
     for it in answers.reply(town, i) { all.push(Remark { words: it.words, known }) }
   }
 
+  for neighbor in Neighbor.all {
+    known = known_to(neighbor, town.readings)
+    paragraphs = memorial.words_from(neighbor, town)
+    expect paragraphs.size == 1 or not paragraphs[0].starts_with("Nothing")
+    for words in paragraphs { all.push(Remark { words, known }) }
+  }
+
   all
 }
 
 fn expect_all_aware(remarks: Set<Remark>) {
-  needs = Map.of(prose.responses(), it => (it.words, it.known))
+  responses = prose.responses()
   var lapses = Set<Text>()
   for remark in remarks {
     words = plain(remark.words)
@@ -69,7 +83,9 @@ fn expect_all_aware(remarks: Set<Remark>) {
       if words.contains(plain(sign)) { lapses.add(sign) }
     }
 
-    if needs.get(remark.words) is some(needed) and not needed.all(it => remark.known.has(it)) {
+    sources = responses.filter(it => it.words == remark.words)
+    if not sources.is_empty()
+        and not sources.any(it => it.known.all(fact => remark.known.has(fact))) {
       lapses.add(remark.words)
     }
   }

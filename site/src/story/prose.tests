@@ -6,6 +6,7 @@ import ./habits { Habit }
 import ./hindsight { Hindsight }
 import ./impressions
 import ./manners
+import ./mentions
 import ./neighbors { Neighbor }
 import ./reactions { Reaction }
 import ./replies
@@ -44,13 +45,14 @@ pub fn responses() -> List<Response> {
     usual = Response { name: "impression {it.name}", words: impressions.words(it), known }
     all.append(with_hindsight(usual, impressions.in_hindsight(it)))
     if it.only_with is some(fact) { known.push(fact) }
-    if impressions.on_joining(it) is some(words) {
-      all.push(Response { name: "joining {it.name}", words, known })
+    for said in [impressions.on_joining(it), mentions.in_speech(it), mentions.on_chair(it)] {
+      if said is some(words) { all.push(Response { name: "moved by {it.name}", words, known }) }
     }
   }
 
   for it in Tribute.all {
-    all.push(Response { name: "tribute {it.name}", words: it.words(), known: as_facts(it.needs) })
+    usual = Response { name: "tribute {it.name}", words: it.words(), known: as_facts(it.needs) }
+    all.append(with_hindsight(usual, it.in_hindsight()))
   }
 
   for it in Habit.all {
@@ -77,7 +79,7 @@ const spaces_and_stops = ascii_set(" \n.,;?!()\"")
 // A text's words in small letters, with a space on each side of each, so that one of these contains
 // another only as whole words.
 pub fn plain(text: Str) -> Text {
-  lower = text.lower_ascii().replace(": ", " ")
+  lower = text.lower_ascii().replace(": ", " ").replace("‘", " ").replace("’", " ")
   " {lower.split_in(spaces_and_stops).filter(word => not word.is_empty()).join(" ")} "
 }
 

@@ -114,8 +114,14 @@ table record_cues(record: Event) -> List<Text> {
 test "a response needs just the records that it speaks of" {
   wrong = prose.responses().filter(response => {
     words = plain(response.words)
-    response.records()
-      != Event.all.filter(it => record_cues(it).any(cue => words.contains(plain(cue))))
+    spoken_of = Event.all.filter(it => record_cues(it).any(cue => words.contains(plain(cue))))
+
+    // A tribute leaves the record to the mention that follows it.
+    if response.name.starts_with("tribute") {
+      spoken_of != []
+    } else {
+      spoken_of != response.records()
+    }
   })
 
   expect wrong.map(it => it.name) == []

@@ -1,6 +1,7 @@
 // What each neighbor says at the memorial, or what's found on their chair if they stay away. The
 // first row that fits is used, so each person's rows end with one that needs nothing.
 import ./admissions { Admission }
+import ./hindsight { Hindsight, after, after_any_of }
 import ./neighbors { Neighbor }
 
 pub table Tribute        | from: Neighbor | is_present: Bool | needs: List<Admission> {
@@ -221,6 +222,85 @@ pub fn Tribute.words(self) -> Text {
       stopped.
       """
     :rao_away => "She is on call. She asked to be."
+  }
+}
+
+pub fn Tribute.in_hindsight(self) -> List<Hindsight> {
+  match self {
+    :june_pie => [
+      after(:record(:march_faucet), """
+        She liked my pie. She took the trouble to write and say so, and I know now what stopped her
+        there. It was rhubarb, mostly.
+        """),
+    ]
+    :june_away_too_busy => [
+      after(:record(:specialist), """
+        A tray of sandwiches, with an invoice. June has written something about Dayton across the
+        bottom, and then scratched it out.
+        """),
+    ]
+    :teo_van => [
+      after(:record(:ceiling), """
+        I'm parked outside in her van, so I figured I should come in. There was no heat in this hall
+        that night, and some of you knew. All eight of mine held anyway.
+        """),
+    ]
+    :teo_away_bad_joint => [
+      after(:record(:ceiling), """
+        A foot of copper pipe, with one perfect seam of solder around it. The tag says: \"since she
+        mentioned it, this is how mine look.\"
+        """),
+    ]
+    :teo_away => [
+      after(:record(:ceiling), """
+        He picked up a Saturday shift. He knows who flooded this hall, and that she never told him.
+        """),
+      after(:record(:dry_tank), """
+        He picked up a Saturday shift. He has done enough standing around in this hall, taking all
+        of the blame.
+        """),
+    ]
+    :pym_boy_to_blame => [
+      after(:truth, """
+        Miss Havlik once informed me that she had been let down by her staff. She had been let down
+        by her own work. I believed her because it suited me.
+        """),
+    ]
+    :pym_away => [
+      after(:record(:ceiling), """
+        A card, edged in black: \"Mrs. Pym knows what was found in that ceiling, and does not care
+        to sit under it.\"
+        """),
+    ]
+    :walt_go_tell => [
+      after(:record(:dry_tank), """
+        It's warm in here, isn't it? It wasn't in January, and that was me. I've told Teo, and now
+        I'm telling you. You'd have heard anyhow, but Dot left instructions that it was to come from
+        me.
+        """),
+    ]
+    :walt_away => [
+      after(:record(:dry_tank), """
+        He sends word that it isn't a cold. He hasn't set foot in this hall since January.
+        """),
+    ]
+    :rao_away_five_months => [
+      after(:record(:results), """
+        White lilies, brought by hand. The clinic says that Dr. Rao had talked of some time away
+        from medicine, but has settled for the afternoon.
+        """),
+    ]
+
+    // These two chairs are no longer bare once a record's mention has been left on them.
+    :teo_away_van => after_any_of(
+      [:ceiling, :dry_tank],
+      "Dot's van is across the street with the engine running, and it stays there until the end.",
+    )
+    :walt_away_oil_dry => after_any_of(
+      [:dry_tank, :maple_court, :irene_buried],
+      "The blinds at the hardware store have been down for days.",
+    )
+    else => []
   }
 }
 

@@ -65,13 +65,14 @@ view Service() {
 
 view Turn(neighbor: Neighbor) {
   tribute = memorial.tribute_from(neighbor, game.town)
+  paragraphs = memorial.words_from(neighbor, game.town)
 
   if tribute.is_present {
     <h3>"{neighbor.full_name} stands up"</h3>
-    <p class="words">"“{tribute.words()}”"</p>
+    for words in paragraphs { <p class="words">"“{words}”"</p> }
   } else {
     <h3>"{neighbor.short_name}'s chair is empty"</h3>
-    <p class="words"><i>{tribute.words()}</i></p>
+    for words in paragraphs { <p class="words"><i>{words}</i></p> }
   }
 }
 
