@@ -1,21 +1,33 @@
 // What the player has done. This is all that's saved, and everything else is worked out from it.
 import json { Json }
 import ../story/events { Event }
+import ../story/exhibits { Exhibit }
 import ../story/insights { turning_points }
 import ../story/neighbors { Neighbor }
 import ../story/sittings { Sitting }
 import ./drafts
 import ./letters { Letter }
-import ./town { Town }
+import ./town { Obstacle, Town }
 
 // A letter's text isn't saved, so a save that's been tampered with can't put words in her mouth.
 pub data Posting is Json { to: Neighbor, moment: Int }
 
+// A visit comes after the first so many postings, and before the rest.
+data Visit is Json { exhibit: Exhibit, after_postings: Int }
+
 pub type Progress {
   explained: List<Sitting> = [],
   sent: List<Posting> = [],
+  visits: List<Visit> = [],
   pub readonly is_memorial_held: Bool = false,
 }
+  // The player shows only records that they have found.
+  // allow(slow-guard): a game has five visits at most.
+  claim every visit in @visits {
+    is_found(visit.exhibit.reader, visit.exhibit.record, @explained)
+  }
+  // No visit waits on a letter that has yet to be sent.
+  claim every visit in @visits { visit.after_postings <= @sent.size }
 
 pub Progress is Json
 
@@ -29,17 +41,48 @@ spec fn moment_sent(to: Neighbor, sent: [Posting]) -> Int? {
   last.moment
 }
 
+// Explaining a change of mind finds its cause, for the neighbor whose draft it changed.
+fn is_found(neighbor: Neighbor, record: Event, explained: [Sitting]) -> Bool {
+  explained.any(
+    it => it.cause == record and it.file.recipient == neighbor and turning_points.has(it)
+  )
+}
+
+spec fn has_only_found_visits(town: Town, explained: [Sitting]) -> Bool {
+  every reading in town.readings {
+    if reading.shown is none and reading.document is :record(event) {
+      is_found(reading.reader, event, explained)
+    }
+  }
+}
+
 pub fn Progress.town(self) -> Town {
   claim every to: Neighbor { result.letter_to(to)?.moment == moment_sent(to, @sent) }
+  claim has_only_found_visits(result, @explained)
 
   var town = Town()
   for done, posting in @sent {
     invariant every to: Neighbor { town.letter_to(to)?.moment == moment_sent(to, @sent[..done]) }
+    invariant has_only_found_visits(town, @explained)
 
-    town.deliver(Letter.of(posting.to, posting.moment) else continue)
+    if Letter.of(posting.to, posting.moment) is some(letter) { town.deliver(letter) }
+    for visit in @visits {
+      invariant every to: Neighbor {
+        town.letter_to(to)?.moment == moment_sent(to, @sent[..done + 1])
+      }
+
+      invariant has_only_found_visits(town, @explained)
+
+      if visit.after_postings == done + 1 { town.visit(visit.exhibit) }
+    }
   }
 
   town
+}
+
+// Opening the doors skips any days that are left.
+pub fn Progress.day(self) -> Int {
+  if @is_memorial_held { events.visiting_days } else { @town().day() }
 }
 
 pub fn Progress.can_send(self, to: Neighbor) -> Bool {
@@ -70,16 +113,42 @@ pub fn Progress.send(edit self, letter: Letter) -> Bool {
   true
 }
 
+pub fn Progress.has_found(self, exhibit: Exhibit) -> Bool {
+  is_found(exhibit.reader, exhibit.record, @explained)
+}
+
+pub fn Progress.obstacle_to(self, visit: Exhibit) -> Obstacle? {
+  obstacle = @town().obstacle_to(visit)
+  if @is_memorial_held and obstacle != :already_seen { :too_late } else { obstacle }
+}
+
+// Returns false if the visit can't be made, as when another tab has used the last day.
+pub fn Progress.visit(edit self, exhibit: Exhibit) -> Bool {
+  claim result == (old @has_found(exhibit) and old @obstacle_to(exhibit) is none)
+  claim if old @is_memorial_held { not result }
+  claim identical(self, Progress { ..old self, visits: @visits })
+  claim if result {
+    @visits == old @visits + [Visit { exhibit, after_postings: @sent.size }]
+  } else {
+    identical(self, old self)
+  }
+
+  if not @has_found(exhibit) or @obstacle_to(exhibit) is not none { return false }
+  @visits.push(Visit { exhibit, after_postings: @sent.size })
+  true
+}
+
 pub fn Progress.hold_memorial(edit self) {
   claim identical(self, Progress { ..old self, is_memorial_held: true })
 
   @is_memorial_held = true
 }
 
-pub fn Progress.take_back_letters(edit self) {
+pub fn Progress.take_back_week(edit self) {
   claim identical(self, Progress { explained: old @explained })
 
   @sent.clear()
+  @visits.clear()
   @is_memorial_held = false
 }
 

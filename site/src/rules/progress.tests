@@ -2,9 +2,12 @@ import ./answers { Paragraph }
 import ./helpers
 import ./town { Reading }
 
-fn mail(progress: Progress) -> List<(Reading, List<Paragraph>)> {
+fn mail(progress: Progress) -> List<(Reading, List<Paragraph>, Bool?)> {
   town = progress.town()
-  List.filled_by(town.readings.size, i => (town.readings[i], answers.reply(town, i)))
+  List.filled_by(
+    town.readings.size,
+    i => (town.readings[i], answers.reply(town, i), answers.change_of_plan(town, i)),
+  )
 }
 
 test "sending a letter and saving only ever adds to the mail" (picks: [(u8, u16); 5]) {
@@ -28,4 +31,52 @@ test "no second letter takes back or rewrites the mail that the first one brough
       expect mail(progress)[..earlier.size] == earlier
     }
   }
+}
+
+fn having_explained(sittings: [Sitting]) -> Progress {
+  var progress = Progress()
+  for sitting in sittings { expect progress.guess(sitting, sitting.cause) == :right }
+
+  progress
+}
+
+test "each change of mind offers a visit of its own, and no other sitting does" {
+  offers =
+    Sitting.all.map(sitting => Exhibit.all.filter(it => having_explained([sitting]).has_found(it)))
+  expect offers.map(it => it.size)
+    == Sitting.all.map(it => if turning_points.has(it) { 1 } else { 0 })
+  expect offers.flat_map(it => it) == helpers.every_visit()
+}
+
+test "a visit is refused until it's found, and after the memorial" {
+  var progress = having_explained([:walt_2, :teo_2])
+  expect progress.send(helpers.letter_after(:teo_1))
+  expect not progress.visit(:teo_dry_tank) and progress.obstacle_to(:teo_ceiling) is none
+  progress.hold_memorial()
+  expect not progress.visit(:teo_ceiling) and progress.day() == 5
+}
+
+test "a save keeps the week in order, and each move only adds to the mail" (seed: u16) {
+  var progress = having_explained(turning_points)
+  moves = helpers.any_week(seed)
+  for i, move in moves {
+    (earlier, day) = (mail(progress), progress.day())
+    is_made = match move {
+      :send(letter) => progress.send(letter)
+      :visit(exhibit) => progress.visit(exhibit)
+    }
+
+    progress = json.decode<Progress>(json.encode(progress))
+    later = mail(progress)
+    expect later[..earlier.size] == earlier and (later.size > earlier.size) == is_made
+    expect later[earlier.size..].all(it => it.0.day == day)
+    expect progress.day() == if is_made and move is :visit(_) { day + 1 } else { day }
+    expect progress.town() == helpers.play(moves[..i + 1])
+  }
+}
+
+test "a save can't be forged to show a record that was never found" {
+  moves = `"sent":[{"to":"teo","moment":4}],"visits":[{"exhibit":"teo_ceiling","after_postings":1}]`
+  expect json.try_decode<Progress>("\{{moves}}") is none
+  expect json.try_decode<Progress>("\{{moves},\"explained\":[\"teo_2\"]}")?.day() == 1
 }

@@ -3,6 +3,7 @@ import storage
 import ../rules/letters { Letter }
 import ../rules/progress { Progress, Verdict }
 import ../story/events { Event }
+import ../story/exhibits { Exhibit }
 import ../story/sittings { Sitting }
 
 live saved = storage.slot("progress", Progress())
@@ -12,10 +13,12 @@ pub live town = @progress.town()
 
 pub fn send(letter: Letter) -> Bool { @saved.change(it => it.send(letter)) }
 
+pub fn visit(exhibit: Exhibit) -> Bool { @saved.change(it => it.visit(exhibit)) }
+
 pub fn guess(sitting: Sitting, event: Event) -> Verdict {
   @saved.change(it => it.guess(sitting, event))
 }
 
 pub fn hold_memorial() { @saved.change(it => it.hold_memorial()) }
 
-pub fn take_back_letters() { @saved.change(it => it.take_back_letters()) }
+pub fn take_back_week() { @saved.change(it => it.take_back_week()) }

@@ -1,5 +1,6 @@
 // An exhibit is a record from Dot's books, as one neighbor sees it. A record is the invoice for an
 // event, or else its entry in the calendar.
+import json { Json }
 import ./admissions { Admission }
 import ./events { Event }
 import ./neighbors { Neighbor }
@@ -31,3 +32,5 @@ pub table Exhibit   | reader: Neighbor | record: Event  | warmth: Int | only_wit
   rao_water_heater  | :rao             | :water_heater  | 1           | none
   rao_river_path    | :rao             | :river_path    | 2           | :passage(:no_complaints)
 }
+
+pub Exhibit is Json

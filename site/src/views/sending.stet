@@ -72,7 +72,7 @@ action start_over() {
   detail = "The neighbors will forget them. You'll keep what you've worked out."
   if await dialog.confirm("Take back every letter?", detail: detail, accept: "Take them back") {
     winding.choose(:june)
-    game.take_back_letters()
+    game.take_back_week()
     desk.leave_memorial()
   }
 }
