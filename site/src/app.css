@@ -30,6 +30,8 @@ h1 {
   letter-spacing: 0;
 }
 
+.visits-left { font-weight: 700; }
+
 main {
   position: relative;
   grid-area: desk;
@@ -40,6 +42,8 @@ main {
 
 @media (max-width: 899px) {
   .computer { grid-template: "bar" auto "desk" minmax(0, 1fr) "dock" auto / minmax(0, 1fr); }
-  header p { display: none; }
+  header { flex-wrap: wrap; justify-content: space-between; gap: 0 16px; }
+  h1 { flex-basis: 100%; }
+  .explained { display: none; }
   main { max-height: none; margin: 6px; }
 }

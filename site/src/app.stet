@@ -5,7 +5,6 @@ import widgets/tooltips
 import ./rules/dates
 import ./state/desk { App }
 import ./state/game
-import ./story/events
 import ./story/insights
 import ./views/calendar { Calendar }
 import ./views/dock { Dock }
@@ -38,14 +37,13 @@ view Page() {
 }
 
 view MenuBar() {
-  today = if game.progress.is_memorial_held { events.memorial_day } else { events.first_day }
-
   <header>
     <h1><Icon name={icons.wrench}/>"The Plumber's Unsent Drafts"</h1>
     <p class="explained">
       "{game.progress.explained_count()} of {insights.turning_points.size} changes of mind explained"
     </p>
-    <p class="today">"{dates.long(today)}, {today.year}"</p>
+    <p class="today">"{dates.long(game.today)}, {game.today.year}"</p>
+    <p class="visits-left">"{game.visits_left.with_noun("visit", "visits")} left"</p>
   </header>
 }
 

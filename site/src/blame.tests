@@ -1,20 +1,9 @@
 // Whether Mrs. Pym passes on "the boy is to blame" depends on what she has read by then.
 import test_tabs { BrowserTab, css, open_tab }
-import ./player { begin_early, text_of }
+import ./player { begin_early, send_sittings, standing, text_of }
 import ./story/neighbors { Neighbor }
 
 with test_tabs
-
-// Sends each draft as she left it at the end of that day's sitting.
-fn send_sittings(tab: BrowserTab, sittings: [(Neighbor, Str)]) {
-  for (to, day) in sittings {
-    tab.click("Open Drafts")
-    tab.click(to.file().file_name)
-    tab.click(day)
-    tab.click("Send this version…")
-    tab.click("Send it")
-  }
-}
 
 fn send_keystroke(tab: BrowserTab, to: Neighbor, moment: Int) {
   tab.click("Open Drafts")
@@ -22,12 +11,6 @@ fn send_keystroke(tab: BrowserTab, to: Neighbor, moment: Int) {
   tab.type("Wind the draft", "{moment}")
   tab.click("Send this version…")
   tab.click("Send it")
-}
-
-// What the Neighbors window says of someone.
-fn standing(tab: BrowserTab, neighbor: Neighbor) -> Text {
-  tab.click("Open Neighbors")
-  text_of(tab, "li:nth-child({Int(neighbor) + 1}) :is(.has-read, .answer)")
 }
 
 const photocopy = "Mrs. Pym sent me a photocopy of hers. for my records, she says"

@@ -1,6 +1,8 @@
 // Steps and questions that the page tests share.
-import test_tabs { BrowserTab, css }
+import json
+import test_tabs { BrowserTab, css, open_tab }
 import ./rules/helpers { moment_with }
+import ./story/insights
 import ./story/neighbors { Neighbor }
 
 // The simulated browser reports each run of white space as one space.
@@ -28,3 +30,39 @@ pub fn begin_early(tab: BrowserTab) {
   tab.click("Open the doors")
   tab.click("Begin")
 }
+
+// Sends each draft as she left it at the end of that day's sitting.
+pub fn send_sittings(tab: BrowserTab, sittings: [(Neighbor, Str)]) {
+  for (to, day) in sittings {
+    tab.click("Open Drafts")
+    tab.click(to.file().file_name)
+    tab.click(day)
+    tab.click("Send this version…")
+    tab.click("Send it")
+  }
+}
+
+// What the Neighbors window says of someone.
+pub fn standing(tab: BrowserTab, neighbor: Neighbor) -> Text {
+  tab.click("Open Neighbors")
+  text_of(tab, "li:nth-child({Int(neighbor) + 1}) :is(.has-read, .answer)")
+}
+
+pub fn open_with_all_explained() -> BrowserTab {
+  tab = open_tab("/")
+  tab.store(:local, "progress", "\{\"explained\":{json.encode(insights.turning_points)}}")
+  tab
+}
+
+// Goes by way of Neighbors, to the visit that's named as in "Teo with the March 12 invoice".
+pub fn preview_visit(tab: BrowserTab, name: Str) {
+  tab.click("Open Neighbors")
+  tab.click(css(".window-street button", text: "Visit {name}…"))
+}
+
+pub fn visit(tab: BrowserTab, name: Str) {
+  preview_visit(tab, name)
+  tab.click("Make the visit")
+}
+
+pub fn desk_day(tab: BrowserTab) -> Text { text_of(tab, ".today, .visits-left") }

@@ -11,6 +11,11 @@ live saved = storage.slot("progress", Progress())
 pub live progress = @saved.value
 pub live town = @progress.town()
 
+live day = @progress.day()
+pub live today = events.date_of(@day)
+pub live visits_left = events.visiting_days - @day
+pub live found_visits = Exhibit.all.filter(it => @progress.has_found(it))
+
 pub fn send(letter: Letter) -> Bool { @saved.change(it => it.send(letter)) }
 
 pub fn visit(exhibit: Exhibit) -> Bool { @saved.change(it => it.visit(exhibit)) }

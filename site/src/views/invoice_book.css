@@ -14,7 +14,7 @@
 .invoice {
   display: grid;
   gap: 14px;
-  margin: 2px 18px 16px;
+  margin: var(--invoice-margin, 2px 18px 16px);
   padding: 18px 20px;
   border-top: 3px dotted #c99;
   background: #fde9e4;

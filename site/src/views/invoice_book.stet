@@ -66,7 +66,7 @@ pub view InvoiceBook() {
   }
 }
 
-view Sheet(invoice: Invoice) {
+pub view Sheet(invoice: Invoice) {
   date = invoice.event.date()
 
   <article class="invoice">

@@ -9,6 +9,7 @@ import ../state/winding
 import ../story/events { Event }
 import ../story/insights
 import ../story/invoices
+import ./visiting { Visiting }
 
 pub view Question() {
   sitting = winding.sitting
@@ -23,6 +24,9 @@ pub view Question() {
     <aside class="insight" role="status">
       <p class="eyebrow">"{dates.short(sitting.cause.date())} · {invoices.label(sitting.cause)}"</p>
       <p>{insight}</p>
+      for exhibit in game.found_visits {
+        if exhibit.record == sitting.cause and exhibit.reader == sitting.file.recipient { <Visiting exhibit={exhibit}/> }
+      }
     </aside>
   }
 }

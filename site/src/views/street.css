@@ -28,10 +28,10 @@ text { fill: currentColor; font-size: 14px; font-weight: 700; text-anchor: middl
 ul { flex: 1; margin: 0; padding: 0 16px; background: var(--paper); list-style: none; }
 
 li {
-  display: flex;
+  display: grid;
+  grid-template-columns: minmax(0, 1fr) 5rem;
   align-items: center;
-  justify-content: space-between;
-  gap: 12px;
+  column-gap: 12px;
   margin: 0;
   padding: 7px 0;
 }
@@ -40,9 +40,10 @@ li + li { border-top: 1px solid var(--chrome-dark); }
 li p { font: 1rem/1.3 var(--font-serif); }
 li .has-read { color: var(--faint); font: 0.8rem/1.5 var(--font-sans); }
 
+.visits { grid-column: 1 / -1; }
+
 .answer {
   display: grid;
-  flex: 0 0 5rem;
   justify-items: center;
   color: var(--rust);
   font-size: 0.75rem;

@@ -3,6 +3,7 @@ import ../state/game
 import ../story/habits { Habit }
 import ../story/neighbors { Neighbor }
 import ./portraits { Bust }
+import ./visiting { Visiting }
 
 table place_of(neighbor: Neighbor) -> (Int, Int) {
   :rao  => (45, 122)
@@ -72,6 +73,11 @@ view Standing(neighbor: Neighbor) {
     <div class="answer" class.yes={is_coming}>
       <Gauge warmth={game.town.warmth(neighbor)}/>
       if is_coming { "Coming" } else { "Not coming" }
+    </div>
+    <div class="visits">
+      for exhibit in game.found_visits {
+        if exhibit.reader == neighbor { <Visiting exhibit={exhibit}/> }
+      }
     </div>
   </li>
 }

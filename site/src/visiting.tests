@@ -1,0 +1,91 @@
+// Finding a visit, making it, and being told why it can't be made.
+import test_tabs { css, open_tab }
+import ./player {
+  begin_early, desk_day, open_with_all_explained, preview_visit, send, send_sittings, squeezed,
+  text_of, visit,
+}
+import ./rules/helpers
+import ./story/events
+import ./story/invoices
+import ./story/neighbors { Neighbor }
+import ./story/remarks
+
+with test_tabs
+
+test "explaining a change of mind offers its visit, which waits for a letter and ends the day" {
+  tab = open_tab("/")
+  tab.click("Open Neighbors")
+  tab.click("Jun 18")
+  expect tab.count(css(".visit")) == 0
+  expect desk_day(tab) == "Monday, October 13, 2003 | 5 visits left"
+
+  tab.click("Check the dates")
+  tab.click(css("#day-17 .guess button"))
+  offer = "Visit June with the June 17 calendar entry…"
+  expect tab.texts(css(".visit button")) == [offer, offer]
+  tab.click("Close Neighbors")
+  expect tab.is_disabled(offer) and text_of(tab, ".obstacle") == "Send June a letter first."
+
+  send_sittings(tab, [(:june, "Jun 18")])
+  tab.click(offer)
+  expect text_of(tab, ".cost") == "It will take the rest of Monday, and leave you 4 more visits."
+  tab.click("Make the visit")
+  expect text_of(tab, ".front h2") == "Mail" and tab.count(css(".message")) == 2
+  expect desk_day(tab) == "Tuesday, October 14, 2003 | 4 visits left"
+  expect tab.is_disabled(offer) and text_of(tab, ".obstacle") == "June has already seen it."
+}
+
+test "every visit shows its whole record first, and backing out takes no time" {
+  set_time_limit(120s)
+  tab = open_with_all_explained()
+  for to in Neighbor.all { send(tab, to, "") }
+  for exhibit in helpers.every_visit() {
+    record = exhibit.record
+    preview_visit(tab, "{exhibit.reader.short_name} with {invoices.name_of(record)}")
+    shown = text_of(tab, "dialog .record")
+    expect shown.contains("{events.day_of(record)}, 2003") and shown.contains(record.title)
+    expect shown.contains(squeezed(remarks.about(record)))
+    if invoices.for_event(record) is some(invoice) {
+      expect shown.contains(invoice.stamp) and tab.count(css("dialog .sums dd")) == 3
+    }
+
+    tab.click("Not today")
+  }
+
+  expect desk_day(tab) == "Monday, October 13, 2003 | 5 visits left"
+}
+
+test "opening the doors skips to Saturday, and ends the visits" {
+  tab = open_with_all_explained()
+  send(tab, :june, "")
+  begin_early(tab)
+  tab.click("Open Neighbors")
+  expect desk_day(tab) == "Saturday, October 18, 2003 | 0 visits left"
+  expect tab.count(css(".window-street .visit button[disabled]")) == 19
+  expect tab.texts(css(".obstacle")).all(it => it == "It's Saturday, and too late for visits.")
+}
+
+test "two tabs can't both show someone the same record" {
+  (first, second) = (open_with_all_explained(), open_tab("/"))
+  send(first, :teo, "")
+  preview_visit(second, "Teo with the April 29 invoice")
+  visit(first, "Teo with the April 29 invoice")
+  expect text_of(second, ".cost") == "Teo has already seen it."
+  second.click("Make the visit")
+  expect second.is_visible("That visit wasn't made, because of something you did in another tab.")
+  expect desk_day(second) == "Tuesday, October 14, 2003 | 4 visits left"
+}
+
+test "a phone shows the day, and has room for a visit" {
+  set_time_limit(120s)
+  tab = open_with_all_explained()
+  tab.resize(360, 720)
+  send(tab, :pym, "")
+  preview_visit(tab, "Mrs. Pym with the August 16 invoice")
+  for part in ["html", "dialog", ".front .contents"] {
+    expect not tab.overflows_horizontally(css(part))
+  }
+
+  tab.click("Make the visit")
+  expect tab.is_visible("Tuesday, October 14, 2003") and tab.is_visible("4 visits left")
+}
