@@ -36,7 +36,10 @@
 .message > p { font: 1.02rem/1.38 var(--font-serif); }
 
 header { display: flex; align-items: center; gap: 12px; }
-h3 { font: 700 1.15rem/1.3 var(--font-serif); }
+.about { display: flex; flex: 1; flex-wrap: wrap; align-items: baseline; column-gap: 12px; }
+.about .eyebrow { flex-basis: 100%; }
+time { color: var(--faint); font-size: 0.8rem; }
+h3 { flex-grow: 1; font: 700 1.15rem/1.3 var(--font-serif); }
 
 blockquote {
   margin-top: 4px;

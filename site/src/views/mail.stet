@@ -1,16 +1,20 @@
-// The replies, with one message for each time that someone reads a letter.
+// The replies, with one message for each time that someone reads a letter or a record.
 import icons { Icon }
 import ../rules/answers { Paragraph }
+import ../rules/dates
 import ../rules/ink
 import ../rules/town { Reading }
 import ../state/game
+import ../story/events
+import ../story/invoices
 import ./paper { Paper }
 import ./portraits { Portrait }
+import ./record { Record }
 
 pub view Mail() {
   live readings = game.town.readings
 
-  // The news begins with the reply to the latest letter, and goes on with whoever was shown it.
+  // The news begins with the reply to the latest letter or visit, and goes on with what that stirred up.
   live first_new = @readings.find_last_where(reading => reading.shown is none) else 0
 
   task show_news {
@@ -57,8 +61,9 @@ fn headline(reading: Reading, news: [Reading]) -> Text {
 view Message(reading: Reading, reply: [Paragraph], new_plan: Bool?) {
   <header>
     <Portrait of={reading.reader}/>
-    <div>
+    <div class="about">
       <h3>{reading.reader.full_name}</h3>
+      <time>{dates.long(events.date_of(reading.day))}</time>
       <p class="eyebrow">{subject(reading)}</p>
     </div>
   </header>
@@ -72,8 +77,16 @@ view Message(reading: Reading, reply: [Paragraph], new_plan: Bool?) {
     </strong>
   }
   <details>
-    <summary>"The letter that {reading.reader.short_name} read"</summary>
-    if reading.document is :letter(letter) { <Paper runs={ink.printed_runs(letter.text)}/> }
+    match reading.document {
+      :letter(letter) => {
+        <summary>"The letter that {reading.reader.short_name} read"</summary>
+        <Paper runs={ink.printed_runs(letter.text)}/>
+      }
+      :record(event) => {
+        <summary>"The {invoices.kind_of(event)} that {reading.reader.short_name} saw"</summary>
+        <Record of={event}/>
+      }
+    }
   </details>
 }
 

@@ -38,7 +38,7 @@ li {
 
 li + li { border-top: 1px solid var(--chrome-dark); }
 li p { font: 1rem/1.3 var(--font-serif); }
-li .has-read { color: var(--faint); font: 0.8rem/1.5 var(--font-sans); }
+li :is(.has-read, .has-seen) { color: var(--faint); font: 0.8rem/1.5 var(--font-sans); }
 
 .visits { grid-column: 1 / -1; }
 

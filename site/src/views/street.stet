@@ -1,4 +1,4 @@
-// Who has shown a letter to whom, and how each neighbor feels about coming.
+// Who has shown what to whom, how each neighbor feels about coming, and the visits that are found.
 import ../state/game
 import ../story/habits { Habit }
 import ../story/neighbors { Neighbor }
@@ -31,7 +31,7 @@ view PipeMap() {
       for neighbor in Neighbor.all { <Person neighbor={neighbor}/> }
     </svg>
     <figcaption>
-      "Pipes join people who talk. One runs blue once a letter has gone along it."
+      "Pipes join people who talk. One runs blue once a letter or a record has gone along it."
     </figcaption>
   </figure>
 }
@@ -68,7 +68,7 @@ view Standing(neighbor: Neighbor) {
   <li>
     <div>
       <p><b>{neighbor.short_name}</b> " {neighbor.role}"</p>
-      <p class="has-read">{letters_read_by(neighbor)}</p>
+      <Papers reader={neighbor}/>
     </div>
     <div class="answer" class.yes={is_coming}>
       <Gauge warmth={game.town.warmth(neighbor)}/>
@@ -82,9 +82,15 @@ view Standing(neighbor: Neighbor) {
   </li>
 }
 
-fn letters_read_by(reader: Neighbor) -> Text {
-  names = game.town.readings.filter(it => it.reader == reader).map(it => it.document.title())
-  if names.is_empty() { "Has read nothing" } else { "Has read {names.join(", ")}" }
+view Papers(reader: Neighbor) {
+  documents = game.town.readings.filter(it => it.reader == reader).map(it => it.document)
+  letters = documents.filter(it => it is :letter(_)).map(it => it.title())
+  records = documents.filter(it => it is :record(_)).map(it => it.title())
+
+  <p class="has-read">
+    if not letters.is_empty() { "Has read {letters.join(", ")}" } else if records.is_empty() { "Has read nothing" } else { "Has read no letter" }
+  </p>
+  if not records.is_empty() { <p class="has-seen">"Has seen {records.join(", ")}"</p> }
 }
 
 // The needle is in the green, right of center, just when the warmth is above zero.

@@ -1,0 +1,220 @@
+// What the neighbors make of the records that they're shown, from Monday to the memorial.
+import test_tabs { BrowserTab, css, open_tab }
+import ./player {
+  begin_early, desk_day, open_with_all_explained, preview_visit, send_sittings, standing, text_of,
+  visit,
+}
+import ./story/neighbors { Neighbor }
+
+with test_tabs
+
+// Each message's writer and day, and what it says about coming.
+fn postmarks(tab: BrowserTab) -> List<Text> {
+  tab.click("Open Mail")
+  List.filled_by(
+    tab.count(css(".message")),
+    i => text_of(tab, "#message-{i} :is(.about > h3, .about > time, .plan)"),
+  )
+}
+
+// Reads it off the needle in Neighbors.
+fn warmth(tab: BrowserTab, neighbor: Neighbor) -> Int? {
+  tab.click("Open Neighbors")
+  turn = tab.attribute(css("li:nth-child({Int(neighbor) + 1}) .needle"), "transform")
+  List.filled_by(12, i => i - 5).first_where(it => turn == "rotate({it * 14 - 7})")
+}
+
+fn tribute_from(tab: BrowserTab, neighbor: Neighbor) -> Text {
+  begin_early(tab)
+  for _ in 0..Int(neighbor) { tab.click("Next") }
+  text_of(tab, ".caption :is(h3, .words)")
+}
+
+fn attendance(tab: BrowserTab) -> Text {
+  tab.click("Open Memorial")
+  tab.click("Open the doors")
+  for _ in Neighbor.all { tab.click("Next") }
+  text_of(tab, ".caption h3")
+}
+
+test "the specialist explains the man from Dayton, and brings June back" {
+  tab = open_with_all_explained()
+  send_sittings(tab, [(:june, "Jun 18")])
+  visit(tab, "June with the June 17 calendar entry")
+  expect postmarks(tab) == [
+    "June Albrecht | Monday, October 13 | June is no longer coming to the memorial.",
+    "June Albrecht | Monday, October 13 | June is coming to the memorial.",
+  ]
+
+  expect text_of(tab, "#message-1 blockquote") == "Get a man from Dayton"
+  tab.click("The calendar entry that June saw")
+  expect text_of(tab, "#message-1 .record p").ends_with("He looked at his shoes.")
+  speech = tribute_from(tab, :june)
+  expect speech.contains("stands up") and speech.contains("a specialist")
+  expect not speech.contains("love")
+}
+
+test "June answers records that don't move her, and says nothing of a pie that she wasn't sent" {
+  tab = open_with_all_explained()
+  send_sittings(tab, [(:june, "Jun 18")])
+  visit(tab, "June with the March 25 invoice")
+  visit(tab, "June with the May 24 calendar entry")
+  expect text_of(tab, "#message-1 > p").starts_with("I remember those carnations")
+  expect text_of(tab, "#message-2 > p").starts_with("So the wedding is where she found out")
+  expect not text_of(tab, ".message > :is(p, blockquote)").contains("pie")
+  expect standing(tab, :june) == "Has read june.txt | Not coming"
+  expect text_of(tab, ".has-seen") == "Has seen the March 25 invoice, the May 24 calendar entry"
+  expect desk_day(tab) == "Wednesday, October 15, 2003 | 3 visits left"
+  expect tab.texts(css("li:nth-child(1) .visit button[disabled]"))
+    == ["Visit June with the March 25 invoice…", "Visit June with the May 24 calendar entry…"]
+}
+
+test "the invoice gives Teo the truth, and stops Mrs. Pym from passing on the blame" {
+  tab = open_with_all_explained()
+  send_sittings(tab, [(:teo, "Jul 23")])
+  visit(tab, "Teo with the July 22 invoice")
+  expect standing(tab, :teo) == "Has read teo.txt | Not coming"
+  visit(tab, "Teo with the March 12 invoice")
+  expect warmth(tab, :teo) == 3 and text_of(tab, "#message-2 > p").contains("like jewelry")
+  expect text_of(tab, ".news button") == "Teo | Mrs. Pym" and tab.count(css(".water")) == 1
+  expect text_of(tab, "#message-3 .eyebrow") == "Re: the March 12 invoice, shown by Teo"
+  expect text_of(tab, "li:nth-child(3) :is(.has-read, .has-seen)")
+    == "Has read no letter | Has seen the March 12 invoice"
+  tab.click("Open Mail")
+  tab.click("The invoice that Mrs. Pym saw")
+  expect text_of(tab, "#message-3 .remarks").contains("is number 11")
+
+  send_sittings(tab, [(:pym, "Jan 29")])
+  expect postmarks(tab) == [
+    "Teo Barragan | Monday, October 13",
+    "Teo Barragan | Monday, October 13",
+    "Teo Barragan | Tuesday, October 14 | Teo is coming to the memorial.",
+    "Adelaide Pym | Tuesday, October 14",
+    "Adelaide Pym | Wednesday, October 15",
+  ]
+
+  expect not text_of(tab, ".message").contains("The joint that let go was mine")
+  expect warmth(tab, :pym) == -1 and standing(tab, :teo) == "Has read teo.txt | Coming"
+}
+
+test "the invoice doesn't take back the photocopy" {
+  tab = open_with_all_explained()
+  send_sittings(tab, [(:teo, "Jul 23"), (:pym, "Jan 29")])
+  earlier = tab.texts(css(".message"))
+  expect warmth(tab, :pym) == 1 and earlier[2].contains("a photocopy of hers")
+  visit(tab, "Teo with the March 12 invoice")
+  expect tab.texts(css(".message"))[..3] == earlier
+  expect warmth(tab, :teo) == -2 and warmth(tab, :pym) == -1
+  expect text_of(tab, ".answer") == "Coming | Not coming | Not coming | Not coming | Not coming"
+}
+
+test "Teo's chair knows that the joint wasn't his" {
+  tab = open_with_all_explained()
+  send_sittings(tab, [(:teo, "Jan 31")])
+  visit(tab, "Teo with the March 12 invoice")
+  expect warmth(tab, :teo) == -4
+  chair = tribute_from(tab, :teo)
+  expect chair.starts_with("Teo's chair is empty") and chair.contains("number 11. wasn't mine.")
+  expect not chair.contains("bad joint")
+}
+
+test "the confession sends Mrs. Pym back to her nephew's call" {
+  tab = open_with_all_explained()
+  send_sittings(tab, [(:pym, "May 21")])
+  visit(tab, "Mrs. Pym with the April 14 calendar entry")
+  expect warmth(tab, :pym) == 1
+  send_sittings(tab, [(:teo, "Mar 14")])
+  expect postmarks(tab)[3..] == ["Adelaide Pym | Tuesday, October 14"]
+  expect text_of(tab, "#message-3 blockquote") == "The joint that let go was mine"
+  expect text_of(tab, "#message-3 > p").contains("I have gone back to my nephew's call.")
+  expect warmth(tab, :pym) == 3 and tribute_from(tab, :pym).contains("stands up")
+}
+
+test "Teo takes the dry tank on to Walt the same day" {
+  tab = open_with_all_explained()
+  send_sittings(tab, [(:walt, "Feb 6"), (:teo, "Jul 23")])
+  visit(tab, "Teo with the April 8 invoice")
+  expect postmarks(tab)[2..] == [
+    "Teo Barragan | Monday, October 13 | Teo is coming to the memorial.",
+    "Walt Brandvold | Monday, October 13 | Walt is no longer coming to the memorial.",
+  ]
+
+  expect warmth(tab, :walt) == -1 and tab.is_disabled("Visit Walt with the April 8 invoice…")
+}
+
+test "Walt answers the dry tank just once" {
+  tab = open_with_all_explained()
+  send_sittings(tab, [(:walt, "Feb 6"), (:teo, "Jul 23")])
+  visit(tab, "Walt with the April 8 invoice")
+  visit(tab, "Teo with the April 8 invoice")
+  expect postmarks(tab)[2..] == [
+    "Walt Brandvold | Monday, October 13 | Walt is no longer coming to the memorial.",
+    "Teo Barragan | Tuesday, October 14 | Teo is coming to the memorial.",
+  ]
+
+  expect warmth(tab, :walt) == -1
+}
+
+const last_letters: List<(Neighbor, Str)> = [
+  (:june, "Sep 26"), (:teo, "Jul 23"), (:pym, "Aug 17"), (:walt, "Sep 4"), (:rao, "Aug 21"),
+]
+
+test "a week runs out in every tab, outlasts a reload, and can be chosen again" {
+  set_time_limit(120s)
+  tab = open_with_all_explained()
+  send_sittings(tab, last_letters[..4])
+  visit(tab, "Teo with the March 12 invoice")
+  visit(tab, "Walt with the September 2 calendar entry")
+  visit(tab, "Walt with the June 24 calendar entry")
+  visit(tab, "June with the May 24 calendar entry")
+  second = open_tab("/")
+  preview_visit(second, "June with the September 23 invoice")
+  expect desk_day(second) == "Friday, October 17, 2003 | 1 visit left"
+  visit(tab, "Mrs. Pym with the May 20 invoice")
+  expect desk_day(tab) == "Saturday, October 18, 2003 | 0 visits left"
+
+  send_sittings(tab, last_letters[4..])
+  mail = tab.texts(css(".message"))
+  expect postmarks(tab).has("Dr. Nalini Rao | Saturday, October 18")
+  second.click("Make the visit")
+  for it in [tab, second] {
+    expect it.count(css("li:nth-child(5) .visit button[disabled]")) == 3
+    expect it.texts(css("li:nth-child(5) .obstacle"))[0]
+      == "It's Saturday, and too late for visits."
+  }
+
+  tab.reload()
+  tab.click("Open Mail")
+  expect tab.texts(css(".message")) == mail
+  expect attendance(tab) == "4 of the 5 came"
+
+  tab.click("Choose again…")
+  tab.click("Take them back")
+  expect desk_day(tab) == "Monday, October 13, 2003 | 5 visits left"
+  expect text_of(tab, ".explained") == "19 of 19 changes of mind explained"
+  send_sittings(tab, last_letters)
+  visit(tab, "Teo with the March 12 invoice")
+  visit(tab, "Walt with the September 2 calendar entry")
+  visit(tab, "Dr. Rao with the August 21 calendar entry")
+  expect attendance(tab) == "5 of the 5 came"
+}
+
+test "a save from before there were visits opens on Monday, with nothing lost" {
+  tab = open_tab("/")
+  saved = `{"explained":["walt_2"],"sent":[{"to":"teo","moment":399}],"is_memorial_held":false}`
+  tab.store(:local, "progress", saved)
+  tab.reload()
+  expect desk_day(tab) == "Monday, October 13, 2003 | 5 visits left"
+  expect postmarks(tab) == [
+    "Teo Barragan | Monday, October 13 | Teo is coming to the memorial.",
+    "Adelaide Pym | Monday, October 13",
+  ]
+
+  expect text_of(tab, "#message-0 > p").contains("i couldn't trust my own hands")
+  expect text_of(tab, "#message-1 > p").contains("Then I have ruined a young man")
+  tab.click("Open Neighbors")
+  tab.click("teo.txt")
+  tab.click("Apr 9")
+  expect text_of(tab, ".visit > *")
+    == "Visit Walt with the April 8 invoice… | Send Walt a letter first."
+}
