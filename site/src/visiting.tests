@@ -35,6 +35,10 @@ test "explaining a change of mind offers its visit, which waits for a letter and
   expect tab.is_disabled(offer) and text_of(tab, ".obstacle") == "June has already seen it."
 }
 
+test "the Read Me tells of visits" {
+  expect text_of(open_tab("/"), ".window-note li").contains("one visit a day, through Friday.")
+}
+
 test "every visit shows its whole record first, and backing out takes no time" {
   set_time_limit(120s)
   tab = open_with_all_explained()
@@ -58,6 +62,9 @@ test "every visit shows its whole record first, and backing out takes no time" {
 test "opening the doors skips to Saturday, and ends the visits" {
   tab = open_with_all_explained()
   send(tab, :june, "")
+  tab.click("Open Memorial")
+  expect text_of(tab, ".skipping")
+    == "Opening the doors skips to Saturday. You still have time for 5 visits."
   begin_early(tab)
   tab.click("Open Neighbors")
   expect desk_day(tab) == "Saturday, October 18, 2003 | 0 visits left"

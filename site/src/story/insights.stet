@@ -21,8 +21,8 @@ pub fn into(sitting: Sitting) -> Text? {
       goodbye.
       """
     :teo_2 => """
-      Number 11 was one of hers. Teo has never been told, and no kindness will reach him until he
-      reads it in somebody's letter.
+      Number 11 was one of hers. She never told Teo. The invoice would clear him, but it would mean
+      far more to him in her own words, in anybody's letter.
       """
     :teo_3 => """
       The hall had no heat. With someone else to blame, her confession lasted another few minutes.
@@ -36,8 +36,8 @@ pub fn into(sitting: Sitting) -> Text? {
       truth.
       """
     :pym_2 => """
-      She sat outside while they took his license. If Mrs. Pym read this she would put it right,
-      though she might not forgive it.
+      She sat outside while they took his license. If Mrs. Pym read this version she would put it
+      right, though she might not forgive it.
       """
     :pym_3 => """
       The house and the van were all she had, and she was scared. Mrs. Pym would not keep an
@@ -70,8 +70,8 @@ pub fn into(sitting: Sitting) -> Text? {
       second would land on June.
       """
     :rao_4 => """
-      Whatever Dr. Rao reads, June may read too. To spare June, she erased the forgiveness along
-      with the rest.
+      Whatever letter Dr. Rao gets, June may read too. To spare June, she erased the forgiveness
+      along with the rest.
       """
     :june_1 | :teo_1 | :pym_1 | :walt_1 | :rao_1 | :kiddo_1 | :kiddo_2 | :kiddo_3 => none
   }

@@ -18,6 +18,10 @@ pub view Note() {
       <li>
         <b>"Send each person one version."</b> " Any that ever existed, even half a sentence."
       </li>
+      <li>
+        <b>"Then pay a visit,"</b> " and show them a page that you've found in her books. There's "
+        "time for one visit a day, through {dates.weekday(events.date_of(events.visiting_days - 1))}."
+      </li>
       <li><b>"Hold the memorial,"</b> " and hear what they have to say."</li>
     </ol>
     <p class="caution">"It's a small town. People show each other their mail."</p>

@@ -7,6 +7,7 @@ import ../rules/letters { Letter }
 import ../state/desk
 import ../state/game
 import ../state/winding
+import ../story/events
 import ../story/neighbors { Neighbor }
 import ./paper { Paper }
 
@@ -69,8 +70,9 @@ pub view ChooseAgain() {
 action start_over() {
   skip if running
 
-  detail = "The neighbors will forget them. You'll keep what you've worked out."
-  if await dialog.confirm("Take back every letter?", detail: detail, accept: "Take them back") {
+  detail = "It will be {dates.weekday(events.first_day)} again, and the neighbors will forget them. "
+    + "You'll keep what you've worked out."
+  if await dialog.confirm("Take back every letter and visit?", detail: detail, accept: "Take them back") {
     winding.choose(:june)
     game.take_back_week()
     desk.leave_memorial()

@@ -12,6 +12,7 @@
 
 h3 { color: var(--copper); font: 700 1.35rem/1.2 var(--font-serif); }
 .words { max-width: 50rem; font: 1.22rem/1.4 var(--font-serif); }
+.skipping { color: var(--faint); font-size: 0.85rem; }
 
 footer {
   display: flex;

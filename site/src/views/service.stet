@@ -23,7 +23,7 @@ view Invitation() {
   action begin() {
     skip if running
 
-    detail = "You can't send any more letters afterward."
+    detail = "You can't send any more letters afterward, or make any more visits."
     if @sent == Neighbor.all.size
         or await dialog.confirm("Leave the rest unsent?", detail: detail, accept: "Begin") {
       game.hold_memorial()
@@ -37,6 +37,12 @@ view Invitation() {
     <p class="words">
       "You have saved five chairs. So far you've sent {@sent.with_noun("letter", "letters")}, and {@coming.size.with_noun("person is", "people are")} coming."
     </p>
+    if game.visits_left > 0 {
+      <p class="skipping">
+        "Opening the doors skips to {dates.weekday(events.memorial_day)}. You still have time for "
+        "{game.visits_left.with_noun("visit", "visits")}."
+      </p>
+    }
   </div>
   <footer>
     <button on.click={desk.leave_memorial()}>"Not yet"</button>
