@@ -28,8 +28,18 @@ pub fn reply(town: Town, position: Size) -> List<Paragraph> {
     is_informed(paragraph, town.readings[position].reader, town.readings[..position + 1])
   }
 
-  // Nothing that came later is in reach, so nothing can rewrite it.
   latest_reply(town.as_of(position + 1))
+}
+
+// Whatever is read afterward, a message stays as it was, word for word.
+pub proof fn mail_is_never_rewritten(earlier: Town, later: Town, position: Size) {
+  require position < earlier.readings.size <= later.readings.size
+  require later.readings[..earlier.readings.size] == earlier.readings
+  claim reply(later, position) == reply(earlier, position)
+  claim change_of_plan(later, position) == change_of_plan(earlier, position)
+
+  prove identical(later.as_of(position), earlier.as_of(position))
+  prove identical(later.as_of(position + 1), earlier.as_of(position + 1))
 }
 
 fn latest_reply(town: Town) -> List<Paragraph> {
@@ -48,6 +58,8 @@ fn latest_reply(town: Town) -> List<Paragraph> {
   }
 
   for reaction in reading.reactions {
+    invariant every paragraph in all { is_informed(paragraph, reader, town.readings) }
+
     words = town.wording(reader, replies.words(reaction), replies.in_hindsight(reaction))
     all.push(Paragraph { quotes: reaction.needs, words })
   }

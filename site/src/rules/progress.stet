@@ -43,9 +43,7 @@ spec fn moment_sent(to: Neighbor, sent: [Posting]) -> Int? {
 
 // Explaining a change of mind finds its cause, for the neighbor whose draft it changed.
 fn is_found(neighbor: Neighbor, record: Event, explained: [Sitting]) -> Bool {
-  explained.any(
-    it => it.cause == record and it.file.recipient == neighbor and turning_points.has(it)
-  )
+  explained.any(it => it.cause == record and it.file.recipient == neighbor)
 }
 
 spec fn has_only_found_visits(town: Town, explained: [Sitting]) -> Bool {

@@ -299,8 +299,11 @@ pub fn Town.deliver(edit self, letter: Letter) {
   // What has been read can't be unread, and a letter takes no time.
   claim @readings[..old @readings.size] == old @readings
   claim every reading in @readings[old @readings.size..] { not reading.is_visit() }
+  claim @day() == old @day()
 
-  if @letter_to(letter.to) is none { @hand_over(:letter(letter), letter.to) }
+  if @letter_to(letter.to) is not none { return }
+  @readings.push(@reading_of(:letter(letter), letter.to, none, @day()))
+  @talk()
 }
 
 pub type Obstacle = already_seen | too_late | no_letter
@@ -326,6 +329,9 @@ pub fn Town.visit(edit self, exhibit: Exhibit) {
     identical(self, old self)
   }
 
+  // It ends the day.
+  claim if old @obstacle_to(exhibit) is none { @day() == old @day() + 1 }
+
   // It takes nothing back, changes nobody's letter, and is the only visit that's added.
   claim @readings[..old @readings.size] == old @readings
   claim every to: Neighbor { @letter_to(to) == (old self).letter_to(to) }
@@ -335,29 +341,43 @@ pub fn Town.visit(edit self, exhibit: Exhibit) {
     }
   }
 
-  if @obstacle_to(exhibit) is none { @hand_over(:record(exhibit.record), exhibit.reader) }
+  if @obstacle_to(exhibit) is not none { return }
+  seeing = @reading_of(:record(exhibit.record), exhibit.reader, none, @day())
+  prove seeing.is_visit() and is_on_time(seeing, @readings)
+  @readings.push(seeing)
+  prove every i in 0..@readings.size { @readings[..i] == (old @readings)[..i] }
+  prove @readings.count(it => it.is_visit()) == old @day() + 1
+  @talk()
 }
 
-// The player gives someone a document, and the neighbors talk until there's nothing left to show.
-fn Town.hand_over(edit self, document: Document, reader: Neighbor) {
-  day = @day()
-  @readings.push(@reading_of(document, reader, none, day))
-  while @next_showing(day) is some(reading) {
-    // Showing a document never makes a new one.
+// The neighbors show each other what they have, until there's nothing left to show.
+fn Town.talk(edit self) {
+  claim every reading in @readings { is_passed_on(reading, @readings) }
+  claim @readings.size >= old @readings.size and @readings[..old @readings.size] == old @readings
+  claim every i in old @readings.size..@readings.size { @readings[i].shown is not none }
+
+  // Showing a document takes no time, and never makes a new one.
+  claim @day() == old @day()
+  claim every to: Neighbor { @letter_to(to) == (old self).letter_to(to) }
+
+  while @next_showing() is some(reading) {
+    invariant @readings.size >= old @readings.size
+      and @readings[..old @readings.size] == old @readings
+    invariant every i in old @readings.size..@readings.size { @readings[i].shown is not none }
+    invariant @day() == old @day()
     invariant every later in @readings {
-      later.document == document
-        or any earlier in old @readings { earlier.document == later.document }
+      any earlier in old @readings { earlier.document == later.document }
     }
 
     @readings.push(reading)
   }
 }
 
-fn Town.next_showing(self, day: Int) -> Reading? {
+fn Town.next_showing(self) -> Reading? {
   claim if result is some(next) { is_grounded(next, @readings) and has_source(next, @readings) }
   claim if result is some(next) { is_answered(next, @readings) }
   claim if result is some(next) { not has_read(@readings, next.reader, next.document) }
-  claim if result is some(next) { next.shown is not none and next.day == day }
+  claim if result is some(next) { next.shown is not none and is_on_time(next, @readings) }
 
   claim if result is none {
     every reading in @readings { is_passed_on(reading, @readings) }
@@ -366,7 +386,7 @@ fn Town.next_showing(self, day: Int) -> Reading? {
   for reading in @readings {
     for habit in Habit.all {
       if habit.from == reading.reader and @would_show(habit, reading.document) {
-        return @reading_of(reading.document, habit.to, habit, day)
+        return @reading_of(reading.document, habit.to, habit, @readings[@readings.size - 1].day)
       }
     }
   }
@@ -398,6 +418,11 @@ fn Town.reading_of(self, document: Document, reader: Neighbor, shown: Habit?, da
   claim is_grounded(result, @readings) and is_answered(result, @readings)
 
   reactions = Reaction.all.filter(reaction => @provokes(document, reader, reaction))
+  prove every reaction: Reaction { Reaction.all.count_of(reaction) == 1 }
+  prove every reaction: Reaction {
+    reactions.count_of(reaction) == if @provokes(document, reader, reaction) { 1 } else { 0 }
+  }
+
   Reading { reader, document, shown, day, reactions }
 }
 

@@ -46,7 +46,9 @@ pub fn responses() -> List<Response> {
     all.append(with_hindsight(usual, impressions.in_hindsight(it)))
     if it.only_with is some(fact) { known.push(fact) }
     for said in [impressions.on_joining(it), mentions.in_speech(it), mentions.on_chair(it)] {
-      if said is some(words) { all.push(Response { name: "moved by {it.name}", words, known }) }
+      if said is some(words) {
+        all.push(Response { name: "moved by {it.name}", words, known })
+      }
     }
   }
 

@@ -14,7 +14,8 @@ import ./record { Record }
 pub view Mail() {
   live readings = game.town.readings
 
-  // The news begins with the reply to the latest letter or visit, and goes on with what that stirred up.
+  // The news begins with the reply to the latest letter or visit, and goes on with what that
+  // stirred up.
   live first_new = @readings.find_last_where(reading => reading.shown is none) else 0
 
   task show_news {

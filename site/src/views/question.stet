@@ -25,7 +25,9 @@ pub view Question() {
       <p class="eyebrow">"{dates.short(sitting.cause.date())} · {invoices.label(sitting.cause)}"</p>
       <p>{insight}</p>
       for exhibit in game.found_visits {
-        if exhibit.record == sitting.cause and exhibit.reader == sitting.file.recipient { <Visiting exhibit={exhibit}/> }
+        if exhibit.record == sitting.cause and exhibit.reader == sitting.file.recipient {
+          <Visiting exhibit={exhibit}/>
+        }
       }
     </aside>
   }

@@ -70,9 +70,11 @@ pub view ChooseAgain() {
 action start_over() {
   skip if running
 
-  detail = "It will be {dates.weekday(events.first_day)} again, and the neighbors will forget them. "
-    + "You'll keep what you've worked out."
-  if await dialog.confirm("Take back every letter and visit?", detail: detail, accept: "Take them back") {
+  question = "Take back every letter and visit?"
+  detail =
+    "It will be {dates.weekday(events.first_day)} again, and the neighbors will forget them. "
+      + "You'll keep what you've worked out."
+  if await dialog.confirm(question, detail: detail, accept: "Take them back") {
     winding.choose(:june)
     game.take_back_week()
     desk.leave_memorial()

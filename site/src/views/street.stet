@@ -88,7 +88,13 @@ view Papers(reader: Neighbor) {
   records = documents.filter(it => it is :record(_)).map(it => it.title())
 
   <p class="has-read">
-    if not letters.is_empty() { "Has read {letters.join(", ")}" } else if records.is_empty() { "Has read nothing" } else { "Has read no letter" }
+    if not letters.is_empty() {
+      "Has read {letters.join(", ")}"
+    } else if records.is_empty() {
+      "Has read nothing"
+    } else {
+      "Has read no letter"
+    }
   </p>
   if not records.is_empty() { <p class="has-seen">"Has seen {records.join(", ")}"</p> }
 }

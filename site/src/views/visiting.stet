@@ -35,7 +35,9 @@ pub view Visiting(exhibit: Exhibit) {
       <Icon name={icons.footprints}/>
       "Visit {exhibit.reader.short_name} with {invoices.name_of(exhibit.record)}…"
     </button>
-    if @obstacle is some(obstacle) { <small class="obstacle">{explain(obstacle, exhibit)}</small> }
+    if @obstacle is some(obstacle) {
+      <small class="obstacle">{explain(obstacle, exhibit)}</small>
+    }
   </div>
   if @is_previewing {
     <Preview exhibit={exhibit} obstacle={@obstacle} on.go={go()} on.close={@is_previewing = false}/>
