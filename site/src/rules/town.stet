@@ -343,11 +343,19 @@ pub fn Town.visit(edit self, exhibit: Exhibit) {
 
   if @obstacle_to(exhibit) is not none { return }
   seeing = @reading_of(:record(exhibit.record), exhibit.reader, none, @day())
+  proof visits_are_past(self)
+  prove seeing.day == @day() and seeing.day < 5
   prove seeing.is_visit() and is_on_time(seeing, @readings)
   @readings.push(seeing)
   prove every i in 0..@readings.size { @readings[..i] == (old @readings)[..i] }
   prove @readings.count(it => it.is_visit()) == old @day() + 1
   @talk()
+}
+
+proof fn visits_are_past(town: Town) {
+  claim every reading in town.readings {
+    if reading.is_visit() { reading.day < town.day() }
+  }
 }
 
 // The neighbors show each other what they have, until there's nothing left to show.
