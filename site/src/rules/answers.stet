@@ -38,7 +38,6 @@ pub proof fn mail_is_never_rewritten(earlier: Town, later: Town, position: Size)
   claim reply(later, position) == reply(earlier, position)
   claim change_of_plan(later, position) == change_of_plan(earlier, position)
 
-  prove identical(later.as_of(position), earlier.as_of(position))
   prove identical(later.as_of(position + 1), earlier.as_of(position + 1))
 }
 

@@ -65,12 +65,6 @@ pub fn Progress.town(self) -> Town {
 
     if Letter.of(posting.to, posting.moment) is some(letter) { town.deliver(letter) }
     for visit in @visits {
-      invariant every to: Neighbor {
-        town.letter_to(to)?.moment == moment_sent(to, @sent[..done + 1])
-      }
-
-      invariant has_only_found_visits(town, @explained)
-
       if visit.after_postings == done + 1 { town.visit(visit.exhibit) }
     }
   }

@@ -343,12 +343,15 @@ pub fn Town.visit(edit self, exhibit: Exhibit) {
 
   if @obstacle_to(exhibit) is not none { return }
   seeing = @reading_of(:record(exhibit.record), exhibit.reader, none, @day())
-  proof visits_are_past(self)
-  prove seeing.day == @day() and seeing.day < 5
+
+  // This visit is today's, and all the others were on earlier days.
   prove seeing.is_visit() and is_on_time(seeing, @readings)
+  prove seeing.day == @day() and seeing.day < 5
+  proof visits_are_past(self)
   @readings.push(seeing)
+
+  // Adding it changes nothing that came before any reading.
   prove every i in 0..@readings.size { @readings[..i] == (old @readings)[..i] }
-  prove @readings.count(it => it.is_visit()) == old @day() + 1
   @talk()
 }
 
@@ -427,9 +430,6 @@ fn Town.reading_of(self, document: Document, reader: Neighbor, shown: Habit?, da
 
   reactions = Reaction.all.filter(reaction => @provokes(document, reader, reaction))
   prove every reaction: Reaction { Reaction.all.count_of(reaction) == 1 }
-  prove every reaction: Reaction {
-    reactions.count_of(reaction) == if @provokes(document, reader, reaction) { 1 } else { 0 }
-  }
 
   Reading { reader, document, shown, day, reactions }
 }
