@@ -21,9 +21,13 @@ pub view Question() {
       <button on.click={investigate()}><Icon name={icons.search}/>"Check the dates"</button>
     </aside>
   } else {
-    <aside class="insight" role="status">
-      <p class="eyebrow">"{dates.short(sitting.cause.date())} · {invoices.label(sitting.cause)}"</p>
-      <p>{insight}</p>
+    <aside class="insight">
+      <div role="status">
+        <p class="eyebrow">
+          "{dates.short(sitting.cause.date())} · {invoices.label(sitting.cause)}"
+        </p>
+        <p>{insight}</p>
+      </div>
       for exhibit in game.found_visits {
         if exhibit.record == sitting.cause and exhibit.reader == sitting.file.recipient {
           <Visiting exhibit={exhibit}/>
