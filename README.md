@@ -5,7 +5,7 @@ Your aunt Dot fixed every pipe in Pell's Ferry, and never finished a letter. Thi
 - **Drafts.** Drag the valve along the pipe to wind a letter back and forth. The arrow keys turn it one keystroke at a time, and Play lets you watch her write.
 - **Calendar and Invoices.** She changed her mind 19 times. Find the record that explains each one.
 - **Send** each neighbor one version. It can be any that ever existed, even half a sentence or the blank page.
-- **Visit** a neighbor with a record that you've found. There's time for one visit a day, from Monday to Friday.
+- **Visit** a neighbor who has had their letter, with a record that you've found. There's time for one visit a day, from Monday to Friday.
 - **Mail and Neighbors.** They reply, show each other their letters, and decide whether to come.
 - **Memorial.** Hear what they say, and then choose again if you like. All five chairs can be filled.
 
@@ -36,17 +36,12 @@ Progress is kept in the browser. The page is written in Stet, whose pages are ex
 - Explaining a change of mind offers one visit, which shows that invoice or calendar entry to the neighbor whose draft it changed. It's offered under the explanation, and in Neighbors. Nothing gives away one that hasn't been found.
 - The neighbor must have had their own letter, and must not have seen that record. If a visit can't be made, the page says why.
 - A visit ends the day, and letters take no time. The week begins on Monday, October 13. On Saturday letters still go, but there are no visits. Opening the doors skips to Saturday.
-- story/exhibits.stet has what each record does to each neighbor's warmth. Some count only with a passage, or with "the truth", which is the confession or the March 12 invoice. A row counts once, when its neighbor has both halves, in either order, and that reply joins them. The invoice isn't the confession, which still moves its reader.
+- site/src/story/exhibits.stet has what each record does to each neighbor's warmth. Some count only with a passage, or with "the truth", which is the confession or the March 12 invoice. A row counts once, when its neighbor has both halves, in either order, and that reply joins them. The invoice isn't the confession, which still moves its reader.
 - The same day, Teo takes March 12 on to Mrs. Pym, and April 8 on to Walt unless Walt has seen it. They reply even if they've had no letter. No other record travels.
 - Whoever a record has moved mentions one such record at the memorial. If several have, it's the one that pulled hardest toward coming for a guest, and toward staying away for an empty chair.
 - No reply, speech or chair reads as if unaware of a record that its author had seen by then.
 - Every message shows its day, and says so if it changed whether its writer is coming. That compares before and after the whole message.
 - Choosing again takes back the visits too, returns to Monday, and keeps the explanations. A save from before there were visits opens on Monday.
-
-These must always hold:
-- Nobody responds to a record that they haven't been shown, or to a passage that they haven't read.
-- The player shows only records that they have found, at most one a day, and none after Friday.
-- No visit or letter takes back, rewrites or redates anything that a neighbor has already read or written.
 
 ## The rules that it keeps
 
@@ -62,18 +57,30 @@ The proofs are about calls that return, and none covers what a view draws. Page 
 - Proved: a passage is in a letter just when its words are there as whole words, so "I have loved your pie" doesn't say "I have loved you".
 - Proved: nobody reads a letter unless it was sent to them, or shown by someone who had already read it. It's shown only when the tables of habits and scruples call for it, the talk goes on until they call for no more, and nobody reads it twice.
 - Proved, whatever those tables say: June never shows Teo her love letter or the boat, and Walt never shows Mrs. Pym that he took the oil money or that it was repaid. Mrs. Pym never shows Walt that Dot listened to her play.
-- Proved: each reaction and each memorial speech lists the passages that it's about, and is used only if its author had read them all by then. A reaction does come, once, with the letter that completes its list. The speech is the first in that person's table that fits. A reply quotes only passages that its writer had read by then.
-- Only tested, on all 65,520 choices of which passages to send to whom, with Teo's, Mrs. Pym's and Walt's letters in every order, which makes 317,240 games: that the habits and who attends match a plain model; that none of those secrets reaches that person by another road, except Walt's when Dot tells him to own up; that everyone has a speech or an empty chair; and that nobody at the memorial speaks as if unaware of her love or her bad joint after reading of it. Tests of random games compare other orders with the model, and check that it makes no difference when June and Dr. Rao get their letters.
+- Proved: each reaction and each memorial speech lists the passages that it's about, and is used only if its author had read them all by then. A reaction does come, once, with the letter that completes its list. The speech is the first in that person's table that fits, though it may be reworded for what else they know. A reply quotes only passages that its writer had read by then.
+- Only tested, with no visits, on all 65,520 choices of which passages to send to whom, with Teo's, Mrs. Pym's and Walt's letters in every order, which makes 317,240 games: that the habits and who attends match a plain model; that none of those secrets reaches that person by another road, except Walt's when Dot tells him to own up; that everyone has a speech or an empty chair; and that nobody at the memorial speaks as if unaware of her love or her bad joint after reading of it. Tests of random games compare other orders with the model, and check that it makes no difference when June and Dr. Rao get their letters.
 - Only tested, on every two such letters in both orders: that everyone answers each passage in their own letter, and that no reply is written as if unaware of her love, her bad joint or the oil money after reading of it. The second goes by a list of telltale phrases in rules/answers.tests.
 - Only tested: that the prose of each reply and speech speaks of just the passages that it lists, and borrows no three words in a row, or two that aren't small ones, that its author may not have read. The first goes by a list of cues that was made by reading the prose, so an allusion in new words could get past it. The cues and the excused phrases are in story/responses.tests.
 
-**Mrs. Pym never passes on the blame without the confession once she has read that the joint was Dot's.**
-- Proved, for any letters in any order, and whatever her habits.
+**Mrs. Pym never passes on the blame without the confession once she has read that the joint was Dot's, or seen the March 12 invoice.**
+- Proved, for any letters and visits in any order, and whatever her habits.
 - Only tested: that older letters go round first, which decides what she has read when the blame and the confession cross.
 
-**Sending a letter never takes back or rewrites anything that a neighbor has already read or written.**
-- Proved: delivering a letter leaves every earlier reading as it was: who read which letter, who showed it to them, and how they took it.
-- Only tested, on every two letters in both orders and on random games: that the earlier mail comes out the same, word for word, when it's worked out again after another letter is sent.
+**Nobody responds to a record that they haven't been shown.**
+- Proved: a neighbor sees a record only on a visit, or from Teo once he has seen it, and never twice. Whatever the table of habits says, no record travels but March 12 to Mrs. Pym and April 8 to Walt.
+- Proved: a record is among those that move a neighbor just when they have both halves of its row, and then only once. Each paragraph of a reply that's marked as answering a record comes after its writer has seen it. Whoever a record has moved has one such record picked for the memorial, and nobody else has one.
+- Only tested, on every game of up to two letters and two visits, and on random whole weeks: that who sees what, on which day, and everyone's warmth match a plain model; and that no reply, speech or chair reads as if unaware of a record. The second goes by a list of telltale phrases in story/awareness.tests.
+- Only tested: that the prose speaks of no record that its author may not have seen, which goes by the cues in story/responses.tests; that the right reply joins a row's halves; and that the record that was picked is mentioned.
+- Only tested, on every two letters in both orders: that with no visits the replies and speeches are what they were before there were visits, word for word.
+
+**The player shows only records that they have found, at most one a day, and none after Friday.**
+- Proved, for any save that opens: each visit is with the cause of an explained sitting, to the neighbor whose draft that was, after their letter. No two share a day, and all are in the first five days. None is accepted once the doors are open. A save that's been edited to hold a visit that wasn't found doesn't open.
+- Proved: the town takes any visit in those days to someone who has a letter and hasn't seen the record. That moves the day on by one, and a letter doesn't move it.
+- Only tested: that each of the 19 changes of mind offers its own visit, that a visit which the game accepts reaches the town in its place among the letters, and that the five days are printed as Monday to Friday.
+
+**No visit or letter takes back, rewrites or redates anything that a neighbor has already read or written.**
+- Proved: a letter or a visit leaves every earlier reading as it was: who read what, on which day, who showed it to them, and how they took it. Later readings change no word of an earlier reply, nor what it says about coming.
+- Only tested, on every two letters in both orders and on random weeks: that the same readings come back when the town is rebuilt from the save after each move.
 
 **Dates in the drafts, invoices and calendar always agree.** One table dates every event, and all three take their dates from it.
 - Proved: a day of the calendar has just the events of that date, and just that date's sittings at the files that it's given. Each invoice is found from its own event. Invoice numbers run in order of date. A draft's sittings do too, and each is within the week after the event that caused it, and before her death.
