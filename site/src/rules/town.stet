@@ -244,6 +244,13 @@ pub fn Town.wording(self, author: Neighbor, usual: Str, wiser: [Hindsight]) -> T
 pub fn Town.reactions_of(self, reader: Neighbor) -> List<Reaction> {
   claim every reaction in result { reaction.reader == reader and is_due(reaction, @readings) }
 
+  // What was known at one reading is still known.
+  prove every reading in @readings {
+    every reaction in reading.reactions {
+      reaction.reader == reading.reader and is_due(reaction, @readings)
+    }
+  }
+
   @readings.filter(reading => reading.reader == reader).flat_map(reading => reading.reactions)
 }
 
