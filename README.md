@@ -6,7 +6,7 @@ Your aunt Dot fixed every pipe in Pell's Ferry, and never finished a letter. Thi
 - **Calendar and Invoices.** She changed her mind 19 times. Find the record that explains each one.
 - **Send** each neighbor one version. It can be any that ever existed, even half a sentence or the blank page.
 - **Visit** a neighbor who has had their letter, with a record that you've found. There's time for one visit a day, from Monday to Friday.
-- **Mail and Neighbors.** They reply, show each other their letters, and decide whether to come.
+- **Mail and Neighbors.** They reply, show each other their letters, and decide whether to come. A letter or a visit can be taken back from its reply.
 - **Memorial.** Hear what they say, and then choose again if you like. All five chairs can be filled.
 
 To read two windows side by side, drag one by its title, or press its Move across button.
@@ -42,6 +42,17 @@ Progress is kept in the browser. The page is written in Stet, whose pages are ex
 - No reply, speech or chair reads as if unaware of a record that its author had seen by then.
 - Every message shows its day, and says so if it changed whether its writer is coming. That compares before and after the whole message.
 - Choosing again takes back the visits too, returns to Monday, and keeps the explanations. A save from before there were visits opens on Monday.
+
+## Taking one thing back
+
+- Each reply to one of the player's own letters or visits has "Take this back…", which asks first. That reply leaves Mail, with the messages that were under "Latest" with it, and the week is as if that one thing had never been done. The neighbor can be sent any version, or the visit is offered again and its day comes back.
+- It never costs the player another letter, visit or explanation, and every other message stays as it is, on its day. What's taken back stays so, after a reload and in every tab.
+- **So it's refused while something later depends on it.** The ticket leaves this open, and the rules below outrank it. The page says what to take back first, and until the doors are open the last letter or visit can always go.
+  - A letter stays while its neighbor has been visited, since a visit needs a letter.
+  - A letter stays if, without it, any later message would go, or read differently, or say something else about coming, or a new one would turn up among them. Otherwise a neighbor would be left answering what they had never read, or their mail would be rewritten.
+  - A visit stays while there's any later letter or visit. Those are dated after it, so giving its day back would allow two visits on one day, or an answer on Monday to a letter that comes on Tuesday.
+- Nothing can be taken back once the doors are open, except by choosing again.
+- If another tab has taken it back, confirming changes nothing, and says so. That holds even if the same version has been sent again since, or the same visit made.
 
 ## The rules that it keeps
 
