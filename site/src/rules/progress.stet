@@ -5,9 +5,11 @@ import ../story/exhibits { Exhibit }
 import ../story/insights { turning_points }
 import ../story/neighbors { Neighbor }
 import ../story/sittings { Sitting }
+import ./documents { Document }
 import ./drafts
 import ./letters { Letter }
-import ./town { Obstacle, Town }
+import ./mailbox
+import ./town { Obstacle, Reading, Town }
 
 // A letter's text isn't saved, so a save that's been tampered with can't put words in her mouth.
 pub data Posting is Json { to: Neighbor, moment: Int }
@@ -142,6 +144,56 @@ pub fn Progress.take_back_week(edit self) {
   @sent.clear()
   @visits.clear()
   @is_memorial_held = false
+}
+
+// One of the player's own letters or visits.
+pub data Errand { reader: Neighbor, document: Document }
+
+// This is none for something that a neighbor showed.
+pub fn Progress.errand_behind(self, reading: Reading) -> Errand? {
+  if reading.shown is not none { return none }
+  Errand { reader: reading.reader, document: reading.document }
+}
+
+// Why an errand can't be taken back. `needed` has the first later letter or visit whose mail would
+// change. There always is one, unless the save has been edited by hand.
+pub type Hindrance = gone | doors_open | needed(by: Reading?)
+
+// The town is always worked out from the save, so an errand can go only if the rest of the week
+// comes out the same without it. Otherwise someone would be left answering what they had never
+// read, or their mail would be rewritten or redated.
+pub fn Progress.hindrance_to(self, errand: Errand) -> Hindrance? {
+  rest = @without(errand) else return :gone
+  if @is_memorial_held { return :doors_open }
+  before = mailbox.messages(@town())
+  (start, end) = mailbox.batch_of(errand.reader, errand.document, before) else return :gone
+  (kept, after) = (before[..start] + before[end..], mailbox.messages(rest.town()))
+  if after == kept { none } else { :needed(mailbox.first_upset(kept, after)) }
+}
+
+// Returns what stood in the way, if nothing was taken back.
+pub fn Progress.take_back(edit self, errand: Errand) -> Hindrance? {
+  if @hindrance_to(errand) is some(hindrance) { return hindrance }
+  self = @without(errand) else panic("an errand that's gone has a hindrance")
+  none
+}
+
+// The save as it would be had this errand never been run, or none if it doesn't have it.
+fn Progress.without(self, errand: Errand) -> Progress? {
+  match errand.document {
+    :letter(letter) => {
+      at = try @sent.find(Posting { to: letter.to, moment: letter.moment })
+      visits = @visits.map(it => {
+        if it.after_postings > at { Visit { ..it, after_postings: it.after_postings - 1 } } else { it }
+      })
+
+      Progress { ..self, sent: @sent[..at] + @sent[at + 1..], visits }
+    }
+    :record(event) => {
+      at = try @visits.find_where(it => it.exhibit.reader == errand.reader and it.exhibit.record == event)
+      Progress { ..self, visits: @visits[..at] + @visits[at + 1..] }
+    }
+  }
 }
 
 pub type Verdict = right | too_late | too_early | unrelated

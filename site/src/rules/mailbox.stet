@@ -1,0 +1,37 @@
+// The mail as the player reads it, and the part of it that came of each letter or visit.
+import ../story/neighbors { Neighbor }
+import ./answers { Paragraph }
+import ./documents { Document }
+import ./town { Reading, Town }
+
+// `new_plan` says whether the writer is now coming, if this message changed that.
+pub data Message { reading: Reading, reply: List<Paragraph>, new_plan: Bool? }
+
+pub fn messages(town: Town) -> List<Message> {
+  List.filled_by(town.readings.size, i => Message {
+    reading: town.readings[i],
+    reply: answers.reply(town, i),
+    new_plan: answers.change_of_plan(town, i),
+  })
+}
+
+// Where the mail has the reply to the player's own letter or visit, and the messages that it
+// stirred up. They run from the first position to just before the second.
+pub fn batch_of(reader: Neighbor, document: Document, mail: [Message]) -> (Int, Int)? {
+  start = try mail.find_where(it => {
+    it.reading.shown is none and it.reading.reader == reader and it.reading.document == document
+  })
+
+  later = mail[start + 1..]
+  (start, start + 1 + (later.find_where(it => it.reading.shown is none) else later.size))
+}
+
+// The first letter or visit among these messages whose batch isn't the same in the other mail.
+pub fn first_upset(kept: [Message], other: [Message]) -> Reading? {
+  kept.map(it => it.reading).first_where(it => it.shown is none and batch(it, kept) != batch(it, other))
+}
+
+fn batch(reading: Reading, mail: [Message]) -> List<Message> {
+  (start, end) = batch_of(reading.reader, reading.document, mail) else return []
+  mail[start..end]
+}
