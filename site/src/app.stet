@@ -18,6 +18,7 @@ import ./views/wallpaper { Wallpaper }
 import ./views/window { AppWindow }
 
 claim before game.take_back_week() { dialog.confirm returned true }
+claim before game.take_back(_) { dialog.confirm returned true }
 
 view Page() {
   <div class="computer light">

@@ -66,3 +66,25 @@ pub fn visit(tab: BrowserTab, name: Str) {
 }
 
 pub fn desk_day(tab: BrowserTab) -> Text { text_of(tab, ".today, .visits-left") }
+
+// Each message's writer and day, and what it says about coming.
+pub fn postmarks(tab: BrowserTab) -> List<Text> {
+  tab.click("Open Mail")
+  List.filled_by(
+    tab.count(css(".message")),
+    i => text_of(tab, "#message-{i} :is(.about > h3, .about > time, .plan)"),
+  )
+}
+
+// Reads it off the needle in Neighbors.
+pub fn warmth(tab: BrowserTab, neighbor: Neighbor) -> Int? {
+  tab.click("Open Neighbors")
+  turn = tab.attribute(css("li:nth-child({Int(neighbor) + 1}) .needle"), "transform")
+  List.filled_by(12, i => i - 5).first_where(it => turn == "rotate({it * 14 - 7})")
+}
+
+pub fn tribute_from(tab: BrowserTab, neighbor: Neighbor) -> Text {
+  begin_early(tab)
+  for _ in 0..Int(neighbor) { tab.click("Next") }
+  text_of(tab, ".caption :is(h3, .words)")
+}

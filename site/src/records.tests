@@ -1,34 +1,12 @@
 // What the neighbors make of the records that they're shown, from Monday to the memorial.
 import test_tabs { BrowserTab, css, open_tab }
 import ./player {
-  begin_early, desk_day, open_with_all_explained, preview_visit, send_sittings, standing, text_of,
-  visit,
+  desk_day, open_with_all_explained, postmarks, preview_visit, send_sittings, standing, text_of,
+  tribute_from, visit, warmth,
 }
 import ./story/neighbors { Neighbor }
 
 with test_tabs
-
-// Each message's writer and day, and what it says about coming.
-fn postmarks(tab: BrowserTab) -> List<Text> {
-  tab.click("Open Mail")
-  List.filled_by(
-    tab.count(css(".message")),
-    i => text_of(tab, "#message-{i} :is(.about > h3, .about > time, .plan)"),
-  )
-}
-
-// Reads it off the needle in Neighbors.
-fn warmth(tab: BrowserTab, neighbor: Neighbor) -> Int? {
-  tab.click("Open Neighbors")
-  turn = tab.attribute(css("li:nth-child({Int(neighbor) + 1}) .needle"), "transform")
-  List.filled_by(12, i => i - 5).first_where(it => turn == "rotate({it * 14 - 7})")
-}
-
-fn tribute_from(tab: BrowserTab, neighbor: Neighbor) -> Text {
-  begin_early(tab)
-  for _ in 0..Int(neighbor) { tab.click("Next") }
-  text_of(tab, ".caption :is(h3, .words)")
-}
 
 fn attendance(tab: BrowserTab) -> Text {
   tab.click("Open Memorial")

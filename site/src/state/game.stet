@@ -1,7 +1,7 @@
 // The player's progress, which is kept in the browser and shared between tabs.
 import storage
 import ../rules/letters { Letter }
-import ../rules/progress { Progress, Verdict }
+import ../rules/progress { Errand, Hindrance, Progress, Verdict }
 import ../story/events { Event }
 import ../story/exhibits { Exhibit }
 import ../story/sittings { Sitting }
@@ -19,6 +19,8 @@ pub live found_visits = Exhibit.all.filter(it => @progress.has_found(it))
 pub fn send(letter: Letter) -> Bool { @saved.change(it => it.send(letter)) }
 
 pub fn visit(exhibit: Exhibit) -> Bool { @saved.change(it => it.visit(exhibit)) }
+
+pub fn take_back(errand: Errand) -> Hindrance? { @saved.change(it => it.take_back(errand)) }
 
 pub fn guess(sitting: Sitting, event: Event) -> Verdict {
   @saved.change(it => it.guess(sitting, event))

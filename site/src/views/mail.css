@@ -21,18 +21,16 @@
 
 .thread { flex: 1 1 0; overflow: auto; }
 
-.message {
-  display: grid;
-  gap: 8px;
+.entry {
   margin: 12px 12px 0;
   padding: 14px 16px;
-  scroll-margin: 12px;
   border: 1px solid var(--rule);
   border-radius: 6px;
   background: var(--paper);
 }
 
-.message:last-child { margin-bottom: 12px; }
+.entry:last-child { margin-bottom: 12px; }
+.message { display: grid; gap: 8px; scroll-margin: 27px; }
 .message > p { font: 1.02rem/1.38 var(--font-serif); }
 
 header { display: flex; align-items: center; gap: 12px; }
@@ -51,6 +49,9 @@ blockquote {
 
 .plan { color: var(--rust); font-size: 0.85rem; }
 .plan.yes { color: var(--moss); }
+
+.take-back { justify-self: start; }
+.hindrance { margin-top: 8px; color: var(--faint); font-size: 0.8rem; }
 
 details { --paper-size: 0.8rem; }
 summary { color: var(--faint); font-size: 0.8rem; }

@@ -1,8 +1,8 @@
 // The replies, with one message for each time that someone reads a letter or a record.
 import icons { Icon }
-import ../rules/answers { Paragraph }
 import ../rules/dates
 import ../rules/ink
+import ../rules/mailbox { Message }
 import ../rules/town { Reading }
 import ../state/game
 import ../story/events
@@ -10,6 +10,7 @@ import ../story/invoices
 import ./paper { Paper }
 import ./portraits { Portrait }
 import ./record { Record }
+import ./taking_back
 
 pub view Mail() {
   live readings = game.town.readings
@@ -39,14 +40,8 @@ pub view Mail() {
       }
     </div>
     <div class="thread">
-      for i, reading in @readings key i {
-        <article id="message-{i}" class="message">
-          <Message
-            reading={reading}
-            reply={answers.reply(game.town, i)}
-            new_plan={answers.change_of_plan(game.town, i)}
-          />
-        </article>
+      for i, message in mailbox.messages(game.town) key (message.reading.reader, message.reading.document) {
+        <Card position={i} message={message}/>
       }
     </div>
   }
@@ -59,7 +54,37 @@ fn headline(reading: Reading, news: [Reading]) -> Text {
   "{name}, on {reading.document.title()}"
 }
 
-view Message(reading: Reading, reply: [Paragraph], new_plan: Bool?) {
+// The reason that something can't be taken back changes as the week goes on, so it goes under the
+// message, which never does.
+view Card(position: Int, message: Message) {
+  live errand = game.progress.errand_behind(message.reading)
+  live hindrance = game.progress.hindrance_to(try @errand)
+
+  <div class="entry">
+    <article id="message-{position}" class="message">
+      <Reply message={message}/>
+      if @errand is some(errand) {
+        <button
+          class="small take-back"
+          disabled={@hindrance is not none}
+          aria-describedby={if @hindrance is none { none } else { hindrance_id(position) }}
+          on.click={taking_back.ask_to_take_back(errand)}
+        >
+          <Icon name={icons.undo_2}/>"Take this back…"
+        </button>
+      }
+    </article>
+    if @errand is some(errand) and @hindrance is some(hindrance) {
+      <p id={hindrance_id(position)} class="hindrance">{taking_back.explain(hindrance, errand)}</p>
+    }
+  </div>
+}
+
+fn hindrance_id(position: Int) -> HtmlName { "hindrance-{position}" }
+
+view Reply(message: Message) {
+  reading = message.reading
+
   <header>
     <Portrait of={reading.reader}/>
     <div class="about">
@@ -68,11 +93,11 @@ view Message(reading: Reading, reply: [Paragraph], new_plan: Bool?) {
       <p class="eyebrow">{subject(reading)}</p>
     </div>
   </header>
-  for i, paragraph in reply key i {
+  for i, paragraph in message.reply key i {
     for admission in paragraph.quotes { <blockquote><mark>{admission.words}</mark></blockquote> }
     <p>{paragraph.words}</p>
   }
-  if new_plan is some(is_coming) {
+  if message.new_plan is some(is_coming) {
     <strong class="plan" class.yes={is_coming}>
       "{reading.reader.short_name} is {if is_coming { "coming" } else { "no longer coming" }} to the memorial."
     </strong>
