@@ -190,3 +190,42 @@ test "a question still means the same visit after another tab takes back an earl
   second.click("Take it back")
   expect mail(first) == [earlier[1]] and mail(second) == [earlier[1]]
 }
+
+test "nor does a question take back the very same letter or visit, if it's been done again" {
+  (first, second) = (open_with_all_explained(), open_tab("/"))
+  is_visit = each(false, true)
+  position = if is_visit { 1 } else { 0 }
+  send_sittings(first, [(:june, "Jun 18")])
+  if is_visit { visit(first, "June with the May 24 calendar entry") }
+  earlier = mail(first)
+  ask(second, position)
+  take_back(first, position)
+  if is_visit {
+    visit(first, "June with the May 24 calendar entry")
+  } else {
+    send_sittings(first, [(:june, "Jun 18")])
+  }
+
+  second.click("Take it back")
+  expect second.is_visible("Nothing was taken back. You had already taken it back in another tab.")
+  expect mail(first) == earlier and mail(second) == earlier
+}
+
+test "a save from before things could be taken back opens whole, and its letters and visits can go" {
+  tab = open_tab("/")
+  sent = `"sent":[{"to":"june","moment":4},{"to":"teo","moment":4}]`
+  visits = `"visits":[{"exhibit":"teo_stockroom","after_postings":2}]`
+  tab.store(
+    :local,
+    "progress",
+    "\{\"explained\":[\"teo_4\"],{sent},{visits},\"is_memorial_held\":false}",
+  )
+  tab.reload()
+  earlier = mail(tab)
+  expect earlier.size == 5 and desk_day(tab) == "Tuesday, October 14, 2003 | 4 visits left"
+  take_back(tab, 4)
+  take_back(tab, 1)
+  tab.reload()
+  expect mail(tab) == earlier[..1] and desk_day(tab) == "Monday, October 13, 2003 | 5 visits left"
+  expect text_of(tab, ".explained") == "1 of 19 changes of mind explained"
+}

@@ -12,16 +12,19 @@ import ./mailbox
 import ./town { Obstacle, Reading, Town }
 
 // A letter's text isn't saved, so a save that's been tampered with can't put words in her mouth.
-pub data Posting is Json { to: Neighbor, moment: Int }
+pub data Posting is Json { to: Neighbor, moment: Int, round: Int = 0 }
 
 // A visit comes after the first so many postings, and before the rest.
-data Visit is Json { exhibit: Exhibit, after_postings: Int }
+data Visit is Json { exhibit: Exhibit, after_postings: Int, round: Int = 0 }
 
 pub type Progress {
   explained: List<Sitting> = [],
   sent: List<Posting> = [],
   visits: List<Visit> = [],
   pub readonly is_memorial_held: Bool = false,
+  // A new round begins whenever anything is taken back. Each posting and visit notes its own, so
+  // that a tab that's still asking about one can't mistake it for the same thing done again.
+  round: Int = 0,
 }
   // The player shows only records that they have found.
   // allow(slow-guard): a game has five visits at most.
@@ -91,7 +94,7 @@ pub fn Progress.send(edit self, letter: Letter) -> Bool {
   claim result == old @can_send(letter.to)
   claim identical(self, Progress { ..old self, sent: @sent })
   claim if result {
-    @sent == old @sent + [Posting { to: letter.to, moment: letter.moment }]
+    @sent == old @sent + [Posting { to: letter.to, moment: letter.moment, round: @round }]
   } else {
     identical(self, old self)
   }
@@ -103,7 +106,7 @@ pub fn Progress.send(edit self, letter: Letter) -> Bool {
   }
 
   if not @can_send(letter.to) { return false }
-  @sent.push(Posting { to: letter.to, moment: letter.moment })
+  @sent.push(Posting { to: letter.to, moment: letter.moment, round: @round })
   true
 }
 
@@ -122,13 +125,13 @@ pub fn Progress.visit(edit self, exhibit: Exhibit) -> Bool {
   claim if old @is_memorial_held { not result }
   claim identical(self, Progress { ..old self, visits: @visits })
   claim if result {
-    @visits == old @visits + [Visit { exhibit, after_postings: @sent.size }]
+    @visits == old @visits + [Visit { exhibit, after_postings: @sent.size, round: @round }]
   } else {
     identical(self, old self)
   }
 
   if not @has_found(exhibit) or @obstacle_to(exhibit) is not none { return false }
-  @visits.push(Visit { exhibit, after_postings: @sent.size })
+  @visits.push(Visit { exhibit, after_postings: @sent.size, round: @round })
   true
 }
 
@@ -139,20 +142,33 @@ pub fn Progress.hold_memorial(edit self) {
 }
 
 pub fn Progress.take_back_week(edit self) {
-  claim identical(self, Progress { explained: old @explained })
+  claim identical(self, Progress { explained: old @explained, round: old @round + 1 })
 
   @sent.clear()
   @visits.clear()
   @is_memorial_held = false
+  @round += 1
 }
 
 // One of the player's own letters or visits.
-pub data Errand { reader: Neighbor, document: Document }
+pub data Errand { reader: Neighbor, document: Document, round: Int }
 
 // This is none for something that a neighbor showed.
 pub fn Progress.errand_behind(self, reading: Reading) -> Errand? {
   if reading.shown is not none { return none }
-  Errand { reader: reading.reader, document: reading.document }
+  (reader, document) = (reading.reader, reading.document)
+  round = match document {
+    :letter(letter) => @sent.first_where(it => it.is_of(letter))?.round
+    :record(event) => @visits.first_where(it => it.shows(reader, event))?.round
+  }
+
+  Errand { reader, document, round: try round }
+}
+
+fn Posting.is_of(self, letter: Letter) -> Bool { @to == letter.to and @moment == letter.moment }
+
+fn Visit.shows(self, reader: Neighbor, record: Event) -> Bool {
+  @exhibit.reader == reader and @exhibit.record == record
 }
 
 // Why an errand can't be taken back. `needed` has the first later letter or visit whose mail would
@@ -175,6 +191,7 @@ pub fn Progress.hindrance_to(self, errand: Errand) -> Hindrance? {
 pub fn Progress.take_back(edit self, errand: Errand) -> Hindrance? {
   if @hindrance_to(errand) is some(hindrance) { return hindrance }
   self = @without(errand) else panic("an errand that's gone has a hindrance")
+  @round += 1
   none
 }
 
@@ -182,16 +199,20 @@ pub fn Progress.take_back(edit self, errand: Errand) -> Hindrance? {
 fn Progress.without(self, errand: Errand) -> Progress? {
   match errand.document {
     :letter(letter) => {
-      at = try @sent.find(Posting { to: letter.to, moment: letter.moment })
+      at = try @sent.find_where(it => it.is_of(letter) and it.round == errand.round)
       visits = @visits.map(it => {
-        if it.after_postings > at { Visit { ..it, after_postings: it.after_postings - 1 } } else { it }
+        if it.after_postings > at {
+          Visit { ..it, after_postings: it.after_postings - 1 }
+        } else {
+          it
+        }
       })
 
-      Progress { ..self, sent: @sent[..at] + @sent[at + 1..], visits }
+      Progress { ..copy self, sent: @sent[..at] + @sent[at + 1..], visits }
     }
     :record(event) => {
-      at = try @visits.find_where(it => it.exhibit.reader == errand.reader and it.exhibit.record == event)
-      Progress { ..self, visits: @visits[..at] + @visits[at + 1..] }
+      at = try @visits.find_where(it => it.shows(errand.reader, event) and it.round == errand.round)
+      Progress { ..copy self, visits: @visits[..at] + @visits[at + 1..] }
     }
   }
 }

@@ -76,6 +76,19 @@ test "nothing is taken back twice, or once the doors are open" {
   expect game.take_back(second) == :doors_open and errands(game) == [second]
 }
 
+test "a letter that's sent after choosing again isn't the one from the week before" {
+  var game = game_after([send(:june_5)])
+  earlier = errands(game)[0]
+  game.take_back_week()
+  expect make(edit game, send(:june_5)) and game.take_back(earlier) == :gone
+}
+
+test "June is as warm as in a new game, once her first letter has been taken back" {
+  var game = game_after([send(:june_4)])
+  expect game.take_back(errands(game)[0]) is none and make(edit game, send(:june_1))
+  expect game.town().warmth(:june) == 7
+}
+
 test "a second letter that was forged into a save doesn't take the place of the first" {
   var game = json.decode<Progress>(`{"sent":[{"to":"teo","moment":4},{"to":"teo","moment":5}]}`)
   expect game.take_back(errands(game)[0]) == :needed(none)
@@ -110,7 +123,7 @@ fn try_taking_back(edit game: Progress, moves: [Move], at: Int) -> Bool {
   expect game.explained_count() == 19
 
   var again = copy game
-  expect make(edit again, moves[at])
+  expect make(edit again, moves[at]) and again.take_back(errands(before)[at]) == :gone
   true
 }
 
