@@ -229,3 +229,7 @@ test "a save from before things could be taken back opens whole, and its letters
   expect mail(tab) == earlier[..1] and desk_day(tab) == "Monday, October 13, 2003 | 5 visits left"
   expect text_of(tab, ".explained") == "1 of 19 changes of mind explained"
 }
+
+test "the Read Me tells of taking things back" {
+  expect text_of(open_tab("/"), ".window-note p").contains("take back a letter or a visit in Mail")
+}

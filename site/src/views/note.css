@@ -15,7 +15,7 @@ li::marker { color: var(--copper); font-weight: 700; }
 button { justify-self: start; font-family: var(--font-sans); }
 .caution { font-style: italic; }
 
-@media (max-height: 680px) {
+@media (max-height: 680px), (max-width: 599px) {
   article { gap: 8px; padding: 14px 16px; font-size: 0.92rem; }
   .lead { font-size: 1.15rem; }
 }

@@ -24,6 +24,7 @@ pub view Note() {
       </li>
       <li><b>"Hold the memorial,"</b> " and hear what they have to say."</li>
     </ol>
+    <p>"Second thoughts? Until the doors open, you can take back a letter or a visit in Mail."</p>
     <p class="caution">"It's a small town. People show each other their mail."</p>
     <button on.click={winding.watch(:june)}>"Watch her write to June"</button>
   </article>
