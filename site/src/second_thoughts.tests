@@ -155,10 +155,9 @@ test "the page says what has to be taken back first, and that frees the one befo
   visit(tab, "June with the June 17 calendar entry")
   send_sittings(tab, [(:walt, "Feb 6")])
   expect tab.texts(css(".hindrance")) == [
-    "What came of the visit to June with the June 17 calendar entry depends on this letter. "
-      + "Take that back first.",
-    "This day can't be given back, since the letter to Walt came on a later one. "
-      + "Take that back first.",
+    "Take back the visit to June with the June 17 calendar entry first. "
+      + "What came of it depends on this letter.",
+    "Take back the letter to Walt first. While it has a later date, this day can't be given back.",
   ]
 
   for position in reverse 0..3 {
@@ -175,8 +174,7 @@ test "a visit made in another tab isn't lost to a question that was already open
   ask(second, 0)
   visit(first, "June with the May 24 calendar entry")
   second.click("Take it back")
-  expect text_of(second, ".toast")
-    .contains("Nothing was taken back. What came of the visit to June")
+  expect text_of(second, ".toast").contains("Nothing was taken back. Take back the visit to June")
   expect mail(first).size == 2 and mail(second).size == 2
 }
 

@@ -45,8 +45,8 @@ pub fn explain(hindrance: Hindrance, errand: Errand) -> Text {
     :needed(some(later)) => {
       name = name_of(later.reader, later.document)
       match errand.document {
-        :letter(_) => "What came of {name} depends on this letter. Take that back first."
-        :record(_) => "This day can't be given back, since {name} came on a later one. Take that back first."
+        :letter(_) => "Take back {name} first. What came of it depends on this letter."
+        :record(_) => "Take back {name} first. While it has a later date, this day can't be given back."
       }
     }
   }
