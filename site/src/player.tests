@@ -54,9 +54,16 @@ pub fn open_with_all_explained() -> BrowserTab {
   tab
 }
 
+pub fn unfold_visits(tab: BrowserTab, to: Neighbor) {
+  tab.click("Open Neighbors")
+  fold = "li:nth-child({Int(to) + 1}) .fold"
+  if tab.attribute(css(fold), "aria-expanded") == "false" { tab.click(css(fold)) }
+}
+
 // Goes by way of Neighbors, to the visit that's named as in "Teo with the March 12 invoice".
 pub fn preview_visit(tab: BrowserTab, name: Str) {
-  tab.click("Open Neighbors")
+  to = Neighbor.all.first_where(it => name.starts_with(it.short_name)) else panic("no such neighbor")
+  unfold_visits(tab, to)
   tab.click(css(".window-street button", text: "Visit {name}…"))
 }
 

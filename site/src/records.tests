@@ -2,7 +2,7 @@
 import test_tabs { BrowserTab, css, open_tab }
 import ./player {
   desk_day, open_with_all_explained, postmarks, preview_visit, send_sittings, standing, text_of,
-  tribute_from, visit, warmth,
+  tribute_from, unfold_visits, visit, warmth,
 }
 import ./story/neighbors { Neighbor }
 
@@ -43,6 +43,7 @@ test "June answers records that don't move her, and says nothing of a pie that s
   expect standing(tab, :june) == "Has read june.txt | Not coming"
   expect text_of(tab, ".has-seen") == "Has seen the March 25 invoice, the May 24 calendar entry"
   expect desk_day(tab) == "Wednesday, October 15, 2003 | 3 visits left"
+  unfold_visits(tab, :june)
   expect tab.texts(css("li:nth-child(1) .visit button[disabled]"))
     == ["Visit June with the March 25 invoice…", "Visit June with the May 24 calendar entry…"]
 }
@@ -117,6 +118,7 @@ test "Teo takes the dry tank on to Walt the same day" {
     "Walt Brandvold | Monday, October 13 | Walt is no longer coming to the memorial.",
   ]
 
+  unfold_visits(tab, :walt)
   expect warmth(tab, :walt) == -1 and tab.is_disabled("Visit Walt with the April 8 invoice…")
 }
 
@@ -156,6 +158,7 @@ test "a week runs out in every tab, outlasts a reload, and can be chosen again" 
   expect postmarks(tab).has("Dr. Nalini Rao | Saturday, October 18")
   second.click("Make the visit")
   for it in [tab, second] {
+    unfold_visits(it, :rao)
     expect it.count(css("li:nth-child(5) .visit button[disabled]")) == 3
     expect it.texts(css("li:nth-child(5) .obstacle"))[0]
       == "It's Saturday, and too late for visits."
@@ -190,7 +193,7 @@ test "a save from before there were visits opens on Monday, with nothing lost" {
 
   expect text_of(tab, "#message-0 > p").contains("i couldn't trust my own hands")
   expect text_of(tab, "#message-1 > p").contains("Then I have ruined a young man")
-  tab.click("Open Neighbors")
+  unfold_visits(tab, :walt)
   tab.click("teo.txt")
   tab.click("Apr 9")
   expect text_of(tab, ".visit > *")

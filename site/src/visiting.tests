@@ -1,8 +1,8 @@
 // Finding a visit, making it, and being told why it can't be made.
-import test_tabs { css, open_tab }
+import test_tabs { BrowserTab, css, open_tab }
 import ./player {
   begin_early, desk_day, open_with_all_explained, preview_visit, send, send_sittings, squeezed,
-  text_of, visit,
+  text_of, unfold_visits, visit,
 }
 import ./rules/helpers
 import ./story/events
@@ -16,12 +16,13 @@ test "explaining a change of mind offers its visit, which waits for a letter and
   tab = open_tab("/")
   tab.click("Open Neighbors")
   tab.click("Jun 18")
-  expect tab.count(css(".visit")) == 0
+  expect tab.count(css(".visit, .fold")) == 0
   expect desk_day(tab) == "Monday, October 13, 2003 | 5 visits left"
 
   tab.click("Check the dates")
   tab.click(css("#day-17 .guess button"))
   offer = "Visit June with the June 17 calendar entry…"
+  unfold_visits(tab, :june)
   expect tab.texts(css(".visit button")) == [offer, offer]
   tab.click("Close Neighbors")
   expect tab.is_disabled(offer) and text_of(tab, ".obstacle") == "Send June a letter first."
@@ -68,8 +69,14 @@ test "opening the doors skips to Saturday, and ends the visits" {
   begin_early(tab)
   tab.click("Open Neighbors")
   expect desk_day(tab) == "Saturday, October 18, 2003 | 0 visits left"
-  expect tab.count(css(".window-street .visit button[disabled]")) == 19
-  expect tab.texts(css(".obstacle")).all(it => it == "It's Saturday, and too late for visits.")
+  var disabled = 0
+  for to in Neighbor.all {
+    unfold_visits(tab, to)
+    disabled += tab.count(css(".window-street .visit button[disabled]"))
+    expect tab.texts(css(".obstacle")).all(it => it == "It's Saturday, and too late for visits.")
+  }
+
+  expect disabled == 19
 }
 
 test "two tabs can't both show someone the same record" {
@@ -95,4 +102,55 @@ test "a phone shows the day, and has room for a visit" {
 
   tab.click("Make the visit")
   expect tab.is_visible("Tuesday, October 14, 2003") and tab.is_visible("4 visits left")
+}
+
+test "Neighbors says what each record is about" {
+  tab = open_with_all_explained()
+  unfold_visits(tab, :walt)
+  expect text_of(tab, "li:nth-child(4) .fold") == "4 records to show Walt"
+  expect tab.texts(css("li:nth-child(4) .topic b")) == [
+    "Grange Hall: Furnace won't light",
+    "Maple Court Nursing: Sink, room 12",
+    "Lawyer, about the will",
+    "Irene's funeral, 11:00",
+  ]
+
+  // Two of June's have the same title.
+  unfold_visits(tab, :june)
+  topics = tab.texts(css("li:nth-child(1) .topic"))
+  expect topics[0].starts_with("Ferry Diner: Kitchen faucet · Two dozen carnations")
+  expect Set.of(topics).size == 4
+}
+
+fn shows_every_gauge(tab: BrowserTab) -> Bool {
+  tab.click("Open Neighbors")
+  frame = tab.bounding_box(css(".window-street .contents"))
+  Neighbor.all.all(it => {
+    gauge = tab.bounding_box(css("li:nth-child({Int(it) + 1}) .answer"))
+    frame.y <= gauge.y and gauge.y + gauge.height <= frame.y + frame.height
+  })
+}
+
+test "all five gauges fit a laptop, with every visit found and through a full week" {
+  set_time_limit(120s)
+  tab = open_with_all_explained()
+  tab.resize(1366, 768)
+  expect shows_every_gauge(tab)
+  send_sittings(tab, [
+    (:june, "Sep 26"), (:teo, "Mar 14"), (:pym, "Aug 17"), (:walt, "Jun 26"), (:rao, "Aug 21"),
+  ])
+
+  // By Saturday, everyone has a line for the records that they've seen.
+  week = [
+    "Teo with the March 12 invoice",
+    "Teo with the April 8 invoice",
+    "June with the May 24 calendar entry",
+    "Dr. Rao with the August 21 calendar entry",
+    "Mrs. Pym with the April 14 calendar entry",
+  ]
+
+  for name in week {
+    visit(tab, name)
+    expect shows_every_gauge(tab)
+  }
 }

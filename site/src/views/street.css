@@ -1,4 +1,9 @@
+/* The map gives way, down to a size that can still be read, so that all five gauges fit. */
 figure {
+  display: flex;
+  flex: 0 1 335px;
+  flex-direction: column;
+  min-height: 180px;
   margin: 0;
   padding: 8px 14px 10px;
   border-bottom: 2px solid var(--ink);
@@ -6,7 +11,7 @@ figure {
   color: #fff8ea;
 }
 
-figure > svg { width: 100%; max-height: 300px; }
+figure > svg { flex: 1 1 0; width: 100%; min-height: 0; }
 figcaption { color: inherit; font-size: 0.78rem; text-align: center; }
 text { fill: currentColor; font-size: 14px; font-weight: 700; text-anchor: middle; }
 
@@ -25,7 +30,7 @@ text { fill: currentColor; font-size: 14px; font-weight: 700; text-anchor: middl
 .frame { fill: #8aa3a3; stroke: var(--ink); stroke-width: 2; }
 .lit { fill: #f6cf7a; }
 
-ul { flex: 1; margin: 0; padding: 0 16px; background: var(--paper); list-style: none; }
+ul { flex: 1 0 auto; margin: 0; padding: 0 16px; background: var(--paper); list-style: none; }
 
 li {
   display: grid;
@@ -33,14 +38,33 @@ li {
   align-items: center;
   column-gap: 12px;
   margin: 0;
-  padding: 7px 0;
+  padding: 4px 0;
 }
 
 li + li { border-top: 1px solid var(--chrome-dark); }
 li p { font: 1rem/1.3 var(--font-serif); }
-li :is(.has-read, .has-seen) { color: var(--faint); font: 0.8rem/1.5 var(--font-sans); }
+li :is(.has-read, .has-seen) { color: var(--faint); font: 0.8rem/1.35 var(--font-sans); }
 
 .visits { grid-column: 1 / -1; }
+
+.fold {
+  display: flex;
+  align-items: center;
+  gap: 4px;
+  width: fit-content;
+  min-height: 24px;
+  color: var(--water);
+  font-size: 0.8rem;
+}
+
+li .topic {
+  display: -webkit-box;
+  margin: 10px 0 -2px;
+  overflow: hidden;
+  font-size: 0.88rem;
+  -webkit-box-orient: vertical;
+  -webkit-line-clamp: 2;
+}
 
 .answer {
   display: grid;
@@ -52,3 +76,8 @@ li :is(.has-read, .has-seen) { color: var(--faint); font: 0.8rem/1.5 var(--font-
 
 .answer svg { width: 52px; fill: var(--ink); }
 .yes { color: var(--moss); }
+
+/* A phone scrolls in any case, and its map is small already. */
+@media (max-width: 599px) {
+  figure, figure > svg { flex: none; }
+}

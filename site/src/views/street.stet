@@ -1,7 +1,10 @@
 // Who has shown what to whom, how each neighbor feels about coming, and the visits that are found.
+import icons { Icon }
 import ../state/game
 import ../story/habits { Habit }
+import ../story/invoices
 import ../story/neighbors { Neighbor }
+import ../story/remarks
 import ./portraits { Bust }
 import ./visiting { Visiting }
 
@@ -14,9 +17,11 @@ table place_of(neighbor: Neighbor) -> (Int, Int) {
 }
 
 pub view Street() {
+  var unfolded: Neighbor? = none
+
   <PipeMap/>
   <ul>
-    for neighbor in Neighbor.all { <Standing neighbor={neighbor}/> }
+    for neighbor in Neighbor.all { <li><Standing neighbor={neighbor}/><Visits to={neighbor} unfolded={edit @unfolded}/></li> }
   </ul>
 }
 
@@ -65,21 +70,37 @@ view Person(neighbor: Neighbor) {
 view Standing(neighbor: Neighbor) {
   is_coming = game.town.is_coming(neighbor)
 
-  <li>
-    <div>
-      <p><b>{neighbor.short_name}</b> " {neighbor.role}"</p>
-      <Papers reader={neighbor}/>
-    </div>
-    <div class="answer" class.yes={is_coming}>
-      <Gauge warmth={game.town.warmth(neighbor)}/>
-      if is_coming { "Coming" } else { "Not coming" }
-    </div>
-    <div class="visits">
-      for exhibit in game.found_visits {
-        if exhibit.reader == neighbor { <Visiting exhibit={exhibit}/> }
+  <div>
+    <p><b>{neighbor.short_name}</b> " {neighbor.role}"</p>
+    <Papers reader={neighbor}/>
+  </div>
+  <div class="answer" class.yes={is_coming}>
+    <Gauge warmth={game.town.warmth(neighbor)}/>
+    if is_coming { "Coming" } else { "Not coming" }
+  </div>
+}
+
+// To leave room for the gauges, these open for one neighbor at a time, and fold away again once a
+// visit has been made.
+view Visits(to: Neighbor, edit unfolded: Neighbor?) {
+  found = game.found_visits.filter(it => it.reader == to)
+  if found.is_empty() { return }
+  is_open = @unfolded == to
+
+  <div class="visits">
+    <button class="plain fold" aria-expanded={is_open} on.click={@unfolded = if is_open { none } else { to }}>
+      "{found.size.with_noun("record", "records")} to show {to.short_name}"
+      <Icon name={if is_open { icons.chevron_up } else { icons.chevron_down }}/>
+    </button>
+    if is_open {
+      for exhibit in found {
+        <p class="topic">
+          <b>{invoices.label(exhibit.record)}</b> " · {remarks.about(exhibit.record)}"
+        </p>
+        <Visiting exhibit={exhibit} on.visit={@unfolded = none}/>
       }
-    </div>
-  </li>
+    }
+  </div>
 }
 
 view Papers(reader: Neighbor) {

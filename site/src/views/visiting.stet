@@ -12,7 +12,7 @@ import ../story/exhibits { Exhibit }
 import ../story/invoices
 import ./record { Record }
 
-pub view Visiting(exhibit: Exhibit) {
+pub view Visiting(exhibit: Exhibit, on.visit) {
   var is_previewing = false
   live obstacle = game.progress.obstacle_to(exhibit)
 
@@ -24,6 +24,7 @@ pub view Visiting(exhibit: Exhibit) {
   fn go() {
     @is_previewing = false
     if game.visit(exhibit) {
+      on.visit()
       desk.open(:mail)
     } else {
       toasts.show("That visit wasn't made, because of something you did in another tab.")
