@@ -1,5 +1,6 @@
-import test_tabs { css, open_tab }
+import test_tabs { BrowserTab, css, open_tab }
 import ./player { send, text_of }
+import ./story/neighbors { DraftFile, Neighbor }
 
 with test_tabs
 
@@ -71,6 +72,26 @@ test "every window fits a phone" {
     expect not tab.overflows_horizontally(css("html"))
     expect not tab.overflows_horizontally(css(".front .contents"))
   }
+}
+
+fn has_one_row_of_files(tab: BrowserTab, count: Int) -> Bool {
+  tab.click("Open Drafts")
+  boxes = DraftFile.all[..count].map(it => tab.bounding_box(it.file_name))
+  boxes.all(it => it.y == boxes[0].y) and not tab.overflows_horizontally(css(".files"))
+}
+
+test "on a phone the file tabs stay on one row, with five ticks and the last file" {
+  set_time_limit(120s)
+  tab = open_tab("/")
+  tab.resize(390, 800)
+  for to in Neighbor.all {
+    send(tab, to, "")
+    expect has_one_row_of_files(tab, 5)
+  }
+
+  tab.click("Open Memorial")
+  tab.click("Open the doors")
+  expect has_one_row_of_files(tab, 6) and tab.count(css(".files svg")) == 5
 }
 
 test "no run of random steps breaks the page" {

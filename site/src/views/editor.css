@@ -71,7 +71,16 @@ footer { padding: 4px 16px 12px; border-top: 2px solid var(--ink); background: v
 
 @media (max-width: 599px) {
   .files { padding-inline: 4px; }
-  .files :global([role="tab"]) { padding: 8px 4px; font-size: 0.7rem; }
+
+  /* All six names fit one row in a narrower face, if the ticks go above them. */
+  .files :global([role="tab"]) {
+    position: relative;
+    padding: 12px 4px 5px;
+    font-family: var(--font-sans);
+    font-size: 0.72rem;
+  }
+
+  .files :global(svg) { position: absolute; top: 1px; left: 50%; translate: -50%; }
   .heading, .sheet { padding-inline: 14px; }
   .sheet { --paper-size: 0.88rem; }
   footer { padding-inline: 8px; }
