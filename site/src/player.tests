@@ -62,7 +62,8 @@ pub fn unfold_visits(tab: BrowserTab, to: Neighbor) {
 
 // Goes by way of Neighbors, to the visit that's named as in "Teo with the March 12 invoice".
 pub fn preview_visit(tab: BrowserTab, name: Str) {
-  to = Neighbor.all.first_where(it => name.starts_with(it.short_name)) else panic("no such neighbor")
+  to = Neighbor.all.first_where(it => name.starts_with(it.short_name))
+    else panic("no such neighbor")
   unfold_visits(tab, to)
   tab.click(css(".window-street button", text: "Visit {name}…"))
 }

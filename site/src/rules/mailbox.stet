@@ -8,6 +8,9 @@ import ./town { Reading, Town }
 pub data Message { reading: Reading, reply: List<Paragraph>, new_plan: Bool? }
 
 pub fn messages(town: Town) -> List<Message> {
+  claim result.size == town.readings.size
+  claim every i, message in result { message.reading == town.readings[i] }
+
   List.filled_by(town.readings.size, i => Message {
     reading: town.readings[i],
     reply: answers.reply(town, i),
@@ -15,9 +18,29 @@ pub fn messages(town: Town) -> List<Message> {
   })
 }
 
+// These messages were all under "Latest" together, once the player had given the reader this.
+pub spec fn is_batch(
+  start: Int,
+  end: Int,
+  reader: Neighbor,
+  document: Document,
+  readings: [Reading],
+) -> Bool {
+  0 <= start < end <= readings.size
+    and readings[start].shown is none
+    and readings[start].reader == reader
+    and readings[start].document == document
+    and (every i in start + 1..end { readings[i].shown is not none })
+    and (end == readings.size or readings[end].shown is none)
+}
+
 // Where the mail has the reply to the player's own letter or visit, and the messages that it
 // stirred up. They run from the first position to just before the second.
 pub fn batch_of(reader: Neighbor, document: Document, mail: [Message]) -> (Int, Int)? {
+  claim if result is some((start, end)) {
+    is_batch(start, end, reader, document, mail.map(it => it.reading))
+  }
+
   start = try mail.find_where(it => {
     it.reading.shown is none and it.reading.reader == reader and it.reading.document == document
   })
@@ -28,7 +51,9 @@ pub fn batch_of(reader: Neighbor, document: Document, mail: [Message]) -> (Int, 
 
 // The first letter or visit among these messages whose batch isn't the same in the other mail.
 pub fn first_upset(kept: [Message], other: [Message]) -> Reading? {
-  kept.map(it => it.reading).first_where(it => it.shown is none and batch(it, kept) != batch(it, other))
+  kept
+    .map(it => it.reading)
+    .first_where(it => it.shown is none and batch(it, kept) != batch(it, other))
 }
 
 fn batch(reading: Reading, mail: [Message]) -> List<Message> {

@@ -9,7 +9,7 @@ import ./documents { Document }
 import ./drafts
 import ./letters { Letter }
 import ./mailbox
-import ./town { Obstacle, Reading, Town }
+import ./town { Obstacle, Reading, Town, has_read }
 
 // A letter's text isn't saved, so a save that's been tampered with can't put words in her mouth.
 pub data Posting is Json { to: Neighbor, moment: Int, round: Int = 0 }
@@ -175,20 +175,90 @@ fn Visit.shows(self, reader: Neighbor, record: Event) -> Bool {
 // change. There always is one, unless the save has been edited by hand.
 pub type Hindrance = gone | doors_open | needed(by: Reading?)
 
+// The mail has lost this errand's batch, and every other message is as it was, on its day.
+spec fn lacks_only(errand: Errand, before: Town, after: Town) -> Bool {
+  mail = mailbox.messages(before)
+  (start, end) = mailbox.batch_of(errand.reader, errand.document, mail) else return false
+  mailbox.is_batch(start, end, errand.reader, errand.document, before.readings)
+    and mailbox.messages(after) == mail[..start] + mail[end..]
+}
+
+// The player has lost no other letter or visit.
+spec fn keeps_the_others(errand: Errand, before: Town, after: Town) -> Bool {
+  every reading in before.readings {
+    is_other = reading.reader != errand.reader or reading.document != errand.document
+    if reading.shown is none and is_other { after.readings.has(reading) }
+  }
+}
+
+// The reader has forgotten it, and a visit has given back its day.
+spec fn is_undone(errand: Errand, before: Town, after: Town) -> Bool {
+  not has_read(after.readings, errand.reader, errand.document)
+    and after.day() == before.day() - if errand.document is :record(_) { 1 } else { 0 }
+}
+
 // The town is always worked out from the save, so an errand can go only if the rest of the week
 // comes out the same without it. Otherwise someone would be left answering what they had never
 // read, or their mail would be rewritten or redated.
 pub fn Progress.hindrance_to(self, errand: Errand) -> Hindrance? {
+  claim if result is none {
+    not @is_memorial_held
+      and @without(errand) is some(rest)
+      and lacks_only(errand, @town(), rest.town())
+      and keeps_the_others(errand, @town(), rest.town())
+      and is_undone(errand, @town(), rest.town())
+  }
+
   rest = @without(errand) else return :gone
   if @is_memorial_held { return :doors_open }
-  before = mailbox.messages(@town())
-  (start, end) = mailbox.batch_of(errand.reader, errand.document, before) else return :gone
-  (kept, after) = (before[..start] + before[end..], mailbox.messages(rest.town()))
-  if after == kept { none } else { :needed(mailbox.first_upset(kept, after)) }
+  (before, after) = (@town(), rest.town())
+  (mail, left) = (mailbox.messages(before), mailbox.messages(after))
+  (start, end) = mailbox.batch_of(errand.reader, errand.document, mail) else return :gone
+  kept = mail[..start] + mail[end..]
+  if left != kept { return :needed(mailbox.first_upset(kept, left)) }
+
+  prove every i in 0..left.size {
+    left[i] == mail[if i < start { i } else { i + (end - start) }]
+  }
+
+  proof only_the_errand_goes(errand, before, after, start, end)
+  none
+}
+
+proof fn only_the_errand_goes(errand: Errand, before: Town, after: Town, start: Int, end: Int) {
+  require mailbox.is_batch(start, end, errand.reader, errand.document, before.readings)
+  require after.readings == before.readings[..start] + before.readings[end..]
+  claim keeps_the_others(errand, before, after)
+  claim is_undone(errand, before, after)
+
+  all = before.readings
+  prove every i in 0..start { after.readings[i] == all[i] }
+  prove every i in end..all.size { after.readings[i - (end - start)] == all[i] }
+  prove all[start + 1..end].count(it => it.is_visit()) == 0
+  prove all[start..end].count(it => it.is_visit()) == if all[start].is_visit() { 1 } else { 0 }
+  prove after.day()
+    == all[..start].count(it => it.is_visit()) + all[end..].count(it => it.is_visit())
+  prove before.day()
+    == all[..start].count(it => it.is_visit())
+      + all[start..end].count(it => it.is_visit())
+      + all[end..].count(it => it.is_visit())
 }
 
 // Returns what stood in the way, if nothing was taken back.
 pub fn Progress.take_back(edit self, errand: Errand) -> Hindrance? {
+  claim result == old @hindrance_to(errand)
+  claim if old @is_memorial_held { result is not none }
+  claim if result is none { @round == old @round + 1 }
+  claim if result is none {
+    lacks_only(errand, old @town(), @town()) and is_undone(errand, old @town(), @town())
+  } else {
+    identical(self, old self)
+  }
+
+  // It never costs the player another letter, visit or explanation.
+  claim keeps_the_others(errand, old @town(), @town())
+  claim @explained == old @explained and @is_memorial_held == old @is_memorial_held
+
   if @hindrance_to(errand) is some(hindrance) { return hindrance }
   self = @without(errand) else panic("an errand that's gone has a hindrance")
   @round += 1

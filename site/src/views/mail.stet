@@ -40,7 +40,8 @@ pub view Mail() {
       }
     </div>
     <div class="thread">
-      for i, message in mailbox.messages(game.town) key (message.reading.reader, message.reading.document) {
+      for i, message in mailbox.messages(game.town)
+          key (message.reading.reader, message.reading.document) {
         <Card position={i} message={message}/>
       }
     </div>

@@ -21,7 +21,9 @@ pub view Street() {
 
   <PipeMap/>
   <ul>
-    for neighbor in Neighbor.all { <li><Standing neighbor={neighbor}/><Visits to={neighbor} unfolded={edit @unfolded}/></li> }
+    for neighbor in Neighbor.all {
+      <li><Standing neighbor={neighbor}/><Visits to={neighbor} unfolded={edit @unfolded}/></li>
+    }
   </ul>
 }
 
@@ -84,11 +86,17 @@ view Standing(neighbor: Neighbor) {
 // visit has been made.
 view Visits(to: Neighbor, edit unfolded: Neighbor?) {
   found = game.found_visits.filter(it => it.reader == to)
+
   if found.is_empty() { return }
+
   is_open = @unfolded == to
 
   <div class="visits">
-    <button class="plain fold" aria-expanded={is_open} on.click={@unfolded = if is_open { none } else { to }}>
+    <button
+      class="plain fold"
+      aria-expanded={is_open}
+      on.click={@unfolded = if is_open { none } else { to }}
+    >
       "{found.size.with_noun("record", "records")} to show {to.short_name}"
       <Icon name={if is_open { icons.chevron_up } else { icons.chevron_down }}/>
     </button>

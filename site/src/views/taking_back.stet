@@ -12,7 +12,12 @@ pub action ask_to_take_back(errand: Errand) {
   skip if running
 
   question = "Take back {name_of(errand.reader, errand.document)}?"
-  if await dialog.confirm(question, detail: consequences(errand), accept: "Take it back", decline: "Keep it") {
+  if await dialog.confirm(
+    question,
+    detail: consequences(errand),
+    accept: "Take it back",
+    decline: "Keep it",
+  ) {
     if game.take_back(errand) is some(hindrance) {
       toasts.show("Nothing was taken back. {explain(hindrance, errand)}", duration: 10s)
     }
@@ -46,7 +51,8 @@ pub fn explain(hindrance: Hindrance, errand: Errand) -> Text {
       name = name_of(later.reader, later.document)
       match errand.document {
         :letter(_) => "Take back {name} first. What came of it depends on this letter."
-        :record(_) => "Take back {name} first. While it has a later date, this day can't be given back."
+        :record(_) =>
+          "Take back {name} first. While it has a later date, this day can't be given back."
       }
     }
   }
