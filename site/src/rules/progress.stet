@@ -217,10 +217,6 @@ pub fn Progress.hindrance_to(self, errand: Errand) -> Hindrance? {
   kept = mail[..start] + mail[end..]
   if left != kept { return :needed(mailbox.first_upset(kept, left)) }
 
-  prove every i in 0..left.size {
-    left[i] == mail[if i < start { i } else { i + (end - start) }]
-  }
-
   proof only_the_errand_goes(errand, before, after, start, end)
   none
 }
@@ -231,11 +227,9 @@ proof fn only_the_errand_goes(errand: Errand, before: Town, after: Town, start: 
   claim keeps_the_others(errand, before, after)
   claim is_undone(errand, before, after)
 
+  // The day is the number of visits, and only the first reading of a batch can be one.
   all = before.readings
-  prove every i in 0..start { after.readings[i] == all[i] }
-  prove every i in end..all.size { after.readings[i - (end - start)] == all[i] }
   prove all[start + 1..end].count(it => it.is_visit()) == 0
-  prove all[start..end].count(it => it.is_visit()) == if all[start].is_visit() { 1 } else { 0 }
   prove after.day()
     == all[..start].count(it => it.is_visit()) + all[end..].count(it => it.is_visit())
   prove before.day()
