@@ -33,7 +33,7 @@ Progress is kept in the browser. The page is written in Stet, whose pages are ex
 
 ## Visits
 
-- Explaining a change of mind offers one visit, which shows that invoice or calendar entry to the neighbor whose draft it changed. It's offered under the explanation, and in Neighbors. Nothing gives away one that hasn't been found.
+- Explaining a change of mind offers one visit, which shows that invoice or calendar entry to the neighbor whose draft it changed. It's offered under the explanation, and in Neighbors, where each neighbor's visits unfold to say what the records are about. Nothing gives away one that hasn't been found.
 - The neighbor must have had their own letter, and must not have seen that record. If a visit can't be made, the page says why.
 - A visit ends the day, and letters take no time. The week begins on Monday, October 13. On Saturday letters still go, but there are no visits. Opening the doors skips to Saturday.
 - site/src/story/exhibits.stet has what each record does to each neighbor's warmth. Some count only with a passage, or with "the truth", which is the confession or the March 12 invoice. A row counts once, when its neighbor has both halves, in either order, and that reply joins them. The invoice isn't the confession, which still moves its reader.
@@ -93,6 +93,15 @@ The proofs are about calls that return, and none covers what a view draws. Page 
 - Proved: a letter or a visit leaves every earlier reading as it was: who read what, on which day, who showed it to them, and how they took it. Later readings change no word of an earlier reply, nor what it says about coming.
 - Only tested, on every two letters in both orders and on random weeks: that the same readings come back when the town is rebuilt from the save after each move.
 
+**Taking one thing back never costs the player another letter, visit or explanation.**
+- Checked on every call: the week is worked out again without that thing, and it's taken back only if the mail is the same but for its own messages. The town is still built by letters and visits alone, so all the rules above hold afterward.
+- Proved, given that check: the messages that go are its reply and what that stirred up. Every other stays word for word and on its day, and so does every other letter, visit and explanation. Its reader forgets it, a visit gives back one day, and a letter gives back none. A refusal changes nothing, and it's always refused once the doors are open. The page does it only after a yes.
+- Only tested, on every two letters in both orders and on random weeks: that it's refused only when a new game without that thing would have other mail, that the last thing can always go, and that it can then be done again. Which later thing the page names is tested by examples.
+
+**What's taken back stays so, after a reload and in every tab.**
+- Only tested: that it's gone after a reload and in a second tab, that a question left open in another tab takes nothing that was done since, and that older saves open whole.
+- The save counts how often things have been taken back, and marks each letter and visit with that count. That's how a tab tells one from the same thing done again.
+
 **Dates in the drafts, invoices and calendar always agree.** One table dates every event, and all three take their dates from it.
 - Proved: a day of the calendar has just the events of that date, and just that date's sittings at the files that it's given. Each invoice is found from its own event. Invoice numbers run in order of date. A draft's sittings do too, and each is within the week after the event that caused it, and before her death.
 - Proved: every job at the diner is on a Tuesday, one of them is on the day of the scan, and the diagnosis comes 140 days after the checkup.
@@ -112,6 +121,7 @@ Checked as the page is built: the words that a script erases or moves to are on 
 
 It uses Stet's look, icons, tabs, dialogs, tooltips and toasts, and extra/data_table for the invoices. These parts were left:
 - extra/diff_view works out the difference between two texts. Here the real keystrokes are known, and are shown one at a time.
+- extra/undo goes back through copies of a value, latest first and in one tab. Here an earlier thing can go while later ones stay.
 - extra/panes tiles the screen, and a desktop's windows overlap.
 - extra/data_table isn't used for the month, whose squares aren't rows of records.
 - The menus and shortcuts widgets have nothing to hold, since every command is a button in plain sight.
