@@ -56,7 +56,10 @@ Progress is kept in the browser. The page is written in Stet, whose pages are ex
 
 ## The rules that it keeps
 
-The proofs are about calls that return, and none covers what a view draws. Page tests read that back.
+Three gaps apply to all of these rules. REVIEWS.md has the known bugs.
+- No proof covers what's drawn on the screen. Page tests read that back.
+- No proof says that the page won't stop with an error or hang. They cover the answers that it does give.
+- The proofs know which passages and records a reply or speech is marked as being about, but not what its words mean. The words are tested against hand-made lists of telltale phrases, and a slip in other words gets past those.
 
 **Every version you send matches her draft at that moment, character for character.**
 - Proved: a letter's text is what you get by pressing that draft's keys one at a time on a blank page, up to the chosen moment. There's a letter for every moment of the draft, and for no other.
@@ -66,47 +69,51 @@ The proofs are about calls that return, and none covers what a view draws. Page 
 
 **Recipients respond only to passages they received or were shown by someone else.**
 - Proved: a passage is in a letter just when its words are there as whole words, so "I have loved your pie" doesn't say "I have loved you".
-- Proved: nobody reads a letter unless it was sent to them, or shown by someone who had already read it. It's shown only when the tables of habits and scruples call for it, the talk goes on until they call for no more, and nobody reads it twice.
-- Proved, whatever those tables say: June never shows Teo her love letter or the boat, and Walt never shows Mrs. Pym that he took the oil money or that it was repaid. Mrs. Pym never shows Walt that Dot listened to her play.
-- Proved: each reaction and each memorial speech lists the passages that it's about, and is used only if its author had read them all by then. A reaction does come, once, with the letter that completes its list. The speech is the first in that person's table that fits, though it may be reworded for what else they know. A reply quotes only passages that its writer had read by then.
-- Only tested, with no visits, on all 65,520 choices of which passages to send to whom, with Teo's, Mrs. Pym's and Walt's letters in every order, which makes 317,240 games: that the habits and who attends match a plain model; that none of those secrets reaches that person by another road, except Walt's when Dot tells him to own up; that everyone has a speech or an empty chair; and that nobody at the memorial speaks as if unaware of her love or her bad joint after reading of it. Tests of random games compare other orders with the model, and check that it makes no difference when June and Dr. Rao get their letters.
-- Only tested, on every two such letters in both orders: that everyone answers each passage in their own letter, and that no reply is written as if unaware of her love, her bad joint or the oil money after reading of it. The second goes by a list of telltale phrases in rules/answers.tests.
-- Only tested: that the prose of each reply and speech speaks of just the passages that it lists, and borrows no three words in a row, or two that aren't small ones, that its author may not have read. The first goes by a list of cues that was made by reading the prose, so an allusion in new words could get past it. The cues and the excused phrases are in story/responses.tests.
+- Proved: nobody reads a letter unless it was sent to them, or shown by someone who had already read it, and nobody reads it twice. Neighbors show a letter just when the tables in story/habits.stet call for it.
+- Proved: June never shows Teo a letter with Dot's love or the boat in it. Walt never shows Mrs. Pym that he took the oil money or that it was repaid. Mrs. Pym never shows Walt that Dot listened to her play. Only the whole passage is kept secret, so a letter that stops one key short of it can be shown.
+- Proved: nobody reacts to a passage, or quotes it in a reply, before they have read it. Each reaction comes once, as soon as they have read all the passages that it's about. The speech or empty chair that's picked for them is the first in their table that fits what they have read and whether they're coming.
+- Only tested: that the replies and speeches are then written from those reactions and picks, and that everyone answers each passage in their own letter.
+- Only tested: how warm everyone feels, and so who comes; that everyone has a speech or an empty chair; and that none of those secrets reaches that person through somebody else, except Walt's when Dot tells him to own up. This runs on all 65,520 choices of which passages to send to whom, with no visits, and with Teo's, Mrs. Pym's and Walt's letters in every order. Random games try the other orders.
+- Only tested: that the words of a reply or speech don't speak of, or borrow from, a passage that its author may not have read (story/responses.tests).
+- Only tested: that nobody writes or speaks as if unaware of her love or her bad joint after reading of it, or writes so of the oil money (rules/answers.tests and story/responses.tests). One of Teo's replies is known to break this.
 
 **Mrs. Pym never passes on the blame without the confession once she has read that the joint was Dot's, or seen the March 12 invoice.**
-- Proved, for any letters and visits in any order, and whatever her habits.
+- Proved, for any letters and visits in any order.
 - Only tested: that older letters go round first, which decides what she has read when the blame and the confession cross.
 
 **Nobody responds to a record that they haven't been shown.**
-- Proved: a neighbor sees a record only on a visit, or from Teo once he has seen it, and never twice. Whatever the table of habits says, no record travels but March 12 to Mrs. Pym and April 8 to Walt.
-- Proved: a record is among those that move a neighbor just when they have both halves of its row, and then only once. Each paragraph of a reply that's marked as answering a record comes after its writer has seen it. Whoever a record has moved has one such record picked for the memorial, and nobody else has one.
-- Only tested, on every game of up to two letters and two visits, and on random whole weeks: that who sees what, on which day, and everyone's warmth match a plain model; and that no reply, speech or chair reads as if unaware of a record. The second goes by a list of telltale phrases in story/awareness.tests.
-- Only tested: that the prose speaks of no record that its author may not have seen, which goes by the cues in story/responses.tests; that the right reply joins a row's halves; and that the record that was picked is mentioned.
+- Proved: a neighbor sees a record only on a visit, or from Teo once he has seen it, and never twice. Teo passes on only March 12 to Mrs. Pym and April 8 to Walt.
+- Proved: a reply answers a record only once its writer has seen it. A record that can move a neighbor counts once, as soon as they have seen it and know whatever else it needs. Whoever has been moved by records has one of them picked for the memorial, and nobody else has one.
+- Only tested, on every game of up to two letters and two visits, and on random whole weeks: that who sees what, on which day, and everyone's warmth match a plain model; and that no reply, speech or chair reads as if unaware of a record (story/awareness.tests).
+- Only tested: that the words speak of no record that their author may not have seen; that a reply links a record with what it needs, whichever came first; and that the record that was picked is mentioned.
 - Only tested, on every two letters in both orders: that with no visits the replies and speeches are what they were before there were visits, word for word.
 
 **The player shows only records that they have found, at most one a day, and none after Friday.**
-- Proved, for any save that opens: each visit is with the cause of an explained sitting, to the neighbor whose draft that was, after their letter. No two share a day, and all are in the first five days. None is accepted once the doors are open. A save that's been edited to hold a visit that wasn't found doesn't open.
-- Proved: the town takes any visit in those days to someone who has a letter and hasn't seen the record. That moves the day on by one, and a letter doesn't move it.
-- Only tested: that each of the 19 changes of mind offers its own visit, that a visit which the game accepts reaches the town in its place among the letters, and that the five days are printed as Monday to Friday.
+- Proved: each visit shows a record that the player has found, to the neighbor whose draft it changed, after their letter. No two share a day, and all are in the first five days. None is accepted once the doors are open.
+- That holds for any save that opens. One that's been edited to hold a visit that wasn't found doesn't open, and like any save that can't be read, it gives way to a new game with no notice.
+- Proved: a visit takes one day, and a letter takes none.
+- Only tested: that each of the 19 changes of mind offers its own visit, that no visit which the rules allow is refused, that a saved visit is played in its place among the letters, and that the desk shows the right day.
 
 **No visit or letter takes back, rewrites or redates anything that a neighbor has already read or written.**
-- Proved: a letter or a visit leaves every earlier reading as it was: who read what, on which day, who showed it to them, and how they took it. Later readings change no word of an earlier reply, nor what it says about coming.
-- Only tested, on every two letters in both orders and on random weeks: that the same readings come back when the town is rebuilt from the save after each move.
+- Proved: one more letter or visit changes nothing about who had read what, on which day, who showed it to them, or how they took it. It changes no word of an earlier reply, nor what that says about coming.
+- Only tested, on every two letters in both orders and on random weeks: the page replays the whole week from the save after each move, and that brings back the same earlier mail.
 
 **Taking one thing back never costs the player another letter, visit or explanation.**
-- Checked on every call: the week is worked out again without that thing, and it's taken back only if the mail is the same but for its own messages. The town is still built by letters and visits alone, so all the rules above hold afterward.
-- Proved, given that check: the messages that go are its reply and what that stirred up. Every other stays word for word and on its day, and so does every other letter, visit and explanation. Its reader forgets it, a visit gives back one day, and a letter gives back none. A refusal changes nothing, and it's always refused once the doors are open. The page does it only after a yes.
-- Only tested, on every two letters in both orders and on random weeks: that it's refused only when a new game without that thing would have other mail, that the last thing can always go, and that it can then be done again. Which later thing the page names is tested by examples.
+- Checked on every call: the week is replayed without that thing, and it's taken back only if the rest of the mail comes out the same. So all the rules above still hold afterward.
+- Proved, given that check: the messages that go are its reply and what that stirred up. Every other message stays word for word and on its day, and every other letter, visit and explanation stays too. Its reader forgets it, a visit gives back one day, and a letter gives back none.
+- Proved: the page does it only after a yes, and never once the doors are open. A refusal changes nothing.
+- Only tested, on every two letters in both orders and on random weeks: that it's refused only when the rest of the mail would change, that the last thing can always go, and that it can then be done again. Which later thing the page names is tested by examples.
 
 **What's taken back stays so, after a reload and in every tab.**
-- Only tested: that it's gone after a reload and in a second tab, that a question left open in another tab takes nothing that was done since, and that older saves open whole.
-- The save counts how often things have been taken back, and marks each letter and visit with that count. That's how a tab tells one from the same thing done again.
+- Only tested: that it's gone after a reload and in a second tab, and that older saves open whole.
+- Only tested: that "Take this back…", left open in another tab, takes nothing that was done since. The save counts how often things have been taken back, and marks each letter and visit with that count, so a tab can tell one from the same thing done again.
+- "Choose again…" has no such check. Left open in another tab and confirmed later, it takes back whatever week is being played by then.
 
 **Dates in the drafts, invoices and calendar always agree.** One table dates every event, and all three take their dates from it.
-- Proved: a day of the calendar has just the events of that date, and just that date's sittings at the files that it's given. Each invoice is found from its own event. Invoice numbers run in order of date. A draft's sittings do too, and each is within the week after the event that caused it, and before her death.
+- Proved: each day of the calendar has just the events of that date and her sittings on it, and each job leads to its own invoice. Invoice numbers run in order of date. A draft's sittings do too, and each is within the week after the event that caused it, and before her death.
 - Proved: every job at the diner is on a Tuesday, one of them is on the day of the scan, and the diagnosis comes 140 days after the checkup.
 - Only tested: that the dates, weekdays, months and spans of time inside the prose agree with the table. story/chronology.tests lists each one, or marks it as off the calendar, and fails on a new one that has any of its words for time.
-- Only tested: the dates as they're printed for every event, invoice and sitting in the calendar, the calendar's grid, and that it's given the files that the player can see.
+- Only tested: the dates as they're printed for every event, invoice and sitting in the calendar, the calendar's grid, and that it lists the sittings of just the files that the player can see.
 
 Checked as the page is built: the words that a script erases or moves to are on the page, just once. Checked as it runs: a draft is never wound to a moment that it doesn't have.
 
