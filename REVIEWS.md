@@ -33,3 +33,47 @@ A draft is given by the day of its sitting, as she left it then.
 - **A save that can't be read starts a new game with no notice.** I cut one short, and the page opened at 0 of 19 explained. The old text is kept under "progress.unread" at the next save, but nothing tells the player.
 - **A secret that's one key short isn't a secret.** Send Walt's April 8 stopped at "You took the Grange's oil mone", and send Mrs. Pym a letter. He shows her his at the committee, and she finds "nothing in it to alter my opinion". That follows from the rule that only whole passages count.
 - **Walt is surprised twice.** Send Teo's April 9, and Walt answers "Walt Brandvold let the oil run dry" with "IT IS TRUE". Then send Walt's April 8, and he writes "SO SHE KNEW. AND NOW YOU DO." The money is news, so this may be meant, but the line is reworded once he has seen the April 8 invoice.
+
+## 2027-01-08, at 5f468fd
+
+A second look at the same code, in places that the review above didn't go. Its three bugs haven't been fixed, and aren't repeated here.
+
+### What I tried
+All of it was in Chromium, with mouse, touch and key events, on the development build or the release.
+- Winding all five drafts through all 4,739 moments. Each is one character from the last, and the preview matches the editor, spaces and line breaks included.
+- Explaining all 19 changes of mind from the calendar and invoices on a phone, and searching and sorting the invoices.
+- Screens from 320×568 to 2560×1440, with phones held sideways. Dragging a window into each corner, moving about by keyboard, and high contrast.
+- Where Mail scrolls to through a full week, the five gauges over 60 random weeks at 1366×768, blocked storage, and going Back to the page after another tab has changed the save.
+- The times and sums in the replies and speeches, against the day on which each is given and the invoice that it speaks of.
+
+I found no lost data, no panic, and no proved rule that fails.
+
+### Bugs, worst first
+A draft is given by the day of its sitting, as she left it then.
+
+**1. On a phone, the winding buttons jump from under the finger, and the next tap winds the draft somewhere else.**
+- Input: on a touch screen 390×700, with Teo's March 14 explained, open teo.txt and tap "Jan 31". Tap "Next edit", wait a second, and tap the same spot again.
+- Right: the draft goes on by two edits, and is still in March 14. Stepping through a draft is the game's main move, and nothing was scrolled.
+- Seen: the first tap goes to key 292, and the pipe and buttons drop 63 pixels. The second lands on the pipe and goes to key 821, July 23, past the confession and two whole sittings.
+- Play does the like from "Jan 31". A tap where Pause was winds from about key 275 to key 469.
+- It needs no explanation at 360×640, where the second tap in a new game hits "Jul 23". It also happens at 390×664, 375×667 and 844×390, with the sitting explained. It didn't at 390×750 or 1280×600.
+
+**2. The memorial speaks of days having passed since a letter that came that same day.**
+- Input: with all 19 changes of mind explained, send June's May 26, and visit her with March 25, May 24, June 17 and September 23. Send Walt's February 6, and visit him with May 6. It's now Saturday. Send Dr. Rao's July 8 and Teo's April 9, and hold the memorial.
+- Right: nobody has had more than a few hours with those two letters. README.md says that letters still go on Saturday, and Mail dates all that came of them Saturday, October 18.
+- Seen: June, who learned of the skipped scan that day, says "I have been going back and forth about that all week." Walt, who was serving a customer that day and wrote "I HAVE CLOSED EARLY", has "The blinds at the hardware store have been down for days."
+
+**3. From the end of the memorial, pressing Enter on "Back" goes back once, and then forward.**
+- Input: hold the memorial and go to its end. Move to "Back" with Shift+Tab, and press Enter three times, a second apart.
+- Right: Dr. Rao, Walt, and then Mrs. Pym. The focus stays on the button that's being pressed.
+- Seen: the first press shows Dr. Rao, and moves the focus to "Next". The second returns to the end. The third presses "There's one more file", which closes the memorial.
+
+**4. In dark high contrast, the key to the highlighting can't be read.**
+- Input: open the page with forced colors and a dark scheme, and look above the draft.
+- Right: the key reads "just typed", "just erased" and "will be noticed". The last is all that the page says of what a highlight means.
+- Seen: the last is a black bar between two yellow lines. The highlighted passages themselves can be read.
+
+### For the owner to decide
+- **Teo's chair forgets the oil.** Send just Teo's April 9. He reads that no joint holds without heat, and takes the letter to Walt. His chair still says "He still thinks that he flooded this hall." That line is reworded once he has seen the April 8 invoice, but not for the letter. README.md's test of who knows about the oil covers what people write, and leaves out the memorial.
+- **Dr. Rao sleeps on a letter within the day.** Send her July 8 on Monday. Her reply is dated Monday, and says that she read it between patients and "slept nine hours". story/chronology.tests marks that as off the calendar.
+- **Two neighbors quote an invoice's parts as its price.** June's "Fifteen cents, and she's marked it paid in full" is of an invoice for $38.15. Mrs. Pym's "Twenty-four hundred dollars, never billed" is of one for $2,476.00.
