@@ -1,7 +1,8 @@
 // Questions that are left open in one tab, while another chooses again.
 import test_tabs { BrowserTab, css, open_tab }
 import ./player {
-  begin_early, desk_day, open_with_all_explained, postmarks, send_sittings, text_of, visit,
+  begin_early, desk_day, open_with_all_explained, postmarks, preview_visit, send_sittings, text_of,
+  visit,
 }
 import ./story/neighbors { Neighbor }
 
@@ -57,4 +58,70 @@ test "an old Begin doesn't open the doors on the next week" {
   }
 
   expect text_of(first, ".toast") == doors_shut and postmarks(first).size == 1
+}
+
+// Everything that the page asks before it changes the save.
+table Question             | yes: Str {
+  choose_again_at_memorial | "Take them back"
+  choose_again_in_drafts   | "Take them back"
+  begin                    | "Begin"
+  take_back                | "Take it back"
+  send                     | "Send it"
+  visit                    | "Make the visit"
+}
+
+// June has had her letter by now.
+fn ask(tab: BrowserTab, question: Question) {
+  match question {
+    :choose_again_at_memorial => {
+      begin_early(tab)
+      ask_to_choose_again(tab)
+    }
+    :choose_again_in_drafts => {
+      begin_early(tab)
+      for step in ["Open Drafts", "kiddo.txt", "Choose again…"] { tab.click(step) }
+    }
+    :begin => ask_to_begin(tab)
+    :take_back => for step in ["Open Mail", "Take this back…"] { tab.click(step) }
+    :send => for step in ["Open Drafts", "walt.txt", "Send this version…"] { tab.click(step) }
+    :visit => preview_visit(tab, "June with the May 24 calendar entry")
+  }
+}
+
+type Stage = untouched | under_way | doors_open
+
+test "no old question wipes or ends a later week, however far that has got" {
+  set_time_limit(120s)
+  question = Question.all[each(0..Question.all.size)]
+  (weeks, stage) = (each(1, 2), each(Stage.untouched, Stage.under_way, Stage.doors_open))
+  (asking, playing) = (open_with_all_explained(), open_tab("/"))
+  send_sittings(asking, [(:june, "Feb 14")])
+  ask(asking, question)
+  for _ in 0..weeks {
+    if not playing.is_visible("kiddo.txt") { begin_early(playing) }
+    choose_again(playing)
+  }
+
+  // The new week begins just as the old one did, so its letters can't tell the two apart.
+  if stage != :untouched { send_sittings(playing, [(:june, "Feb 14")]) }
+  if stage == :doors_open { begin_early(playing) }
+  earlier = postmarks(playing)
+
+  asking.click(question.yes)
+  expect postmarks(playing).starts_with(earlier)
+  expect playing.is_visible("kiddo.txt") == (stage == :doors_open)
+  expect postmarks(playing) != earlier or asking.count(css(".toast")) == 1
+}
+
+test "Begin still opens the doors if another tab has only played on in the same week" {
+  (asking, playing) = (open_with_all_explained(), open_tab("/"))
+  ask_to_begin(asking)
+  send_sittings(playing, [(:june, "Feb 14")])
+  if each(false, true) {
+    for step in ["Take this back…", "Take it back"] { playing.click(step) }
+  }
+
+  asking.click("Begin")
+  expect text_of(asking, ".caption h3") == "June Albrecht stands up"
+  expect asking.count(css(".toast")) == 0
 }

@@ -144,6 +144,9 @@ pub fn Progress.hold_memorial(edit self) {
 pub fn Progress.take_back_week(edit self) {
   claim identical(self, Progress { explained: old @explained, round: old @round + 1 })
 
+  // A week that's still being played is never wiped.
+  claim if not old @is_memorial_held { identical(self, old self) }
+
   @sent.clear()
   @visits.clear()
   @is_memorial_held = false
