@@ -107,7 +107,11 @@ Three gaps apply to all of these rules. REVIEWS.md has the known bugs.
 **What's taken back stays so, after a reload and in every tab.**
 - Only tested: that it's gone after a reload and in a second tab, and that older saves open whole.
 - Only tested: that "Take this back…", left open in another tab, takes nothing that was done since. The save counts how often things have been taken back, and marks each letter and visit with that count, so a tab can tell one from the same thing done again.
-- "Choose again…" has no such check. Left open in another tab and confirmed later, it takes back whatever week is being played by then.
+
+**A question left open in one tab never wipes or ends a week that was begun since in another.** Once another tab has chosen again, a yes to "Choose again…" or "Leave the rest unsent?" changes nothing, and the page says so.
+- Proved: opening the doors and choosing again each name a week, and change nothing if the save is on another. Choosing again begins a week with a higher number, and never wipes one whose doors haven't been opened.
+- Only tested: that each question names the week in which it was asked. Every question that the page asks is left open while another tab chooses again (old_questions.tests).
+- Weeks are counted in the save. If that's erased or can't be read, the count starts again, and a question from the old game's first week can pass for one from the new game's.
 
 **Dates in the drafts, invoices and calendar always agree.** One table dates every event, and all three take their dates from it.
 - Proved: each day of the calendar has just the events of that date and her sittings on it, and each job leads to its own invoice. Invoice numbers run in order of date. A draft's sittings do too, and each is within the week after the event that caused it, and before her death.

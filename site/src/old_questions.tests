@@ -1,8 +1,8 @@
 // Questions that are left open in one tab, while another chooses again.
 import test_tabs { BrowserTab, css, open_tab }
 import ./player {
-  begin_early, desk_day, open_with_all_explained, postmarks, preview_visit, send_sittings, text_of,
-  visit,
+  begin_early, desk_day, open_with_all_explained, postmarks, preview_visit, send_sittings, standing,
+  text_of, visit,
 }
 import ./story/neighbors { Neighbor }
 
@@ -40,7 +40,7 @@ test "an old Choose again takes nothing from the next week, even once its doors 
 
   second.click("Take them back")
   expect earlier.size == 5 and postmarks(first) == earlier and postmarks(second) == earlier
-  expect text_of(second, ".toast") == nothing_taken
+  expect second.is_visible(nothing_taken)
   today = if is_held { "Saturday, October 18, 2003" } else { "Tuesday, October 14, 2003" }
   expect text_of(first, ".today") == today and text_of(second, ".today") == today
 }
@@ -57,7 +57,7 @@ test "an old Begin doesn't open the doors on the next week" {
     expect desk_day(tab) == "Monday, October 13, 2003 | 5 visits left"
   }
 
-  expect text_of(first, ".toast") == doors_shut and postmarks(first).size == 1
+  expect first.is_visible(doors_shut) and postmarks(first).size == 1
 }
 
 // Everything that the page asks before it changes the save.
@@ -124,4 +124,14 @@ test "Begin still opens the doors if another tab has only played on in the same 
   asking.click("Begin")
   expect text_of(asking, ".caption h3") == "June Albrecht stands up"
   expect asking.count(css(".toast")) == 0
+}
+
+test "a save from before weeks were counted opens at its memorial, and can be chosen again" {
+  tab = open_tab("/")
+  sent = `"sent":[{"to":"teo","moment":399,"round":2}]`
+  tab.store(:local, "progress", "\{{sent},\"is_memorial_held\":true,\"round\":3}")
+  tab.reload()
+  expect postmarks(tab).size == 2 and standing(tab, :teo) == "Has read teo.txt | Coming"
+  choose_again(tab)
+  expect postmarks(tab) == [] and desk_day(tab) == "Monday, October 13, 2003 | 5 visits left"
 }

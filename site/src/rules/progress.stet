@@ -25,6 +25,9 @@ pub type Progress {
   // A new round begins whenever anything is taken back. Each posting and visit notes its own, so
   // that a tab that's still asking about one can't mistake it for the same thing done again.
   round: Int = 0,
+  // How often the player has chosen again. Whatever ends or wipes a week says which one it means,
+  // since a question can stay open in one tab while another moves on.
+  pub readonly week: Int = 0,
 }
   // The player shows only records that they have found.
   // allow(slow-guard): a game has five visits at most.
@@ -33,6 +36,14 @@ pub type Progress {
   }
   // No visit waits on a letter that has yet to be sent.
   claim every visit in @visits { visit.after_postings <= @sent.size }
+  // The doors shut again only on a new week, and no week has the number of an earlier one.
+  claim every method {
+    if old @is_memorial_held and not @is_memorial_held {
+      @week > old @week
+    } else {
+      @week == old @week
+    }
+  }
 
 pub Progress is Json
 
@@ -135,22 +146,39 @@ pub fn Progress.visit(edit self, exhibit: Exhibit) -> Bool {
   true
 }
 
-pub fn Progress.hold_memorial(edit self) {
-  claim identical(self, Progress { ..old self, is_memorial_held: true })
+// Returns false if that week has gone, as when another tab has chosen again.
+pub fn Progress.hold_memorial(edit self, week: Int) -> Bool {
+  claim result == (week == old @week)
+  claim if result {
+    identical(self, Progress { ..old self, is_memorial_held: true })
+  } else {
+    identical(self, old self)
+  }
 
+  if week != @week { return false }
   @is_memorial_held = true
+  true
 }
 
-pub fn Progress.take_back_week(edit self) {
-  claim identical(self, Progress { explained: old @explained, round: old @round + 1 })
+// Returns false if that week has already gone.
+pub fn Progress.take_back_week(edit self, week: Int) -> Bool {
+  claim result == (week == old @week and old @is_memorial_held)
+  claim if result {
+    identical(self, Progress { explained: old @explained, round: old @round + 1, week: week + 1 })
+  } else {
+    identical(self, old self)
+  }
 
   // A week that's still being played is never wiped.
   claim if not old @is_memorial_held { identical(self, old self) }
 
+  if week != @week or not @is_memorial_held { return false }
   @sent.clear()
   @visits.clear()
   @is_memorial_held = false
   @round += 1
+  @week += 1
+  true
 }
 
 // One of the player's own letters or visits.

@@ -52,7 +52,7 @@ test "a visit is refused until it's found, and after the memorial" {
   var progress = having_explained([:walt_2, :teo_2])
   expect progress.send(helpers.letter_after(:teo_1))
   expect not progress.visit(:teo_dry_tank) and progress.obstacle_to(:teo_ceiling) is none
-  progress.hold_memorial()
+  expect progress.hold_memorial(progress.week)
   expect not progress.visit(:teo_ceiling) and progress.day() == 5
 }
 

@@ -72,14 +72,14 @@ test "nothing is taken back twice, or once the doors are open" {
   var game = game_after([send(:june_5), send(:walt_1)])
   [first, second] = errands(game) else panic("there were two")
   expect game.take_back(first) is none and game.take_back(first) == :gone
-  game.hold_memorial()
+  expect game.hold_memorial(game.week)
   expect game.take_back(second) == :doors_open and errands(game) == [second]
 }
 
 test "a letter that's sent after choosing again isn't the one from the week before" {
   var game = game_after([send(:june_5)])
   earlier = errands(game)[0]
-  game.take_back_week()
+  expect game.hold_memorial(game.week) and game.take_back_week(game.week)
   expect make(edit game, send(:june_5)) and game.take_back(earlier) == :gone
 }
 

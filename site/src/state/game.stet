@@ -26,6 +26,6 @@ pub fn guess(sitting: Sitting, event: Event) -> Verdict {
   @saved.change(it => it.guess(sitting, event))
 }
 
-pub fn hold_memorial() { @saved.change(it => it.hold_memorial()) }
+pub fn hold_memorial(week: Int) -> Bool { @saved.change(it => it.hold_memorial(week)) }
 
-pub fn take_back_week() { @saved.change(it => it.take_back_week()) }
+pub fn take_back_week(week: Int) -> Bool { @saved.change(it => it.take_back_week(week)) }

@@ -70,13 +70,17 @@ pub view ChooseAgain() {
 action start_over() {
   skip if running
 
+  week = game.progress.week
   question = "Take back every letter and visit?"
   detail =
     "It will be {dates.weekday(events.first_day)} again, and the neighbors will forget them. "
       + "You'll keep what you've worked out."
   if await dialog.confirm(question, detail: detail, accept: "Take them back") {
-    winding.choose(:june)
-    game.take_back_week()
-    desk.leave_memorial()
+    if game.take_back_week(week) {
+      winding.choose(:june)
+      desk.leave_memorial()
+    } else {
+      toasts.show("Nothing was taken back. You had already chosen again in another tab.", duration: 10s)
+    }
   }
 }

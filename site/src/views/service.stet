@@ -1,5 +1,6 @@
 // The memorial, which goes round the five chairs one at a time.
 import widgets/dialog
+import widgets/toasts
 import ../rules/dates
 import ../rules/memorial
 import ../state/desk
@@ -23,10 +24,13 @@ view Invitation() {
   action begin() {
     skip if running
 
+    week = game.progress.week
     detail = "You can't send any more letters afterward, or make any more visits."
     if @sent == Neighbor.all.size
         or await dialog.confirm("Leave the rest unsent?", detail: detail, accept: "Begin") {
-      game.hold_memorial()
+      if not game.hold_memorial(week) {
+        toasts.show("The doors weren't opened. You have chosen again in another tab since then.", duration: 10s)
+      }
     }
   }
 
