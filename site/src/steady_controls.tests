@@ -2,6 +2,9 @@
 import json
 import test_tabs { BoundingBox, BrowserTab, css, open_blank_tab, wait }
 import ./player { text_of }
+import ./rules/drafts
+import ./story/insights
+import ./story/neighbors { Neighbor }
 import ./story/sittings { Sitting }
 
 with test_tabs
@@ -54,4 +57,53 @@ test "a tap where Play was pauses the draft in the next sitting" {
   wait(1s)
   expect tab.is_visible("Play") and text_of(tab, ".stamp") == "Friday, March 14 · 2:16 am"
   expect tab.value("Wind the draft") == key
+}
+
+// These have the least room in each layout, and 900 is where the windows are narrowest.
+const screens = [(360, 640), (390, 700), (600, 640), (844, 390), (900, 640), (1366, 768)]
+
+fn controls(tab: BrowserTab) -> List<BoundingBox> {
+  tab.bounding_boxes(css(".pipe, .sittings button, .buttons button"))
+}
+
+fn is_within(inner: BoundingBox, outer: BoundingBox) -> Bool {
+  outer.x <= inner.x
+    and outer.y <= inner.y
+    and inner.x + inner.width <= outer.x + outer.width
+    and inner.y + inner.height <= outer.y + outer.height
+}
+
+test "winding any draft through every sitting leaves the controls where they are, and in sight" {
+  set_time_limit(120s)
+  (width, height) = screens[each(0..screens.size)]
+  tab = open_drafts(width, height, if each(false, true) { insights.turning_points } else { [] })
+  screen = BoundingBox { x: 0.0, y: 0.0, width: F64(width), height: F64(height) }
+  for file in Neighbor.all.map(it => it.file()) {
+    tab.tap(file.file_name)
+    places = controls(tab)
+    for i, _ in drafts.of(file).stretches {
+      tab.tap(css(".sittings button:nth-child({i + 1})"))
+      expect controls(tab) == places
+      tab.tap("Next edit")
+      expect controls(tab) == places
+    }
+
+    frame = tab.bounding_box(css(".window-drafts .contents"))
+    expect places.all(it => is_within(it, frame) and is_within(it, screen))
+  }
+}
+
+test "on every screen the draft shows, and the explanation, its visit and sending can be reached" {
+  set_time_limit(120s)
+  (width, height) = screens[each(0..screens.size)]
+  tab = open_drafts(width, height, insights.turning_points)
+  for step in ["teo.txt", "Mar 14", "Send this version…", "Send it", "Open Drafts"] {
+    tab.tap(step)
+  }
+
+  // Pointing at something fails if it's covered or cut off.
+  tab.point_at(css(".sheet"), 20.0, 80.0)
+  tab.point_at(css(".insight .eyebrow"), 5.0, 5.0)
+  for step in ["Visit Teo with the March 12 invoice…", "Make the visit"] { tab.tap(step) }
+  expect text_of(tab, ".visits-left") == "4 visits left"
 }
