@@ -29,6 +29,7 @@ Progress is kept in the browser. The page is written in Stet, whose pages are ex
 - News travels before the next letter is sent, and older letters go round first. So if Mrs. Pym is waiting to compare letters with Walt, she shows him hers before a confession in his can reach her.
 - Two secrets do travel. Mrs. Pym shows June the letter with the piano, along with Dot's listening. If Walt owns up, Teo takes that letter on to Mrs. Pym, oil money and all.
 - A saved game keeps its letters, its visits and their order, and all the rest is worked out from those by these rules. The five drafts that can be sent are final, key for key, so saves need no edition.
+- Winding or playing never moves the pipe, its dates or the buttons, on any screen from 360×640 up, or at 844×390. Where the draft and its explanation don't both fit, they scroll. On a phone that's held sideways, the controls go beside them. That's tested on seven screens (steady_controls.tests).
 - Explaining her changes of mind gives hints and offers visits, and is never needed in order to send a version.
 
 ## Visits

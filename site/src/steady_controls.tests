@@ -36,6 +36,7 @@ fn open_teo_at_january(screen: (Int, Int)) -> BrowserTab {
 }
 
 test "a second tap where Next edit was goes on by one edit" {
+  set_time_limit(120s)
   tab = open_teo_at_january(each((390, 700), (844, 390), (360, 640)))
   tab.hover("Next edit")
   spot = tab.bounding_box("Next edit")
@@ -47,6 +48,7 @@ test "a second tap where Next edit was goes on by one edit" {
 }
 
 test "a tap where Play was pauses the draft in the next sitting" {
+  set_time_limit(120s)
   tab = open_teo_at_january(each((390, 700), (844, 390), (360, 640)))
   tab.hover("Play")
   spot = tab.bounding_box("Play")
@@ -59,8 +61,10 @@ test "a tap where Play was pauses the draft in the next sitting" {
   expect tab.value("Wind the draft") == key
 }
 
-// These have the least room in each layout, and 900 is where the windows are narrowest.
-const screens = [(360, 640), (390, 700), (600, 640), (844, 390), (900, 640), (1366, 768)]
+// These include the tightest of each layout. At 928, one of Walt's dates fits only until it's bold.
+const screens = [
+  (360, 640), (390, 700), (600, 640), (844, 390), (900, 640), (928, 700), (1366, 768),
+]
 
 fn controls(tab: BrowserTab) -> List<BoundingBox> {
   tab.bounding_boxes(css(".pipe, .sittings button, .buttons button"))
@@ -77,14 +81,17 @@ test "winding any draft through every sitting leaves the controls where they are
   set_time_limit(120s)
   (width, height) = screens[each(0..screens.size)]
   tab = open_drafts(width, height, if each(false, true) { insights.turning_points } else { [] })
+
+  // A button shrinks a little under a press, and would otherwise be measured as it grew back.
+  tab.set_reduced_motion(true)
   screen = BoundingBox { x: 0.0, y: 0.0, width: F64(width), height: F64(height) }
   for file in Neighbor.all.map(it => it.file()) {
-    tab.tap(file.file_name)
+    tab.click(file.file_name)
     places = controls(tab)
     for i, _ in drafts.of(file).stretches {
-      tab.tap(css(".sittings button:nth-child({i + 1})"))
+      tab.click(css(".sittings button:nth-child({i + 1})"))
       expect controls(tab) == places
-      tab.tap("Next edit")
+      tab.click("Next edit")
       expect controls(tab) == places
     }
 

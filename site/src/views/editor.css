@@ -39,6 +39,9 @@
   background: var(--paper);
 }
 
+/* All that changes size as a draft is wound scrolls in here, so the controls never move. */
+.reading { display: flex; flex: 1 1 0; flex-direction: column; overflow: auto; }
+
 .heading {
   display: flex;
   flex-wrap: wrap;
@@ -82,7 +85,24 @@ footer { padding: 4px 16px 12px; border-top: 2px solid var(--ink); background: v
 
   .files :global(svg) { position: absolute; top: 1px; left: 50%; translate: -50%; }
   .heading, .sheet { padding-inline: 14px; }
-  .sheet { --paper-size: 0.88rem; }
+  .sheet { --paper-size: 0.88rem; min-height: 96px; }
   footer { padding-inline: 8px; }
+  .buttons { justify-content: center; }
+}
+
+/* A phone that's held sideways has room for the controls only beside the draft. */
+@media (600px <= width <= 899px) and (height < 560px) {
+  .editor { flex-direction: row; }
+  .heading, .sheet { padding-inline: 14px; }
+  .sheet { min-height: 96px; }
+
+  footer {
+    width: 340px;
+    padding: 4px 8px;
+    overflow: auto;
+    border-top: 0;
+    border-left: 2px solid var(--ink);
+  }
+
   .buttons { justify-content: center; }
 }

@@ -27,8 +27,7 @@ pub view Editor() {
     }
   </tabs.Tabs>
   <tabs.Panel id="files" class="editor">
-    <Sheet/>
-    <Question/>
+    <div class="reading"><Sheet/><Question/></div>
     <footer>
       <Timeline/>
       <div class="buttons">

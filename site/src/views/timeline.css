@@ -46,7 +46,7 @@ input:focus-visible + svg .outline { stroke: var(--water); stroke-width: 13; }
   font-size: 0.75rem;
   line-height: 1.2;
   text-align: center;
-  white-space: normal;
+  white-space: nowrap;
 }
 
 .sittings button:hover { text-decoration: underline; }
@@ -70,6 +70,6 @@ input:focus-visible + svg .outline { stroke: var(--water); stroke-width: 13; }
 .play { width: 5.6rem; }
 
 /* A short sitting has no room for its date on a phone, so there they share the width evenly. */
-@media (max-width: 599px) {
-  .sittings button { flex: 1 1 0; padding: 8px 0; white-space: nowrap; }
+@media (max-width: 599px), (width <= 899px) and (height < 560px) {
+  .sittings button { flex: 1 1 0; padding: 8px 0; }
 }
