@@ -1,0 +1,36 @@
+// A save that can't be read gives way to a new game, and the player is told.
+import test_tabs { BrowserTab, css, open_blank_tab, open_tab, wait }
+import ./player { postmarks, send_sittings, text_of }
+
+with test_tabs
+
+const notice = "Your saved game couldn't be read, so this is a new one."
+const cut_short = `{"explained":[],"sent":[{"to":"py`
+
+const forged =
+  `{"sent":[{"to":"teo","moment":4}],"visits":[{"exhibit":"teo_ceiling","after_postings":1}]}`
+
+fn open_with(saved: Str) -> BrowserTab {
+  tab = open_blank_tab()
+  tab.store(:local, "progress", saved)
+  tab.visit("/")
+  tab
+}
+
+test "the page says that a save couldn't be read until that's dismissed, and keeps its text" {
+  saved = each(cut_short, forged)
+  tab = open_with(saved)
+  expect tab.is_visible(notice)
+  wait(1m)
+  expect tab.is_visible(notice)
+  tab.click("Dismiss")
+  wait(1s)
+  expect not tab.is_visible(notice)
+
+  send_sittings(tab, [(:june, "Feb 14")])
+  tab.reload()
+  expect postmarks(tab).size == 1 and not tab.is_visible(notice)
+  expect tab.stored(:local, "progress.unread") == saved
+}
+
+test "a first visit to the page gets no notice" { expect open_tab("/").count(css(".toast")) == 0 }
