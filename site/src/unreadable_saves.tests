@@ -1,6 +1,8 @@
 // A save that can't be read gives way to a new game, and the player is told.
+import json
 import test_tabs { BrowserTab, css, open_blank_tab, open_tab, wait }
-import ./player { postmarks, send_sittings, text_of }
+import ./player { postmarks, send_sittings }
+import ./rules/progress { Progress }
 
 with test_tabs
 
@@ -34,3 +36,28 @@ test "the page says that a save couldn't be read until that's dismissed, and kee
 }
 
 test "a first visit to the page gets no notice" { expect open_tab("/").count(css(".toast")) == 0 }
+
+const whole = `{"explained":["teo_2"],"sent":[{"to":"teo","moment":399,"round":0}],`
+  + `"visits":[{"exhibit":"teo_ceiling","after_postings":1,"round":0}],"is_memorial_held":false}`
+
+type Damage = none_at_all | cut_off | byte_lost | byte_changed
+
+test "however a save is damaged, the page either shows the game or says why not" (
+  damage: Damage,
+  place: u16,
+  is_open: Bool,
+) {
+  at = Int(place) * 7919 % whole.size
+  saved: Text = match damage {
+    :none_at_all => whole
+    :cut_off => whole[..at]
+    :byte_lost => whole[..at] + whole[at + 1..]
+    :byte_changed => whole[..at] + "7" + whole[at + 1..]
+  }
+
+  tab = open_with(if is_open { whole } else { saved })
+  if is_open { tab.store(:local, "progress", saved) }
+  game = json.try_decode<Progress>(saved)
+  expect tab.is_visible(notice) == (game is none)
+  expect postmarks(tab).size == (game else Progress()).town().readings.size
+}
