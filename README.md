@@ -30,6 +30,7 @@ Progress is kept in the browser. The page is written in Stet, whose pages are ex
 - Two secrets do travel. Mrs. Pym shows June the letter with the piano, along with Dot's listening. If Walt owns up, Teo takes that letter on to Mrs. Pym, oil money and all.
 - A saved game keeps its letters, its visits and their order, and all the rest is worked out from those by these rules. The five drafts that can be sent are final, key for key, so saves need no edition.
 - Winding or playing never moves the pipe, its dates or the buttons, on any screen from 360×640 up, or at 844×390. Where the draft and its explanation don't both fit, they scroll. On a phone that's held sideways, the controls go beside them. That's tested on seven screens (steady_controls.tests).
+- A save that can't be read gives way to a new game, and the page says so until that's dismissed. Its text stays where it is, so a reload gets the notice again, until the new game is first saved and it moves to "progress.unread". That's tested on randomly damaged saves (unreadable_saves.tests).
 - Explaining her changes of mind gives hints and offers visits, and is never needed in order to send a version.
 
 ## Visits
@@ -91,7 +92,7 @@ Three gaps apply to all of these rules. REVIEWS.md has the known bugs.
 
 **The player shows only records that they have found, at most one a day, and none after Friday.**
 - Proved: each visit shows a record that the player has found, to the neighbor whose draft it changed, after their letter. No two share a day, and all are in the first five days. None is accepted once the doors are open.
-- That holds for any save that opens. One that's been edited to hold a visit that wasn't found doesn't open, and like any save that can't be read, it gives way to a new game with no notice.
+- That holds for any save that opens. One that's been edited to hold a visit that wasn't found doesn't open, and is treated like any save that can't be read.
 - Proved: a visit takes one day, and a letter takes none.
 - Only tested: that each of the 19 changes of mind offers its own visit, that no visit which the rules allow is refused, that a saved visit is played in its place among the letters, and that the desk shows the right day.
 

@@ -20,6 +20,12 @@ import ./views/window { AppWindow }
 claim before game.take_back_week(_) { dialog.confirm returned true }
 claim before game.take_back(_) { dialog.confirm returned true }
 
+task tell_of_unreadable_save {
+  run while game.is_lost
+
+  toasts.show("Your saved game couldn't be read, so this is a new one.", kind: :warning, duration: 0s)
+}
+
 view Page() {
   <div class="computer light">
     <Wallpaper/>

@@ -57,7 +57,13 @@ test "however a save is damaged, the page either shows the game or says why not"
 
   tab = open_with(if is_open { whole } else { saved })
   if is_open { tab.store(:local, "progress", saved) }
-  game = json.try_decode<Progress>(saved)
-  expect tab.is_visible(notice) == (game is none)
-  expect postmarks(tab).size == (game else Progress()).town().readings.size
+  var game = json.try_decode<Progress>(saved)
+  if is_open and game is none { game = json.decode<Progress>(whole) }
+  messages = (game else Progress()).town().readings.size
+  expect tab.is_visible(notice) == (game is none) and postmarks(tab).size == messages
+
+  // Nor is anything lost at the next save.
+  send_sittings(tab, [(:rao, "Aug 21")])
+  tab.reload()
+  expect postmarks(tab).size == messages + 1 and not tab.is_visible(notice)
 }

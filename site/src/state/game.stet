@@ -8,6 +8,9 @@ import ../story/sittings { Sitting }
 
 live saved = storage.slot("progress", Progress())
 
+// A tab that already has the game keeps it, even if the saved text is then damaged.
+pub live is_lost = @saved.is_unreadable and @saved.found is none
+
 pub live progress = @saved.value
 pub live town = @progress.town()
 
