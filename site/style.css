@@ -21,7 +21,7 @@
   --font-typed: "Courier Prime", Menlo, Consolas, "Liberation Mono", monospace;
 }
 
-button:not(.plain, .link, [role="tab"], table *, .toast *) {
+button:not(.plain, .link, [role="tab"], table *, .toast *, :where(#notices *)) {
   border: 1.5px solid var(--ink);
   box-shadow: 0 2px 0 var(--ink);
   font-weight: 700;
@@ -29,7 +29,7 @@ button:not(.plain, .link, [role="tab"], table *, .toast *) {
 
 p, h1, h2, h3, blockquote { margin: 0; }
 
-button:not(.plain, .link, .primary, .danger, [role="tab"], table *, .toast *, :hover) {
+button:not(.plain, .link, .primary, .danger, [role="tab"], table *, .toast *, :where(#notices *), :hover) {
   background: var(--paper);
 }
 
