@@ -6,14 +6,22 @@ import ../rules/memorial
 import ../rules/town { Reading, Town }
 import ./exhibits { Fact }
 import ./neighbors { Neighbor }
-import ./prose { plain }
+import ./prose { Response, plain }
 
 // Words that nobody would use once they knew a fact. They were found by reading the prose.
 fn signs_of_ignorance(fact: Fact) -> List<Text> {
   match fact {
     :truth => [
-      "which one it was", "I have filed it", "the one i blew", "she had to add", "nothing to fear",
-      "my joint would have held", "still thinks", "says bad joint", "such honesty",
+      "which one it was",
+      "I have filed it",
+      "the one i blew",
+      "she had to add",
+      "nothing to fear",
+      "my joint would have held",
+      "still thinks",
+      "says bad joint",
+      "such honesty",
+      "which was she lying in",
     ]
     :passage(:her_joint) => ["wanted to hear it", "have been mistaken", "not know what debts"]
     :passage(:oil_dry | :took_money) => ["so the place was freezing"]
@@ -23,7 +31,6 @@ fn signs_of_ignorance(fact: Fact) -> List<Text> {
     :record(:specialist) => ["had the wrong idea", "get a mourner"]
     :record(:ceiling) => [
       "trust my own hands",
-      "which was she lying in",
       "fault after all",
       "then I have ruined",
       "ashamed to see that it did",
@@ -74,14 +81,30 @@ fn remarks_in(town: Town) -> List<Remark> {
   all
 }
 
+// Words that the March 12 invoice makes someone change don't survive the confession either, since
+// it tells them the same thing. This goes by the tables, and needs no list of signs.
+fn outdated_by_the_truth(responses: [Response]) -> List<Text> {
+  reworded = responses.filter(it => it.known.has(:record(:ceiling))).map(it => it.name)
+  usual = responses.filter(it => {
+    reworded.has("{it.name} in hindsight")
+      and not it.known.any(fact => fact is :passage(:her_joint) | :record(:ceiling))
+  })
+
+  // Being called “the boy” in writing stings, whatever he knows.
+  usual.filter(it => it.name != "reply teo_boy_to_blame").map(it => it.words)
+}
+
 fn expect_all_aware(remarks: Set<Remark>) {
   responses = prose.responses()
+  outdated = outdated_by_the_truth(responses)
   var lapses = Set<Text>()
   for remark in remarks {
     words = plain(remark.words)
     for sign in remark.known.flat_map(it => signs_of_ignorance(it)) {
       if words.contains(plain(sign)) { lapses.add(sign) }
     }
+
+    if remark.known.has(:truth) and outdated.has(remark.words) { lapses.add(remark.words) }
 
     sources = responses.filter(it => it.words == remark.words)
     if not sources.is_empty()
