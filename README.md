@@ -77,7 +77,7 @@ Three gaps apply to all of these rules. REVIEWS.md has the known bugs.
 - Only tested: that the replies and speeches are then written from those reactions and picks, and that everyone answers each passage in their own letter.
 - Only tested: how warm everyone feels, and so who comes; that everyone has a speech or an empty chair; and that none of those secrets reaches that person through somebody else, except Walt's when Dot tells him to own up. This runs on all 65,520 choices of which passages to send to whom, with no visits, and with Teo's, Mrs. Pym's and Walt's letters in every order. Random games try the other orders.
 - Only tested: that the words of a reply or speech don't speak of, or borrow from, a passage that its author may not have read (story/responses.tests).
-- Only tested: that nobody writes or speaks as if unaware of her love or her bad joint after reading of it, or writes so of the oil money (rules/answers.tests and story/responses.tests). One of Teo's replies is known to break this.
+- Only tested: that nobody writes or speaks as if unaware of her love or her bad joint after reading of it, or writes so of the oil money (rules/answers.tests and story/responses.tests).
 
 **Mrs. Pym never passes on the blame without the confession once she has read that the joint was Dot's, or seen the March 12 invoice.**
 - Proved, for any letters and visits in any order.
@@ -88,7 +88,7 @@ Three gaps apply to all of these rules. REVIEWS.md has the known bugs.
 - Proved: a reply answers a record only once its writer has seen it. A record that can move a neighbor counts once, as soon as they have seen it and know whatever else it needs. Whoever has been moved by records has one of them picked for the memorial, and nobody else has one.
 - Only tested, on every game of up to two letters and two visits, and on random whole weeks: that who sees what, on which day, and everyone's warmth match a plain model; and that no reply, speech or chair reads as if unaware of a record (story/awareness.tests).
 - Only tested: that the words speak of no record that their author may not have seen; that a reply links a record with what it needs, whichever came first; and that the record that was picked is mentioned.
-- Only tested, on every two letters in both orders: that with no visits the replies and speeches are what they were before there were visits, word for word.
+- Only tested, on every two letters in both orders: that with no visits the replies and speeches are word for word the ones that were recorded.
 
 **The player shows only records that they have found, at most one a day, and none after Friday.**
 - Proved: each visit shows a record that the player has found, to the neighbor whose draft it changed, after their letter. No two share a day, and all are in the first five days. None is accepted once the doors are open.

@@ -234,6 +234,10 @@ pub fn in_hindsight(reaction: Reaction) -> List<Hindsight> {
         so i get the nice one and the lady with the lawyer gets that one. at least number 11 tells
         me which is the lie
         """),
+      after(:passage(:her_joint), """
+        so i get the nice one and the lady with the lawyer gets that one. at least i know which is
+        the lie. it was hers, she says so herself
+        """),
     ]
     :teo_nobodys_fault_and_her_joint => [
       after(:record(:ceiling), """
