@@ -199,3 +199,31 @@ test "a save from before there were visits opens on Monday, with nothing lost" {
   expect text_of(tab, ".visit > *")
     == "Visit Walt with the April 8 invoice… | Send Walt a letter first."
 }
+
+test "nobody has had a night or more to think over Saturday's letters" {
+  set_time_limit(120s)
+  tab = open_with_all_explained()
+  send_sittings(tab, [(:june, "May 26")])
+  for record in [
+    "March 25 invoice",
+    "May 24 calendar entry",
+    "June 17 calendar entry",
+    "September 23 invoice",
+  ] {
+    visit(tab, "June with the {record}")
+  }
+
+  send_sittings(tab, [(:walt, "Feb 6")])
+  visit(tab, "Walt with the May 6 invoice")
+  expect desk_day(tab) == "Saturday, October 18, 2003 | 0 visits left"
+  send_sittings(tab, [(:rao, "Jul 8"), (:teo, "Apr 9")])
+  reply = tab.texts(css(".message > p")).filter(it => it.contains("a great many families")).join("")
+  speech = tribute_from(tab, :june)
+  for _ in 0..3 { tab.click("Next") }
+  chair = text_of(tab, ".caption :is(h3, .words)")
+
+  expect speech.starts_with("June Albrecht stands up | “There was a morning in February")
+  expect chair.starts_with("Walt's chair is empty | The blinds") and not reply.is_empty()
+  said = "{speech} {chair} {reply}"
+  expect ["all week", "for days", "slept"].filter(it => said.contains(it)).is_empty()
+}
