@@ -1,10 +1,14 @@
 // Checks what the prose says about dates and spans of time against the calendar. Every such phrase
 // has to be listed here, so a new one can't go unchecked.
 import time { Date }
+import ../rules/answers
 import ../rules/dates
+import ../rules/helpers
+import ../rules/memorial
 import ./events { Event, day_of }
 import ./insights
 import ./invoices { Invoice }
+import ./neighbors { Neighbor }
 import ./prose { plain }
 import ./remarks
 import ./scripts
@@ -91,8 +95,6 @@ fn in_responses() -> List<Mention> {
       "the way I had her last week",
       days(events.day_she_died.monday(), events.memorial_day.monday()) == 7,
     ),
-    holds("all week", days(events.first_day, events.memorial_day) is 4..=6),
-    holds("down for days", days(events.first_day, events.memorial_day) > 1),
     reads("a {dates.weekday(events.memorial_day)} shift"),
   ]
 }
@@ -101,11 +103,46 @@ fn mentions() -> List<Mention> {
   in_drafts() + in_her_papers() + in_insights() + in_responses()
 }
 
-// The calendar has nothing to set beside these.
+// What a neighbor tells of their own life before any letter came, or of what's still to come.
+const outside_the_week: List<Text> = [
+  "years ago",
+  "all those years",
+  "three years and the most",
+  "forty years",
+  "nineteen years",
+  "fifty years",
+  "in 1990",
+  "the week after",
+  "for two weeks",
+  "the hour he does",
+  "item one on Monday",
+  "until Monday",
+  "next year",
+  "that morning",
+  "one morning",
+  "a morning",
+  "that day",
+  "the day of",
+  "that night",
+  "a good night",
+  "all eight of them at night",
+  "lay awake wondering",
+]
+
+// What a neighbor has done since reading something, and how many nights that takes.
+const since_reading: List<(Text, Int)> = [
+  ("slept nine hours", 1),
+  ("all week", 4),
+  ("down for days", 2),
+  ("before dawn", 1),
+  ("this morning, by the first post", 0),
+  ("went in this morning", 0),
+  ("have begun turning it off", 1),
+]
+
+// The calendar has nothing to set beside these of Dot's.
 const off_the_calendar: List<Text> = [
-  "years ago", "all those years", "three years and the most", "forty years", "nineteen years",
-  "fifty years", "since 1988", "in 1990", "the week after", "for two weeks", "the hour he does",
-  "slept nine hours", "item one on Monday", "until Monday", "next year", "this year",
+  "since 1988", "this year",
   "twice a year", "a year is a long time", "card for a year", "used to be three hours",
   "two hours", "license board, 2:00", "treatment, 10:00", "funeral, 11:00",
 ]
@@ -163,8 +200,54 @@ expect tells_time(
 expect not tells_time(plain("June may read number 11."))
 
 test "every date and span of time in the prose is listed here" {
-  listed = mentions().map(it => it.words) + off_the_calendar
+  listed = listed_for_neighbors() + off_the_calendar
   expect all_prose().map(text => prose.without(text, listed)).filter(it => tells_time(it)) == []
+}
+
+fn listed_for_neighbors() -> List<Text> {
+  mentions().map(it => it.words) + outside_the_week + since_reading.map(it => it.0)
+}
+
+const day_and_night_words = plain("""
+  day night nights overnight dawn morning mornings evening yesterday lately awake sleep slept woke
+  """)
+
+test "whatever a neighbor says of days, nights and sleep is listed here too" {
+  listed = listed_for_neighbors()
+  unlisted = prose.responses().map(it => prose.without(it.words, listed)).filter(rest => {
+    tells_time(rest) or rest.words().list().any(word => day_and_night_words.contains(" {word} "))
+  })
+
+  expect unlisted == []
+}
+
+test "nobody claims more time with a letter or a record than Mail's dates allow" {
+  var claims = Set<Text>()
+  for seed in 0..1000 {
+    town = helpers.play(helpers.any_week(u16(seed)))
+    for i, _ in town.readings {
+      for it in answers.reply(town, i) { note_claims(it.words, 0, edit claims) }
+    }
+
+    // A speech or a chair may be about their latest letter, and what it adds about their latest
+    // record.
+    for neighbor in Neighbor.all {
+      own = town.readings.filter(it => it.reader == neighbor)
+      for i, words in memorial.words_from(neighbor, town) {
+        latest = own.last_where(it => (it.document is :letter(_)) == (i == 0))?.day else 0
+        note_claims(words, events.visiting_days - latest, edit claims)
+      }
+    }
+  }
+
+  expect claims == Set<Text>()
+}
+
+// Adds each phrase in these words that takes more nights than have passed.
+fn note_claims(words: Str, nights: Int, edit claims: Set<Text>) {
+  for (phrase, needed) in since_reading {
+    if needed > nights and plain(words).contains(plain(phrase)) { claims.add(phrase) }
+  }
 }
 
 test "she writes to Walt at cribbage time, except on the day that she finds him out" {
