@@ -77,6 +77,7 @@ Three gaps apply to all of these rules. REVIEWS.md has the known bugs.
 - Only tested: that the replies and speeches are then written from those reactions and picks, and that everyone answers each passage in their own letter.
 - Only tested: how warm everyone feels, and so who comes; that everyone has a speech or an empty chair; and that none of those secrets reaches that person through somebody else, except Walt's when Dot tells him to own up. This runs on all 65,520 choices of which passages to send to whom, with no visits, and with Teo's, Mrs. Pym's and Walt's letters in every order. Random games try the other orders.
 - Only tested: that the words of a reply or speech don't speak of, or borrow from, a passage that its author may not have read (story/responses.tests).
+- Only tested, on random weeks: that nobody claims more time with a letter or a record than Mail's dates allow. A reply has had no night to think, and nor has the memorial after Saturday's letters. story/chronology.tests lists what the neighbors say of days, nights and sleep, and fails on a new phrase that has any of its words for those.
 - Only tested: that nobody writes or speaks as if unaware of her love or her bad joint after reading of it, or writes so of the oil money (rules/answers.tests and story/responses.tests).
 
 **Mrs. Pym never passes on the blame without the confession once she has read that the joint was Dot's, or seen the March 12 invoice.**

@@ -97,7 +97,7 @@ test "with no visits, any two letters draw the replies and speeches that were re
     }
   }
 
-  expect codec.hex(said.digest()[..8]) == "444109cd9ce2bca3"
+  expect codec.hex(said.digest()[..8]) == "8c256dc3baa4d2da"
 }
 
 test "the reply to whichever half comes second joins them" {

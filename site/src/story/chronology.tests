@@ -127,11 +127,11 @@ const outside_the_week: List<Text> = [
   "a good night",
   "all eight of them at night",
   "lay awake wondering",
+  "I shall sleep",
 ]
 
 // What a neighbor has done since reading something, and how many nights that takes.
 const since_reading: List<(Text, Int)> = [
-  ("slept nine hours", 1),
   ("all week", 4),
   ("down for days", 2),
   ("before dawn", 1),

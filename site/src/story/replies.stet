@@ -172,7 +172,7 @@ pub fn words(reaction: Reaction) -> Text {
       """
     :rao_absolved => """
       I have said that sentence to a great many families, and I never knew whether it did anything.
-      It does. I slept nine hours.
+      It does. I believe I shall sleep.
       """
     :rao_skipped_scan => """
       As her doctor, I am appalled. I have also seen what we would have found that morning, and what

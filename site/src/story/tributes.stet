@@ -56,8 +56,8 @@ pub fn Tribute.words(self) -> Text {
   match self {
     :june_skipped_scan => """
       There was a morning in February when she had somewhere else to be, and she came and lay under
-      my sink instead. I have been going back and forth about that all week. But she loved me. I've
-      got it in writing. And if I'd had one morning, I know where I'd have gone.
+      my sink instead. I have been going back and forth about that since I read it. But she loved
+      me. I've got it in writing. And if I'd had one morning, I know where I'd have gone.
       """
     :june_boat => """
       Excuse the hat. I was asked out on a boat, and I only just heard. Dot Havlik loved me, and I
@@ -87,8 +87,8 @@ pub fn Tribute.words(self) -> Text {
       say something, but it generally turned out to be about the grease trap.
       """
     :june_away_skipped_scan => """
-      Six pies, left on the step before dawn. The card says: \"I kept her from one place she needed
-      to be. I can't face this one.\"
+      Six pies, left on the step. The card says: \"I kept her from one place she needed to be. I
+      can't face this one.\"
       """
     :june_away_too_busy => """
       A tray of sandwiches, with an invoice. Across the bottom June has written: \"Get a mourner
@@ -193,7 +193,7 @@ pub fn Tribute.words(self) -> Text {
       she knew I knew.
       """
     :walt_away_threat => "The Grange's account book, squared up on the seat, with his keys on top."
-    :walt_away_oil_dry => "Nothing. The blinds at the hardware store have been down for days."
+    :walt_away_oil_dry => "Nothing. The blinds at the hardware store are down."
     :walt_away_paid_debt => "An envelope with eleven dollars in it, marked: \"FIRST INSTALLMENT.\""
     :walt_away => "He sends word that he has a cold. He hasn't set foot in this hall since January."
 
@@ -298,7 +298,7 @@ pub fn Tribute.in_hindsight(self) -> List<Hindsight> {
     )
     :walt_away_oil_dry => after_any_of(
       [:dry_tank, :maple_court, :irene_buried],
-      "The blinds at the hardware store have been down for days.",
+      "The blinds at the hardware store are down.",
     )
     else => []
   }
