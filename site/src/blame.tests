@@ -1,17 +1,9 @@
 // Whether Mrs. Pym passes on "the boy is to blame" depends on what she has read by then.
 import test_tabs { BrowserTab, css, open_tab }
-import ./player { begin_early, send_sittings, standing, text_of, warmth }
+import ./player { begin_early, send_keystroke, send_sittings, standing, text_of, warmth }
 import ./story/neighbors { Neighbor }
 
 with test_tabs
-
-fn send_keystroke(tab: BrowserTab, to: Neighbor, moment: Int) {
-  tab.click("Open Drafts")
-  tab.click(to.file().file_name)
-  tab.type("Wind the draft", "{moment}")
-  tab.click("Send this version…")
-  tab.click("Send it")
-}
 
 const photocopy = "Mrs. Pym sent me a photocopy of hers. for my records, she says"
 

@@ -24,6 +24,14 @@ pub fn send(tab: BrowserTab, neighbor: Neighbor, words: Str) {
   tab.click("Send it")
 }
 
+pub fn send_keystroke(tab: BrowserTab, to: Neighbor, moment: Int) {
+  tab.click("Open Drafts")
+  tab.click(to.file().file_name)
+  tab.type("Wind the draft", "{moment}")
+  tab.click("Send this version…")
+  tab.click("Send it")
+}
+
 // Holds the memorial while some letters are still unsent.
 pub fn begin_early(tab: BrowserTab) {
   tab.click("Open Memorial")

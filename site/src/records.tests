@@ -1,8 +1,8 @@
 // What the neighbors make of the records that they're shown, from Monday to the memorial.
 import test_tabs { BrowserTab, css, open_tab }
 import ./player {
-  desk_day, open_with_all_explained, postmarks, preview_visit, send_sittings, standing, text_of,
-  tribute_from, unfold_visits, visit, warmth,
+  desk_day, open_with_all_explained, postmarks, preview_visit, send_keystroke, send_sittings,
+  standing, text_of, tribute_from, unfold_visits, visit, warmth,
 }
 import ./story/neighbors { Neighbor }
 
@@ -226,4 +226,24 @@ test "nobody has had a night or more to think over Saturday's letters" {
   expect chair.starts_with("Walt's chair is empty | The blinds") and not reply.is_empty()
   said = "{speech} {chair} {reply}"
   expect ["all week", "for days", "slept"].filter(it => said.contains(it)).is_empty()
+}
+
+test "Walt doesn't refuse to tell, and then go on to the furnace" {
+  tab = open_with_all_explained()
+  send_keystroke(tab, :walt, 736)
+  visit(tab, "Walt with the April 8 invoice")
+  speech = tribute_from(tab, :walt)
+  expect speech.starts_with("Walt Brandvold stands up | “Dot knew the worst thing about me")
+  expect speech.contains("the furnace here, with my initials on it")
+  expect not speech.contains("not going to tell") and not speech.contains("next year")
+}
+
+test "Walt still won't tell if he has nothing to add, or only the sink" {
+  tab = open_with_all_explained()
+  send_sittings(tab, [(:walt, "May 8")])
+  if each(false, true) { visit(tab, "Walt with the May 6 invoice") }
+  _ = tribute_from(tab, :walt)
+  expect tab.texts(css(".words"))[0]
+    == "“Dot knew the worst thing about me, and she went and found out why. Most people stop at the "
+      + "first part. I'm not going to tell you what it was. I might next year.”"
 }
