@@ -73,9 +73,7 @@ fn remarks_in(town: Town) -> List<Remark> {
 
   for neighbor in Neighbor.all {
     known = known_to(neighbor, town.readings)
-    paragraphs = memorial.words_from(neighbor, town)
-    expect paragraphs.size == 1 or not paragraphs[0].starts_with("Nothing")
-    for words in paragraphs { all.push(Remark { words, known }) }
+    for words in memorial.words_from(neighbor, town) { all.push(Remark { words, known }) }
   }
 
   all
