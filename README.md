@@ -40,7 +40,7 @@ Progress is kept in the browser. The page is written in Stet, whose pages are ex
 - A visit ends the day, and letters take no time. The week begins on Monday, October 13. On Saturday letters still go, but there are no visits. Opening the doors skips to Saturday.
 - site/src/story/exhibits.stet has what each record does to each neighbor's warmth. Some count only with a passage, or with "the truth", which is the confession or the March 12 invoice. A row counts once, when its neighbor has both halves, in either order, and that reply joins them. The invoice isn't the confession, which still moves its reader.
 - The same day, Teo takes March 12 on to Mrs. Pym, and April 8 on to Walt unless Walt has seen it. They reply even if they've had no letter. No other record travels.
-- Whoever a record has moved mentions one such record at the memorial. If several have, it's the one that pulled hardest toward coming for a guest, and toward staying away for an empty chair.
+- Whoever a record has moved mentions one such record at the memorial. If several have, it's the one that pulled hardest toward coming for a guest, and toward staying away for an empty chair. A speech or chair that would then go back on itself is reworded.
 - No reply, speech or chair reads as if unaware of a record that its author had seen by then.
 - Every message shows its day, and says so if it changed whether its writer is coming. That compares before and after the whole message.
 - Choosing again takes back the visits too, returns to Monday, and keeps the explanations. A save from before there were visits opens on Monday.
@@ -88,7 +88,7 @@ Three gaps apply to all of these rules. REVIEWS.md has the known bugs.
 - Proved: a neighbor sees a record only on a visit, or from Teo once he has seen it, and never twice. Teo passes on only March 12 to Mrs. Pym and April 8 to Walt.
 - Proved: a reply answers a record only once its writer has seen it. A record that can move a neighbor counts once, as soon as they have seen it and know whatever else it needs. Whoever has been moved by records has one of them picked for the memorial, and nobody else has one.
 - Only tested, on every game of up to two letters and two visits, and on random whole weeks: that who sees what, on which day, and everyone's warmth match a plain model; and that no reply, speech or chair reads as if unaware of a record (story/awareness.tests).
-- Only tested: that the words speak of no record that their author may not have seen; that a reply links a record with what it needs, whichever came first; and that the record that was picked is mentioned.
+- Only tested: that the words speak of no record that their author may not have seen; that a reply links a record with what it needs, whichever came first; that the record that was picked is mentioned; and that the mention doesn't give away what the speech or chair has just held back (story/mentions.tests).
 - Only tested, on every two letters in both orders: that with no visits the replies and speeches are word for word the ones that were recorded.
 
 **The player shows only records that they have found, at most one a day, and none after Friday.**

@@ -16,7 +16,10 @@ pub fn words_from(neighbor: Neighbor, town: Town) -> List<Text> {
     mentions.on_chair(exhibit)
   }
 
-  [words, mention else panic("every exhibit that moves someone has its mentions")]
+  [
+    tribute.leading_up_to(exhibit) else words,
+    mention else panic("every exhibit that moves someone has its mentions"),
+  ]
 }
 
 // Of the records that moved a neighbor, the one that pulled hardest the way that they went.

@@ -55,6 +55,9 @@ pub fn responses() -> List<Response> {
   for it in Tribute.all {
     usual = Response { name: "tribute {it.name}", words: it.words(), known: as_facts(it.needs) }
     all.append(with_hindsight(usual, it.in_hindsight()))
+    for words in Set.of(Exhibit.all.filter_map(exhibit => it.leading_up_to(exhibit))) {
+      all.push(Response { name: "{usual.name} with a mention", words, known: usual.known })
+    }
   }
 
   for it in Habit.all {

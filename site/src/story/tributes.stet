@@ -1,7 +1,8 @@
 // What each neighbor says at the memorial, or what's found on their chair if they stay away. The
 // first row that fits is used, so each person's rows end with one that needs nothing.
 import ./admissions { Admission }
-import ./hindsight { Hindsight, after, after_any_of }
+import ./exhibits { Exhibit }
+import ./hindsight { Hindsight, after }
 import ./neighbors { Neighbor }
 
 pub table Tribute        | from: Neighbor | is_present: Bool | needs: List<Admission> {
@@ -290,17 +291,29 @@ pub fn Tribute.in_hindsight(self) -> List<Hindsight> {
         from medicine, but has settled for the afternoon.
         """),
     ]
-
-    // These two chairs are no longer bare once a record's mention has been left on them.
-    :teo_away_van => after_any_of(
-      [:ceiling, :dry_tank],
-      "Dot's van is across the street with the engine running, and it stays there until the end.",
-    )
-    :walt_away_oil_dry => after_any_of(
-      [:dry_tank, :maple_court, :irene_buried],
-      "The blinds at the hardware store are down.",
-    )
     else => []
+  }
+}
+
+// What's said in place of words that the mention of this exhibit would go back on.
+pub fn Tribute.leading_up_to(self, mentioned: Exhibit) -> Text? {
+  match self {
+    :teo_plain => """
+      She taught me the trade. Wipe the joint, and don't run the water until you're sure.
+      """
+    :teo_away_van => """
+      Dot's van is across the street with the engine running, and it stays there until the end.
+      """
+    :pym_oil_dry => """
+      Miss Havlik was a woman who noticed things, such as the level in an oil tank. I shall leave
+      that aside on this solemn occasion. The accounts will be item one on Monday.
+      """
+    :walt_for_irene if mentioned is :walt_dry_tank | :walt_irene_buried => """
+      Dot knew the worst thing about me, and she went and found out why. Most people stop at the
+      first part.
+      """
+    :walt_away_oil_dry => "The blinds at the hardware store are down."
+    else => none
   }
 }
 
