@@ -114,3 +114,17 @@ test "her letter to the player turns up after the memorial, and goes on choosing
   tab.click("Take them back")
   expect not tab.is_visible("kiddo.txt") and text_of(tab, ".paper").starts_with("June,")
 }
+
+test "from the end, Enter on Back goes back to the first chair and stays there" {
+  tab = open_tab("/")
+  begin_early(tab)
+  _ = attend(tab)
+  for _ in 0..2 { tab.press("shift+tab") }
+  for name in ["Dr. Rao", "Walt", "Mrs. Pym", "Teo", "June", "June"] {
+    tab.press("enter")
+    wait(1s)
+    expect text_of(tab, ".caption h3").starts_with(name) and tab.is_focused("Back")
+  }
+
+  expect tab.is_disabled("Back")
+}
