@@ -128,3 +128,25 @@ test "from the end, Enter on Back goes back to the first chair and stays there" 
 
   expect tab.is_disabled("Back")
 }
+
+// This goes from each of the memorial's six steps to each other.
+test "Enter keeps going the way that the player chose, from any chair" {
+  set_time_limit(120s)
+  tab = open_tab("/")
+  begin_early(tab)
+  expect tab.is_focused("Next")
+  headings = attend(tab)
+  var step = 5
+  for goal in List.filled_by(36, i => [i / 6, i % 6]).flat_map(it => it) {
+    if goal == step { continue }
+    is_back = goal < step
+    tab.focus(if is_back { "Back" } else { "Next" })
+    while step != goal {
+      tab.press("enter")
+      step += if is_back { -1 } else { 1 }
+      onward = if step == 5 { "There's one more file" } else { "Next" }
+      expect text_of(tab, ".caption h3") == headings[step]
+      expect tab.is_focused(if is_back { "Back" } else { onward })
+    }
+  }
+}
