@@ -58,17 +58,27 @@ view Service() {
   var step = 0
   live turn: Neighbor? = Neighbor.all.get(@step)
 
+  // Next takes the focus as the service begins, but not when Back brings it into view again.
+  var has_gone_back = false
+
+  fn go_back() {
+    if @step == 0 { return }
+    @step -= 1
+    @has_gone_back = true
+  }
+
   <Hall guests={@coming} turn={@turn}/>
   <div class="caption" aria-live="polite">
     if @turn is some(neighbor) { <Turn neighbor={neighbor}/> } else { <Afterward/> }
   </div>
   <footer>
-    <button disabled={@step == 0} on.click={@step -= 1}>"Back"</button>
+    // A button that's really disabled can't keep the focus.
+    <button aria-disabled={@step == 0} on.click={go_back()}>"Back"</button>
     if @turn is none {
       <ChooseAgain/>
       <button class="primary" autofocus on.click={read_last_file()}>"There's one more file"</button>
     } else {
-      <button class="primary" autofocus on.click={@step += 1}>"Next"</button>
+      <button class="primary" autofocus={not @has_gone_back} on.click={@step += 1}>"Next"</button>
     }
   </footer>
 }
