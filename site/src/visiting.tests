@@ -154,3 +154,36 @@ test "all five gauges fit a laptop, with every visit found and through a full we
     expect shows_every_gauge(tab)
   }
 }
+
+fn counts(tab: BrowserTab) -> List<Text> {
+  tab.click("Open Neighbors")
+  tab.texts(css(".fold"))
+}
+
+test "Neighbors counts only the records that someone hasn't seen, from anybody" {
+  tab = open_with_all_explained()
+  send_sittings(tab, [(:teo, "Jul 23")])
+  visit(tab, "Teo with the April 8 invoice")
+  visit(tab, "Teo with the March 12 invoice")
+  expect counts(tab)[1..4]
+    == ["2 records to show Teo", "4 records to show Mrs. Pym", "3 records to show Walt"]
+
+  tab.click("Open Mail")
+  tab.click(css("#message-3 .take-back"))
+  tab.click("Take it back")
+  expect counts(tab)[1] == "3 records to show Teo"
+}
+
+test "Neighbors says when no record is left to show, and they all still unfold" {
+  tab = open_with_all_explained()
+  send_sittings(tab, [(:june, "Jun 18")])
+  for record in ["March 25 invoice", "May 24 calendar entry", "June 17 calendar entry"] {
+    visit(tab, "June with the {record}")
+  }
+
+  expect counts(tab)[0] == "1 record to show June"
+  visit(tab, "June with the September 23 invoice")
+  expect counts(tab)[0] == "No records left to show June"
+  unfold_visits(tab, :june)
+  expect tab.count(css("li:nth-child(1) .topic")) == 4
+}
