@@ -1,11 +1,15 @@
 // Finding a visit, making it, and being told why it can't be made.
+import json
+import random
 import test_tabs { BrowserTab, css, open_tab }
 import ./player {
   begin_early, desk_day, open_with_all_explained, preview_visit, send, send_sittings, squeezed,
   text_of, unfold_visits, visit,
 }
 import ./rules/helpers
+import ./rules/progress { Progress }
 import ./story/events
+import ./story/insights
 import ./story/invoices
 import ./story/neighbors { Neighbor }
 import ./story/remarks
@@ -186,4 +190,35 @@ test "Neighbors says when no record is left to show, and they all still unfold" 
   expect counts(tab)[0] == "No records left to show June"
   unfold_visits(tab, :june)
   expect tab.count(css("li:nth-child(1) .topic")) == 4
+}
+
+test "in any week, each count is of the records that are found and aren't under Has seen" {
+  set_time_limit(120s)
+  seed = each(0..20)
+  var rng = random.new(seed), game = Progress()
+  explained = insights.turning_points.filter(_ => rng.below(4) > 0)
+  for sitting in explained { _ = game.guess(sitting, sitting.cause) }
+  for move in helpers.any_week(u16(seed)) {
+    _ = match move {
+      :send(letter) => game.send(letter)
+      :visit(exhibit) => game.visit(exhibit)
+    }
+  }
+
+  tab = open_tab("/")
+  tab.store(:local, "progress", json.encode(game))
+  tab.click("Open Neighbors")
+  for to in Neighbor.all {
+    row = "li:nth-child({Int(to) + 1})"
+    seen = text_of(tab, "{row} .has-seen")
+    found = explained.filter(it => it.file.recipient == to).map(it => invoices.name_of(it.cause))
+    expected = match found.count(it => not seen.contains(it)) {
+      0 => "No records left"
+      1 => "1 record"
+      left => "{left} records"
+    }
+
+    expect text_of(tab, "{row} .fold")
+      == if found.is_empty() { "" } else { "{expected} to show {to.short_name}" }
+  }
 }
