@@ -36,6 +36,7 @@ Progress is kept in the browser. The page is written in Stet, whose pages are ex
 ## Visits
 
 - Explaining a change of mind offers one visit, which shows that invoice or calendar entry to the neighbor whose draft it changed. It's offered under the explanation, and in Neighbors, where each neighbor's visits unfold to say what the records are about. Nothing gives away one that hasn't been found.
+- Neighbors counts the found records that each neighbor has yet to see, from anybody, and says when none is left. The ones that they've seen still unfold.
 - The neighbor must have had their own letter, and must not have seen that record. If a visit can't be made, the page says why.
 - A visit ends the day, and letters take no time. The week begins on Monday, October 13. On Saturday letters still go, but there are no visits. Opening the doors skips to Saturday.
 - site/src/story/exhibits.stet has what each record does to each neighbor's warmth. Some count only with a passage, or with "the truth", which is the confession or the March 12 invoice. A row counts once, when its neighbor has both halves, in either order, and that reply joins them. The invoice isn't the confession, which still moves its reader.

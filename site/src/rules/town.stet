@@ -217,6 +217,13 @@ fn Town.has_reached(self, reader: Neighbor, document: Document) -> Bool {
   @readings.any(reading => reading.reader == reader and reading.document == document)
 }
 
+// Those of these records that their readers have yet to see, from the player or from anybody else.
+pub fn Town.unseen(self, exhibits: [Exhibit]) -> List<Exhibit> {
+  claim result == exhibits.filter(it => not has_read(@readings, it.reader, :record(it.record)))
+
+  exhibits.filter(it => not @has_reached(it.reader, :record(it.record)))
+}
+
 pub fn Town.is_aware(self, reader: Neighbor, fact: Fact) -> Bool {
   claim result == has_learned(@readings, reader, fact)
 

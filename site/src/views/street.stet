@@ -90,6 +90,7 @@ view Visits(to: Neighbor, edit unfolded: Neighbor?) {
   if found.is_empty() { return }
 
   is_open = @unfolded == to
+  left = game.town.unseen(found).size
 
   <div class="visits">
     <button
@@ -97,7 +98,11 @@ view Visits(to: Neighbor, edit unfolded: Neighbor?) {
       aria-expanded={is_open}
       on.click={@unfolded = if is_open { none } else { to }}
     >
-      "{found.size.with_noun("record", "records")} to show {to.short_name}"
+      if left == 0 {
+        "No records left to show {to.short_name}"
+      } else {
+        "{left.with_noun("record", "records")} to show {to.short_name}"
+      }
       <Icon name={if is_open { icons.chevron_up } else { icons.chevron_down }}/>
     </button>
     if is_open {
