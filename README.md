@@ -23,6 +23,7 @@ Progress is kept in the browser. The page is written in Stet, whose pages are ex
 - A version is the page after any keystroke, and not just after a finished edit.
 - A passage counts once all of its highlighted words are in the letter, as whole words. The neighbors don't weigh the rest, though they notice if their own letter ends in the middle of a sentence.
 - A retraction doesn't cancel a passage. While "the boy is to blame" is highlighted it counts, even with "No." after it.
+- Walt may be surprised that she knew of the money, even after reading about the oil. Teo may doubt himself after reading about the oil, since her word on that isn't proof to him. June and Mrs. Pym may quote the price of an invoice's parts.
 - A passage moves a neighbor only once. If their own letter has one that they've already been shown, they say so.
 - Once Mrs. Pym has read "The joint that let go was mine", in anybody's letter, or seen the March 12 invoice, she shows nobody a letter that has "the boy is to blame" without that confession. A letter with both still travels. She still answers her own letter, and others still show her theirs.
 - What counts is what she had read when she would have shown it, so the order of sending can change who comes. A copy that went out before she knew has been read, and its replies and its effect stay.
@@ -79,7 +80,7 @@ Three gaps apply to all of these rules. REVIEWS.md has the known bugs.
 - Only tested: how warm everyone feels, and so who comes; that everyone has a speech or an empty chair; and that none of those secrets reaches that person through somebody else, except Walt's when Dot tells him to own up. This runs on all 65,520 choices of which passages to send to whom, with no visits, and with Teo's, Mrs. Pym's and Walt's letters in every order. Random games try the other orders.
 - Only tested: that the words of a reply or speech don't speak of, or borrow from, a passage that its author may not have read (story/responses.tests).
 - Only tested, on random weeks: that nobody claims more time with a letter or a record than Mail's dates allow. A reply has had no night to think, and nor has the memorial after Saturday's letters. story/chronology.tests lists what the neighbors say of days, nights and sleep, and fails on a new phrase that has any of its words for those.
-- Only tested: that nobody writes or speaks as if unaware of her love or her bad joint after reading of it, or writes so of the oil money (rules/answers.tests and story/responses.tests).
+- Only tested: that nobody writes or speaks as if unaware of her love or her bad joint after reading of it, or writes so of the oil money (rules/answers.tests, story/responses.tests and story/awareness.tests).
 
 **Mrs. Pym never passes on the blame without the confession once she has read that the joint was Dot's, or seen the March 12 invoice.**
 - Proved, for any letters and visits in any order.

@@ -1,5 +1,7 @@
 # Reviews
 
+One bug below is still open: in dark high contrast, the key to the highlighting can't be read. The other bugs have been fixed. Of the owner's questions, the unreadable save and Dr. Rao's sleep have been fixed too, and the rest are settled with no change.
+
 ## 2027-01-08, at f4d77c6
 
 ### What I tried
