@@ -23,7 +23,11 @@ claim before game.take_back(_) { dialog.confirm returned true }
 task tell_of_unreadable_save {
   run while game.is_lost
 
-  toasts.show("Your saved game couldn't be read, so this is a new one.", kind: :warning, duration: 0s)
+  toasts.show(
+    "Your saved game couldn't be read, so this is a new one.",
+    kind: :warning,
+    duration: 0s,
+  )
 }
 
 view Page() {

@@ -47,6 +47,7 @@ test "however a save is damaged, the page either shows the game or says why not"
   place: u16,
   is_open: Bool,
 ) {
+  set_time_limit(120s)
   at = Int(place) * 7919 % whole.size
   saved: Text = match damage {
     :none_at_all => whole

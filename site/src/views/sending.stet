@@ -80,7 +80,10 @@ action start_over() {
       winding.choose(:june)
       desk.leave_memorial()
     } else {
-      toasts.show("Nothing was taken back. You had already chosen again in another tab.", duration: 10s)
+      toasts.show(
+        "Nothing was taken back. You had already chosen again in another tab.",
+        duration: 10s,
+      )
     }
   }
 }

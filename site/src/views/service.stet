@@ -29,7 +29,10 @@ view Invitation() {
     if @sent == Neighbor.all.size
         or await dialog.confirm("Leave the rest unsent?", detail: detail, accept: "Begin") {
       if not game.hold_memorial(week) {
-        toasts.show("The doors weren't opened. You have chosen again in another tab since then.", duration: 10s)
+        toasts.show(
+          "The doors weren't opened. You have chosen again in another tab since then.",
+          duration: 10s,
+        )
       }
     }
   }
