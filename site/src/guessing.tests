@@ -42,3 +42,22 @@ test "starting a draft needs no explaining" {
   tab.click("Feb 14")
   expect tab.count(css(".question, .insight, .guess")) == 0
 }
+
+test "a record from just a week before fits the date, and one from earlier or later doesn't" {
+  tab = open_tab("/")
+  for step in ["mrs_pym.txt", "Mar 19", "Check the dates"] { tab.click(step) }
+  for (day, verdict) in [
+    (10, "Too long before. Dot never stewed for more than a week."),
+    (12, "The date fits, but the story doesn't. Read what she changed."),
+    (25, "It can't. This hadn't happened yet."),
+  ] {
+    tab.click(css("#day-{day} button"))
+    tab.click(css(".window-invoices .guess button"))
+    expect text_of(tab, ".guess p") == verdict
+    tab.click("Open Calendar")
+  }
+
+  expect text_of(tab, ".explained") == "0 of 19 changes of mind explained"
+  tab.click(css("#day-18 .guess button"))
+  expect text_of(tab, ".explained") == "1 of 19 changes of mind explained"
+}

@@ -247,3 +247,41 @@ test "Walt still won't tell if he has nothing to add, or only the sink" {
     == "“Dot knew the worst thing about me, and she went and found out why. Most people stop at the "
       + "first part. I'm not going to tell you what it was. I might next year.”"
 }
+
+test "of two records that moved Teo as much, he mentions the ceiling, whichever he saw first" {
+  tab = open_with_all_explained()
+  send_sittings(tab, [(:teo, "Jul 23")])
+  (first, second) = each(("March 12", "April 8"), ("April 8", "March 12"))
+  visit(tab, "Teo with the {first} invoice")
+  expect warmth(tab, :teo) == 1
+  visit(tab, "Teo with the {second} invoice")
+  expect warmth(tab, :teo) == 2
+
+  _ = tribute_from(tab, :teo)
+  [speech, mention] = tab.texts(css(".words")) else panic("a speech and a mention")
+  expect speech
+    == "“She taught me the trade. Wipe the joint, and don't run the water until you're sure.”"
+  expect mention.contains("number 11") and not mention.contains("cobweb")
+}
+
+test "Walt's chair has nothing on it only until a record moves him to leave a note" {
+  tab = open_with_all_explained()
+  send_sittings(tab, [(:teo, "Apr 9"), (:walt, "Feb 6")])
+  is_moved = each(false, true)
+  visit(
+    tab,
+    if is_moved {
+      "Walt with the May 6 invoice"
+    } else {
+      "Walt with the September 2 calendar entry"
+    },
+  )
+  expect warmth(tab, :walt) == if is_moved { -2 } else { -3 }
+  expect tribute_from(tab, :walt)
+    == if is_moved {
+      "Walt's chair is empty | The blinds at the hardware store are down. | A paint chip has been "
+        + "left there, with printing on the back: \"THANK HER FOR THE SINK IN ROOM 12.\""
+    } else {
+      "Walt's chair is empty | Nothing. The blinds at the hardware store are down."
+    }
+}

@@ -1,5 +1,5 @@
 import test_tabs { BrowserTab, css, open_tab, wait }
-import ./player { begin_early, send, squeezed, text_of }
+import ./player { begin_early, send, send_sittings, squeezed, text_of }
 import ./rules/helpers
 import ./story/tributes { Tribute }
 
@@ -149,4 +149,39 @@ test "Enter keeps going the way that the player chose, from any chair" {
       expect tab.is_focused(if is_back { "Back" } else { onward })
     }
   }
+}
+
+test "with nothing sent, one guest helps to fold the chairs" {
+  tab = open_tab("/")
+  begin_early(tab)
+  expect attend(tab).last() == "1 of the 5 came"
+  expect text_of(tab, ".words").starts_with("Two of you fold the chairs.")
+}
+
+test "if June stays away too, the player folds the chairs alone" {
+  tab = open_tab("/")
+  send_sittings(tab, [(:june, "Jun 18")])
+  begin_early(tab)
+  expect attend(tab).last() == "0 of the 5 came"
+  expect text_of(tab, ".words").starts_with("You fold the chairs by yourself.")
+}
+
+fn windows_in_sight(tab: BrowserTab) -> List<Str> {
+  ["Drafts", "Mail", "Memorial"].filter(title => tab.is_visible("Close {title}"))
+}
+
+test "the memorial has the screen to itself, and keeps its place until it's closed" {
+  tab = open_tab("/")
+  tab.resize(1280, 720)
+  begin_early(tab)
+  for _ in 0..2 { tab.click("Next") }
+  expect windows_in_sight(tab) == ["Memorial"]
+  tab.click("Open Mail")
+  expect windows_in_sight(tab) == ["Drafts", "Mail"]
+  tab.click("Open Memorial")
+  expect text_of(tab, ".caption h3") == "Mrs. Pym's chair is empty"
+
+  if each(true, false) { tab.click("Close Memorial") } else { tab.reload() }
+  tab.click("Open Memorial")
+  expect text_of(tab, ".caption h3") == "June Albrecht stands up"
 }

@@ -1,7 +1,7 @@
 // A save that can't be read gives way to a new game, and the player is told.
 import json
 import test_tabs { BrowserTab, css, open_blank_tab, open_tab, wait }
-import ./player { postmarks, send_sittings }
+import ./player { desk_day, postmarks, send_sittings, text_of }
 import ./rules/progress { Progress }
 
 with test_tabs
@@ -67,4 +67,38 @@ test "however a save is damaged, the page either shows the game or says why not"
   send_sittings(tab, [(:rao, "Aug 21")])
   tab.reload()
   expect postmarks(tab).size == messages + 1 and not tab.is_visible(notice)
+}
+
+test "a save with every field opens, and taking back its visit changes just that and the round" {
+  letter = `{"explained":["teo_2"],"sent":[{"to":"teo","moment":399,"round":4}],`
+  visit = `{"exhibit":"teo_ceiling","after_postings":1,"round":4}`
+  tab = open_with(letter + `"visits":[` + visit + `],"is_memorial_held":false,"round":4,"week":2}`)
+  expect tab.count(css(".toast")) == 0
+  expect desk_day(tab) == "Tuesday, October 14, 2003 | 4 visits left"
+  expect postmarks(tab) == [
+    "Teo Barragan | Monday, October 13 | Teo is coming to the memorial.",
+    "Adelaide Pym | Monday, October 13",
+    "Teo Barragan | Monday, October 13",
+    "Adelaide Pym | Monday, October 13",
+  ]
+
+  tab.click(css("#message-2 .take-back"))
+  tab.click("Take it back")
+  expect desk_day(tab) == "Monday, October 13, 2003 | 5 visits left"
+  expect tab.stored(:local, "progress")
+    == letter + `"visits":[],"is_memorial_held":false,"round":5,"week":2}`
+}
+
+test "a letter that couldn't be saved is answered, and is saved with the next once there's room" {
+  tab = open_tab("/")
+  tab.set_storage_full(true)
+  send_sittings(tab, [(:june, "Feb 14")])
+  expect text_of(tab, ".message h3") == "June Albrecht"
+  expect tab.is_visible("Your changes couldn't be saved on this device.")
+
+  tab.set_storage_full(false)
+  send_sittings(tab, [(:walt, "Feb 6")])
+  tab.reload()
+  tab.click("Open Mail")
+  expect text_of(tab, ".message h3") == "June Albrecht | Walt Brandvold"
 }

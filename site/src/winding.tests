@@ -78,3 +78,17 @@ test "the pipe draws each edit where it happened, and at its length" {
 
   expect keys == [185.0, 114.0]
 }
+
+test "closing Drafts stops the playing where it was" {
+  tab = open_tab("/")
+  tab.click("Play")
+  wait(1s)
+  (key, page) = (tab.value("Wind the draft"), text_of(tab, ".paper"))
+  expect page == "June, About your faucet."
+  tab.click("Close Drafts")
+  wait(10s)
+  tab.click("Open Drafts")
+  expect tab.value("Wind the draft") == key and tab.is_visible("Play")
+  wait(5s)
+  expect tab.value("Wind the draft") == key and text_of(tab, ".paper") == page
+}
