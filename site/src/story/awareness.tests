@@ -82,14 +82,16 @@ fn remarks_in(town: Town) -> List<Remark> {
 // Words that the March 12 invoice makes someone change don't survive the confession either, since
 // it tells them the same thing. This goes by the tables, and needs no list of signs.
 fn outdated_by_the_truth(responses: [Response]) -> List<Text> {
-  reworded = responses.filter(it => it.known.has(:record(:ceiling))).map(it => it.name)
+  reworded =
+    responses.filter(it => it.is_reworded and it.known.has(:record(:ceiling))).map(it => it.origin)
   usual = responses.filter(it => {
-    reworded.has("{it.name} in hindsight")
+    reworded.has(it.origin)
+      and not it.is_reworded
       and not it.known.any(fact => fact is :passage(:her_joint) | :record(:ceiling))
   })
 
   // Being called “the boy” in writing stings, whatever he knows.
-  usual.filter(it => it.name != "reply teo_boy_to_blame").map(it => it.words)
+  usual.filter(it => it.origin != :reply(:teo_boy_to_blame)).map(it => it.words)
 }
 
 fn expect_all_aware(remarks: Set<Remark>) {

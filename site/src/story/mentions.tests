@@ -27,7 +27,7 @@ const holding_back: List<Text> = [
 ]
 
 test "whatever a tribute holds back is listed here" {
-  said = prose.responses().filter(it => it.name.starts_with("tribute")).map(it => it.words)
+  said = prose.responses().filter(it => it.origin is :tribute(_)).map(it => it.words)
   expect reticences.all(it => said.any(words => plain(words).contains(plain(it.words))))
 
   listed = reticences.map(it => it.words)

@@ -12,8 +12,19 @@ import ./reactions { Reaction }
 import ./replies
 import ./tributes { Tribute }
 
-// Something that a neighbor says or does, and all that they're sure to know by then.
-pub data Response { name: Text, words: Text, known: List<Fact> = [] }
+// Where in the story's tables some words come from.
+pub type Origin =
+  | reply(Reaction)
+  | impression(Exhibit)
+  | joining(Exhibit)
+  | mention(Exhibit)
+  | tribute(Tribute)
+  | scene(Habit)
+  | manners(Neighbor)
+
+// Something that a neighbor says or does, and all that they're sure to know by then. One that's
+// reworded takes the place of the usual words from the same origin.
+pub data Response { origin: Origin, words: Text, known: List<Fact> = [], is_reworded: Bool = false }
 
 pub fn Response.passages(self) -> List<Admission> {
   Admission.all.filter(it => @known.has(:passage(it)))
@@ -24,48 +35,48 @@ pub fn Response.records(self) -> List<Event> { Event.all.filter(it => @known.has
 fn as_facts(passages: [Admission]) -> List<Fact> { passages.map(it => Fact.passage(it)) }
 
 fn with_hindsight(usual: Response, wiser: [Hindsight]) -> List<Response> {
-  name = "{usual.name} in hindsight"
-  [usual] + wiser.map(it => Response { name, words: it.words, known: usual.known + [it.knowing] })
+  [usual] + wiser.map(it => Response {
+    origin: usual.origin,
+    words: it.words,
+    known: usual.known + [it.knowing],
+    is_reworded: true,
+  })
 }
 
 pub fn responses() -> List<Response> {
   var all = List<Response>()
   for it in Reaction.all {
-    usual = Response {
-      name: "reply {it.name}",
-      words: replies.words(it),
-      known: as_facts(it.needs),
-    }
+    usual = Response { origin: :reply(it), words: replies.words(it), known: as_facts(it.needs) }
 
     all.append(with_hindsight(usual, replies.in_hindsight(it)))
   }
 
   for it in Exhibit.all {
     var known: List<Fact> = [:record(it.record)]
-    usual = Response { name: "impression {it.name}", words: impressions.words(it), known }
+    usual = Response { origin: :impression(it), words: impressions.words(it), known }
     all.append(with_hindsight(usual, impressions.in_hindsight(it)))
     if it.only_with is some(fact) { known.push(fact) }
-    for said in [impressions.on_joining(it), mentions.in_speech(it), mentions.on_chair(it)] {
-      if said is some(words) {
-        all.push(Response { name: "moved by {it.name}", words, known })
-      }
+    if impressions.on_joining(it) is some(words) {
+      all.push(Response { origin: :joining(it), words, known })
+    }
+
+    for said in [mentions.in_speech(it), mentions.on_chair(it)] {
+      if said is some(words) { all.push(Response { origin: :mention(it), words, known }) }
     }
   }
 
   for it in Tribute.all {
-    usual = Response { name: "tribute {it.name}", words: it.words(), known: as_facts(it.needs) }
+    usual = Response { origin: :tribute(it), words: it.words(), known: as_facts(it.needs) }
     all.append(with_hindsight(usual, it.in_hindsight()))
     for words in Set.of(Exhibit.all.filter_map(exhibit => it.leading_up_to(exhibit))) {
-      all.push(Response { name: "{usual.name} with a mention", words, known: usual.known })
+      all.push(Response { ..copy usual, words, is_reworded: true })
     }
   }
 
-  for it in Habit.all {
-    all.push(Response { name: "scene {it.name}", words: it.scene() })
-  }
+  for it in Habit.all { all.push(Response { origin: :scene(it), words: it.scene() }) }
 
   for it in Neighbor.all {
-    all.push(Response { name: "manners {it.name}", words: manners_of(it) })
+    all.push(Response { origin: :manners(it), words: manners_of(it) })
   }
 
   all

@@ -8,7 +8,7 @@ import ./admissions { Admission }
 import ./events { Event }
 import ./habits { Habit }
 import ./neighbors { Neighbor }
-import ./prose { Response, plain }
+import ./prose { Origin, Response, plain }
 import ./remarks
 import ./tributes { Tribute }
 
@@ -78,12 +78,10 @@ fn passages_spoken_of(response: Response) -> List<Admission> {
 }
 
 test "a response needs just the passages that it speaks of" {
-  var wrong = List<Text>()
+  var wrong = List<(Origin, List<Admission>)>()
   for response in prose.responses() {
     spoken_of = passages_spoken_of(response)
-    if spoken_of != response.passages() {
-      wrong.push("{response.name} speaks of [{spoken_of.map(it => it.name).join(", ")}]")
-    }
+    if spoken_of != response.passages() { wrong.push((response.origin, spoken_of)) }
   }
 
   expect wrong == []
@@ -117,14 +115,10 @@ test "a response needs just the records that it speaks of" {
     spoken_of = Event.all.filter(it => record_cues(it).any(cue => words.contains(plain(cue))))
 
     // A tribute leaves the record to the mention that follows it.
-    if response.name.starts_with("tribute") {
-      spoken_of != []
-    } else {
-      spoken_of != response.records()
-    }
+    if response.origin is :tribute(_) { spoken_of != [] } else { spoken_of != response.records() }
   })
 
-  expect wrong.map(it => it.name) == []
+  expect wrong.map(it => it.origin) == []
 }
 
 const truth_cues: List<Text> = ["her own work", "wasn't mine"]
@@ -188,13 +182,13 @@ test "a response echoes her words only if they always come with a passage that i
   set_time_limit(120s)
   pages = every_page()
   hers = her_phrases()
-  var unread = List<(Text, Text)>()
+  var unread = List<(Origin, Text)>()
   for response in prose.responses() {
     for phrase in phrases_in(response.words) {
       if not hers.has(phrase) or coincidences.any(it => plain(it) == phrase) { continue }
       lacking = pages.filter(page => not page.words.contains(phrase))
       if response.passages().all(need => lacking.any(page => page.said.has(need))) {
-        unread.push((response.name, phrase))
+        unread.push((response.origin, phrase))
       }
     }
   }
