@@ -1,6 +1,5 @@
 import codec
 import sha256 { Sha256 }
-import ../story/prose { plain }
 import ./helpers { play, send }
 import ./letters { Letter }
 import ./memorial
@@ -18,34 +17,10 @@ fn every_exchange() -> List<Town> {
   choices.flat_map(first => choices.map(second => town_with([first, second])))
 }
 
-// Words that nobody would write after reading a passage.
-table signs_of_ignorance(admission: Admission) -> List<Text> {
-  :loved      => ["if there was more", "had the wrong idea"]
-  :her_joint  => ["which one it was", "I have filed it", "I supposed so", "telling twice"]
-  :took_money => ["so that's why it was so cold"]
-  else        => []
-}
-
 // The passages that a reply's writer had read by the time of writing it.
 fn read_by_then(town: Town, position: Size) -> List<Admission> {
   own = town.readings[..position + 1].filter(it => it.reader == town.readings[position].reader)
   own.filter_map(it => it.document.as_letter()).flat_map(it => letters.admissions_in(it.text))
-}
-
-fn lapses_of_memory(town: Town) -> List<Text> {
-  var lapses = List<Text>()
-  for i in 0..town.readings.size {
-    written = plain(reply(town, i).map(it => it.words).join(" "))
-    for known in read_by_then(town, i) {
-      lapses.append(signs_of_ignorance(known).filter(sign => written.contains(plain(sign))))
-    }
-  }
-
-  lapses
-}
-
-test "after any two letters, nobody writes as if they hadn't read what they have" {
-  expect Set.of(every_exchange().flat_map(town => lapses_of_memory(town))) == Set<Text>()
 }
 
 test "nobody writes in hindsight of a passage that has yet to reach them" {
@@ -57,11 +32,6 @@ test "nobody writes in hindsight of a passage that has yet to reach them" {
       }
     }
   }
-}
-
-test "nobody forgets a passage, whatever is sent" (picks: List<(Neighbor, u16)>) {
-  town = town_with(picks.map(((to, pick)) => helpers.any_letter(to, pick)))
-  expect lapses_of_memory(town) == []
 }
 
 // The passages in anyone's own letter that their reply doesn't quote.

@@ -7,42 +7,63 @@ import ../rules/town { Reading, Town }
 import ./exhibits { Fact }
 import ./neighbors { Neighbor }
 import ./prose { Response, plain }
+import ./tributes { Tribute }
 
-// Words that nobody would use once they knew a fact. They were found by reading the prose.
-fn signs_of_ignorance(fact: Fact) -> List<Text> {
-  match fact {
-    :truth => [
-      "which one it was",
-      "I have filed it",
-      "the one i blew",
-      "she had to add",
-      "nothing to fear",
-      "my joint would have held",
-      "still thinks",
-      "says bad joint",
-      "such honesty",
-      "which was she lying in",
-    ]
-    :passage(:her_joint) => ["wanted to hear it", "have been mistaken", "not know what debts"]
-    :passage(:oil_dry | :took_money) => ["so the place was freezing"]
-    :passage(:for_irene) => ["enjoying being mad"]
-    :passage(:bought_piano) => ["then it was she"]
-    :record(:march_faucet) => ["if there was more", "thought there might be"]
-    :record(:specialist) => ["had the wrong idea", "get a mourner"]
-    :record(:ceiling) => [
-      "trust my own hands",
-      "fault after all",
-      "then I have ruined",
-      "ashamed to see that it did",
-    ]
-    :record(:dry_tank) => [
-      "why it was so cold", "so she knew", "had to read it off", "made a mistake", "I supposed so",
-      "still thinks", "has a cold", "gone to my grave",
-    ]
-    :record(:piano_moved) => ["I wrote the Rotary"]
-    :record(:results | :river_path) => ["not occurred to me"]
-    else => []
-  }
+// Words that nobody would use once they knew any of the facts beside them. They were found by
+// reading the prose. This is the only such list, for replies, speeches and chairs alike, so a new
+// phrase belongs here.
+const signs_of_ignorance: List<(Text, List<Fact>)> = [
+  // June
+  ("if there was more", [:passage(:loved), :record(:march_faucet)]),
+  ("thought there might be", [:passage(:loved), :record(:march_faucet)]),
+  ("had the wrong idea", [:passage(:loved), :record(:specialist)]),
+  ("liked to be sure", [:passage(:loved)]),
+  ("about to say something", [:passage(:loved)]),
+  ("get a mourner", [:record(:specialist)]),
+  ("telling twice", [:passage(:her_joint)]),
+
+  // Teo
+  ("which one it was", [:truth]),
+  ("the one i blew", [:truth]),
+  ("my joint would have held", [:truth]),
+  ("says bad joint", [:truth]),
+  ("which was she lying in", [:truth]),
+  ("still thinks", [:truth, :record(:dry_tank)]),
+  ("wanted to hear it", [:passage(:her_joint)]),
+  ("trust my own hands", [:record(:ceiling)]),
+  ("fault after all", [:record(:ceiling)]),
+  ("so the place was freezing", [:passage(:oil_dry), :passage(:took_money)]),
+  ("why it was so cold", [:passage(:took_money), :record(:dry_tank)]),
+  ("enjoying being mad", [:passage(:for_irene)]),
+
+  // Mrs. Pym
+  ("I have filed it", [:truth]),
+  ("she had to add", [:truth]),
+  ("nothing to fear", [:truth]),
+  ("such honesty", [:truth]),
+  ("have been mistaken", [:passage(:her_joint)]),
+  ("then I have ruined", [:record(:ceiling)]),
+  ("ashamed to see that it did", [:record(:ceiling)]),
+  ("then it was she", [:passage(:bought_piano)]),
+  ("I wrote the Rotary", [:record(:piano_moved)]),
+
+  // Walt
+  ("not know what debts", [:passage(:her_joint)]),
+  ("I supposed so", [:passage(:her_joint), :record(:dry_tank)]),
+  ("so she knew", [:record(:dry_tank)]),
+  ("had to read it off", [:record(:dry_tank)]),
+  ("made a mistake", [:record(:dry_tank)]),
+  ("has a cold", [:record(:dry_tank)]),
+  ("gone to my grave", [:record(:dry_tank)]),
+
+  // Dr. Rao
+  ("not occurred to me", [:record(:results), :record(:river_path)]),
+]
+
+// What the author of these words can't have known.
+fn unknown_to_author(words: Str) -> List<Fact> {
+  said = plain(words)
+  signs_of_ignorance.filter(((sign, _)) => said.contains(plain(sign))).flat_map(it => it.1)
 }
 
 // Goes by the readings alone, and asks the town nothing.
@@ -99,11 +120,7 @@ fn expect_all_aware(remarks: Set<Remark>) {
   outdated = outdated_by_the_truth(responses)
   var lapses = Set<Text>()
   for remark in remarks {
-    words = plain(remark.words)
-    for sign in remark.known.flat_map(it => signs_of_ignorance(it)) {
-      if words.contains(plain(sign)) { lapses.add(sign) }
-    }
-
+    if unknown_to_author(remark.words).any(it => remark.known.has(it)) { lapses.add(remark.words) }
     if remark.known.has(:truth) and outdated.has(remark.words) { lapses.add(remark.words) }
 
     sources = responses.filter(it => it.words == remark.words)
@@ -118,8 +135,7 @@ fn expect_all_aware(remarks: Set<Remark>) {
 
 test "each sign of ignorance is in the prose" {
   story = prose.responses().map(it => plain(it.words)).join("|")
-  signs = prose.responses().flat_map(it => it.known).flat_map(it => signs_of_ignorance(it))
-  expect signs.filter(sign => not story.contains(plain(sign))) == []
+  expect signs_of_ignorance.map(it => it.0).filter(sign => not story.contains(plain(sign))) == []
 }
 
 test "after any two letters and two visits, all that's said fits what its author knew" {
@@ -140,4 +156,22 @@ test "over whole weeks, all that's said fits what its author knew" {
   }
 
   expect_all_aware(remarks)
+}
+
+test "whatever is sent, all that's said fits what its author knew" (picks: List<(Neighbor, u16)>) {
+  sent = picks.map(((to, pick)) => helpers.Move.send(helpers.any_letter(to, pick)))
+  expect_all_aware(Set.of(remarks_in(helpers.play(sent))))
+}
+
+// With no visits, even a tribute's usual words have to fit.
+test "whatever is sent, a tribute is true of what its author has and hasn't read" {
+  set_time_limit(120s)
+  unknown = Tribute.all.map(it => unknown_to_author(it.words()))
+  helpers.for_every_town(town => {
+    for neighbor in Neighbor.all {
+      tribute = memorial.tribute_from(neighbor, town)
+      for fact in unknown[Int(tribute)] { expect not town.is_aware(neighbor, fact) }
+      if tribute.words().contains("I've told Teo") { expect town.knows(:teo, :took_money) }
+    }
+  })
 }

@@ -3,14 +3,12 @@
 import ../rules/drafts
 import ../rules/helpers
 import ../rules/letters
-import ../rules/memorial
 import ./admissions { Admission }
 import ./events { Event }
 import ./habits { Habit }
 import ./neighbors { Neighbor }
 import ./prose { Origin, Response, plain }
 import ./remarks
-import ./tributes { Tribute }
 
 // The words by which a response shows that its author has read a passage. They're taken from the
 // prose, and never from a list of needs.
@@ -194,24 +192,6 @@ test "a response echoes her words only if they always come with a passage that i
   }
 
   expect unread == []
-}
-
-// A passage that a tribute's words show its author hasn't read.
-table unaware_of(tribute: Tribute) -> Admission? {
-  :june_pie or :june_old_washer or :june_plain => :loved
-  :teo_van or :teo_away or :teo_away_bad_joint or :pym_boy_to_blame => :her_joint
-  else                                         => none
-}
-
-test "whatever is sent, a tribute is true of what its author has and hasn't read" {
-  set_time_limit(120s)
-  helpers.for_every_town(town => {
-    for neighbor in Neighbor.all {
-      tribute = memorial.tribute_from(neighbor, town)
-      if unaware_of(tribute) is some(passage) { expect not town.knows(neighbor, passage) }
-      if tribute.words().contains("I've told Teo") { expect town.knows(:teo, :took_money) }
-    }
-  })
 }
 
 test "whatever is sent, a scene is true of whose letter was shown, and of the swap" {
