@@ -1,11 +1,7 @@
 // Taking back one letter or visit, and when that's refused.
-import json
 import random
-import ../story/insights { turning_points }
-import ./helpers { Move, send }
-import ./mailbox { Message }
-import ./progress { Errand, Hindrance, Progress }
-import ../story/neighbors { Neighbor }
+import ../helpers { Move, send }
+import ../mailbox { Message }
 
 fn make(edit game: Progress, move: Move) -> Bool {
   match move {
