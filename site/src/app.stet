@@ -17,7 +17,7 @@ import ./views/street { Street }
 import ./views/wallpaper { Wallpaper }
 import ./views/window { AppWindow }
 
-claim before game.take_back_week(_) { dialog.confirm returned true }
+claim before game.choose_again(_) { dialog.confirm returned true }
 claim before game.take_back(_) { dialog.confirm returned true }
 
 task tell_of_unreadable_save {

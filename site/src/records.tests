@@ -160,7 +160,7 @@ test "a week runs out in every tab, outlasts a reload, and can be chosen again" 
   for it in [tab, second] {
     unfold_visits(it, :rao)
     expect it.count(css("li:nth-child(5) .visit button[disabled]")) == 3
-    expect it.texts(css("li:nth-child(5) .obstacle"))[0]
+    expect it.texts(css("li:nth-child(5) .visit-refusal"))[0]
       == "It's Saturday, and too late for visits."
   }
 

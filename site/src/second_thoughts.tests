@@ -129,7 +129,7 @@ test "Friday can be had back from Saturday, but nothing once the doors are open"
   begin_early(tab)
   tab.click("Open Mail")
   expect tab.count(css(".take-back[disabled]")) == 7 and tab.count(css(".take-back")) == 7
-  expect tab.texts(css(".hindrance")) == List.filled(
+  expect tab.texts(css(".take-back-refusal")) == List.filled(
     7,
     Text("The doors are open, so it's too late. You can choose again after the memorial."),
   )
@@ -154,7 +154,7 @@ test "the page says what has to be taken back first, and that frees the one befo
   send_sittings(tab, [(:june, "Jun 18")])
   visit(tab, "June with the June 17 calendar entry")
   send_sittings(tab, [(:walt, "Feb 6")])
-  expect tab.texts(css(".hindrance")) == [
+  expect tab.texts(css(".take-back-refusal")) == [
     "Take back the visit to June with the June 17 calendar entry first. "
       + "What came of it depends on this letter.",
     "Take back the letter to Walt first. While it has a later date, this day can't be given back.",

@@ -29,7 +29,7 @@ test "explaining a change of mind offers its visit, which waits for a letter and
   unfold_visits(tab, :june)
   expect tab.texts(css(".visit button")) == [offer, offer]
   tab.click("Close Neighbors")
-  expect tab.is_disabled(offer) and text_of(tab, ".obstacle") == "Send June a letter first."
+  expect tab.is_disabled(offer) and text_of(tab, ".visit-refusal") == "Send June a letter first."
 
   send_sittings(tab, [(:june, "Jun 18")])
   tab.click(offer)
@@ -37,7 +37,7 @@ test "explaining a change of mind offers its visit, which waits for a letter and
   tab.click("Make the visit")
   expect text_of(tab, ".front h2") == "Mail" and tab.count(css(".message")) == 2
   expect desk_day(tab) == "Tuesday, October 14, 2003 | 4 visits left"
-  expect tab.is_disabled(offer) and text_of(tab, ".obstacle") == "June has already seen it."
+  expect tab.is_disabled(offer) and text_of(tab, ".visit-refusal") == "June has already seen it."
 }
 
 test "the Read Me tells of visits" {
@@ -77,7 +77,8 @@ test "opening the doors skips to Saturday, and ends the visits" {
   for to in Neighbor.all {
     unfold_visits(tab, to)
     disabled += tab.count(css(".window-street .visit button[disabled]"))
-    expect tab.texts(css(".obstacle")).all(it => it == "It's Saturday, and too late for visits.")
+    expect tab.texts(css(".visit-refusal"))
+      .all(it => it == "It's Saturday, and too late for visits.")
   }
 
   expect disabled == 19

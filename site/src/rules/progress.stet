@@ -10,7 +10,7 @@ import ./documents { Document }
 import ./drafts
 import ./letters { Letter }
 import ./mailbox
-import ./town { Obstacle, Reading, Town, has_read }
+import ./town { Reading, Town, VisitRefusal, has_read }
 
 part progress/guessing, progress/sending, progress/visiting, progress/taking_back, progress/doors
 

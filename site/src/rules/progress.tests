@@ -51,7 +51,7 @@ test "each change of mind offers a visit of its own, and no other sitting does" 
 test "a visit is refused until it's found, and after the memorial" {
   var progress = having_explained([:walt_2, :teo_2])
   expect progress.send(helpers.letter_after(:teo_1))
-  expect not progress.visit(:teo_dry_tank) and progress.obstacle_to(:teo_ceiling) is none
+  expect not progress.visit(:teo_dry_tank) and progress.visit_refusal(:teo_ceiling) is none
   expect progress.hold_memorial(progress.week)
   expect not progress.visit(:teo_ceiling) and progress.day() == 5
 }

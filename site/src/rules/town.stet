@@ -320,9 +320,10 @@ pub fn Town.deliver(edit self, letter: Letter) {
   @talk()
 }
 
-pub type Obstacle = already_seen | too_late | no_letter
+// Why a visit can't be made.
+pub type VisitRefusal = already_seen | too_late | no_letter
 
-pub fn Town.obstacle_to(self, visit: Exhibit) -> Obstacle? {
+pub fn Town.visit_refusal(self, visit: Exhibit) -> VisitRefusal? {
   claim (result is none)
     == (has_letter(@readings, visit.reader)
       and not has_read(@readings, visit.reader, :record(visit.record))
@@ -336,7 +337,7 @@ pub fn Town.obstacle_to(self, visit: Exhibit) -> Obstacle? {
 
 // Shows a neighbor a record, and lets them talk. A visit that can't be made is ignored.
 pub fn Town.visit(edit self, exhibit: Exhibit) {
-  claim if old @obstacle_to(exhibit) is none {
+  claim if old @visit_refusal(exhibit) is none {
     has_read(@readings, exhibit.reader, :record(exhibit.record))
       and every reading in @readings { is_passed_on(reading, @readings) }
   } else {
@@ -344,7 +345,7 @@ pub fn Town.visit(edit self, exhibit: Exhibit) {
   }
 
   // It ends the day.
-  claim if old @obstacle_to(exhibit) is none { @day() == old @day() + 1 }
+  claim if old @visit_refusal(exhibit) is none { @day() == old @day() + 1 }
 
   // It takes nothing back, changes nobody's letter, and is the only visit that's added.
   claim @readings[..old @readings.size] == old @readings
@@ -355,7 +356,7 @@ pub fn Town.visit(edit self, exhibit: Exhibit) {
     }
   }
 
-  if @obstacle_to(exhibit) is not none { return }
+  if @visit_refusal(exhibit) is not none { return }
   seeing = @reading_of(:record(exhibit.record), exhibit.reader, none, @day())
 
   // This visit is today's, and all the others were on earlier days.

@@ -111,7 +111,7 @@ test "Teo takes the invoice on the same day, and it makes Mrs. Pym hold back the
 
 test "being shown another's letter isn't enough for a visit" {
   town = play([send(:teo_2)])
-  expect town.knows(:pym, :her_joint) and town.obstacle_to(:pym_radiator) == :no_letter
+  expect town.knows(:pym, :her_joint) and town.visit_refusal(:pym_radiator) == :no_letter
 }
 
 // The rest of this file checks the town against a plain model of the story. Its habits and records

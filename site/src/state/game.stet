@@ -1,7 +1,7 @@
 // The player's progress, which is kept in the browser and shared between tabs.
 import storage
 import ../rules/letters { Letter }
-import ../rules/progress { Errand, Hindrance, Progress, Verdict }
+import ../rules/progress { Errand, Progress, TakeBackRefusal, Verdict }
 import ../story/events { Event }
 import ../story/exhibits { Exhibit }
 import ../story/sittings { Sitting }
@@ -23,7 +23,7 @@ pub fn send(letter: Letter) -> Bool { @saved.change(it => it.send(letter)) }
 
 pub fn visit(exhibit: Exhibit) -> Bool { @saved.change(it => it.visit(exhibit)) }
 
-pub fn take_back(errand: Errand) -> Hindrance? { @saved.change(it => it.take_back(errand)) }
+pub fn take_back(errand: Errand) -> TakeBackRefusal? { @saved.change(it => it.take_back(errand)) }
 
 pub fn guess(sitting: Sitting, event: Event) -> Verdict {
   @saved.change(it => it.guess(sitting, event))
@@ -31,4 +31,4 @@ pub fn guess(sitting: Sitting, event: Event) -> Verdict {
 
 pub fn hold_memorial(week: Int) -> Bool { @saved.change(it => it.hold_memorial(week)) }
 
-pub fn take_back_week(week: Int) -> Bool { @saved.change(it => it.take_back_week(week)) }
+pub fn choose_again(week: Int) -> Bool { @saved.change(it => it.choose_again(week)) }

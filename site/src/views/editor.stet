@@ -5,9 +5,10 @@ import ../rules/dates
 import ../rules/ink
 import ../state/game
 import ../state/winding
+import ./choosing_again { ChooseAgain }
 import ./paper { Paper }
 import ./question { Question }
-import ./sending { ChooseAgain, Sending }
+import ./sending { Sending }
 import ./timeline { Timeline, Transport }
 
 pub view Editor() {

@@ -51,7 +51,7 @@ blockquote {
 .plan.yes { color: var(--moss); }
 
 .take-back { justify-self: start; }
-.hindrance { margin-top: 8px; color: var(--faint); font-size: 0.8rem; }
+.take-back-refusal { margin-top: 8px; color: var(--faint); font-size: 0.8rem; }
 
 details { --paper-size: 0.8rem; }
 summary { color: var(--faint); font-size: 0.8rem; }

@@ -59,7 +59,7 @@ fn headline(reading: Reading, news: [Reading]) -> Text {
 // message, which never does.
 view Card(position: Int, message: Message) {
   live errand = game.progress.errand_behind(message.reading)
-  live hindrance = game.progress.hindrance_to(try @errand)
+  live refusal = game.progress.take_back_refusal(try @errand)
 
   <div class="entry">
     <article id="message-{position}" class="message">
@@ -67,21 +67,23 @@ view Card(position: Int, message: Message) {
       if @errand is some(errand) {
         <button
           class="small take-back"
-          disabled={@hindrance is not none}
-          aria-describedby={if @hindrance is none { none } else { hindrance_id(position) }}
+          disabled={@refusal is not none}
+          aria-describedby={if @refusal is none { none } else { refusal_id(position) }}
           on.click={taking_back.ask_to_take_back(errand)}
         >
           <Icon name={icons.undo_2}/>"Take this back…"
         </button>
       }
     </article>
-    if @errand is some(errand) and @hindrance is some(hindrance) {
-      <p id={hindrance_id(position)} class="hindrance">{taking_back.explain(hindrance, errand)}</p>
+    if @errand is some(errand) and @refusal is some(refusal) {
+      <p id={refusal_id(position)} class="take-back-refusal">
+        {taking_back.explain(refusal, errand)}
+      </p>
     }
   </div>
 }
 
-fn hindrance_id(position: Int) -> HtmlName { "hindrance-{position}" }
+fn refusal_id(position: Int) -> HtmlName { "take-back-refusal-{position}" }
 
 view Reply(message: Message) {
   reading = message.reading

@@ -7,7 +7,6 @@ import ../rules/letters { Letter }
 import ../state/desk
 import ../state/game
 import ../state/winding
-import ../story/events
 import ../story/neighbors { Neighbor }
 import ./paper { Paper }
 
@@ -61,29 +60,4 @@ view Preview(letter: Letter, on.send, on.close) {
       <button class="primary" on.click={on.send()}>"Send it"</button>
     </footer>
   </dialog.Dialog>
-}
-
-pub view ChooseAgain() {
-  <button on.click={start_over()}>"Choose again…"</button>
-}
-
-action start_over() {
-  skip if running
-
-  week = game.progress.week
-  question = "Take back every letter and visit?"
-  detail =
-    "It will be {dates.weekday(events.first_day)} again, and the neighbors will forget them. "
-      + "You'll keep what you've worked out."
-  if await dialog.confirm(question, detail: detail, accept: "Take them back") {
-    if game.take_back_week(week) {
-      winding.choose(:june)
-      desk.leave_memorial()
-    } else {
-      toasts.show(
-        "Nothing was taken back. You had already chosen again in another tab.",
-        duration: 10s,
-      )
-    }
-  }
 }

@@ -9,8 +9,8 @@ import ../state/winding
 import ../story/events
 import ../story/neighbors { Neighbor }
 import ../story/tributes
+import ./choosing_again { ChooseAgain }
 import ./hall { Hall }
-import ./sending { ChooseAgain }
 
 live coming = Neighbor.all.filter(neighbor => game.town.is_coming(neighbor))
 

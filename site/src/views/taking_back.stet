@@ -3,7 +3,7 @@ import widgets/dialog
 import widgets/toasts
 import ../rules/dates
 import ../rules/documents { Document }
-import ../rules/progress { Errand, Hindrance }
+import ../rules/progress { Errand, TakeBackRefusal }
 import ../state/game
 import ../story/neighbors { Neighbor }
 
@@ -18,8 +18,8 @@ pub action ask_to_take_back(errand: Errand) {
     accept: "Take it back",
     decline: "Keep it",
   ) {
-    if game.take_back(errand) is some(hindrance) {
-      toasts.show("Nothing was taken back. {explain(hindrance, errand)}", duration: 10s)
+    if game.take_back(errand) is some(refusal) {
+      toasts.show("Nothing was taken back. {explain(refusal, errand)}", duration: 10s)
     }
   }
 }
@@ -42,8 +42,8 @@ fn consequences(errand: Errand) -> Text {
   }
 }
 
-pub fn explain(hindrance: Hindrance, errand: Errand) -> Text {
-  match hindrance {
+pub fn explain(refusal: TakeBackRefusal, errand: Errand) -> Text {
+  match refusal {
     :gone => "You had already taken it back in another tab."
     :doors_open => "The doors are open, so it's too late. You can choose again after the memorial."
     :needed(none) => "The rest of the week depends on it."

@@ -8,7 +8,7 @@
   white-space: normal;
 }
 
-.obstacle { color: var(--faint); font: 0.8rem/1.4 var(--font-sans); }
+.visit-refusal { color: var(--faint); font: 0.8rem/1.4 var(--font-sans); }
 
 .doorstep {
   display: grid;

@@ -3,7 +3,7 @@ import icons { Icon }
 import widgets/dialog
 import widgets/toasts
 import ../rules/dates
-import ../rules/town { Obstacle }
+import ../rules/town { VisitRefusal }
 import ../state/desk
 import ../state/game
 import ../state/winding
@@ -14,7 +14,7 @@ import ./record { Record }
 
 pub view Visiting(exhibit: Exhibit, on.visit) {
   var is_previewing = false
-  live obstacle = game.progress.obstacle_to(exhibit)
+  live refusal = game.progress.visit_refusal(exhibit)
 
   fn preview() {
     winding.stop()
@@ -32,34 +32,34 @@ pub view Visiting(exhibit: Exhibit, on.visit) {
   }
 
   <div class="visit">
-    <button class="small" disabled={@obstacle is not none} on.click={preview()}>
+    <button class="small" disabled={@refusal is not none} on.click={preview()}>
       <Icon name={icons.footprints}/>
       "Visit {exhibit.reader.short_name} with {invoices.name_of(exhibit.record)}…"
     </button>
-    if @obstacle is some(obstacle) {
-      <small class="obstacle">{explain(obstacle, exhibit)}</small>
+    if @refusal is some(refusal) {
+      <small class="visit-refusal">{explain(refusal, exhibit)}</small>
     }
   </div>
   if @is_previewing {
-    <Preview exhibit={exhibit} obstacle={@obstacle} on.go={go()} on.close={@is_previewing = false}/>
+    <Preview exhibit={exhibit} refusal={@refusal} on.go={go()} on.close={@is_previewing = false}/>
   }
 }
 
-fn explain(obstacle: Obstacle, exhibit: Exhibit) -> Text {
-  match obstacle {
+fn explain(refusal: VisitRefusal, exhibit: Exhibit) -> Text {
+  match refusal {
     :already_seen => "{exhibit.reader.short_name} has already seen it."
     :too_late => "It's {dates.weekday(events.memorial_day)}, and too late for visits."
     :no_letter => "Send {exhibit.reader.short_name} a letter first."
   }
 }
 
-// Another tab can raise an obstacle while this is open.
-view Preview(exhibit: Exhibit, obstacle: Obstacle?, on.go, on.close) {
+// Another tab can rule the visit out while this is open.
+view Preview(exhibit: Exhibit, refusal: VisitRefusal?, on.go, on.close) {
   <dialog.Dialog class="doorstep" aria-label="Make a visit" on.close={on.close()}>
     <h2>"Show this to {exhibit.reader.short_name}?"</h2>
     <Record of={exhibit.record}/>
     <p class="cost">
-      if obstacle is some(it) {
+      if refusal is some(it) {
         {explain(it, exhibit)}
       } else {
         "It will take the rest of {dates.weekday(game.today)}, and leave you "

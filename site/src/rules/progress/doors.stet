@@ -16,7 +16,7 @@ pub fn Progress.hold_memorial(edit self, week: Int) -> Bool {
 }
 
 // Returns false if that week has already gone.
-pub fn Progress.take_back_week(edit self, week: Int) -> Bool {
+pub fn Progress.choose_again(edit self, week: Int) -> Bool {
   claim result == (week == old @week and old @is_memorial_held)
   claim if result {
     identical(self, Progress { explained: old @explained, round: old @round + 1, week: week + 1 })

@@ -24,7 +24,7 @@ fn Visit.shows(self, reader: Neighbor, record: Event) -> Bool {
 
 // Why an errand can't be taken back. `needed` has the first later letter or visit whose mail would
 // change. There always is one, unless the save has been edited by hand.
-pub type Hindrance = gone | doors_open | needed(by: Reading?)
+pub type TakeBackRefusal = gone | doors_open | needed(by: Reading?)
 
 // The mail has lost this errand's batch, and every other message is as it was, on its day.
 spec fn lacks_only(errand: Errand, before: Town, after: Town) -> Bool {
@@ -51,7 +51,7 @@ spec fn is_undone(errand: Errand, before: Town, after: Town) -> Bool {
 // The town is always worked out from the save, so an errand can go only if the rest of the week
 // comes out the same without it. Otherwise someone would be left answering what they had never
 // read, or their mail would be rewritten or redated.
-pub fn Progress.hindrance_to(self, errand: Errand) -> Hindrance? {
+pub fn Progress.take_back_refusal(self, errand: Errand) -> TakeBackRefusal? {
   claim if result is none {
     not @is_memorial_held
       and @without(errand) is some(rest)
@@ -90,8 +90,8 @@ proof fn only_the_errand_goes(errand: Errand, before: Town, after: Town, start: 
 }
 
 // Returns what stood in the way, if nothing was taken back.
-pub fn Progress.take_back(edit self, errand: Errand) -> Hindrance? {
-  claim result == old @hindrance_to(errand)
+pub fn Progress.take_back(edit self, errand: Errand) -> TakeBackRefusal? {
+  claim result == old @take_back_refusal(errand)
   claim if old @is_memorial_held { result is not none }
   claim if result is none { @round == old @round + 1 }
   claim if result is none {
@@ -104,8 +104,8 @@ pub fn Progress.take_back(edit self, errand: Errand) -> Hindrance? {
   claim keeps_the_others(errand, old @town(), @town())
   claim @explained == old @explained and @is_memorial_held == old @is_memorial_held
 
-  if @hindrance_to(errand) is some(hindrance) { return hindrance }
-  self = @without(errand) else panic("an errand that's gone has a hindrance")
+  if @take_back_refusal(errand) is some(refusal) { return refusal }
+  self = @without(errand) else panic("an errand that's gone is refused")
   @round += 1
   none
 }

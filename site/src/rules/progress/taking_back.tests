@@ -26,8 +26,8 @@ fn errands(game: Progress) -> List<Errand> {
 fn blockers(moves: [Move]) -> List<Int?> {
   game = game_after(moves)
   errands(game).map(errand => {
-    hindrance = try game.hindrance_to(errand)
-    :needed(some(later)) = hindrance else panic("nothing later needs it")
+    refusal = try game.take_back_refusal(errand)
+    :needed(some(later)) = refusal else panic("nothing later needs it")
     errands(game).find_where(it => it == game.errand_behind(later)) else panic("no such errand")
   })
 }
@@ -75,7 +75,7 @@ test "nothing is taken back twice, or once the doors are open" {
 test "a letter that's sent after choosing again isn't the one from the week before" {
   var game = game_after([send(:june_5)])
   earlier = errands(game)[0]
-  expect game.hold_memorial(game.week) and game.take_back_week(game.week)
+  expect game.hold_memorial(game.week) and game.choose_again(game.week)
   expect make(edit game, send(:june_5)) and game.take_back(earlier) == :gone
 }
 
@@ -104,10 +104,10 @@ fn omitting<T: Copy>(items: [T], at: Int) -> List<T> { items[..at] + items[at + 
 fn try_taking_back(edit game: Progress, moves: [Move], at: Int) -> Bool {
   before = copy game
   (kept, afresh) = (omitting(news(moves), at), news(omitting(moves, at)))
-  hindrance = game.take_back(errands(game)[at])
+  refusal = game.take_back(errands(game)[at])
   game = json.decode<Progress>(json.encode(game))
-  expect (hindrance is none) == (afresh == kept)
-  if hindrance is some(it) {
+  expect (refusal is none) == (afresh == kept)
+  if refusal is some(it) {
     :needed(some(later)) = it else panic("nothing later needs it")
     expect game == before and kept[at..].any(batch => batch[0].reading == later)
     return false
