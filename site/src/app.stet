@@ -11,9 +11,9 @@ import ./views/dock { Dock }
 import ./views/editor { Editor }
 import ./views/invoice_book { InvoiceBook }
 import ./views/mail { Mail }
+import ./views/memorial { Memorial }
+import ./views/neighbors { Neighbors }
 import ./views/note { Note }
-import ./views/service { Memorial }
-import ./views/street { Street }
 import ./views/wallpaper { Wallpaper }
 import ./views/window { AppWindow }
 
@@ -64,7 +64,7 @@ view Program(app: App) {
     :calendar => <Calendar/>
     :invoices => <InvoiceBook/>
     :mail => <Mail/>
-    :street => <Street/>
+    :neighbors => <Neighbors/>
     :memorial => <Memorial/>
     :note => <Note/>
   }

@@ -1,6 +1,6 @@
 import test_tabs { BrowserTab, css, open_tab }
 import ./player { send, text_of }
-import ./story/neighbors { DraftFile, Neighbor }
+import ./story/neighbors as story_neighbors { DraftFile, Neighbor }
 
 with test_tabs
 

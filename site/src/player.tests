@@ -73,7 +73,7 @@ pub fn preview_visit(tab: BrowserTab, name: Str) {
   to = Neighbor.all.first_where(it => name.starts_with(it.short_name))
     else panic("no such neighbor")
   unfold_visits(tab, to)
-  tab.click(css(".window-street button", text: "Visit {name}…"))
+  tab.click(css(".window-neighbors button", text: "Visit {name}…"))
 }
 
 pub fn visit(tab: BrowserTab, name: Str) {

@@ -76,7 +76,7 @@ test "opening the doors skips to Saturday, and ends the visits" {
   var disabled = 0
   for to in Neighbor.all {
     unfold_visits(tab, to)
-    disabled += tab.count(css(".window-street .visit button[disabled]"))
+    disabled += tab.count(css(".window-neighbors .visit button[disabled]"))
     expect tab.texts(css(".visit-refusal"))
       .all(it => it == "It's Saturday, and too late for visits.")
   }
@@ -129,7 +129,7 @@ test "Neighbors says what each record is about" {
 
 fn shows_every_gauge(tab: BrowserTab) -> Bool {
   tab.click("Open Neighbors")
-  frame = tab.bounding_box(css(".window-street .contents"))
+  frame = tab.bounding_box(css(".window-neighbors .contents"))
   Neighbor.all.all(it => {
     gauge = tab.bounding_box(css("li:nth-child({Int(it) + 1}) .answer"))
     frame.y <= gauge.y and gauge.y + gauge.height <= frame.y + frame.height

@@ -95,26 +95,27 @@ pub fn towns_after_two_letters() -> List<Town> {
   towns
 }
 
-// Visits the town after each way of choosing what to send: to each neighbor nothing, or one letter
-// for each set of admissions that their draft ever had. Those of one round go in every order.
-pub fn for_every_town(visit: fn(Town)) {
-  visit_towns(Town(), Neighbor.all.flat_map(to => distinct_letters(to)), visit)
+// Checks the town after each way of choosing what to send: to each neighbor nothing, or one letter
+// for each set of admissions that their draft ever had. Those of one rank go in every order.
+pub fn for_every_town(check: fn(Town)) {
+  check_towns_from(Town(), Neighbor.all.flat_map(to => distinct_letters(to)), check)
 }
 
 // The order matters only among the drafts that ever had the blame or the confession.
-pub table round_of(neighbor: Neighbor) -> Int {
+pub table sending_rank(neighbor: Neighbor) -> Int {
   :june                 => 1
   :teo or :pym or :walt => 2
   :rao                  => 3
 }
 
-fn visit_towns(town: Town, choices: [Letter], visit: fn(Town)) {
-  visit(town)
+fn check_towns_from(town: Town, choices: [Letter], check: fn(Town)) {
+  check(town)
   for letter in choices {
     var next = copy town
     next.deliver(letter)
-    later = choices.filter(it => it.to != letter.to and round_of(it.to) >= round_of(letter.to))
-    visit_towns(next, later, visit)
+    later =
+      choices.filter(it => it.to != letter.to and sending_rank(it.to) >= sending_rank(letter.to))
+    check_towns_from(next, later, check)
   }
 }
 

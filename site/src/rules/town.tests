@@ -298,10 +298,10 @@ test "any week ends as the model says" (seed: u16) {
 test "it makes no difference when June and Dr. Rao get theirs" (picks: [(u8, u16); 5]) {
   order = Neighbor.all.sorted_by(to => picks[Int(to)].0)
   sent = order.map(to => helpers.any_letter(to, picks[Int(to)].1))
-  var shuffled = Town(), in_rounds = Town()
+  var shuffled = Town(), by_rank = Town()
   for letter in sent { shuffled.deliver(letter) }
-  for letter in sent.sorted_by(it => helpers.round_of(it.to)) { in_rounds.deliver(letter) }
+  for letter in sent.sorted_by(it => helpers.sending_rank(it.to)) { by_rank.deliver(letter) }
 
   expect Set.of(shuffled.readings.map(it => (it.reader, it.document.to(), it.shown)))
-    == Set.of(in_rounds.readings.map(it => (it.reader, it.document.to(), it.shown)))
+    == Set.of(by_rank.readings.map(it => (it.reader, it.document.to(), it.shown)))
 }

@@ -5,7 +5,7 @@ pub table App | title: Str {
   calendar    | "Calendar"
   invoices    | "Invoices"
   mail        | "Mail"
-  street      | "Neighbors"
+  neighbors   | "Neighbors"
   memorial    | "Memorial"
   note        | "Read Me"
 }

@@ -83,18 +83,18 @@ fn known_to(reader: Neighbor, readings: [Reading]) -> List<Fact> {
 }
 
 // Something that was said, and all that its author knew at the time.
-data Remark { words: Text, known: List<Fact> }
+data Utterance { words: Text, known: List<Fact> }
 
-fn remarks_in(town: Town) -> List<Remark> {
-  var all = List<Remark>()
+fn utterances_in(town: Town) -> List<Utterance> {
+  var all = List<Utterance>()
   for i, reading in town.readings {
     known = known_to(reading.reader, town.readings[..i + 1])
-    for it in answers.reply(town, i) { all.push(Remark { words: it.words, known }) }
+    for it in answers.reply(town, i) { all.push(Utterance { words: it.words, known }) }
   }
 
   for neighbor in Neighbor.all {
     known = known_to(neighbor, town.readings)
-    for words in memorial.words_from(neighbor, town) { all.push(Remark { words, known }) }
+    for words in memorial.words_from(neighbor, town) { all.push(Utterance { words, known }) }
   }
 
   all
@@ -115,18 +115,21 @@ fn outdated_by_the_truth(responses: [Response]) -> List<Text> {
   usual.filter(it => it.origin != :reply(:teo_boy_to_blame)).map(it => it.words)
 }
 
-fn expect_all_aware(remarks: Set<Remark>) {
+fn expect_all_aware(utterances: Set<Utterance>) {
   responses = prose.responses()
   outdated = outdated_by_the_truth(responses)
   var lapses = Set<Text>()
-  for remark in remarks {
-    if unknown_to_author(remark.words).any(it => remark.known.has(it)) { lapses.add(remark.words) }
-    if remark.known.has(:truth) and outdated.has(remark.words) { lapses.add(remark.words) }
+  for utterance in utterances {
+    if unknown_to_author(utterance.words).any(it => utterance.known.has(it)) {
+      lapses.add(utterance.words)
+    }
 
-    sources = responses.filter(it => it.words == remark.words)
+    if utterance.known.has(:truth) and outdated.has(utterance.words) { lapses.add(utterance.words) }
+
+    sources = responses.filter(it => it.words == utterance.words)
     if not sources.is_empty()
-        and not sources.any(it => it.known.all(fact => remark.known.has(fact))) {
-      lapses.add(remark.words)
+        and not sources.any(it => it.known.all(fact => utterance.known.has(fact))) {
+      lapses.add(utterance.words)
     }
   }
 
@@ -140,27 +143,29 @@ test "each sign of ignorance is in the prose" {
 
 test "after any two letters and two visits, all that's said fits what its author knew" {
   set_time_limit(300s)
-  var remarks = Set<Remark>()
+  var utterances = Set<Utterance>()
   helpers.for_every_short_week((_, town) => {
-    for remark in remarks_in(town) { remarks.add(remark) }
+    for utterance in utterances_in(town) { utterances.add(utterance) }
   })
 
-  expect_all_aware(remarks)
+  expect_all_aware(utterances)
 }
 
 test "over whole weeks, all that's said fits what its author knew" {
   set_time_limit(120s)
-  var remarks = Set<Remark>()
+  var utterances = Set<Utterance>()
   for seed in 0..10_000 {
-    for remark in remarks_in(helpers.play(helpers.any_week(u16(seed)))) { remarks.add(remark) }
+    for utterance in utterances_in(helpers.play(helpers.any_week(u16(seed)))) {
+      utterances.add(utterance)
+    }
   }
 
-  expect_all_aware(remarks)
+  expect_all_aware(utterances)
 }
 
 test "whatever is sent, all that's said fits what its author knew" (picks: List<(Neighbor, u16)>) {
   sent = picks.map(((to, pick)) => helpers.Move.send(helpers.any_letter(to, pick)))
-  expect_all_aware(Set.of(remarks_in(helpers.play(sent))))
+  expect_all_aware(Set.of(utterances_in(helpers.play(sent))))
 }
 
 // With no visits, even a tribute's usual words have to fit.

@@ -16,19 +16,19 @@ import ./sittings { Sitting }
 import ./tributes
 
 // Something that the prose says, and whether the calendar bears it out.
-data Mention { words: Text, is_true: Bool }
+data TimePhrase { words: Text, is_true: Bool }
 
-fn holds(words: Str, is_true: Bool) -> Mention { Mention { words, is_true } }
+fn holds(words: Str, is_true: Bool) -> TimePhrase { TimePhrase { words, is_true } }
 
 // These words are filled in from the calendar, so it's enough that the prose has them.
-fn reads(words: Str) -> Mention { holds(words, true) }
+fn reads(words: Str) -> TimePhrase { holds(words, true) }
 
 fn days(from: Date, to: Date) -> Int { to.day_number() - from.day_number() }
 fn days_between(from: Event, to: Event) -> Int { days(from.date(), to.date()) }
 fn month_of(event: Event) -> Text { day_of(event).cut(' ').0 }
 fn weekday_of(event: Event) -> Text { dates.weekday(event.date()) }
 
-fn in_drafts() -> List<Mention> {
+fn in_drafts() -> List<TimePhrase> {
   [
     reads("since {events.year - 29}"),
     holds("twenty-nine years", events.year - 1974 == 29),
@@ -49,7 +49,7 @@ fn in_drafts() -> List<Mention> {
   ]
 }
 
-fn in_her_papers() -> List<Mention> {
+fn in_her_books() -> List<TimePhrase> {
   [
     holds("Wants a scan anyhow, on {day_of(:scan)}", days_between(:checkup, :scan) > 0),
     holds("On site 8:30 to 11:30", Invoice.february_faucet.hours == 3),
@@ -63,7 +63,7 @@ fn in_her_papers() -> List<Mention> {
   ]
 }
 
-fn in_insights() -> List<Mention> {
+fn in_insights() -> List<TimePhrase> {
   [
     holds("For three weeks", days(Sitting.june_3.date(), Sitting.june_4.date()) / 7 == 3),
     reads("fit for {month_of(:boat_trip)}"),
@@ -75,7 +75,7 @@ fn in_insights() -> List<Mention> {
   ]
 }
 
-fn in_responses() -> List<Mention> {
+fn in_responses() -> List<TimePhrase> {
   [
     holds("every Monday night", weekday_of(:january_faucet) == "Tuesday"),
     reads("Any {weekday_of(:february_faucet)}"),
@@ -99,8 +99,8 @@ fn in_responses() -> List<Mention> {
   ]
 }
 
-fn mentions() -> List<Mention> {
-  in_drafts() + in_her_papers() + in_insights() + in_responses()
+fn time_phrases() -> List<TimePhrase> {
+  in_drafts() + in_her_books() + in_insights() + in_responses()
 }
 
 // What a neighbor tells of their own life before any letter came, or of what's still to come.
@@ -166,8 +166,8 @@ fn all_prose() -> List<Text> {
 
 test "what the prose says of dates and times is true by the calendar" {
   story = all_prose().map(text => plain(text)).join("|")
-  expect mentions().filter(it => not story.contains(plain(it.words))).map(it => it.words) == []
-  expect mentions().filter(it => not it.is_true).map(it => it.words) == []
+  expect time_phrases().filter(it => not story.contains(plain(it.words))).map(it => it.words) == []
+  expect time_phrases().filter(it => not it.is_true).map(it => it.words) == []
 }
 
 const time_words = plain("""
@@ -205,7 +205,7 @@ test "every date and span of time in the prose is listed here" {
 }
 
 fn listed_for_neighbors() -> List<Text> {
-  mentions().map(it => it.words) + outside_the_week + since_reading.map(it => it.0)
+  time_phrases().map(it => it.words) + outside_the_week + since_reading.map(it => it.0)
 }
 
 const day_and_night_words = plain("""

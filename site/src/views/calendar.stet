@@ -1,7 +1,7 @@
 import icons { Icon }
 import ../rules/agenda { Day }
 import ../rules/dates
-import ../state/papers
+import ../state/books
 import ../state/winding
 import ../story/events { Event }
 import ../story/invoices
@@ -11,14 +11,14 @@ import ./question { Guess }
 const weekdays = ["Sun", "Mon", "Tue", "Wed", "Thu", "Fri", "Sat"]
 
 pub view Calendar() {
-  live days = agenda.month_around(papers.day, winding.files)
-  live month = papers.day.month
+  live days = agenda.month_around(books.day, winding.files)
+  live month = books.day.month
 
   <header>
     <button class="icon" aria-label="Previous month" disabled={@month == 1} on.click={turn(-1)}>
       <Icon name={icons.chevron_left}/>
     </button>
-    <h3 class="month">{dates.month_and_year(papers.day)}</h3>
+    <h3 class="month">{dates.month_and_year(books.day)}</h3>
     <button
       class="icon"
       aria-label="Next month"
@@ -40,7 +40,7 @@ pub view Calendar() {
 }
 
 fn turn(months: Int) {
-  papers.turn_to(papers.day.with_day(1).plus_months(months) else return)
+  books.turn_to(books.day.with_day(1).plus_months(months) else return)
 }
 
 view Square(day: Day) {
@@ -50,7 +50,7 @@ view Square(day: Day) {
     style.grid-column="{day.date.weekday() % 7 + 1}"
     aria-label="{dates.long(day.date)}"
     disabled={day.is_empty()}
-    on.click={papers.turn_to(day.date)}
+    on.click={books.turn_to(day.date)}
   >
     "{day.date.day}"
     for event in day.events { <EventIcon event={event}/> }
@@ -66,7 +66,7 @@ view EventIcon(event: Event) {
 }
 
 view Entries(day: Day) {
-  <div id="day-{day.date.day}" class="day" class.chosen={day.date == papers.day}>
+  <div id="day-{day.date.day}" class="day" class.chosen={day.date == books.day}>
     <p class="eyebrow">{dates.long(day.date)}</p>
     for event in day.events { <Entry event={event}/> }
     for sitting in day.sittings {
@@ -85,7 +85,7 @@ view Entry(event: Event) {
     <EventIcon event={event}/>
     <b>{invoices.label(event)}</b>
     if invoices.for_event(event) is some(invoice) {
-      <button class="link" on.click={papers.open_invoice(invoice)}>
+      <button class="link" on.click={books.open_invoice(invoice)}>
         "Read invoice {invoice.number()}"
       </button>
     } else {

@@ -39,7 +39,7 @@ button:hover, .running { background: #06171a40; }
 .tile-calendar { background: #f3b9a4; }
 .tile-invoices { background: #fde9e4; }
 .tile-mail { background: #bfe0ea; }
-.tile-street { background: #cfdcb0; }
+.tile-neighbors { background: #cfdcb0; }
 .tile-memorial { background: #dccdea; }
 .tile-note { background: #fcefb4; }
 

@@ -1,6 +1,6 @@
 import icons { Icon }
+import ../state/books
 import ../state/desk { App }
-import ../state/papers
 
 pub view Dock() {
   <nav aria-label="Programs">
@@ -19,7 +19,7 @@ pub view Dock() {
 }
 
 fn open(app: App) {
-  if app == :calendar { papers.open_calendar(papers.day) } else { desk.open(app) }
+  if app == :calendar { books.open_calendar(books.day) } else { desk.open(app) }
 }
 
 fn icon_for(app: App) -> icons.Drawing {
@@ -28,7 +28,7 @@ fn icon_for(app: App) -> icons.Drawing {
     :calendar => icons.calendar_days
     :invoices => icons.receipt_text
     :mail => icons.mail
-    :street => icons.users
+    :neighbors => icons.users
     :memorial => icons.flower_2
     :note => icons.sticky_note
   }

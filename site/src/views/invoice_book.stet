@@ -4,7 +4,7 @@ import locale
 import time { Date }
 import extra/data_table
 import ../rules/dates
-import ../state/papers
+import ../state/books
 import ../story/invoices { Invoice, Usd }
 import ../story/remarks
 import ./question { Guess }
@@ -35,12 +35,12 @@ pub view InvoiceBook() {
   ]
   live table = data_table.table(@rows, row => row.invoice.name, @columns, default_sort: "date")
 
-  if papers.invoice is some(invoice) {
+  if books.invoice is some(invoice) {
     <div class="bar">
-      <button on.click={papers.list_invoices()}>
+      <button on.click={books.list_invoices()}>
         <Icon name={icons.chevron_left}/>"All invoices"
       </button>
-      <button on.click={papers.open_calendar(invoice.event.date())}>
+      <button on.click={books.open_calendar(invoice.event.date())}>
         <Icon name={icons.calendar_days}/>"See that day"
       </button>
     </div>
@@ -56,7 +56,7 @@ pub view InvoiceBook() {
           else => <button
             class="link"
             aria-label="Invoice {row.invoice.number()}, {row.invoice.customer}"
-            on.click={papers.open_invoice(row.invoice)}
+            on.click={books.open_invoice(row.invoice)}
           >
             {row.job}
           </button>

@@ -2,9 +2,9 @@
 import icons { Icon }
 import ../rules/dates
 import ../rules/progress { Verdict }
+import ../state/books
 import ../state/desk
 import ../state/game
-import ../state/papers
 import ../state/winding
 import ../story/events { Event }
 import ../story/insights
@@ -39,7 +39,7 @@ pub view Question() {
 
 fn investigate() {
   winding.stop()
-  papers.open_calendar(winding.sitting.date())
+  books.open_calendar(winding.sitting.date())
 }
 
 // Goes under a calendar entry or an invoice, for as long as there's a question to answer.

@@ -1,4 +1,4 @@
-// Where the player is in Dot's calendar and invoices.
+// Where the player is in Dot's books, which are her calendar and her invoices.
 import time { Date }
 import ../story/invoices { Invoice }
 import ./desk

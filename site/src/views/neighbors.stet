@@ -16,7 +16,7 @@ table place_of(neighbor: Neighbor) -> (Int, Int) {
   :walt => (415, 122)
 }
 
-pub view Street() {
+pub view Neighbors() {
   var unfolded: Neighbor? = none
 
   <PipeMap/>
@@ -74,7 +74,7 @@ view Standing(neighbor: Neighbor) {
 
   <div>
     <p><b>{neighbor.short_name}</b> " {neighbor.role}"</p>
-    <Papers reader={neighbor}/>
+    <ReadSoFar reader={neighbor}/>
   </div>
   <div class="answer" class.yes={is_coming}>
     <Gauge warmth={game.town.warmth(neighbor)}/>
@@ -116,7 +116,7 @@ view Visits(to: Neighbor, edit unfolded: Neighbor?) {
   </div>
 }
 
-view Papers(reader: Neighbor) {
+view ReadSoFar(reader: Neighbor) {
   documents = game.town.readings.filter(it => it.reader == reader).map(it => it.document)
   letters = documents.filter(it => it is :letter(_)).map(it => it.title())
   records = documents.filter(it => it is :record(_)).map(it => it.title())

@@ -15,7 +15,7 @@ import ./hall { Hall }
 live coming = Neighbor.all.filter(neighbor => game.town.is_coming(neighbor))
 
 pub view Memorial() {
-  if game.progress.is_memorial_held { <Service/> } else { <Invitation/> }
+  if game.progress.is_memorial_held { <Tributes/> } else { <Invitation/> }
 }
 
 view Invitation() {
@@ -57,11 +57,11 @@ view Invitation() {
   </footer>
 }
 
-view Service() {
+view Tributes() {
   var step = 0
   live turn: Neighbor? = Neighbor.all.get(@step)
 
-  // Next takes the focus as the service begins, but not when Back brings it into view again.
+  // Next takes the focus as the doors open, but not when Back brings it into view again.
   var has_gone_back = false
 
   fn go_back() {

@@ -5,7 +5,7 @@ import ./story/tributes { Tribute }
 
 with test_tabs
 
-// Sits through the service, and returns each heading.
+// Sits through the memorial, and returns each heading.
 fn attend(tab: BrowserTab) -> List<Text> {
   var headings: List<Text> = [text_of(tab, ".caption h3")]
   for _ in 0..5 {
