@@ -67,7 +67,7 @@ const gossip: List<(Neighbor, Str)> = [
 test "each message has just its reader's reactions, and encloses the letter that they read" {
   tab = open_tab("/")
   for (to, words) in gossip { send(tab, to, words) }
-  readings = helpers.town_after(gossip).readings
+  readings = helpers.play(gossip.map(((to, words)) => helpers.send_words(to, words))).readings
   expect tab.count(css(".message")) == 11 and readings.size == 11
   for i, reading in readings {
     reader = reading.reader

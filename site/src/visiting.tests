@@ -7,7 +7,6 @@ import ./player {
   text_of, unfold_visits, visit,
 }
 import ./rules/helpers
-import ./rules/progress { Progress }
 import ./story/events
 import ./story/insights
 import ./story/invoices
@@ -196,15 +195,10 @@ test "Neighbors says when no record is left to show, and they all still unfold" 
 test "in any week, each count is of the records that are found and aren't under Has seen" {
   set_time_limit(120s)
   seed = each(0..20)
-  var rng = random.new(seed), game = Progress()
+  var rng = random.new(seed)
   explained = insights.turning_points.filter(_ => rng.below(4) > 0)
-  for sitting in explained { _ = game.guess(sitting, sitting.cause) }
-  for move in helpers.any_week(u16(seed)) {
-    _ = match move {
-      :send(letter) => game.send(letter)
-      :visit(exhibit) => game.visit(exhibit)
-    }
-  }
+  var game = helpers.having_explained(explained)
+  for move in helpers.any_week(u16(seed)) { _ = move.make_in(edit game) }
 
   tab = open_tab("/")
   tab.store(:local, "progress", json.encode(game))

@@ -1,21 +1,7 @@
 import codec
 import sha256 { Sha256 }
-import ./helpers { play, send }
-import ./letters { Letter }
+import ./helpers { play, send, towns_after_two_letters }
 import ./memorial
-
-fn town_with(sent: [Letter]) -> Town {
-  var town = Town()
-  for letter in sent { town.deliver(letter) }
-
-  town
-}
-
-// A reply depends on what came before it, so this has each pair of letters in both orders.
-fn every_exchange() -> List<Town> {
-  choices = Neighbor.all.flat_map(to => helpers.distinct_letters(to))
-  choices.flat_map(first => choices.map(second => town_with([first, second])))
-}
 
 // The passages that a reply's writer had read by the time of writing it.
 fn read_by_then(town: Town, position: Size) -> List<Admission> {
@@ -24,7 +10,7 @@ fn read_by_then(town: Town, position: Size) -> List<Admission> {
 }
 
 test "nobody writes in hindsight of a passage that has yet to reach them" {
-  for town in every_exchange() {
+  for town in towns_after_two_letters() {
     for i, reading in town.readings {
       for wiser in reading.reactions.flat_map(it => replies.in_hindsight(it)) {
         expect reply(town, i).any(it => it.words == wiser.words)
@@ -49,13 +35,13 @@ fn passed_over(town: Town) -> List<(Neighbor, Admission)> {
 }
 
 test "after any two letters, everyone has answered every passage in their own" {
-  expect Set.of(every_exchange().flat_map(town => passed_over(town))) == Set()
+  expect Set.of(towns_after_two_letters().flat_map(town => passed_over(town))) == Set()
 }
 
 // The digest was recorded from a run, so that a change to anyone's words gets noticed.
 test "with no visits, any two letters draw the replies and speeches that were recorded" {
   var said = Sha256()
-  for town in every_exchange() {
+  for town in towns_after_two_letters() {
     for i, reading in town.readings {
       for it in reply(town, i) {
         said.add("{reading.reader.name}|{it.quotes.map(quote => quote.words).join("|")}|{it.words}")

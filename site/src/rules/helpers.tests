@@ -4,6 +4,7 @@ import ../story/neighbors { DraftFile, Neighbor }
 import ../story/sittings { Sitting }
 import ./drafts
 import ./letters { Letter }
+import ./progress { Progress }
 import ./town { Reading, Town }
 
 // A draft's text at each of its moments.
@@ -22,16 +23,6 @@ pub fn moment_with(neighbor: Neighbor, words: Str) -> Int {
   panic("the draft never had these words")
 }
 
-// Sends each neighbor the first version that has the given words.
-pub fn town_after(sent: [(Neighbor, Str)]) -> Town {
-  var town = Town()
-  for (to, words) in sent {
-    town.deliver(Letter.of(to, moment_with(to, words)) else panic("no such version"))
-  }
-
-  town
-}
-
 pub fn letter_in(reading: Reading) -> Letter {
   reading.document.as_letter() else panic("not a letter")
 }
@@ -48,16 +39,45 @@ pub type Move = send(Letter) | visit(Exhibit)
 
 pub fn send(sitting: Sitting) -> Move { :send(letter_after(sitting)) }
 
+// Sends the first version that has these words.
+pub fn send_words(to: Neighbor, words: Str) -> Move {
+  :send(Letter.of(to, moment_with(to, words)) else panic("no such version"))
+}
+
+// Multiplying spreads the small numbers that a test tends to draw over the whole of a draft.
+pub fn send_any(to: Neighbor, pick: u16) -> Move {
+  moment = Int(pick) * 7919 % (drafts.of(to.file()).last_moment() + 1)
+  :send(Letter.of(to, moment) else panic("no such version"))
+}
+
+fn Move.make_in_town(self, edit town: Town) {
+  match self {
+    :send(letter) => town.deliver(letter)
+    :visit(exhibit) => town.visit(exhibit)
+  }
+}
+
+// The town after these moves, with no save in between.
 pub fn play(moves: [Move]) -> Town {
   var town = Town()
-  for move in moves {
-    match move {
-      :send(letter) => town.deliver(letter)
-      :visit(exhibit) => town.visit(exhibit)
-    }
-  }
+  for move in moves { move.make_in_town(edit town) }
 
   town
+}
+
+// Returns false if the game refuses the move.
+pub fn Move.make_in(self, edit game: Progress) -> Bool {
+  match self {
+    :send(letter) => game.send(letter)
+    :visit(exhibit) => game.visit(exhibit)
+  }
+}
+
+pub fn having_explained(sittings: [Sitting]) -> Progress {
+  var game = Progress()
+  for sitting in sittings { expect game.guess(sitting, sitting.cause) == :right }
+
+  game
 }
 
 pub const kindest_letters: List<(Neighbor, Str)> = [
@@ -65,41 +85,31 @@ pub const kindest_letters: List<(Neighbor, Str)> = [
   (:walt, "owed the Grange"), (:rao, "that machine"),
 ]
 
-// Multiplying spreads the small numbers that a test tends to draw over the whole of a draft.
-pub fn any_letter(to: Neighbor, pick: u16) -> Letter {
-  Letter.of(to, Int(pick) * 7919 % (drafts.of(to.file()).last_moment() + 1))
-    else panic("no such version")
+// For each neighbor, one letter for each set of admissions that their draft ever had.
+fn distinct_letters() -> List<Letter> {
+  Neighbor.all.flat_map(to => {
+    versions = List.filled_by(
+      drafts.of(to.file()).last_moment() + 1,
+      moment => Letter.of(to, moment) else panic("no such version"),
+    )
+    Map.of(versions, letter => (letters.admissions_in(letter.text), letter)).values()
+  })
 }
 
-// One letter for each set of admissions that a draft ever had.
-pub fn distinct_letters(to: Neighbor) -> List<Letter> {
-  versions = List.filled_by(
-    drafts.of(to.file()).last_moment() + 1,
-    moment => Letter.of(to, moment) else panic("no such version"),
-  )
-  Map.of(versions, letter => (letters.admissions_in(letter.text), letter)).values()
+// A reply depends on what came before it, so this has each pair in both orders. If both are to the
+// same neighbor, only the first gets there.
+pub fn pairs_of_letters() -> List<(Letter, Letter)> {
+  choices = distinct_letters()
+  choices.flat_map(first => choices.map(second => (first, second)))
 }
 
 pub fn towns_after_two_letters() -> List<Town> {
-  choices = Neighbor.all.flat_map(to => distinct_letters(to))
-  var towns = List<Town>()
-  for i, first in choices {
-    for second in choices[i..] {
-      var town = Town()
-      town.deliver(first)
-      town.deliver(second)
-      towns.push(town)
-    }
-  }
-
-  towns
+  pairs_of_letters().map(((first, second)) => play([:send(first), :send(second)]))
 }
 
 // Checks the town after each way of choosing what to send: to each neighbor nothing, or one letter
 // for each set of admissions that their draft ever had. Those of one rank go in every order.
-pub fn for_every_town(check: fn(Town)) {
-  check_towns_from(Town(), Neighbor.all.flat_map(to => distinct_letters(to)), check)
-}
+pub fn for_every_town(check: fn(Town)) { check_towns_from(Town(), distinct_letters(), check) }
 
 // The order matters only among the drafts that ever had the blame or the confession.
 pub table sending_rank(neighbor: Neighbor) -> Int {
@@ -125,7 +135,7 @@ pub fn every_visit() -> List<Exhibit> { Exhibit.all.filter(it => it != :pym_ceil
 // Any versions and any visits, in any order, including some that can't be made.
 pub fn any_week(seed: u16) -> List<Move> {
   var rng = random.new(seed), moves = List<Move>()
-  for to in Neighbor.all { moves.push(:send(any_letter(to, u16(rng.below(65536))))) }
+  for to in Neighbor.all { moves.push(send_any(to, u16(rng.below(65536)))) }
   visits = every_visit()
   for _ in 0..14 { moves.push(:visit(visits[rng.below(visits.size)])) }
   rng.shuffle(edit moves)
@@ -135,24 +145,24 @@ pub fn any_week(seed: u16) -> List<Move> {
 // Checks the town after each way of sending up to two letters and making up to two visits, in
 // every order.
 pub fn for_every_short_week(check: fn([Move], Town)) {
-  go_on([], Town(), Neighbor.all.flat_map(to => distinct_letters(to)), check)
+  go_on([], Town(), distinct_letters(), check)
 }
 
 fn go_on(moves: [Move], town: Town, choices: [Letter], check: fn([Move], Town)) {
   check(moves, town)
+  var options = List<Move>()
   if moves.count(it => it is :send(_)) < 2 {
-    for letter in choices.filter(it => town.letter_to(it.to) is none) {
-      var next = copy town
-      next.deliver(letter)
-      go_on(moves + [Move.send(letter)], next, choices, check)
-    }
+    options.append(choices.filter(it => town.letter_to(it.to) is none).map(it => Move.send(it)))
   }
 
   if moves.count(it => it is :visit(_)) < 2 {
-    for exhibit in every_visit().filter(it => town.letter_to(it.reader) is not none) {
-      var next = copy town
-      next.visit(exhibit)
-      go_on(moves + [Move.visit(exhibit)], next, choices, check)
-    }
+    visits = every_visit().filter(it => town.letter_to(it.reader) is not none)
+    options.append(visits.map(it => Move.visit(it)))
+  }
+
+  for move in options {
+    var next = copy town
+    move.make_in_town(edit next)
+    go_on(moves + [move], next, choices, check)
   }
 }

@@ -1,4 +1,4 @@
-import ./helpers { play, send, town_after }
+import ./helpers { play, send, send_words }
 
 fn tributes(town: Town) -> List<Tribute> { Neighbor.all.map(it => tribute_from(it, town)) }
 
@@ -7,12 +7,12 @@ test "with no letters, June speaks alone" {
 }
 
 test "the kindest letters bring the fullest speeches" {
-  expect tributes(town_after(helpers.kindest_letters))
+  expect tributes(play(helpers.kindest_letters.map(((to, words)) => send_words(to, words))))
     == [:june_boat, :teo_better_hands, :pym_both_pianos, :walt_paid_debt, :rao_absolved]
 }
 
 test "someone who was sent nothing can speak of what they were shown" {
-  expect tributes(town_after([(:pym, "was mine. Do")]))[1..3]
+  expect tributes(play([send_words(:pym, "was mine. Do")]))[1..3]
     == [:teo_her_joint, :pym_away_her_joint]
 }
 

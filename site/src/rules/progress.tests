@@ -1,7 +1,8 @@
 import ./answers { Paragraph }
-import ./helpers
+import ./helpers { having_explained }
 import ./town { Reading }
 
+// This is worked out apart from mailbox.stet, so that a slip there can't hide one here.
 fn mail(progress: Progress) -> List<(Reading, List<Paragraph>, Bool?)> {
   town = progress.town()
   List.filled_by(
@@ -14,30 +15,21 @@ test "sending a letter and saving only ever adds to the mail" (picks: [(u8, u16)
   var progress = Progress()
   for to in Neighbor.all.sorted_by(it => picks[Int(it)].0) {
     earlier = mail(progress)
-    expect progress.send(helpers.any_letter(to, picks[Int(to)].1))
+    expect helpers.send_any(to, picks[Int(to)].1).make_in(edit progress)
     progress = json.decode<Progress>(json.encode(progress))
     expect mail(progress)[..earlier.size] == earlier
   }
 }
 
 test "no second letter takes back or rewrites the mail that the first one brought" {
-  choices = Neighbor.all.flat_map(to => helpers.distinct_letters(to))
-  for first in choices {
-    for second in choices.filter(it => it.to != first.to) {
-      var progress = Progress()
-      expect progress.send(first)
-      earlier = mail(progress)
-      expect progress.send(second)
-      expect mail(progress)[..earlier.size] == earlier
-    }
+  for (first, second) in helpers.pairs_of_letters() {
+    if first.to == second.to { continue }
+    var progress = Progress()
+    expect progress.send(first)
+    earlier = mail(progress)
+    expect progress.send(second)
+    expect mail(progress)[..earlier.size] == earlier
   }
-}
-
-fn having_explained(sittings: [Sitting]) -> Progress {
-  var progress = Progress()
-  for sitting in sittings { expect progress.guess(sitting, sitting.cause) == :right }
-
-  progress
 }
 
 test "each change of mind offers a visit of its own, and no other sitting does" {
@@ -61,11 +53,7 @@ test "a save keeps the week in order, and each move only adds to the mail" (seed
   moves = helpers.any_week(seed)
   for i, move in moves {
     (earlier, day) = (mail(progress), progress.day())
-    is_made = match move {
-      :send(letter) => progress.send(letter)
-      :visit(exhibit) => progress.visit(exhibit)
-    }
-
+    is_made = move.make_in(edit progress)
     progress = json.decode<Progress>(json.encode(progress))
     later = mail(progress)
     expect later[..earlier.size] == earlier and (later.size > earlier.size) == is_made

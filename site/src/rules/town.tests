@@ -1,53 +1,56 @@
-import ./helpers { Move, play, send, town_after }
+import ./helpers { Move, play, send, send_any, send_words }
 
 fn coming(town: Town) -> List<Neighbor> { Neighbor.all.filter(it => town.is_coming(it)) }
 
 test "with no letters, only June is coming" { expect coming(Town()) == [:june] }
 
 test "a neighbor reacts to each passage that was sent, and to none that was cut short" {
-  expect town_after([(:june, "loved you")]).reactions_of(:june) == [:june_old_washer, :june_loved]
-  expect town_after([(:june, "loved yo")]).reactions_of(:june) == [:june_old_washer]
+  expect play([send_words(:june, "loved you")]).reactions_of(:june)
+    == [:june_old_washer, :june_loved]
+  expect play([send_words(:june, "loved yo")]).reactions_of(:june) == [:june_old_washer]
 }
 
 test "a letter can bring someone, or keep them away" {
-  town = town_after([(:june, "Dayton"), (:walt, "Maple Court")])
+  town = play([send_words(:june, "Dayton"), send_words(:walt, "Maple Court")])
   expect town.warmth(:june) == 1 - 3 and town.warmth(:walt) == -2 - 1 + 4
   expect coming(town) == [:walt]
 }
 
 test "a second letter to the same neighbor changes nothing" {
-  expect town_after([(:teo, "bad joint"), (:teo, "van")]) == town_after([(:teo, "bad joint")])
+  expect play([send_words(:teo, "bad joint"), send_words(:teo, "van")])
+    == play([send_words(:teo, "bad joint")])
 }
 
 fn showings(town: Town) -> List<Habit> { town.readings.filter_map(reading => reading.shown) }
 
 test "neighbors compare letters only once both have one" {
-  expect not town_after([(:rao, "sit with June")]).knows(:june, :skipped_scan)
+  expect not play([send_words(:rao, "sit with June")]).knows(:june, :skipped_scan)
 
-  town = town_after([(:rao, "sit with June"), (:june, "new washer")])
+  town = play([send_words(:rao, "sit with June"), send_words(:june, "new washer")])
   expect showings(town) == [:rao_walks_with_june, :june_walks_with_rao]
   expect town.reactions_of(:june) == [:june_new_washer, :june_skipped_scan]
   expect coming(town) == [:rao]
 }
 
 test "June keeps a love letter from Teo, though she reads his" {
-  expect showings(town_after([(:june, "loved you"), (:teo, "van is yours")]))
+  expect showings(play([send_words(:june, "loved you"), send_words(:teo, "van is yours")]))
     == [:teo_eats_at_junes]
 }
 
 test "a confession is passed from hand to hand" {
-  town = town_after([(:walt, "Go and show Teo")])
+  town = play([send_words(:walt, "Go and show Teo")])
   expect showings(town) == [:walt_owns_up, :teo_clears_his_name]
   expect Neighbor.all.filter(it => town.knows(it, :her_joint)) == [:teo, :pym, :walt]
 }
 
 test "two letters that disagree are noticed" {
-  town = town_after([(:teo, "van is yours"), (:pym, "to blame")])
+  town = play([send_words(:teo, "van is yours"), send_words(:pym, "to blame")])
   expect town.readings.last()?.reactions == [:teo_boy_to_blame, :teo_better_hands_and_boy_to_blame]
 }
 
 test "everyone can be brought to the memorial" {
-  expect coming(town_after(helpers.kindest_letters)) == Neighbor.all
+  expect coming(play(helpers.kindest_letters.map(((to, words)) => send_words(to, words))))
+    == Neighbor.all
 }
 
 test "every reaction and every habit can come about" {
@@ -63,11 +66,8 @@ test "every reaction and every habit can come about" {
 }
 
 test "each reaction comes once, to all who know enough, in any order of sending" (picks: [u16; 5]) {
-  sent = Neighbor.all.map(to => helpers.any_letter(to, picks[Int(to)]))
-  var forward = Town(), backward = Town()
-  for letter in sent { forward.deliver(letter) }
-  for letter in sent.reversed() { backward.deliver(letter) }
-
+  moves = Neighbor.all.map(to => send_any(to, picks[Int(to)]))
+  (forward, backward) = (play(moves), play(moves.reversed()))
   for town in [forward, backward] {
     for reader in Neighbor.all {
       due = Reaction.all.filter(
@@ -85,7 +85,7 @@ test "each reaction comes once, to all who know enough, in any order of sending"
 }
 
 test "an accusation goes straight to Walt's store, even if he has a letter to compare" {
-  shown = showings(town_after([(:walt, "cribbage"), (:pym, "run dry")]))
+  shown = showings(play([send_words(:walt, "cribbage"), send_words(:pym, "run dry")]))
   expect shown.has(:pym_confronts_walt) and not shown.has(:pym_sits_with_walt)
 }
 
@@ -276,10 +276,9 @@ test "every choice of letters ends as the model says, and no secret gets out at 
 }
 
 test "any versions, sent in any order, end as the model says" (picks: List<(Neighbor, u16)>) {
-  sent = picks.map(((to, pick)) => helpers.any_letter(to, pick))
-  var town = Town()
-  for letter in sent { town.deliver(letter) }
-  expect_as_modeled(town, sent.map(it => Move.send(it)))
+  moves = picks.map(((to, pick)) => send_any(to, pick))
+  town = play(moves)
+  expect_as_modeled(town, moves)
   expect_secrets_kept(town)
 }
 
@@ -297,10 +296,9 @@ test "any week ends as the model says" (seed: u16) {
 // This is why the tests of every town needn't try these two letters in every position.
 test "it makes no difference when June and Dr. Rao get theirs" (picks: [(u8, u16); 5]) {
   order = Neighbor.all.sorted_by(to => picks[Int(to)].0)
-  sent = order.map(to => helpers.any_letter(to, picks[Int(to)].1))
-  var shuffled = Town(), by_rank = Town()
-  for letter in sent { shuffled.deliver(letter) }
-  for letter in sent.sorted_by(it => helpers.sending_rank(it.to)) { by_rank.deliver(letter) }
+  shuffled = play(order.map(to => send_any(to, picks[Int(to)].1)))
+  ranked = order.sorted_by(to => helpers.sending_rank(to))
+  by_rank = play(ranked.map(to => send_any(to, picks[Int(to)].1)))
 
   expect Set.of(shuffled.readings.map(it => (it.reader, it.document.to(), it.shown)))
     == Set.of(by_rank.readings.map(it => (it.reader, it.document.to(), it.shown)))

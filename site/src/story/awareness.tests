@@ -164,7 +164,7 @@ test "over whole weeks, all that's said fits what its author knew" {
 }
 
 test "whatever is sent, all that's said fits what its author knew" (picks: List<(Neighbor, u16)>) {
-  sent = picks.map(((to, pick)) => helpers.Move.send(helpers.any_letter(to, pick)))
+  sent = picks.map(((to, pick)) => helpers.send_any(to, pick))
   expect_all_aware(Set.of(utterances_in(helpers.play(sent))))
 }
 

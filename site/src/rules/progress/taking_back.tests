@@ -3,17 +3,9 @@ import random
 import ../helpers { Move, send }
 import ../mailbox { Message }
 
-fn make(edit game: Progress, move: Move) -> Bool {
-  match move {
-    :send(letter) => game.send(letter)
-    :visit(exhibit) => game.visit(exhibit)
-  }
-}
-
 fn game_after(moves: [Move]) -> Progress {
-  var game = Progress()
-  for sitting in turning_points { expect game.guess(sitting, sitting.cause) == :right }
-  for move in moves { expect make(edit game, move) }
+  var game = helpers.having_explained(turning_points)
+  for move in moves { expect move.make_in(edit game) }
 
   game
 }
@@ -76,12 +68,12 @@ test "a letter that's sent after choosing again isn't the one from the week befo
   var game = game_after([send(:june_5)])
   earlier = errands(game)[0]
   expect game.hold_memorial(game.week) and game.choose_again(game.week)
-  expect make(edit game, send(:june_5)) and game.take_back(earlier) == :gone
+  expect send(:june_5).make_in(edit game) and game.take_back(earlier) == :gone
 }
 
 test "June is as warm as in a new game, once her first letter has been taken back" {
   var game = game_after([send(:june_4)])
-  expect game.take_back(errands(game)[0]) is none and make(edit game, send(:june_1))
+  expect game.take_back(errands(game)[0]) is none and send(:june_1).make_in(edit game)
   expect game.town().warmth(:june) == 7
 }
 
@@ -119,20 +111,18 @@ fn try_taking_back(edit game: Progress, moves: [Move], at: Int) -> Bool {
   expect game.explained_count() == 19
 
   var again = copy game
-  expect make(edit again, moves[at]) and again.take_back(errands(before)[at]) == :gone
+  expect moves[at].make_in(edit again) and again.take_back(errands(before)[at]) == :gone
   true
 }
 
 test "of any two letters, one goes just when the other's mail would be the same without it" {
   set_time_limit(120s)
-  choices = Neighbor.all.flat_map(to => helpers.distinct_letters(to))
-  for first in choices {
-    for second in choices.filter(it => it.to != first.to) {
-      moves = [Move.send(first), Move.send(second)]
-      for at in 0..2 {
-        var game = game_after(moves)
-        expect try_taking_back(edit game, moves, at) or at == 0
-      }
+  for (first, second) in helpers.pairs_of_letters() {
+    if first.to == second.to { continue }
+    moves = [Move.send(first), Move.send(second)]
+    for at in 0..2 {
+      var game = game_after(moves)
+      expect try_taking_back(edit game, moves, at) or at == 0
     }
   }
 }
@@ -141,7 +131,7 @@ test "any week can be taken apart as it goes, and the last move can always go" (
   set_time_limit(120s)
   var rng = random.new(seed), game = game_after([]), moves = List<Move>()
   for move in helpers.any_week(seed) {
-    if make(edit game, move) { moves.push(move) }
+    if move.make_in(edit game) { moves.push(move) }
     if moves.is_empty() or rng.below(3) > 0 { continue }
     at = rng.below(moves.size)
     if try_taking_back(edit game, moves, at) { moves = omitting(moves, at) }
