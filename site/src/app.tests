@@ -1,5 +1,5 @@
 import test_tabs { BrowserTab, css, open_tab }
-import ./player { send, text_of }
+import ./player { open_the_doors, send_words, text_of }
 import ./story/neighbors as story_neighbors { DraftFile, Neighbor }
 
 with test_tabs
@@ -66,7 +66,7 @@ test "the valve stays under the pointer that drags it" {
 test "every window fits a phone" {
   tab = open_tab("/")
   tab.resize(360, 720)
-  send(tab, :walt, "owed the Grange")
+  send_words(tab, :walt, "owed the Grange")
   for app in App.all {
     tab.click("Open {app.title}")
     expect not tab.overflows_horizontally(css("html"))
@@ -85,12 +85,11 @@ test "on a phone the file tabs stay on one row, with five ticks and the last fil
   tab = open_tab("/")
   tab.resize(390, 800)
   for to in Neighbor.all {
-    send(tab, to, "")
+    send_words(tab, to, "")
     expect has_one_row_of_files(tab, 5)
   }
 
-  tab.click("Open Memorial")
-  tab.click("Open the doors")
+  open_the_doors(tab)
   expect has_one_row_of_files(tab, 6) and tab.count(css(".files svg")) == 5
 }
 

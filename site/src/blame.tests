@@ -1,7 +1,9 @@
 // Whether Mrs. Pym passes on "the boy is to blame" depends on what she has read by then.
 import test_tabs { BrowserTab, css, open_tab }
-import ./player { begin_early, send_keystroke, send_sittings, standing, text_of, warmth }
-import ./story/neighbors { Neighbor }
+import ./player {
+  attend_early, open_with_save, send_keystroke, send_sittings, standing, store_save, text_of,
+  warmth,
+}
 
 with test_tabs
 
@@ -20,11 +22,9 @@ test "having read the confession, Mrs. Pym answers her letter and keeps it from 
   expect not tab.is_visible(photocopy)
   expect standing(tab, :teo) == "Has read teo.txt | Coming"
   expect standing(tab, :pym) == "Has read teo.txt, mrs_pym.txt | Not coming"
-  begin_early(tab)
-  tab.click("Next")
-  expect text_of(tab, ".words").starts_with("“It was her joint.")
-  tab.click("Next")
-  expect text_of(tab, ".words").contains("Mrs. Pym regrets that she is in Dayton")
+  memorial = attend_early(tab)
+  expect memorial.from(:teo).words().starts_with("“It was her joint.")
+  expect memorial.from(:pym).words().contains("Mrs. Pym regrets that she is in Dayton")
 }
 
 test "a photocopy that went out before she knew stays in Mail, and keeps Teo away" {
@@ -34,9 +34,7 @@ test "a photocopy that went out before she knew stays in Mail, and keeps Teo awa
   send_sittings(tab, [(:teo, "Mar 14")])
   expect tab.texts(css(".message"))[..2] == earlier and tab.is_visible(photocopy)
   expect standing(tab, :teo) == "Has read mrs_pym.txt, teo.txt | Not coming"
-  begin_early(tab)
-  tab.click("Next")
-  expect text_of(tab, ".words").starts_with("A photocopy, folded small.")
+  expect attend_early(tab).from(:teo).words().starts_with("A photocopy, folded small.")
 }
 
 test "Teo and Walt still come when she gets a blame that she knows is false" {
@@ -45,9 +43,7 @@ test "Teo and Walt still come when she gets a blame that she knows is false" {
   expect standing(tab, :teo) == "Has read teo.txt | Coming"
   expect standing(tab, :walt) == "Has read walt.txt | Coming"
   expect standing(tab, :pym) == "Has read teo.txt, mrs_pym.txt, walt.txt | Not coming"
-  begin_early(tab)
-  for _ in Neighbor.all { tab.click("Next") }
-  expect text_of(tab, ".caption h3") == "3 of the 5 came"
+  expect attend_early(tab).ending.heading == "3 of the 5 came"
 }
 
 test "once she knows better she doesn't show Walt her letter, though he shows her his" {
@@ -105,12 +101,10 @@ test "a retraction doesn't cancel the blame" {
 
 test "in a saved game, the order of the letters decides whether Teo gets the photocopy" {
   (confession, blame) = (`{"to":"teo","moment":399}`, `{"to":"pym","moment":152}`)
-  tab = open_tab("/")
-  tab.store(:local, "progress", "\{\"sent\":[{confession},{blame}]}")
-  tab.reload()
+  tab = open_with_save("\{\"sent\":[{confession},{blame}]}")
   expect standing(tab, :teo) == "Has read teo.txt | Coming"
 
-  tab.store(:local, "progress", "\{\"sent\":[{blame},{confession}]}")
+  store_save(tab, "\{\"sent\":[{blame},{confession}]}")
   tab.reload()
   expect standing(tab, :teo) == "Has read mrs_pym.txt, teo.txt | Not coming"
 }

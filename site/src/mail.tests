@@ -1,5 +1,5 @@
 import test_tabs { css, open_tab }
-import ./player { send, squeezed, text_of }
+import ./player { needle, send_words, squeezed, text_of }
 import ./rules/helpers
 import ./story/manners
 import ./story/neighbors { Neighbor }
@@ -11,7 +11,7 @@ test "a reply quotes what was sent, and encloses the letter" {
   tab = open_tab("/")
   tab.click("Open Mail")
   expect text_of(tab, ".no-mail").starts_with("No mail yet.")
-  send(tab, :june, "Get a man from Dayton. I am too")
+  send_words(tab, :june, "Get a man from Dayton. I am too")
   expect text_of(tab, ".message h3") == "June Albrecht"
   expect text_of(tab, ".message blockquote") == "Get a man from Dayton"
   paragraphs = tab.texts(css(".message > p"))
@@ -24,8 +24,8 @@ test "a reply quotes what was sent, and encloses the letter" {
 
 test "a blank page and a bare greeting each get an answer" {
   tab = open_tab("/")
-  send(tab, :teo, "")
-  send(tab, :rao, "Dear Dr.")
+  send_words(tab, :teo, "")
+  send_words(tab, :rao, "Dear Dr.")
   expect tab.is_visible("it's blank. so, same as all year")
   expect tab.is_visible("It sounds like her. It doesn't change my findings.")
   expect tab.count(css(".message blockquote")) == 0
@@ -34,7 +34,7 @@ test "a blank page and a bare greeting each get an answer" {
 
 test "whoever is shown a letter says whose it was, and who showed it" {
   tab = open_tab("/")
-  send(tab, :walt, "Go and show Teo")
+  send_words(tab, :walt, "Go and show Teo")
   expect text_of(tab, ".message h3") == "Walt Brandvold | Teo Barragan | Adelaide Pym"
   expect text_of(tab, ".news button") == "Walt | Teo | Mrs. Pym"
   expect text_of(tab, ".message .eyebrow")
@@ -48,12 +48,12 @@ test "Neighbors shows what each has read, and whether they're coming" {
   expect tab.count(css(".water")) == 0
 
   // Teo goes from -3 to 1, and takes his letter to Mrs. Pym, who goes from -1 to -2.
-  send(tab, :teo, "was mine")
+  send_words(tab, :teo, "was mine")
   expect text_of(tab, ".answer") == "Coming | Coming | Not coming | Not coming | Not coming"
   expect tab.texts(css(".has-read"))[..3]
     == ["Has read nothing", "Has read teo.txt", "Has read teo.txt"]
-  expect tab.attribute(css("li:nth-child(2) .needle"), "transform") == "rotate(7)"
-  expect tab.attribute(css("li:nth-child(3) .needle"), "transform") == "rotate(-35)"
+  expect needle(tab, :teo) == "rotate(7)"
+  expect needle(tab, :pym) == "rotate(-35)"
   expect ["x1", "y1", "x2", "y2"].map(name => tab.attribute(css(".water"), name) else "")
     == ["295", "54", "295", "190"]
 }
@@ -66,7 +66,7 @@ const gossip: List<(Neighbor, Str)> = [
 
 test "each message has just its reader's reactions, and encloses the letter that they read" {
   tab = open_tab("/")
-  for (to, words) in gossip { send(tab, to, words) }
+  for (to, words) in gossip { send_words(tab, to, words) }
   readings = helpers.play(gossip.map(((to, words)) => helpers.send_words(to, words))).readings
   expect tab.count(css(".message")) == 11 and readings.size == 11
   for i, reading in readings {
@@ -86,7 +86,7 @@ test "each message has just its reader's reactions, and encloses the letter that
 
 test "June doesn't take her pie's praise for her own" {
   tab = open_tab("/")
-  send(tab, :june, "loved your pie")
+  send_words(tab, :june, "loved your pie")
   expect text_of(tab, ".message blockquote")
     == "I put the old washer back every time | I have loved your pie"
 }
@@ -94,15 +94,15 @@ test "June doesn't take her pie's praise for her own" {
 test "Teo stops hunting for his bad joint once he has read that it was hers" {
   tab = open_tab("/")
   is_cleared = each(false, true)
-  if is_cleared { send(tab, :walt, "Go and show Teo") }
-  send(tab, :teo, "You made a bad joint")
+  if is_cleared { send_words(tab, :walt, "Go and show Teo") }
+  send_words(tab, :teo, "You made a bad joint")
   expect text_of(tab, ".message > p").contains("i still go through all eight") == not is_cleared
 }
 
 test "Teo answers her confession to him, though he had seen it in Mrs. Pym's letter" {
   tab = open_tab("/")
-  send(tab, :pym, "was mine. Do")
-  send(tab, :teo, "was mine.")
+  send_words(tab, :pym, "was mine. Do")
+  send_words(tab, :teo, "was mine.")
   expect text_of(tab, "#message-2 header :is(h3, p)") == "Teo Barragan | Re: Dot's letter"
   expect text_of(tab, "#message-2 blockquote") == "The joint that let go was mine"
   expect not text_of(tab, "#message-2 > p").contains(manners.on_nothing_new(:teo))
@@ -110,8 +110,8 @@ test "Teo answers her confession to him, though he had seen it in Mrs. Pym's let
 
 test "a message says so just when it changed whether its writer is coming" {
   tab = open_tab("/")
-  send(tab, :june, "Dayton")
-  send(tab, :walt, "Go and show Teo")
+  send_words(tab, :june, "Dayton")
+  send_words(tab, :walt, "Go and show Teo")
   expect List.filled_by(4, i => text_of(tab, "#message-{i} .plan")) == [
     "June is no longer coming to the memorial.",
     "Walt is coming to the memorial.",
@@ -122,7 +122,7 @@ test "a message says so just when it changed whether its writer is coming" {
 
 test "when someone writes twice, Latest says what each message is about" {
   tab = open_tab("/")
-  send(tab, :walt, "cribbage")
-  send(tab, :pym, "hear you play")
+  send_words(tab, :walt, "cribbage")
+  send_words(tab, :pym, "hear you play")
   expect text_of(tab, ".news button") == "Mrs. Pym, on mrs_pym.txt | Mrs. Pym, on walt.txt"
 }

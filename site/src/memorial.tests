@@ -1,37 +1,29 @@
 import test_tabs { BrowserTab, css, open_tab, wait }
-import ./player { begin_early, send, send_sittings, squeezed, text_of }
+import ./player {
+  attend_early, begin_early, caption, choose_again, open_the_doors, send_sittings, send_words,
+  sit_through, squeezed, text_of,
+}
 import ./rules/helpers
 import ./story/tributes { Tribute }
 
 with test_tabs
 
-// Sits through the memorial, and returns each heading.
-fn attend(tab: BrowserTab) -> List<Text> {
-  var headings: List<Text> = [text_of(tab, ".caption h3")]
-  for _ in 0..5 {
-    tab.click("Next")
-    headings.push(text_of(tab, ".caption h3"))
-  }
-
-  headings
-}
-
 test "the kindest letters fill every chair" {
   tab = open_tab("/")
-  for (to, words) in helpers.kindest_letters { send(tab, to, words) }
+  for (to, words) in helpers.kindest_letters { send_words(tab, to, words) }
   tab.click("Open Memorial")
   expect text_of(tab, ".words").ends_with("sent 5 letters, and 5 people are coming.")
   tab.click("Open the doors")
   expect text_of(tab, ".words").starts_with("“Excuse the hat.")
   expect tab.count(css(".guest")) == 5 and tab.count(css(".guest-june.speaking")) == 1
   expect tab.count(css(".hat")) == 1 and text_of(tab, ".today") == "Saturday, October 18, 2003"
-  expect attend(tab).last() == "5 of the 5 came"
+  expect sit_through(tab).ending.heading == "5 of the 5 came"
 }
 
 test "each neighbor gives the tribute that their own reading led to" {
   tab = open_tab("/")
-  send(tab, :walt, "Go and show Teo")
-  begin_early(tab)
+  send_words(tab, :walt, "Go and show Teo")
+  memorial = attend_early(tab)
   for tribute in [
     Tribute.june_plain,
     :teo_her_joint,
@@ -40,21 +32,21 @@ test "each neighbor gives the tribute that their own reading led to" {
     :rao_away,
   ] {
     words = squeezed(tribute.words())
-    expect text_of(tab, ".words") == if tribute.is_present { "“{words}”" } else { words }
-    tab.click("Next")
+    expect memorial.from(tribute.from).words()
+      == if tribute.is_present { "“{words}”" } else { words }
   }
 }
 
 test "those who stay away leave an empty chair" {
   tab = open_tab("/")
-  send(tab, :june, "Dayton")
-  send(tab, :walt, "cribbage")
+  send_words(tab, :june, "Dayton")
+  send_words(tab, :walt, "cribbage")
   tab.click("Open Memorial")
   expect text_of(tab, ".words").ends_with("sent 2 letters, and 1 person is coming.")
   begin_early(tab)
   expect text_of(tab, ".words").contains("Get a mourner from Dayton.")
   expect [".guest", ".guest-walt", ".speaking"].map(it => tab.count(css(it))) == [1, 1, 0]
-  expect attend(tab) == [
+  expect sit_through(tab).headings() == [
     "June's chair is empty",
     "Teo's chair is empty",
     "Mrs. Pym's chair is empty",
@@ -66,17 +58,14 @@ test "those who stay away leave an empty chair" {
 
 test "Teo doesn't bring back a wrench that his letter never asked for" {
   tab = open_tab("/")
-  send(tab, :teo, "You made a bad joint")
-  begin_early(tab)
-  tab.click("Next")
-  expect text_of(tab, ".words") == squeezed(Tribute.teo_away_bad_joint.words())
-  expect not text_of(tab, ".words").contains("wrench")
+  send_words(tab, :teo, "You made a bad joint")
+  chair = attend_early(tab).from(:teo).words()
+  expect chair == squeezed(Tribute.teo_away_bad_joint.words()) and not chair.contains("wrench")
 }
 
 test "letters can be sent until the memorial has really begun" {
   tab = open_tab("/")
-  tab.click("Open Memorial")
-  tab.click("Open the doors")
+  open_the_doors(tab)
   tab.press("escape")
   tab.click("Not yet")
   expect tab.is_visible("Send this version…")
@@ -90,22 +79,19 @@ test "choosing again forgets the letters, and keeps what was worked out" {
   tab.click("May 26")
   tab.click("Check the dates")
   tab.click(css("#day-24 .guess button"))
-  send(tab, :june, "Dayton")
+  send_words(tab, :june, "Dayton")
   begin_early(tab)
-  _ = attend(tab)
-  tab.click("Choose again…")
-  tab.click("Take them back")
+  choose_again(tab)
   expect tab.is_visible("Send this version…") and tab.count(css(".no-mail")) == 1
   expect text_of(tab, ".explained") == "1 of 19 changes of mind explained"
   begin_early(tab)
-  expect text_of(tab, ".caption h3") == "June Albrecht stands up"
+  expect caption(tab).heading == "June Albrecht stands up"
 }
 
 test "her letter to the player turns up after the memorial, and goes on choosing again" {
   tab = open_tab("/")
   expect not tab.is_visible("kiddo.txt")
-  begin_early(tab)
-  _ = attend(tab)
+  _ = attend_early(tab)
   tab.click("There's one more file")
   wait(1m)
   expect tab.is_visible("kiddo.txt") and text_of(tab, ".paper").ends_with("Love, Do")
@@ -117,13 +103,12 @@ test "her letter to the player turns up after the memorial, and goes on choosing
 
 test "from the end, Enter on Back goes back to the first chair and stays there" {
   tab = open_tab("/")
-  begin_early(tab)
-  _ = attend(tab)
+  _ = attend_early(tab)
   for _ in 0..2 { tab.press("shift+tab") }
   for name in ["Dr. Rao", "Walt", "Mrs. Pym", "Teo", "June", "June"] {
     tab.press("enter")
     wait(1s)
-    expect text_of(tab, ".caption h3").starts_with(name) and tab.is_focused("Back")
+    expect caption(tab).heading.starts_with(name) and tab.is_focused("Back")
   }
 
   expect tab.is_disabled("Back")
@@ -135,7 +120,7 @@ test "Enter keeps going the way that the player chose, from any chair" {
   tab = open_tab("/")
   begin_early(tab)
   expect tab.is_focused("Next")
-  headings = attend(tab)
+  headings = sit_through(tab).headings()
   var step = 5
   for goal in List.filled_by(36, i => [i / 6, i % 6]).flat_map(it => it) {
     if goal == step { continue }
@@ -145,7 +130,7 @@ test "Enter keeps going the way that the player chose, from any chair" {
       tab.press("enter")
       step += if is_back { -1 } else { 1 }
       onward = if step == 5 { "There's one more file" } else { "Next" }
-      expect text_of(tab, ".caption h3") == headings[step]
+      expect caption(tab).heading == headings[step]
       expect tab.is_focused(if is_back { "Back" } else { onward })
     }
   }
@@ -153,17 +138,17 @@ test "Enter keeps going the way that the player chose, from any chair" {
 
 test "with nothing sent, one guest helps to fold the chairs" {
   tab = open_tab("/")
-  begin_early(tab)
-  expect attend(tab).last() == "1 of the 5 came"
-  expect text_of(tab, ".words").starts_with("Two of you fold the chairs.")
+  ending = attend_early(tab).ending
+  expect ending.heading == "1 of the 5 came"
+  expect ending.words().starts_with("Two of you fold the chairs.")
 }
 
 test "if June stays away too, the player folds the chairs alone" {
   tab = open_tab("/")
   send_sittings(tab, [(:june, "Jun 18")])
-  begin_early(tab)
-  expect attend(tab).last() == "0 of the 5 came"
-  expect text_of(tab, ".words").starts_with("You fold the chairs by yourself.")
+  ending = attend_early(tab).ending
+  expect ending.heading == "0 of the 5 came"
+  expect ending.words().starts_with("You fold the chairs by yourself.")
 }
 
 fn windows_in_sight(tab: BrowserTab) -> List<Str> {
@@ -179,9 +164,9 @@ test "the memorial has the screen to itself, and keeps its place until it's clos
   tab.click("Open Mail")
   expect windows_in_sight(tab) == ["Drafts", "Mail"]
   tab.click("Open Memorial")
-  expect text_of(tab, ".caption h3") == "Mrs. Pym's chair is empty"
+  expect caption(tab).heading == "Mrs. Pym's chair is empty"
 
   if each(true, false) { tab.click("Close Memorial") } else { tab.reload() }
   tab.click("Open Memorial")
-  expect text_of(tab, ".caption h3") == "June Albrecht stands up"
+  expect caption(tab).heading == "June Albrecht stands up"
 }

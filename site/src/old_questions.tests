@@ -1,31 +1,15 @@
 // Questions that are left open in one tab, while another chooses again.
 import test_tabs { BrowserTab, css, open_tab }
 import ./player {
-  begin_early, desk_day, open_with_all_explained, postmarks, preview_visit, send_sittings, standing,
-  text_of, visit,
+  ask_to_choose_again, ask_to_take_back, begin_early, caption, choose_again, desk_day,
+  open_the_doors, open_with_all_explained, open_with_save, postmarks, preview_visit, send_sittings,
+  standing, take_back, text_of, visit,
 }
-import ./story/neighbors { Neighbor }
 
 with test_tabs
 
 const nothing_taken = "Nothing was taken back. You had already chosen again in another tab."
 const doors_shut = "The doors weren't opened. You have chosen again in another tab since then."
-
-fn ask_to_choose_again(tab: BrowserTab) {
-  tab.click("Open Memorial")
-  for _ in Neighbor.all { tab.click("Next") }
-  tab.click("Choose again…")
-}
-
-fn choose_again(tab: BrowserTab) {
-  ask_to_choose_again(tab)
-  tab.click("Take them back")
-}
-
-fn ask_to_begin(tab: BrowserTab) {
-  tab.click("Open Memorial")
-  tab.click("Open the doors")
-}
 
 test "an old Choose again takes nothing from the next week, even once its doors are open" {
   (first, second) = (open_with_all_explained(), open_tab("/"))
@@ -47,7 +31,7 @@ test "an old Choose again takes nothing from the next week, even once its doors 
 
 test "an old Begin doesn't open the doors on the next week" {
   (first, second) = (open_with_all_explained(), open_tab("/"))
-  ask_to_begin(first)
+  open_the_doors(first)
   begin_early(second)
   choose_again(second)
   send_sittings(second, [(:june, "Feb 14")])
@@ -81,8 +65,8 @@ fn ask(tab: BrowserTab, question: Question) {
       begin_early(tab)
       for step in ["Open Drafts", "kiddo.txt", "Choose again…"] { tab.click(step) }
     }
-    :begin => ask_to_begin(tab)
-    :take_back => for step in ["Open Mail", "Take this back…"] { tab.click(step) }
+    :begin => open_the_doors(tab)
+    :take_back => ask_to_take_back(tab, 0)
     :send => for step in ["Open Drafts", "walt.txt", "Send this version…"] { tab.click(step) }
     :visit => preview_visit(tab, "June with the May 24 calendar entry")
   }
@@ -115,22 +99,18 @@ test "no old question wipes or ends a later week, however far that has got" {
 
 test "Begin still opens the doors if another tab has only played on in the same week" {
   (asking, playing) = (open_with_all_explained(), open_tab("/"))
-  ask_to_begin(asking)
+  open_the_doors(asking)
   send_sittings(playing, [(:june, "Feb 14")])
-  if each(false, true) {
-    for step in ["Take this back…", "Take it back"] { playing.click(step) }
-  }
+  if each(false, true) { take_back(playing, 0) }
 
   asking.click("Begin")
-  expect text_of(asking, ".caption h3") == "June Albrecht stands up"
+  expect caption(asking).heading == "June Albrecht stands up"
   expect asking.count(css(".toast")) == 0
 }
 
 test "a save from before weeks were counted opens at its memorial, and can be chosen again" {
-  tab = open_tab("/")
   sent = `"sent":[{"to":"teo","moment":399,"round":2}]`
-  tab.store(:local, "progress", "\{{sent},\"is_memorial_held\":true,\"round\":3}")
-  tab.reload()
+  tab = open_with_save("\{{sent},\"is_memorial_held\":true,\"round\":3}")
   expect postmarks(tab).size == 2 and standing(tab, :teo) == "Has read teo.txt | Coming"
   choose_again(tab)
   expect postmarks(tab) == [] and desk_day(tab) == "Monday, October 13, 2003 | 5 visits left"

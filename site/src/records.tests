@@ -1,19 +1,13 @@
 // What the neighbors make of the records that they're shown, from Monday to the memorial.
-import test_tabs { BrowserTab, css, open_tab }
+import test_tabs { css, open_tab }
 import ./player {
-  desk_day, open_with_all_explained, postmarks, preview_visit, send_keystroke, send_sittings,
-  standing, text_of, tribute_from, unfold_visits, visit, warmth,
+  attend_early, desk_day, mail, open_the_doors, open_with_all_explained, open_with_save, postmarks,
+  preview_visit, row_of, send_keystroke, send_sittings, sit_through, standing, text_of,
+  unfold_visits, visit, warmth,
 }
 import ./story/neighbors { Neighbor }
 
 with test_tabs
-
-fn attendance(tab: BrowserTab) -> Text {
-  tab.click("Open Memorial")
-  tab.click("Open the doors")
-  for _ in Neighbor.all { tab.click("Next") }
-  text_of(tab, ".caption h3")
-}
 
 test "the specialist explains the man from Dayton, and brings June back" {
   tab = open_with_all_explained()
@@ -27,9 +21,9 @@ test "the specialist explains the man from Dayton, and brings June back" {
   expect text_of(tab, "#message-1 blockquote") == "Get a man from Dayton"
   tab.click("The calendar entry that June saw")
   expect text_of(tab, "#message-1 .record p").ends_with("He looked at his shoes.")
-  speech = tribute_from(tab, :june)
-  expect speech.contains("stands up") and speech.contains("a specialist")
-  expect not speech.contains("love")
+  speech = attend_early(tab).from(:june)
+  expect speech.heading == "June Albrecht stands up" and speech.words().contains("a specialist")
+  expect not speech.words().contains("love")
 }
 
 test "June answers records that don't move her, and says nothing of a pie that she wasn't sent" {
@@ -44,7 +38,7 @@ test "June answers records that don't move her, and says nothing of a pie that s
   expect text_of(tab, ".has-seen") == "Has seen the March 25 invoice, the May 24 calendar entry"
   expect desk_day(tab) == "Wednesday, October 15, 2003 | 3 visits left"
   unfold_visits(tab, :june)
-  expect tab.texts(css("li:nth-child(1) .visit button[disabled]"))
+  expect tab.texts(css("{row_of(:june)} .visit button[disabled]"))
     == ["Visit June with the March 25 invoice…", "Visit June with the May 24 calendar entry…"]
 }
 
@@ -57,7 +51,7 @@ test "the invoice gives Teo the truth, and stops Mrs. Pym from passing on the bl
   expect warmth(tab, :teo) == 3 and text_of(tab, "#message-2 > p").contains("like jewelry")
   expect text_of(tab, ".news button") == "Teo | Mrs. Pym" and tab.count(css(".water")) == 1
   expect text_of(tab, "#message-3 .eyebrow") == "Re: the March 12 invoice, shown by Teo"
-  expect text_of(tab, "li:nth-child(3) :is(.has-read, .has-seen)")
+  expect text_of(tab, "{row_of(:pym)} :is(.has-read, .has-seen)")
     == "Has read no letter | Has seen the March 12 invoice"
   tab.click("Open Mail")
   tab.click("The invoice that Mrs. Pym saw")
@@ -92,9 +86,10 @@ test "Teo's chair knows that the joint wasn't his" {
   send_sittings(tab, [(:teo, "Jan 31")])
   visit(tab, "Teo with the March 12 invoice")
   expect warmth(tab, :teo) == -4
-  chair = tribute_from(tab, :teo)
-  expect chair.starts_with("Teo's chair is empty") and chair.contains("number 11. wasn't mine.")
-  expect not chair.contains("bad joint")
+  chair = attend_early(tab).from(:teo)
+  expect chair.heading == "Teo's chair is empty"
+  expect chair.words().contains("number 11. wasn't mine.")
+    and not chair.words().contains("bad joint")
 }
 
 test "the confession sends Mrs. Pym back to her nephew's call" {
@@ -106,7 +101,8 @@ test "the confession sends Mrs. Pym back to her nephew's call" {
   expect postmarks(tab)[3..] == ["Adelaide Pym | Tuesday, October 14"]
   expect text_of(tab, "#message-3 blockquote") == "The joint that let go was mine"
   expect text_of(tab, "#message-3 > p").contains("I have gone back to my nephew's call.")
-  expect warmth(tab, :pym) == 3 and tribute_from(tab, :pym).contains("stands up")
+  expect warmth(tab, :pym) == 3
+  expect attend_early(tab).from(:pym).heading == "Adelaide Pym stands up"
 }
 
 test "Teo takes the dry tank on to Walt the same day" {
@@ -154,20 +150,20 @@ test "a week runs out in every tab, outlasts a reload, and can be chosen again" 
   expect desk_day(tab) == "Saturday, October 18, 2003 | 0 visits left"
 
   send_sittings(tab, last_letters[4..])
-  mail = tab.texts(css(".message"))
+  earlier = mail(tab)
   expect postmarks(tab).has("Dr. Nalini Rao | Saturday, October 18")
   second.click("Make the visit")
   for it in [tab, second] {
     unfold_visits(it, :rao)
-    expect it.count(css("li:nth-child(5) .visit button[disabled]")) == 3
-    expect it.texts(css("li:nth-child(5) .visit-refusal"))[0]
+    expect it.count(css("{row_of(:rao)} .visit button[disabled]")) == 3
+    expect it.texts(css("{row_of(:rao)} .visit-refusal"))[0]
       == "It's Saturday, and too late for visits."
   }
 
   tab.reload()
-  tab.click("Open Mail")
-  expect tab.texts(css(".message")) == mail
-  expect attendance(tab) == "4 of the 5 came"
+  expect mail(tab) == earlier
+  open_the_doors(tab)
+  expect sit_through(tab).ending.heading == "4 of the 5 came"
 
   tab.click("Choose again…")
   tab.click("Take them back")
@@ -177,14 +173,13 @@ test "a week runs out in every tab, outlasts a reload, and can be chosen again" 
   visit(tab, "Teo with the March 12 invoice")
   visit(tab, "Walt with the September 2 calendar entry")
   visit(tab, "Dr. Rao with the August 21 calendar entry")
-  expect attendance(tab) == "5 of the 5 came"
+  open_the_doors(tab)
+  expect sit_through(tab).ending.heading == "5 of the 5 came"
 }
 
 test "a save from before there were visits opens on Monday, with nothing lost" {
-  tab = open_tab("/")
   saved = `{"explained":["walt_2"],"sent":[{"to":"teo","moment":399}],"is_memorial_held":false}`
-  tab.store(:local, "progress", saved)
-  tab.reload()
+  tab = open_with_save(saved)
   expect desk_day(tab) == "Monday, October 13, 2003 | 5 visits left"
   expect postmarks(tab) == [
     "Teo Barragan | Monday, October 13 | Teo is coming to the memorial.",
@@ -218,13 +213,13 @@ test "nobody has had a night or more to think over Saturday's letters" {
   expect desk_day(tab) == "Saturday, October 18, 2003 | 0 visits left"
   send_sittings(tab, [(:rao, "Jul 8"), (:teo, "Apr 9")])
   reply = tab.texts(css(".message > p")).filter(it => it.contains("a great many families")).join("")
-  speech = tribute_from(tab, :june)
-  for _ in 0..3 { tab.click("Next") }
-  chair = text_of(tab, ".caption :is(h3, .words)")
+  memorial = attend_early(tab)
+  (speech, chair) = (memorial.from(:june), memorial.from(:walt))
 
-  expect speech.starts_with("June Albrecht stands up | “There was a morning in February")
-  expect chair.starts_with("Walt's chair is empty | The blinds") and not reply.is_empty()
-  said = "{speech} {chair} {reply}"
+  expect speech.heading == "June Albrecht stands up" and chair.heading == "Walt's chair is empty"
+  expect speech.words().starts_with("“There was a morning in February")
+  expect chair.words().starts_with("The blinds") and not reply.is_empty()
+  said = "{speech.words()} {chair.words()} {reply}"
   expect ["all week", "for days", "slept"].filter(it => said.contains(it)).is_empty()
 }
 
@@ -232,8 +227,10 @@ test "Walt doesn't refuse to tell, and then go on to the furnace" {
   tab = open_with_all_explained()
   send_keystroke(tab, :walt, 736)
   visit(tab, "Walt with the April 8 invoice")
-  speech = tribute_from(tab, :walt)
-  expect speech.starts_with("Walt Brandvold stands up | “Dot knew the worst thing about me")
+  tribute = attend_early(tab).from(:walt)
+  expect tribute.heading == "Walt Brandvold stands up"
+  speech = tribute.words()
+  expect speech.starts_with("“Dot knew the worst thing about me")
   expect speech.contains("the furnace here, with my initials on it")
   expect not speech.contains("not going to tell") and not speech.contains("next year")
 }
@@ -242,8 +239,7 @@ test "Walt still won't tell if he has nothing to add, or only the sink" {
   tab = open_with_all_explained()
   send_sittings(tab, [(:walt, "May 8")])
   if each(false, true) { visit(tab, "Walt with the May 6 invoice") }
-  _ = tribute_from(tab, :walt)
-  expect tab.texts(css(".words"))[0]
+  expect attend_early(tab).from(:walt).paragraphs[0]
     == "“Dot knew the worst thing about me, and she went and found out why. Most people stop at the "
       + "first part. I'm not going to tell you what it was. I might next year.”"
 }
@@ -257,31 +253,32 @@ test "of two records that moved Teo as much, he mentions the ceiling, whichever 
   visit(tab, "Teo with the {second} invoice")
   expect warmth(tab, :teo) == 2
 
-  _ = tribute_from(tab, :teo)
-  [speech, mention] = tab.texts(css(".words")) else panic("a speech and a mention")
+  [speech, mention] = attend_early(tab).from(:teo).paragraphs else panic("a speech and a mention")
   expect speech
     == "“She taught me the trade. Wipe the joint, and don't run the water until you're sure.”"
   expect mention.contains("number 11") and not mention.contains("cobweb")
 }
 
-test "Walt's chair has nothing on it only until a record moves him to leave a note" {
+test "Walt's chair has nothing on it if the record that he saw didn't move him" {
   tab = open_with_all_explained()
   send_sittings(tab, [(:teo, "Apr 9"), (:walt, "Feb 6")])
-  is_moved = each(false, true)
-  visit(
-    tab,
-    if is_moved {
-      "Walt with the May 6 invoice"
-    } else {
-      "Walt with the September 2 calendar entry"
-    },
-  )
-  expect warmth(tab, :walt) == if is_moved { -2 } else { -3 }
-  expect tribute_from(tab, :walt)
-    == if is_moved {
-      "Walt's chair is empty | The blinds at the hardware store are down. | A paint chip has been "
-        + "left there, with printing on the back: \"THANK HER FOR THE SINK IN ROOM 12.\""
-    } else {
-      "Walt's chair is empty | Nothing. The blinds at the hardware store are down."
-    }
+  visit(tab, "Walt with the September 2 calendar entry")
+  expect warmth(tab, :walt) == -3
+  chair = attend_early(tab).from(:walt)
+  expect chair.heading == "Walt's chair is empty"
+  expect chair.paragraphs == ["Nothing. The blinds at the hardware store are down."]
+}
+
+test "Walt's chair loses its “Nothing.” once a record moves him to leave a note" {
+  tab = open_with_all_explained()
+  send_sittings(tab, [(:teo, "Apr 9"), (:walt, "Feb 6")])
+  visit(tab, "Walt with the May 6 invoice")
+  expect warmth(tab, :walt) == -2
+  chair = attend_early(tab).from(:walt)
+  expect chair.heading == "Walt's chair is empty"
+  expect chair.paragraphs == [
+    "The blinds at the hardware store are down.",
+    "A paint chip has been left there, with printing on the back: "
+      + "\"THANK HER FOR THE SINK IN ROOM 12.\"",
+  ]
 }

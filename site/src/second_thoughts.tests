@@ -1,37 +1,22 @@
 // Taking back one letter or visit from Mail.
-import test_tabs { BrowserTab, css, open_tab }
+import test_tabs { css, open_tab }
 import ./player {
-  begin_early, desk_day, open_with_all_explained, postmarks, send_sittings, standing, text_of,
-  tribute_from, visit, warmth,
+  ask_to_take_back, attend_early, begin_early, desk_day, mail, needle, open_with_all_explained,
+  open_with_save, postmarks, send_sittings, standing, stored_save, take_back, text_of, visit,
+  warmth,
 }
 
 with test_tabs
 
-// Presses the button under the message at this position.
-fn ask(tab: BrowserTab, position: Int) {
-  tab.click("Open Mail")
-  tab.click(css("#message-{position} button", text: "Take this back…"))
-}
-
-fn take_back(tab: BrowserTab, position: Int) {
-  ask(tab, position)
-  tab.click("Take it back")
-}
-
-fn mail(tab: BrowserTab) -> List<Text> {
-  tab.click("Open Mail")
-  tab.texts(css(".message"))
-}
-
 test "declining changes nothing, and confirming lets June be sent another version" {
   tab = open_with_all_explained()
   send_sittings(tab, [(:june, "Jun 18")])
-  (earlier, saved) = (mail(tab), tab.stored(:local, "progress"))
-  ask(tab, 0)
+  (earlier, saved) = (mail(tab), stored_save(tab))
+  ask_to_take_back(tab, 0)
   expect text_of(tab, "dialog").starts_with("Take back the letter to June?")
   expect text_of(tab, "dialog").contains("june.txt as it stood on Wednesday, June 18.")
   if each(true, false) { tab.click("Keep it") } else { tab.press("escape") }
-  expect mail(tab) == earlier and tab.stored(:local, "progress") == saved
+  expect mail(tab) == earlier and stored_save(tab) == saved
   expect standing(tab, :june) == "Has read june.txt | Not coming"
 
   take_back(tab, 0)
@@ -44,9 +29,8 @@ test "declining changes nothing, and confirming lets June be sent another versio
   expect earlier[0].contains("Dayton") and not mail(tab)[0].contains("Dayton")
 
   // The needle stops short of 7.
-  tab.click("Open Neighbors")
-  expect tab.attribute(css("li:nth-child(1) .needle"), "transform") == "rotate(85)"
-  expect not tribute_from(tab, :june).contains("Dayton")
+  expect needle(tab, :june) == "rotate(85)"
+  expect not attend_early(tab).from(:june).words().contains("Dayton")
 }
 
 test "what a letter stirred up goes with it, and Mrs. Pym forgets the confession" {
@@ -69,7 +53,7 @@ test "a visit that's taken back gives back its day, and is offered again" {
   earlier = mail(tab)
   visit(tab, "Teo with the April 8 invoice")
   expect mail(tab).size == 4
-  ask(tab, 2)
+  ask_to_take_back(tab, 2)
   expect text_of(tab, "dialog").starts_with("Take back the visit to Teo with the April 8 invoice?")
   tab.click("Take it back")
   expect mail(tab) == earlier and text_of(tab, ".news button") == "Teo"
@@ -138,8 +122,8 @@ test "Friday can be had back from Saturday, but nothing once the doors are open"
 test "a question in one tab doesn't take back the letter that another has sent in its place" {
   (first, second) = (open_with_all_explained(), open_tab("/"))
   send_sittings(first, [(:teo, "Jul 23")])
-  ask(first, 0)
-  ask(second, 0)
+  ask_to_take_back(first, 0)
+  ask_to_take_back(second, 0)
   first.click("Take it back")
   send_sittings(first, [(:teo, "Mar 14")])
   earlier = mail(first)
@@ -171,7 +155,7 @@ test "the page says what has to be taken back first, and that frees the one befo
 test "a visit made in another tab isn't lost to a question that was already open" {
   (first, second) = (open_with_all_explained(), open_tab("/"))
   send_sittings(first, [(:june, "Jun 18")])
-  ask(second, 0)
+  ask_to_take_back(second, 0)
   visit(first, "June with the May 24 calendar entry")
   second.click("Take it back")
   expect text_of(second, ".toast").contains("Nothing was taken back. Take back the visit to June")
@@ -183,7 +167,7 @@ test "a question still means the same visit after another tab takes back an earl
   send_sittings(first, [(:walt, "Feb 6"), (:june, "Jun 18")])
   visit(first, "June with the June 17 calendar entry")
   earlier = mail(first)
-  ask(second, 2)
+  ask_to_take_back(second, 2)
   take_back(first, 0)
   second.click("Take it back")
   expect mail(first) == [earlier[1]] and mail(second) == [earlier[1]]
@@ -196,7 +180,7 @@ test "nor does a question take back the very same letter or visit, if it's been 
   send_sittings(first, [(:june, "Jun 18")])
   if is_visit { visit(first, "June with the May 24 calendar entry") }
   earlier = mail(first)
-  ask(second, position)
+  ask_to_take_back(second, position)
   take_back(first, position)
   if is_visit {
     visit(first, "June with the May 24 calendar entry")
@@ -210,15 +194,9 @@ test "nor does a question take back the very same letter or visit, if it's been 
 }
 
 test "a save from before things could be taken back opens whole, and its letters and visits can go" {
-  tab = open_tab("/")
   sent = `"sent":[{"to":"june","moment":4},{"to":"teo","moment":4}]`
   visits = `"visits":[{"exhibit":"teo_stockroom","after_postings":2}]`
-  tab.store(
-    :local,
-    "progress",
-    "\{\"explained\":[\"teo_4\"],{sent},{visits},\"is_memorial_held\":false}",
-  )
-  tab.reload()
+  tab = open_with_save("\{\"explained\":[\"teo_4\"],{sent},{visits},\"is_memorial_held\":false}")
   earlier = mail(tab)
   expect earlier.size == 5 and desk_day(tab) == "Tuesday, October 14, 2003 | 4 visits left"
   take_back(tab, 4)

@@ -1,5 +1,5 @@
 import test_tabs { css, open_tab, wait }
-import ./player { send, squeezed, text_of, wind_to }
+import ./player { send_words, squeezed, store_save, text_of, wind_to_words }
 import ./rules/drafts
 import ./rules/history { Stroke }
 import ./rules/letters { Letter }
@@ -44,7 +44,7 @@ test "a letter keeps her line breaks" {
   tab = open_tab("/")
   var heights = List<F64>()
   for words in ["June,", "June,\n\nAbout"] {
-    wind_to(tab, :june, words)
+    wind_to_words(tab, :june, words)
     tab.click("Send this version…")
     heights.push(tab.bounding_box(css("dialog .paper")).height)
     tab.click("Keep looking")
@@ -75,9 +75,9 @@ test "a version that's caught while playing is the one that's sent, and kept" {
 
 test "two tabs can't both write to one neighbor" {
   (first, second) = (open_tab("/"), open_tab("/"))
-  wind_to(second, :june, "Dayton")
+  wind_to_words(second, :june, "Dayton")
   second.click("Send this version…")
-  send(first, :june, "About")
+  send_words(first, :june, "About")
   second.click("Send it")
   expect second.is_visible("That wasn't sent, because of something you did in another tab.")
   second.click("Show the version you sent")
@@ -86,7 +86,7 @@ test "two tabs can't both write to one neighbor" {
 
 test "a saved version that never existed isn't delivered" {
   tab = open_tab("/")
-  tab.store(:local, "progress", `{"sent":[{"to":"june","moment":9999},{"to":"teo","moment":4}]}`)
+  store_save(tab, `{"sent":[{"to":"june","moment":9999},{"to":"teo","moment":4}]}`)
   expect tab.is_visible("Send this version…")
   tab.click("teo.txt")
   expect tab.is_visible("Show the version you sent")

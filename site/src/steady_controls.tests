@@ -1,7 +1,6 @@
 // The controls that wind a draft stay under the player's finger.
-import json
 import test_tabs { BoundingBox, BrowserTab, css, open_blank_tab, wait }
-import ./player { text_of }
+import ./player { save_explaining, store_save, text_of }
 import ./rules/drafts
 import ./story/insights
 import ./story/neighbors { Neighbor }
@@ -13,7 +12,7 @@ fn open_drafts(width: Int, height: Int, explained: [Sitting]) -> BrowserTab {
   tab = open_blank_tab()
   tab.add_touch_screen()
   tab.resize(width, height)
-  tab.store(:local, "progress", "\{\"explained\":{json.encode(explained.list())}}")
+  store_save(tab, save_explaining(explained))
   tab.visit("/")
   tab.tap("Open Drafts")
   tab

@@ -1,7 +1,9 @@
 // A save that can't be read gives way to a new game, and the player is told.
 import json
-import test_tabs { BrowserTab, css, open_blank_tab, open_tab, wait }
-import ./player { desk_day, postmarks, send_sittings, text_of }
+import test_tabs { css, open_tab, wait }
+import ./player {
+  desk_day, open_with_save, postmarks, send_sittings, store_save, stored_save, take_back, text_of,
+}
 import ./rules/progress { Progress }
 
 with test_tabs
@@ -12,16 +14,9 @@ const cut_short = `{"explained":[],"sent":[{"to":"py`
 const forged =
   `{"sent":[{"to":"teo","moment":4}],"visits":[{"exhibit":"teo_ceiling","after_postings":1}]}`
 
-fn open_with(saved: Str) -> BrowserTab {
-  tab = open_blank_tab()
-  tab.store(:local, "progress", saved)
-  tab.visit("/")
-  tab
-}
-
 test "the page says that a save couldn't be read until that's dismissed, and keeps its text" {
   saved = each(cut_short, forged)
-  tab = open_with(saved)
+  tab = open_with_save(saved)
   expect tab.is_visible(notice)
   wait(1m)
   expect tab.is_visible(notice)
@@ -56,8 +51,8 @@ test "however a save is damaged, the page either shows the game or says why not"
     :byte_changed => whole[..at] + "7" + whole[at + 1..]
   }
 
-  tab = open_with(if is_open { whole } else { saved })
-  if is_open { tab.store(:local, "progress", saved) }
+  tab = open_with_save(if is_open { whole } else { saved })
+  if is_open { store_save(tab, saved) }
   var game = json.try_decode<Progress>(saved)
   if is_open and game is none { game = json.decode<Progress>(whole) }
   messages = (game else Progress()).town().readings.size
@@ -71,8 +66,10 @@ test "however a save is damaged, the page either shows the game or says why not"
 
 test "a save with every field opens, and taking back its visit changes just that and the round" {
   letter = `{"explained":["teo_2"],"sent":[{"to":"teo","moment":399,"round":4}],`
-  visit = `{"exhibit":"teo_ceiling","after_postings":1,"round":4}`
-  tab = open_with(letter + `"visits":[` + visit + `],"is_memorial_held":false,"round":4,"week":2}`)
+  errand = `{"exhibit":"teo_ceiling","after_postings":1,"round":4}`
+  tab = open_with_save(
+    letter + `"visits":[` + errand + `],"is_memorial_held":false,"round":4,"week":2}`
+  )
   expect tab.count(css(".toast")) == 0
   expect desk_day(tab) == "Tuesday, October 14, 2003 | 4 visits left"
   expect postmarks(tab) == [
@@ -82,11 +79,9 @@ test "a save with every field opens, and taking back its visit changes just that
     "Adelaide Pym | Monday, October 13",
   ]
 
-  tab.click(css("#message-2 .take-back"))
-  tab.click("Take it back")
+  take_back(tab, 2)
   expect desk_day(tab) == "Monday, October 13, 2003 | 5 visits left"
-  expect tab.stored(:local, "progress")
-    == letter + `"visits":[],"is_memorial_held":false,"round":5,"week":2}`
+  expect stored_save(tab) == letter + `"visits":[],"is_memorial_held":false,"round":5,"week":2}`
 }
 
 test "a letter that couldn't be saved is answered, and is saved with the next once there's room" {

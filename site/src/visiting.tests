@@ -3,8 +3,8 @@ import json
 import random
 import test_tabs { BrowserTab, css, open_tab }
 import ./player {
-  begin_early, desk_day, open_with_all_explained, preview_visit, send, send_sittings, squeezed,
-  text_of, unfold_visits, visit,
+  begin_early, desk_day, open_with_all_explained, open_with_save, preview_visit, row_of,
+  send_sittings, send_words, squeezed, take_back, text_of, unfold_visits, visit,
 }
 import ./rules/helpers
 import ./story/events
@@ -46,7 +46,7 @@ test "the Read Me tells of visits" {
 test "every visit shows its whole record first, and backing out takes no time" {
   set_time_limit(120s)
   tab = open_with_all_explained()
-  for to in Neighbor.all { send(tab, to, "") }
+  for to in Neighbor.all { send_words(tab, to, "") }
   for exhibit in helpers.every_visit() {
     record = exhibit.record
     preview_visit(tab, "{exhibit.reader.short_name} with {invoices.name_of(record)}")
@@ -65,7 +65,7 @@ test "every visit shows its whole record first, and backing out takes no time" {
 
 test "opening the doors skips to Saturday, and ends the visits" {
   tab = open_with_all_explained()
-  send(tab, :june, "")
+  send_words(tab, :june, "")
   tab.click("Open Memorial")
   expect text_of(tab, ".skipping")
     == "Opening the doors skips to Saturday. You still have time for 5 visits."
@@ -85,7 +85,7 @@ test "opening the doors skips to Saturday, and ends the visits" {
 
 test "two tabs can't both show someone the same record" {
   (first, second) = (open_with_all_explained(), open_tab("/"))
-  send(first, :teo, "")
+  send_words(first, :teo, "")
   preview_visit(second, "Teo with the April 29 invoice")
   visit(first, "Teo with the April 29 invoice")
   expect text_of(second, ".cost") == "Teo has already seen it."
@@ -98,7 +98,7 @@ test "a phone shows the day, and has room for a visit" {
   set_time_limit(120s)
   tab = open_with_all_explained()
   tab.resize(360, 720)
-  send(tab, :pym, "")
+  send_words(tab, :pym, "")
   preview_visit(tab, "Mrs. Pym with the August 16 invoice")
   for part in ["html", "dialog", ".front .contents"] {
     expect not tab.overflows_horizontally(css(part))
@@ -111,8 +111,8 @@ test "a phone shows the day, and has room for a visit" {
 test "Neighbors says what each record is about" {
   tab = open_with_all_explained()
   unfold_visits(tab, :walt)
-  expect text_of(tab, "li:nth-child(4) .fold") == "4 records to show Walt"
-  expect tab.texts(css("li:nth-child(4) .topic b")) == [
+  expect text_of(tab, "{row_of(:walt)} .fold") == "4 records to show Walt"
+  expect tab.texts(css("{row_of(:walt)} .topic b")) == [
     "Grange Hall: Furnace won't light",
     "Maple Court Nursing: Sink, room 12",
     "Lawyer, about the will",
@@ -121,7 +121,7 @@ test "Neighbors says what each record is about" {
 
   // Two of June's have the same title.
   unfold_visits(tab, :june)
-  topics = tab.texts(css("li:nth-child(1) .topic"))
+  topics = tab.texts(css("{row_of(:june)} .topic"))
   expect topics[0].starts_with("Ferry Diner: Kitchen faucet · Two dozen carnations")
   expect Set.of(topics).size == 4
 }
@@ -130,7 +130,7 @@ fn shows_every_gauge(tab: BrowserTab) -> Bool {
   tab.click("Open Neighbors")
   frame = tab.bounding_box(css(".window-neighbors .contents"))
   Neighbor.all.all(it => {
-    gauge = tab.bounding_box(css("li:nth-child({Int(it) + 1}) .answer"))
+    gauge = tab.bounding_box(css("{row_of(it)} .answer"))
     frame.y <= gauge.y and gauge.y + gauge.height <= frame.y + frame.height
   })
 }
@@ -172,9 +172,7 @@ test "Neighbors counts only the records that someone hasn't seen, from anybody" 
   expect counts(tab)[1..4]
     == ["2 records to show Teo", "4 records to show Mrs. Pym", "3 records to show Walt"]
 
-  tab.click("Open Mail")
-  tab.click(css("#message-3 .take-back"))
-  tab.click("Take it back")
+  take_back(tab, 3)
   expect counts(tab)[1] == "3 records to show Teo"
 }
 
@@ -189,7 +187,7 @@ test "Neighbors says when no record is left to show, and they all still unfold" 
   visit(tab, "June with the September 23 invoice")
   expect counts(tab)[0] == "No records left to show June"
   unfold_visits(tab, :june)
-  expect tab.count(css("li:nth-child(1) .topic")) == 4
+  expect tab.count(css("{row_of(:june)} .topic")) == 4
 }
 
 test "in any week, each count is of the records that are found and aren't under Has seen" {
@@ -200,11 +198,10 @@ test "in any week, each count is of the records that are found and aren't under 
   var game = helpers.having_explained(explained)
   for move in helpers.any_week(u16(seed)) { _ = move.make_in(edit game) }
 
-  tab = open_tab("/")
-  tab.store(:local, "progress", json.encode(game))
+  tab = open_with_save(json.encode(game))
   tab.click("Open Neighbors")
   for to in Neighbor.all {
-    row = "li:nth-child({Int(to) + 1})"
+    row = row_of(to)
     seen = text_of(tab, "{row} .has-seen")
     found = explained.filter(it => it.file.recipient == to).map(it => invoices.name_of(it.cause))
     expected = match found.count(it => not seen.contains(it)) {

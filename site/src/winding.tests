@@ -1,5 +1,5 @@
 import test_tabs { css, open_tab, wait }
-import ./player { text_of, wind_to }
+import ./player { text_of, wind_to_words }
 
 with test_tabs
 
@@ -40,8 +40,8 @@ test "winding stops at both ends" {
 
 test "each draft keeps its place, and has its own pipe" {
   tab = open_tab("/")
-  wind_to(tab, :june, "About your")
-  wind_to(tab, :rao, "Dear Dr")
+  wind_to_words(tab, :june, "About your")
+  wind_to_words(tab, :rao, "Dear Dr")
   expect (tab.count(css("rect.typing")), tab.count(css("rect.erasing"))) == (12, 3)
   tab.click("june.txt")
   expect text_of(tab, ".paper") == "June, About your"
