@@ -1,3 +1,4 @@
+// The desk and its windows.
 import test_tabs { BrowserTab, css, open_tab }
 import ./player { open_the_doors, send_words, text_of }
 import ./story/neighbors as story_neighbors { DraftFile, Neighbor }

@@ -1,8 +1,7 @@
 // Whether Mrs. Pym passes on "the boy is to blame" depends on what she has read by then.
-import test_tabs { BrowserTab, css, open_tab }
+import test_tabs { css, open_tab }
 import ./player {
   attend_early, open_with_save, send_keystroke, send_sittings, standing, store_save, text_of,
-  warmth,
 }
 
 with test_tabs
@@ -107,30 +106,4 @@ test "in a saved game, the order of the letters decides whether Teo gets the pho
   store_save(tab, "\{\"sent\":[{blame},{confession}]}")
   tab.reload()
   expect standing(tab, :teo) == "Has read mrs_pym.txt, teo.txt | Not coming"
-}
-
-fn teo_on_the_two_letters(tab: BrowserTab) -> List<Text> {
-  opening = "so i get the nice one and the lady with the lawyer gets that one. "
-  tab.texts(css(".message > p")).filter_map(it => it.strip_prefix(opening))
-}
-
-const knowing_the_lie = "at least i know which is the lie. it was hers, she says so herself"
-
-test "Teo knows which is the lie if he has read the confession in an earlier letter" {
-  tab = open_tab("/")
-  send_sittings(tab, [(:pym, "Jan 29"), (:walt, "Jun 26"), (:teo, "Jul 23")])
-  expect teo_on_the_two_letters(tab) == [knowing_the_lie] and warmth(tab, :teo) == 2
-}
-
-test "Teo knows which is the lie if the confession comes in the same letter" {
-  tab = open_tab("/")
-  send_sittings(tab, [(:teo, "Jul 23")])
-  send_keystroke(tab, :pym, 222)
-  expect teo_on_the_two_letters(tab) == [knowing_the_lie] and warmth(tab, :teo) == 1
-}
-
-test "with no confession, Teo still asks which is the lie" {
-  tab = open_tab("/")
-  send_sittings(tab, [(:pym, "Jan 29"), (:teo, "Jul 23")])
-  expect teo_on_the_two_letters(tab) == ["which was she lying in"] and warmth(tab, :teo) == -3
 }

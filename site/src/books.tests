@@ -1,3 +1,4 @@
+// Dot's calendar and invoices.
 import test_tabs { BrowserTab, css, open_tab, wait }
 import ./player { begin_early, text_of }
 import ./story/events { Event }

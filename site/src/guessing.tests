@@ -1,3 +1,4 @@
+// Guessing what changed her mind.
 import test_tabs { css, open_tab }
 import ./player { text_of }
 

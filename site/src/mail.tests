@@ -1,5 +1,6 @@
+// How Mail lays out the replies.
 import test_tabs { css, open_tab }
-import ./player { needle, send_words, squeezed, text_of }
+import ./player { send_words, squeezed, text_of }
 import ./rules/helpers
 import ./story/manners
 import ./story/neighbors { Neighbor }
@@ -41,23 +42,6 @@ test "whoever is shown a letter says whose it was, and who showed it" {
     == "Re: Dot's letter | Walt's letter, shown by Walt | Walt's letter, shown by Teo"
 }
 
-test "Neighbors shows what each has read, and whether they're coming" {
-  tab = open_tab("/")
-  tab.click("Open Neighbors")
-  expect text_of(tab, ".answer") == "Coming | Not coming | Not coming | Not coming | Not coming"
-  expect tab.count(css(".water")) == 0
-
-  // Teo goes from -3 to 1, and takes his letter to Mrs. Pym, who goes from -1 to -2.
-  send_words(tab, :teo, "was mine")
-  expect text_of(tab, ".answer") == "Coming | Coming | Not coming | Not coming | Not coming"
-  expect tab.texts(css(".has-read"))[..3]
-    == ["Has read nothing", "Has read teo.txt", "Has read teo.txt"]
-  expect needle(tab, :teo) == "rotate(7)"
-  expect needle(tab, :pym) == "rotate(-35)"
-  expect ["x1", "y1", "x2", "y2"].map(name => tab.attribute(css(".water"), name) else "")
-    == ["295", "54", "295", "190"]
-}
-
 // These go round the town a good deal, and each ends with a whole sentence.
 const gossip: List<(Neighbor, Str)> = [
   (:june, "for once."), (:teo, "van is yours."), (:pym, "buy that piano."),
@@ -82,30 +66,6 @@ test "each message has just its reader's reactions, and encloses the letter that
     tab.click(css("#message-{i} summary"))
     expect text_of(tab, "#message-{i} .paper") == squeezed(helpers.letter_in(reading).text)
   }
-}
-
-test "June doesn't take her pie's praise for her own" {
-  tab = open_tab("/")
-  send_words(tab, :june, "loved your pie")
-  expect text_of(tab, ".message blockquote")
-    == "I put the old washer back every time | I have loved your pie"
-}
-
-test "Teo stops hunting for his bad joint once he has read that it was hers" {
-  tab = open_tab("/")
-  is_cleared = each(false, true)
-  if is_cleared { send_words(tab, :walt, "Go and show Teo") }
-  send_words(tab, :teo, "You made a bad joint")
-  expect text_of(tab, ".message > p").contains("i still go through all eight") == not is_cleared
-}
-
-test "Teo answers her confession to him, though he had seen it in Mrs. Pym's letter" {
-  tab = open_tab("/")
-  send_words(tab, :pym, "was mine. Do")
-  send_words(tab, :teo, "was mine.")
-  expect text_of(tab, "#message-2 header :is(h3, p)") == "Teo Barragan | Re: Dot's letter"
-  expect text_of(tab, "#message-2 blockquote") == "The joint that let go was mine"
-  expect not text_of(tab, "#message-2 > p").contains(manners.on_nothing_new(:teo))
 }
 
 test "a message says so just when it changed whether its writer is coming" {

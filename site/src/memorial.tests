@@ -1,7 +1,8 @@
+// Opening the doors, and going round the five chairs.
 import test_tabs { BrowserTab, css, open_tab, wait }
 import ./player {
-  attend_early, begin_early, caption, choose_again, open_the_doors, send_sittings, send_words,
-  sit_through, squeezed, text_of,
+  attend_early, begin_early, caption, desk_day, open_the_doors, open_with_all_explained,
+  send_sittings, send_words, sit_through, squeezed, text_of, visit,
 }
 import ./rules/helpers
 import ./story/tributes { Tribute }
@@ -72,20 +73,6 @@ test "letters can be sent until the memorial has really begun" {
   begin_early(tab)
   tab.reload()
   expect not tab.is_visible("Send this version…")
-}
-
-test "choosing again forgets the letters, and keeps what was worked out" {
-  tab = open_tab("/")
-  tab.click("May 26")
-  tab.click("Check the dates")
-  tab.click(css("#day-24 .guess button"))
-  send_words(tab, :june, "Dayton")
-  begin_early(tab)
-  choose_again(tab)
-  expect tab.is_visible("Send this version…") and tab.count(css(".no-mail")) == 1
-  expect text_of(tab, ".explained") == "1 of 19 changes of mind explained"
-  begin_early(tab)
-  expect caption(tab).heading == "June Albrecht stands up"
 }
 
 test "her letter to the player turns up after the memorial, and goes on choosing again" {
@@ -169,4 +156,32 @@ test "the memorial has the screen to itself, and keeps its place until it's clos
   if each(true, false) { tab.click("Close Memorial") } else { tab.reload() }
   tab.click("Open Memorial")
   expect caption(tab).heading == "June Albrecht stands up"
+}
+
+test "nobody has had a night or more to think over Saturday's letters" {
+  set_time_limit(120s)
+  tab = open_with_all_explained()
+  send_sittings(tab, [(:june, "May 26")])
+  for record in [
+    "March 25 invoice",
+    "May 24 calendar entry",
+    "June 17 calendar entry",
+    "September 23 invoice",
+  ] {
+    visit(tab, "June with the {record}")
+  }
+
+  send_sittings(tab, [(:walt, "Feb 6")])
+  visit(tab, "Walt with the May 6 invoice")
+  expect desk_day(tab) == "Saturday, October 18, 2003 | 0 visits left"
+  send_sittings(tab, [(:rao, "Jul 8"), (:teo, "Apr 9")])
+  reply = tab.texts(css(".message > p")).filter(it => it.contains("a great many families")).join("")
+  memorial = attend_early(tab)
+  (speech, chair) = (memorial.from(:june), memorial.from(:walt))
+
+  expect speech.heading == "June Albrecht stands up" and chair.heading == "Walt's chair is empty"
+  expect speech.words().starts_with("“There was a morning in February")
+  expect chair.words().starts_with("The blinds") and not reply.is_empty()
+  said = "{speech.words()} {chair.words()} {reply}"
+  expect ["all week", "for days", "slept"].filter(it => said.contains(it)).is_empty()
 }

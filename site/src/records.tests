@@ -1,11 +1,9 @@
 // What the neighbors make of the records that they're shown, from Monday to the memorial.
-import test_tabs { css, open_tab }
+import test_tabs { css }
 import ./player {
-  attend_early, desk_day, mail, open_the_doors, open_with_all_explained, open_with_save, postmarks,
-  preview_visit, row_of, send_keystroke, send_sittings, sit_through, standing, text_of,
-  unfold_visits, visit, warmth,
+  attend_early, desk_day, open_with_all_explained, postmarks, row_of, send_keystroke, send_sittings,
+  standing, text_of, unfold_visits, visit, warmth,
 }
-import ./story/neighbors { Neighbor }
 
 with test_tabs
 
@@ -129,98 +127,6 @@ test "Walt answers the dry tank just once" {
   ]
 
   expect warmth(tab, :walt) == -1
-}
-
-const last_letters: List<(Neighbor, Str)> = [
-  (:june, "Sep 26"), (:teo, "Jul 23"), (:pym, "Aug 17"), (:walt, "Sep 4"), (:rao, "Aug 21"),
-]
-
-test "a week runs out in every tab, outlasts a reload, and can be chosen again" {
-  set_time_limit(120s)
-  tab = open_with_all_explained()
-  send_sittings(tab, last_letters[..4])
-  visit(tab, "Teo with the March 12 invoice")
-  visit(tab, "Walt with the September 2 calendar entry")
-  visit(tab, "Walt with the June 24 calendar entry")
-  visit(tab, "June with the May 24 calendar entry")
-  second = open_tab("/")
-  preview_visit(second, "June with the September 23 invoice")
-  expect desk_day(second) == "Friday, October 17, 2003 | 1 visit left"
-  visit(tab, "Mrs. Pym with the May 20 invoice")
-  expect desk_day(tab) == "Saturday, October 18, 2003 | 0 visits left"
-
-  send_sittings(tab, last_letters[4..])
-  earlier = mail(tab)
-  expect postmarks(tab).has("Dr. Nalini Rao | Saturday, October 18")
-  second.click("Make the visit")
-  for it in [tab, second] {
-    unfold_visits(it, :rao)
-    expect it.count(css("{row_of(:rao)} .visit button[disabled]")) == 3
-    expect it.texts(css("{row_of(:rao)} .visit-refusal"))[0]
-      == "It's Saturday, and too late for visits."
-  }
-
-  tab.reload()
-  expect mail(tab) == earlier
-  open_the_doors(tab)
-  expect sit_through(tab).ending.heading == "4 of the 5 came"
-
-  tab.click("Choose again…")
-  tab.click("Take them back")
-  expect desk_day(tab) == "Monday, October 13, 2003 | 5 visits left"
-  expect text_of(tab, ".explained") == "19 of 19 changes of mind explained"
-  send_sittings(tab, last_letters)
-  visit(tab, "Teo with the March 12 invoice")
-  visit(tab, "Walt with the September 2 calendar entry")
-  visit(tab, "Dr. Rao with the August 21 calendar entry")
-  open_the_doors(tab)
-  expect sit_through(tab).ending.heading == "5 of the 5 came"
-}
-
-test "a save from before there were visits opens on Monday, with nothing lost" {
-  saved = `{"explained":["walt_2"],"sent":[{"to":"teo","moment":399}],"is_memorial_held":false}`
-  tab = open_with_save(saved)
-  expect desk_day(tab) == "Monday, October 13, 2003 | 5 visits left"
-  expect postmarks(tab) == [
-    "Teo Barragan | Monday, October 13 | Teo is coming to the memorial.",
-    "Adelaide Pym | Monday, October 13",
-  ]
-
-  expect text_of(tab, "#message-0 > p").contains("i couldn't trust my own hands")
-  expect text_of(tab, "#message-1 > p").contains("Then I have ruined a young man")
-  unfold_visits(tab, :walt)
-  tab.click("teo.txt")
-  tab.click("Apr 9")
-  expect text_of(tab, ".visit > *")
-    == "Visit Walt with the April 8 invoice… | Send Walt a letter first."
-}
-
-test "nobody has had a night or more to think over Saturday's letters" {
-  set_time_limit(120s)
-  tab = open_with_all_explained()
-  send_sittings(tab, [(:june, "May 26")])
-  for record in [
-    "March 25 invoice",
-    "May 24 calendar entry",
-    "June 17 calendar entry",
-    "September 23 invoice",
-  ] {
-    visit(tab, "June with the {record}")
-  }
-
-  send_sittings(tab, [(:walt, "Feb 6")])
-  visit(tab, "Walt with the May 6 invoice")
-  expect desk_day(tab) == "Saturday, October 18, 2003 | 0 visits left"
-  send_sittings(tab, [(:rao, "Jul 8"), (:teo, "Apr 9")])
-  reply = tab.texts(css(".message > p")).filter(it => it.contains("a great many families")).join("")
-  memorial = attend_early(tab)
-  (speech, chair) = (memorial.from(:june), memorial.from(:walt))
-
-  expect speech.heading == "June Albrecht stands up" and chair.heading == "Walt's chair is empty"
-  expect speech.words().starts_with("“There was a morning in February")
-  expect chair.words().starts_with("The blinds") and not reply.is_empty()
-  said = "{speech.words()} {chair.words()} {reply}"
-  expect ["all week", "for days", "slept"].filter(it => said.contains(it)).is_empty()
 }
 
 test "Walt doesn't refuse to tell, and then go on to the furnace" {

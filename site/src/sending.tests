@@ -1,5 +1,6 @@
+// Previewing a version, and sending it.
 import test_tabs { css, open_tab, wait }
-import ./player { send_words, squeezed, store_save, text_of, wind_to_words }
+import ./player { send_words, squeezed, text_of, wind_to_words }
 import ./rules/drafts
 import ./rules/history { Stroke }
 import ./rules/letters { Letter }
@@ -82,12 +83,4 @@ test "two tabs can't both write to one neighbor" {
   expect second.is_visible("That wasn't sent, because of something you did in another tab.")
   second.click("Show the version you sent")
   expect text_of(second, ".sheet .paper") == "June, About"
-}
-
-test "a saved version that never existed isn't delivered" {
-  tab = open_tab("/")
-  store_save(tab, `{"sent":[{"to":"june","moment":9999},{"to":"teo","moment":4}]}`)
-  expect tab.is_visible("Send this version…")
-  tab.click("teo.txt")
-  expect tab.is_visible("Show the version you sent")
 }

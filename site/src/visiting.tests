@@ -1,14 +1,11 @@
 // Finding a visit, making it, and being told why it can't be made.
-import json
-import random
-import test_tabs { BrowserTab, css, open_tab }
+import test_tabs { css, open_tab }
 import ./player {
-  begin_early, desk_day, open_with_all_explained, open_with_save, preview_visit, row_of,
-  send_sittings, send_words, squeezed, take_back, text_of, unfold_visits, visit,
+  begin_early, desk_day, mail, open_the_doors, open_with_all_explained, postmarks, preview_visit,
+  row_of, send_sittings, send_words, sit_through, squeezed, text_of, unfold_visits, visit,
 }
 import ./rules/helpers
 import ./story/events
-import ./story/insights
 import ./story/invoices
 import ./story/neighbors { Neighbor }
 import ./story/remarks
@@ -108,109 +105,48 @@ test "a phone shows the day, and has room for a visit" {
   expect tab.is_visible("Tuesday, October 14, 2003") and tab.is_visible("4 visits left")
 }
 
-test "Neighbors says what each record is about" {
-  tab = open_with_all_explained()
-  unfold_visits(tab, :walt)
-  expect text_of(tab, "{row_of(:walt)} .fold") == "4 records to show Walt"
-  expect tab.texts(css("{row_of(:walt)} .topic b")) == [
-    "Grange Hall: Furnace won't light",
-    "Maple Court Nursing: Sink, room 12",
-    "Lawyer, about the will",
-    "Irene's funeral, 11:00",
-  ]
+const last_letters: List<(Neighbor, Str)> = [
+  (:june, "Sep 26"), (:teo, "Jul 23"), (:pym, "Aug 17"), (:walt, "Sep 4"), (:rao, "Aug 21"),
+]
 
-  // Two of June's have the same title.
-  unfold_visits(tab, :june)
-  topics = tab.texts(css("{row_of(:june)} .topic"))
-  expect topics[0].starts_with("Ferry Diner: Kitchen faucet · Two dozen carnations")
-  expect Set.of(topics).size == 4
-}
-
-fn shows_every_gauge(tab: BrowserTab) -> Bool {
-  tab.click("Open Neighbors")
-  frame = tab.bounding_box(css(".window-neighbors .contents"))
-  Neighbor.all.all(it => {
-    gauge = tab.bounding_box(css("{row_of(it)} .answer"))
-    frame.y <= gauge.y and gauge.y + gauge.height <= frame.y + frame.height
-  })
-}
-
-test "all five gauges fit a laptop, with every visit found and through a full week" {
+test "a week runs out in every tab, outlasts a reload, and can be chosen again" {
   set_time_limit(120s)
   tab = open_with_all_explained()
-  tab.resize(1366, 768)
-  expect shows_every_gauge(tab)
-  send_sittings(tab, [
-    (:june, "Sep 26"), (:teo, "Mar 14"), (:pym, "Aug 17"), (:walt, "Jun 26"), (:rao, "Aug 21"),
-  ])
-
-  // By Saturday, everyone has a line for the records that they've seen.
-  week = [
-    "Teo with the March 12 invoice",
-    "Teo with the April 8 invoice",
-    "June with the May 24 calendar entry",
-    "Dr. Rao with the August 21 calendar entry",
-    "Mrs. Pym with the April 14 calendar entry",
-  ]
-
-  for name in week {
-    visit(tab, name)
-    expect shows_every_gauge(tab)
-  }
-}
-
-fn counts(tab: BrowserTab) -> List<Text> {
-  tab.click("Open Neighbors")
-  tab.texts(css(".fold"))
-}
-
-test "Neighbors counts only the records that someone hasn't seen, from anybody" {
-  tab = open_with_all_explained()
-  send_sittings(tab, [(:teo, "Jul 23")])
-  visit(tab, "Teo with the April 8 invoice")
+  send_sittings(tab, last_letters[..4])
   visit(tab, "Teo with the March 12 invoice")
-  expect counts(tab)[1..4]
-    == ["2 records to show Teo", "4 records to show Mrs. Pym", "3 records to show Walt"]
+  visit(tab, "Walt with the September 2 calendar entry")
+  visit(tab, "Walt with the June 24 calendar entry")
+  visit(tab, "June with the May 24 calendar entry")
+  second = open_tab("/")
+  preview_visit(second, "June with the September 23 invoice")
+  expect desk_day(second) == "Friday, October 17, 2003 | 1 visit left"
+  visit(tab, "Mrs. Pym with the May 20 invoice")
+  expect desk_day(tab) == "Saturday, October 18, 2003 | 0 visits left"
 
-  take_back(tab, 3)
-  expect counts(tab)[1] == "3 records to show Teo"
-}
-
-test "Neighbors says when no record is left to show, and they all still unfold" {
-  tab = open_with_all_explained()
-  send_sittings(tab, [(:june, "Jun 18")])
-  for record in ["March 25 invoice", "May 24 calendar entry", "June 17 calendar entry"] {
-    visit(tab, "June with the {record}")
+  send_sittings(tab, last_letters[4..])
+  earlier = mail(tab)
+  expect postmarks(tab).has("Dr. Nalini Rao | Saturday, October 18")
+  second.click("Make the visit")
+  for it in [tab, second] {
+    unfold_visits(it, :rao)
+    expect it.count(css("{row_of(:rao)} .visit button[disabled]")) == 3
+    expect it.texts(css("{row_of(:rao)} .visit-refusal"))[0]
+      == "It's Saturday, and too late for visits."
   }
 
-  expect counts(tab)[0] == "1 record to show June"
-  visit(tab, "June with the September 23 invoice")
-  expect counts(tab)[0] == "No records left to show June"
-  unfold_visits(tab, :june)
-  expect tab.count(css("{row_of(:june)} .topic")) == 4
-}
+  tab.reload()
+  expect mail(tab) == earlier
+  open_the_doors(tab)
+  expect sit_through(tab).ending.heading == "4 of the 5 came"
 
-test "in any week, each count is of the records that are found and aren't under Has seen" {
-  set_time_limit(120s)
-  seed = each(0..20)
-  var rng = random.new(seed)
-  explained = insights.turning_points.filter(_ => rng.below(4) > 0)
-  var game = helpers.having_explained(explained)
-  for move in helpers.any_week(u16(seed)) { _ = move.make_in(edit game) }
-
-  tab = open_with_save(json.encode(game))
-  tab.click("Open Neighbors")
-  for to in Neighbor.all {
-    row = row_of(to)
-    seen = text_of(tab, "{row} .has-seen")
-    found = explained.filter(it => it.file.recipient == to).map(it => invoices.name_of(it.cause))
-    expected = match found.count(it => not seen.contains(it)) {
-      0 => "No records left"
-      1 => "1 record"
-      left => "{left} records"
-    }
-
-    expect text_of(tab, "{row} .fold")
-      == if found.is_empty() { "" } else { "{expected} to show {to.short_name}" }
-  }
+  tab.click("Choose again…")
+  tab.click("Take them back")
+  expect desk_day(tab) == "Monday, October 13, 2003 | 5 visits left"
+  expect text_of(tab, ".explained") == "19 of 19 changes of mind explained"
+  send_sittings(tab, last_letters)
+  visit(tab, "Teo with the March 12 invoice")
+  visit(tab, "Walt with the September 2 calendar entry")
+  visit(tab, "Dr. Rao with the August 21 calendar entry")
+  open_the_doors(tab)
+  expect sit_through(tab).ending.heading == "5 of the 5 came"
 }

@@ -1,3 +1,4 @@
+// Winding and playing a draft.
 import test_tabs { css, open_tab, wait }
 import ./player { text_of, wind_to_words }
 

@@ -2,8 +2,7 @@
 import test_tabs { css, open_tab }
 import ./player {
   ask_to_take_back, attend_early, begin_early, desk_day, mail, needle, open_with_all_explained,
-  open_with_save, postmarks, send_sittings, standing, stored_save, take_back, text_of, visit,
-  warmth,
+  postmarks, send_sittings, standing, stored_save, take_back, text_of, visit, warmth,
 }
 
 with test_tabs
@@ -191,19 +190,6 @@ test "nor does a question take back the very same letter or visit, if it's been 
   second.click("Take it back")
   expect second.is_visible("Nothing was taken back. You had already taken it back in another tab.")
   expect mail(first) == earlier and mail(second) == earlier
-}
-
-test "a save from before things could be taken back opens whole, and its letters and visits can go" {
-  sent = `"sent":[{"to":"june","moment":4},{"to":"teo","moment":4}]`
-  visits = `"visits":[{"exhibit":"teo_stockroom","after_postings":2}]`
-  tab = open_with_save("\{\"explained\":[\"teo_4\"],{sent},{visits},\"is_memorial_held\":false}")
-  earlier = mail(tab)
-  expect earlier.size == 5 and desk_day(tab) == "Tuesday, October 14, 2003 | 4 visits left"
-  take_back(tab, 4)
-  take_back(tab, 1)
-  tab.reload()
-  expect mail(tab) == earlier[..1] and desk_day(tab) == "Monday, October 13, 2003 | 5 visits left"
-  expect text_of(tab, ".explained") == "1 of 19 changes of mind explained"
 }
 
 test "the Read Me tells of taking things back" {

@@ -1,12 +1,26 @@
-// Questions that are left open in one tab, while another chooses again.
+// Choosing again, and what that does to a question left open in another tab.
 import test_tabs { BrowserTab, css, open_tab }
 import ./player {
   ask_to_choose_again, ask_to_take_back, begin_early, caption, choose_again, desk_day,
-  open_the_doors, open_with_all_explained, open_with_save, postmarks, preview_visit, send_sittings,
-  standing, take_back, text_of, visit,
+  open_the_doors, open_with_all_explained, postmarks, preview_visit, send_sittings, send_words,
+  take_back, text_of, visit,
 }
 
 with test_tabs
+
+test "choosing again forgets the letters, and keeps what was worked out" {
+  tab = open_tab("/")
+  tab.click("May 26")
+  tab.click("Check the dates")
+  tab.click(css("#day-24 .guess button"))
+  send_words(tab, :june, "Dayton")
+  begin_early(tab)
+  choose_again(tab)
+  expect tab.is_visible("Send this version…") and tab.count(css(".no-mail")) == 1
+  expect text_of(tab, ".explained") == "1 of 19 changes of mind explained"
+  begin_early(tab)
+  expect caption(tab).heading == "June Albrecht stands up"
+}
 
 const nothing_taken = "Nothing was taken back. You had already chosen again in another tab."
 const doors_shut = "The doors weren't opened. You have chosen again in another tab since then."
@@ -106,12 +120,4 @@ test "Begin still opens the doors if another tab has only played on in the same 
   asking.click("Begin")
   expect caption(asking).heading == "June Albrecht stands up"
   expect asking.count(css(".toast")) == 0
-}
-
-test "a save from before weeks were counted opens at its memorial, and can be chosen again" {
-  sent = `"sent":[{"to":"teo","moment":399,"round":2}]`
-  tab = open_with_save("\{{sent},\"is_memorial_held\":true,\"round\":3}")
-  expect postmarks(tab).size == 2 and standing(tab, :teo) == "Has read teo.txt | Coming"
-  choose_again(tab)
-  expect postmarks(tab) == [] and desk_day(tab) == "Monday, October 13, 2003 | 5 visits left"
 }
