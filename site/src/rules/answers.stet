@@ -59,7 +59,7 @@ fn latest_reply(town: Town) -> List<Paragraph> {
   for reaction in reading.reactions {
     invariant every paragraph in all { is_informed(paragraph, reader, town.readings) }
 
-    words = town.wording(reader, replies.words(reaction), replies.in_hindsight(reaction))
+    words = town.wording(reader, replies.words(reaction), replies.rewordings(reaction))
     all.push(Paragraph { quotes: reaction.needs, words })
   }
 
@@ -80,7 +80,7 @@ pub fn change_of_plan(town: Town, position: Size) -> Bool? {
 fn impression(record: Event, reader: Neighbor, town: Town) -> Paragraph {
   exhibit = Exhibit.all.first_where(it => it.reader == reader and it.record == record)
     else panic("each record that can reach someone has an exhibit")
-  words = town.wording(reader, impressions.words(exhibit), impressions.in_hindsight(exhibit))
+  words = town.wording(reader, impressions.words(exhibit), impressions.rewordings(exhibit))
   Paragraph { record, words }
 }
 

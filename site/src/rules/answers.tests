@@ -12,9 +12,9 @@ fn read_by_then(town: Town, position: Size) -> List<Admission> {
 test "nobody writes in hindsight of a passage that has yet to reach them" {
   for town in towns_after_two_letters() {
     for i, reading in town.readings {
-      for wiser in reading.reactions.flat_map(it => replies.in_hindsight(it)) {
+      for wiser in reading.reactions.flat_map(it => replies.rewordings(it)) {
         expect reply(town, i).any(it => it.words == wiser.words)
-          == read_by_then(town, i).any(it => wiser.knowing == :passage(it))
+          == read_by_then(town, i).any(it => wiser.reason == :knowing(:passage(it)))
       }
     }
   }

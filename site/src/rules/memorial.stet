@@ -8,18 +8,16 @@ import ./town { Town, has_both_halves, has_seen }
 // The paragraphs of a neighbor's speech, or of what's found on their chair.
 pub fn words_from(neighbor: Neighbor, town: Town) -> List<Text> {
   tribute = tribute_from(neighbor, town)
-  words = town.wording(neighbor, tribute.words(), tribute.in_hindsight())
-  exhibit = exhibit_mentioned_by(neighbor, town) else return [words]
+  mentioned = exhibit_mentioned_by(neighbor, town)
+  words = town.wording(neighbor, tribute.words(), tribute.rewordings(), mentioned: mentioned)
+  exhibit = mentioned else return [words]
   mention = if tribute.is_present {
     mentions.in_speech(exhibit)
   } else {
     mentions.on_chair(exhibit)
   }
 
-  [
-    tribute.leading_up_to(exhibit) else words,
-    mention else panic("every exhibit that moves someone has its mentions"),
-  ]
+  [words, mention else panic("every exhibit that moves someone has its mentions")]
 }
 
 // Of the records that moved a neighbor, the one that pulled hardest the way that they went.

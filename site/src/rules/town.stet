@@ -3,9 +3,9 @@ import ../story/admissions { Admission }
 import ../story/events { Event, visiting_days }
 import ../story/exhibits { Exhibit, Fact }
 import ../story/habits { Habit, scruple_of }
-import ../story/hindsight { Hindsight }
 import ../story/neighbors { Neighbor }
 import ../story/reactions { Reaction, first_warmth }
+import ../story/rewording { Reason, Rewording }
 import ./documents { Document }
 import ./letters { Letter }
 
@@ -234,17 +234,43 @@ pub fn Town.is_aware(self, reader: Neighbor, fact: Fact) -> Bool {
   }
 }
 
-// The usual words, unless their author knows better.
-pub fn Town.wording(self, author: Neighbor, usual: Str, wiser: [Hindsight]) -> Text {
-  claim if (any it in wiser { has_learned(@readings, author, it.knowing) }) {
-    any it in wiser {
-      has_learned(@readings, author, it.knowing) and result == it.words
+spec fn is_reason(
+  reason: Reason,
+  author: Neighbor,
+  mentioned: Exhibit?,
+  readings: [Reading],
+) -> Bool {
+  match reason {
+    :knowing(fact) => has_learned(readings, author, fact)
+    :mentioning(exhibits) => any it in exhibits { mentioned == it }
+  }
+}
+
+// The usual words, unless their author knows better, or would go back on them with the record
+// that's mentioned next.
+pub fn Town.wording(
+  self,
+  author: Neighbor,
+  usual: Str,
+  rewordings: [Rewording],
+  mentioned: Exhibit? = none,
+) -> Text {
+  claim if (any it in rewordings { is_reason(it.reason, author, mentioned, @readings) }) {
+    any it in rewordings {
+      is_reason(it.reason, author, mentioned, @readings) and result == it.words
     }
   } else {
     result == usual
   }
 
-  wiser.first_where(it => @is_aware(author, it.knowing))?.words else usual
+  rewordings.first_where(it => @has_reason(it.reason, author, mentioned))?.words else usual
+}
+
+fn Town.has_reason(self, reason: Reason, author: Neighbor, mentioned: Exhibit?) -> Bool {
+  match reason {
+    :knowing(fact) => @is_aware(author, fact)
+    :mentioning(exhibits) => mentioned is some(exhibit) and exhibits.has(exhibit)
+  }
 }
 
 // Reactions and exhibits are all that can move someone to come, or to stay away.

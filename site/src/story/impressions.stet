@@ -1,7 +1,7 @@
 // What the neighbors write back about each record. The words may draw on that record, and on the
 // writer's own life. responses.tests checks that.
 import ./exhibits { Exhibit }
-import ./hindsight { Hindsight, after }
+import ./rewording { Rewording, after }
 
 pub fn words(exhibit: Exhibit) -> Text {
   match exhibit {
@@ -94,7 +94,7 @@ pub fn words(exhibit: Exhibit) -> Text {
   }
 }
 
-pub fn in_hindsight(exhibit: Exhibit) -> List<Hindsight> {
+pub fn rewordings(exhibit: Exhibit) -> List<Rewording> {
   match exhibit {
     :june_march_faucet => [
       after(:record(:wedding), """

@@ -1,5 +1,5 @@
 // What a neighbor adds at the memorial about a record that moved them. Each has to make sense after
-// any of that person's tributes, or else `Tribute.leading_up_to` rewords the tribute.
+// any of that person's tributes, or else that tribute needs a row in `Tribute.rewordings`.
 import ./exhibits { Exhibit }
 
 pub fn in_speech(exhibit: Exhibit) -> Text? {

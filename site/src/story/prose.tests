@@ -3,13 +3,13 @@ import ./admissions { Admission }
 import ./events { Event }
 import ./exhibits { Exhibit, Fact }
 import ./habits { Habit }
-import ./hindsight { Hindsight }
 import ./impressions
 import ./manners
 import ./mentions
 import ./neighbors { Neighbor }
 import ./reactions { Reaction }
 import ./replies
+import ./rewording { Rewording }
 import ./tributes { Tribute }
 
 // Where in the story's tables some words come from.
@@ -34,12 +34,10 @@ pub fn Response.records(self) -> List<Event> { Event.all.filter(it => @known.has
 
 fn as_facts(passages: [Admission]) -> List<Fact> { passages.map(it => Fact.passage(it)) }
 
-fn with_hindsight(usual: Response, wiser: [Hindsight]) -> List<Response> {
-  [usual] + wiser.map(it => Response {
-    origin: usual.origin,
-    words: it.words,
-    known: usual.known + [it.knowing],
-    is_reworded: true,
+fn with_rewordings(usual: Response, rewordings: [Rewording]) -> List<Response> {
+  [usual] + rewordings.map(it => {
+    known = if it.reason is :knowing(fact) { usual.known + [fact] } else { copy usual.known }
+    Response { origin: usual.origin, words: it.words, known, is_reworded: true }
   })
 }
 
@@ -48,13 +46,13 @@ pub fn responses() -> List<Response> {
   for it in Reaction.all {
     usual = Response { origin: :reply(it), words: replies.words(it), known: as_facts(it.needs) }
 
-    all.append(with_hindsight(usual, replies.in_hindsight(it)))
+    all.append(with_rewordings(usual, replies.rewordings(it)))
   }
 
   for it in Exhibit.all {
     var known: List<Fact> = [:record(it.record)]
     usual = Response { origin: :impression(it), words: impressions.words(it), known }
-    all.append(with_hindsight(usual, impressions.in_hindsight(it)))
+    all.append(with_rewordings(usual, impressions.rewordings(it)))
     if it.only_with is some(fact) { known.push(fact) }
     if impressions.on_joining(it) is some(words) {
       all.push(Response { origin: :joining(it), words, known })
@@ -67,10 +65,7 @@ pub fn responses() -> List<Response> {
 
   for it in Tribute.all {
     usual = Response { origin: :tribute(it), words: it.words(), known: as_facts(it.needs) }
-    all.append(with_hindsight(usual, it.in_hindsight()))
-    for words in Set.of(Exhibit.all.filter_map(exhibit => it.leading_up_to(exhibit))) {
-      all.push(Response { ..copy usual, words, is_reworded: true })
-    }
+    all.append(with_rewordings(usual, it.rewordings()))
   }
 
   for it in Habit.all { all.push(Response { origin: :scene(it), words: it.scene() }) }

@@ -1,8 +1,8 @@
 // What the neighbors write back about each passage. The words may draw on the passages that the
 // reaction needs, and on the writer's own life, but on nothing else in the drafts.
 // responses.tests checks that, and needs a cue for each new reply.
-import ./hindsight { Hindsight, after }
 import ./reactions { Reaction }
+import ./rewording { Rewording, after }
 
 pub fn words(reaction: Reaction) -> Text {
   match reaction {
@@ -198,7 +198,7 @@ pub fn words(reaction: Reaction) -> Text {
   }
 }
 
-pub fn in_hindsight(reaction: Reaction) -> List<Hindsight> {
+pub fn rewordings(reaction: Reaction) -> List<Rewording> {
   match reaction {
     :june_bought_piano => [
       after(:record(:specialist), """

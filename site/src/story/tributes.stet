@@ -2,8 +2,8 @@
 // first row that fits is used, so each person's rows end with one that needs nothing.
 import ./admissions { Admission }
 import ./exhibits { Exhibit }
-import ./hindsight { Hindsight, after }
 import ./neighbors { Neighbor }
+import ./rewording { Rewording, after, before_mentioning }
 
 pub table Tribute        | from: Neighbor | is_present: Bool | needs: List<Admission> {
   june_skipped_scan      | :june          | true             | [:loved, :skipped_scan]
@@ -226,7 +226,7 @@ pub fn Tribute.words(self) -> Text {
   }
 }
 
-pub fn Tribute.in_hindsight(self) -> List<Hindsight> {
+pub fn Tribute.rewordings(self) -> List<Rewording> {
   match self {
     :june_pie => [
       after(:record(:march_faucet), """
@@ -246,6 +246,16 @@ pub fn Tribute.in_hindsight(self) -> List<Hindsight> {
         that night, and some of you knew. All eight of mine held anyway.
         """),
     ]
+    :teo_plain => [
+      before_mentioning(Exhibit.all, """
+        She taught me the trade. Wipe the joint, and don't run the water until you're sure.
+        """),
+    ]
+    :teo_away_van => [
+      before_mentioning(Exhibit.all, """
+        Dot's van is across the street with the engine running, and it stays there until the end.
+        """),
+    ]
     :teo_away_bad_joint => [
       after(:record(:ceiling), """
         A foot of copper pipe, with one perfect seam of solder around it. The tag says: \"since she
@@ -259,6 +269,12 @@ pub fn Tribute.in_hindsight(self) -> List<Hindsight> {
       after(:record(:dry_tank), """
         He picked up a Saturday shift. He has done enough standing around in this hall, taking all
         of the blame.
+        """),
+    ]
+    :pym_oil_dry => [
+      before_mentioning(Exhibit.all, """
+        Miss Havlik was a woman who noticed things, such as the level in an oil tank. I shall leave
+        that aside on this solemn occasion. The accounts will be item one on Monday.
         """),
     ]
     :pym_boy_to_blame => [
@@ -280,6 +296,17 @@ pub fn Tribute.in_hindsight(self) -> List<Hindsight> {
         me.
         """),
     ]
+    :walt_for_irene => [
+      before_mentioning([:walt_dry_tank, :walt_irene_buried], """
+        Dot knew the worst thing about me, and she went and found out why. Most people stop at the
+        first part.
+        """),
+    ]
+    :walt_away_oil_dry => [
+      before_mentioning(Exhibit.all, """
+        The blinds at the hardware store are down.
+        """),
+    ]
     :walt_away => [
       after(:record(:dry_tank), """
         He sends word that it isn't a cold. He hasn't set foot in this hall since January.
@@ -292,28 +319,6 @@ pub fn Tribute.in_hindsight(self) -> List<Hindsight> {
         """),
     ]
     else => []
-  }
-}
-
-// What's said in place of words that the mention of this exhibit would go back on.
-pub fn Tribute.leading_up_to(self, mentioned: Exhibit) -> Text? {
-  match self {
-    :teo_plain => """
-      She taught me the trade. Wipe the joint, and don't run the water until you're sure.
-      """
-    :teo_away_van => """
-      Dot's van is across the street with the engine running, and it stays there until the end.
-      """
-    :pym_oil_dry => """
-      Miss Havlik was a woman who noticed things, such as the level in an oil tank. I shall leave
-      that aside on this solemn occasion. The accounts will be item one on Monday.
-      """
-    :walt_for_irene if mentioned is :walt_dry_tank | :walt_irene_buried => """
-      Dot knew the worst thing about me, and she went and found out why. Most people stop at the
-      first part.
-      """
-    :walt_away_oil_dry => "The blinds at the hardware store are down."
-    else => none
   }
 }
 
