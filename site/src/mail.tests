@@ -55,7 +55,11 @@ test "each message has just its reader's reactions, and encloses the letter that
   expect tab.count(css(".message")) == 11 and readings.size == 11
   for i, reading in readings {
     reader = reading.reader
-    opening = reading.shown?.scene() else manners.on_opening(reader)
+    opening = match reading.brought_by {
+      :player => Text(manners.on_opening(reader))
+      :neighbor(habit) => habit.scene()
+    }
+
     var answers = reading.reactions.map(it => replies.words(it))
     if answers.is_empty() { answers.push(manners.on_nothing_new(reader)) }
     quoted = reading.reactions.flat_map(it => it.needs).map(it => it.words)

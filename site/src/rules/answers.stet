@@ -52,9 +52,7 @@ fn latest_reply(town: Town) -> List<Paragraph> {
   reader = reading.reader
 
   var all = List<Paragraph>()
-  if not reading.is_visit() {
-    all.push(Paragraph { words: reading.shown?.scene() else manners.on_opening(reader) })
-  }
+  if not reading.is_visit() { all.push(Paragraph { words: opening(reading) }) }
 
   for reaction in reading.reactions {
     invariant every paragraph in all { is_informed(paragraph, reader, town.readings) }
@@ -75,6 +73,14 @@ pub fn change_of_plan(town: Town, position: Size) -> Bool? {
   reader = town.readings[position].reader
   is_coming = town.as_of(position + 1).is_coming(reader)
   if is_coming == town.as_of(position).is_coming(reader) { none } else { is_coming }
+}
+
+// How the document came into the reader's hands.
+fn opening(reading: Reading) -> Text {
+  match reading.brought_by {
+    :player => manners.on_opening(reading.reader)
+    :neighbor(habit) => habit.scene()
+  }
 }
 
 fn impression(record: Event, reader: Neighbor, town: Town) -> Paragraph {
@@ -113,7 +119,7 @@ fn closing(text: Str, reading: Reading, before: Town) -> List<Paragraph> {
     all.push(Paragraph { words: manners.on_nothing_new(reader) })
   }
 
-  if reading.shown is none and letters.broken_ending(text) is some(last_words) {
+  if reading.brought_by is :player and letters.broken_ending(text) is some(last_words) {
     all.push(Paragraph { words: manners.on_breaking_off(reader, last_words) })
   }
 
@@ -122,7 +128,7 @@ fn closing(text: Str, reading: Reading, before: Town) -> List<Paragraph> {
 
 // The passages in someone's own letter that draw no reaction, because they had seen them elsewhere.
 fn old_news(text: Str, reading: Reading, before: Town) -> List<Admission> {
-  if reading.shown is not none { return [] }
+  if reading.brought_by is :neighbor(_) { return [] }
   letters.admissions_in(text).filter(passage => {
     before.knows(reading.reader, passage)
       and not reading.reactions.any(reaction => reaction.needs.has(passage))

@@ -27,11 +27,11 @@ pub spec fn is_batch(
   readings: [Reading],
 ) -> Bool {
   0 <= start < end <= readings.size
-    and readings[start].shown is none
+    and readings[start].brought_by is :player
     and readings[start].reader == reader
     and readings[start].document == document
-    and (every i in start + 1..end { readings[i].shown is not none })
-    and (end == readings.size or readings[end].shown is none)
+    and (every i in start + 1..end { readings[i].brought_by is :neighbor(_) })
+    and (end == readings.size or readings[end].brought_by is :player)
 }
 
 // Where the mail has the reply to the player's own letter or visit, and the messages that it
@@ -42,18 +42,31 @@ pub fn batch_of(reader: Neighbor, document: Document, mail: [Message]) -> (Int, 
   }
 
   start = try mail.find_where(it => {
-    it.reading.shown is none and it.reading.reader == reader and it.reading.document == document
+    it.reading.brought_by is :player
+      and it.reading.reader == reader
+      and it.reading.document == document
   })
 
   later = mail[start + 1..]
-  (start, start + 1 + (later.find_where(it => it.reading.shown is none) else later.size))
+  (start, start + 1 + (later.find_where(it => it.reading.brought_by is :player) else later.size))
+}
+
+// Where the messages under "Latest" begin. They run from there to the end of the mail.
+pub fn start_of_latest_batch(readings: [Reading]) -> Size {
+  claim if (any it in readings { it.brought_by is :player }) {
+    is_batch(result, readings.size, readings[result].reader, readings[result].document, readings)
+  } else {
+    result == 0
+  }
+
+  readings.find_last_where(it => it.brought_by is :player) else 0
 }
 
 // The first letter or visit among these messages whose batch isn't the same in the other mail.
 pub fn first_upset(kept: [Message], other: [Message]) -> Reading? {
   kept
     .map(it => it.reading)
-    .first_where(it => it.shown is none and batch(it, kept) != batch(it, other))
+    .first_where(it => it.brought_by is :player and batch(it, kept) != batch(it, other))
 }
 
 fn batch(reading: Reading, mail: [Message]) -> List<Message> {

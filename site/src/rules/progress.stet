@@ -71,7 +71,7 @@ fn is_found(neighbor: Neighbor, record: Event, explained: [Sitting]) -> Bool {
 
 spec fn has_only_found_visits(town: Town, explained: [Sitting]) -> Bool {
   every reading in town.readings {
-    if reading.shown is none and reading.document is :record(event) {
+    if reading.brought_by is :player and reading.document is :record(event) {
       is_found(reading.reader, event, explained)
     }
   }

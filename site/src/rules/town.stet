@@ -9,16 +9,19 @@ import ../story/rewording { Reason, Rewording }
 import ./documents { Document }
 import ./letters { Letter }
 
-// One person reading one document. `shown` says who showed it to them, unless the player did.
+// The player sends a letter or pays a visit. A neighbor shows something out of one of their habits.
+pub type Bearer = player | neighbor(Habit)
+
+// One person reading one document.
 pub data Reading {
   reader: Neighbor,
   document: Document,
-  shown: Habit?,
+  brought_by: Bearer,
   day: Int,
   reactions: List<Reaction>,
 }
 
-pub fn Reading.is_visit(self) -> Bool { @shown is none and @document is :record(_) }
+pub fn Reading.is_visit(self) -> Bool { @brought_by is :player and @document is :record(_) }
 
 pub type Town { pub readonly readings: List<Reading> }
   // Nobody reacts to a passage unless its very words are in a letter that they had read by then.
@@ -112,14 +115,14 @@ spec fn completes(reading: Reading, reaction: Reaction, earlier: [Reading]) -> B
 
 spec fn has_source(reading: Reading, earlier: [Reading]) -> Bool {
   if reading.is_visit() { return has_letter(earlier, reading.reader) }
-  habit = reading.shown else return reading.document.to() == reading.reader
+  :neighbor(habit) = reading.brought_by else return reading.document.to() == reading.reader
   habit.to == reading.reader
     and is_occasion(habit, reading.document, earlier)
     and has_read(earlier, habit.from, reading.document)
 }
 
 spec fn is_on_time(reading: Reading, earlier: [Reading]) -> Bool {
-  if reading.shown is none {
+  if reading.brought_by is :player {
     reading.day == earlier.count(it => it.is_visit())
   } else {
     earlier.last()?.day == reading.day
@@ -155,7 +158,7 @@ spec fn is_passed_on(reading: Reading, readings: [Reading]) -> Bool {
 // What each of them couldn't bear to have another see. This takes nothing from the habits' lists of
 // secrets, so a slip there, or a new habit, can't change it.
 spec fn gives_away_a_secret(reading: Reading) -> Bool {
-  habit = reading.shown else return false
+  :neighbor(habit) = reading.brought_by else return false
   shown = reading.document
   match (habit.from, reading.reader) {
     (:june, :teo) => shown.has_passage(:loved) or shown.has_passage(:boat)
@@ -167,13 +170,13 @@ spec fn gives_away_a_secret(reading: Reading) -> Bool {
 
 // These two also take nothing from the story's tables, so they cover any habit that's ever added.
 spec fn is_stray_record(reading: Reading) -> Bool {
-  habit = reading.shown else return false
+  :neighbor(habit) = reading.brought_by else return false
   :record(event) = reading.document else return false
   (habit.from, reading.reader, event) is not (:teo, :pym, :ceiling) | (:teo, :walt, :dry_tank)
 }
 
 spec fn is_slander(reading: Reading, earlier: [Reading]) -> Bool {
-  habit = reading.shown else return false
+  :neighbor(habit) = reading.brought_by else return false
   habit.from == :pym
     and (has_seen(earlier, :pym, :her_joint) or has_read(earlier, :pym, :record(:ceiling)))
     and reading.document.has_passage(:boy_to_blame)
@@ -342,7 +345,7 @@ pub fn Town.deliver(edit self, letter: Letter) {
   claim @day() == old @day()
 
   if @letter_to(letter.to) is not none { return }
-  @readings.push(@reading_of(:letter(letter), letter.to, none, @day()))
+  @readings.push(@reading_of(:letter(letter), letter.to, :player, @day()))
   @talk()
 }
 
@@ -383,7 +386,7 @@ pub fn Town.visit(edit self, exhibit: Exhibit) {
   }
 
   if @visit_refusal(exhibit) is not none { return }
-  seeing = @reading_of(:record(exhibit.record), exhibit.reader, none, @day())
+  seeing = @reading_of(:record(exhibit.record), exhibit.reader, :player, @day())
 
   // This visit is today's, and all the others were on earlier days.
   prove seeing.is_visit() and is_on_time(seeing, @readings)
@@ -406,7 +409,7 @@ proof fn visits_are_past(town: Town) {
 fn Town.talk(edit self) {
   claim every reading in @readings { is_passed_on(reading, @readings) }
   claim @readings.size >= old @readings.size and @readings[..old @readings.size] == old @readings
-  claim every i in old @readings.size..@readings.size { @readings[i].shown is not none }
+  claim every i in old @readings.size..@readings.size { @readings[i].brought_by is :neighbor(_) }
 
   // Showing a document takes no time, and never makes a new one.
   claim @day() == old @day()
@@ -415,7 +418,10 @@ fn Town.talk(edit self) {
   while @next_showing() is some(reading) {
     invariant @readings.size >= old @readings.size
       and @readings[..old @readings.size] == old @readings
-    invariant every i in old @readings.size..@readings.size { @readings[i].shown is not none }
+    invariant every i in old @readings.size..@readings.size {
+      @readings[i].brought_by is :neighbor(_)
+    }
+
     invariant @day() == old @day()
     invariant every later in @readings {
       any earlier in old @readings { earlier.document == later.document }
@@ -429,7 +435,9 @@ fn Town.next_showing(self) -> Reading? {
   claim if result is some(next) { is_grounded(next, @readings) and has_source(next, @readings) }
   claim if result is some(next) { is_answered(next, @readings) }
   claim if result is some(next) { not has_read(@readings, next.reader, next.document) }
-  claim if result is some(next) { next.shown is not none and is_on_time(next, @readings) }
+  claim if result is some(next) {
+    next.brought_by is :neighbor(_) and is_on_time(next, @readings)
+  }
 
   claim if result is none {
     every reading in @readings { is_passed_on(reading, @readings) }
@@ -438,7 +446,8 @@ fn Town.next_showing(self) -> Reading? {
   for reading in @readings {
     for habit in Habit.all {
       if habit.from == reading.reader and @would_show(habit, reading.document) {
-        return @reading_of(reading.document, habit.to, habit, @readings[@readings.size - 1].day)
+        today = @readings[@readings.size - 1].day
+        return @reading_of(reading.document, habit.to, :neighbor(habit), today)
       }
     }
   }
@@ -466,13 +475,19 @@ fn Town.would_show(self, habit: Habit, document: Document) -> Bool {
   }
 }
 
-fn Town.reading_of(self, document: Document, reader: Neighbor, shown: Habit?, day: Int) -> Reading {
+fn Town.reading_of(
+  self,
+  document: Document,
+  reader: Neighbor,
+  brought_by: Bearer,
+  day: Int,
+) -> Reading {
   claim is_grounded(result, @readings) and is_answered(result, @readings)
 
   reactions = Reaction.all.filter(reaction => @provokes(document, reader, reaction))
   prove every reaction: Reaction { Reaction.all.count_of(reaction) == 1 }
 
-  Reading { reader, document, shown, day, reactions }
+  Reading { reader, document, brought_by, day, reactions }
 }
 
 // Whether this document gives the reader the last of the passages that a reaction needs.

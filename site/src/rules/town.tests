@@ -21,7 +21,9 @@ test "a second letter to the same neighbor changes nothing" {
     == play([send_words(:teo, "bad joint")])
 }
 
-fn showings(town: Town) -> List<Habit> { town.readings.filter_map(reading => reading.shown) }
+fn showings(town: Town) -> List<Habit> {
+  town.readings.filter_map(it => if it.brought_by is :neighbor(habit) { habit } else { none })
+}
 
 test "neighbors compare letters only once both have one" {
   expect not play([send_words(:rao, "sit with June")]).knows(:june, :skipped_scan)
@@ -260,7 +262,9 @@ test "every choice of letters ends as the model says, and no secret gets out at 
   helpers.for_every_town(town => {
     expect_as_modeled(
       town,
-      town.readings.filter(it => it.shown is none).map(it => Move.send(helpers.letter_in(it))),
+      town.readings
+        .filter(it => it.brought_by is :player)
+        .map(it => Move.send(helpers.letter_in(it))),
     )
     expect_secrets_kept(town)
     towns += 1
@@ -300,6 +304,6 @@ test "it makes no difference when June and Dr. Rao get theirs" (picks: [(u8, u16
   ranked = order.sorted_by(to => helpers.sending_rank(to))
   by_rank = play(ranked.map(to => send_any(to, picks[Int(to)].1)))
 
-  expect Set.of(shuffled.readings.map(it => (it.reader, it.document.to(), it.shown)))
-    == Set.of(by_rank.readings.map(it => (it.reader, it.document.to(), it.shown)))
+  expect Set.of(shuffled.readings.map(it => (it.reader, it.document.to(), it.brought_by)))
+    == Set.of(by_rank.readings.map(it => (it.reader, it.document.to(), it.brought_by)))
 }

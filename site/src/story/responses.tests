@@ -203,7 +203,7 @@ test "whatever is sent, a scene is true of whose letter was shown, and of the sw
   )
   helpers.for_every_town(town => {
     for reading in town.readings {
-      habit = reading.shown else continue
+      :neighbor(habit) = reading.brought_by else continue
       if about_own_letter.has(habit) { expect reading.document.to() == habit.from }
       if habit.scene().contains("I'd shown her mine") {
         expect town.readings.any(it => it.reader == habit.from and it.document.to() == habit.to)

@@ -14,10 +14,7 @@ import ./taking_back
 
 pub view Mail() {
   live readings = game.town.readings
-
-  // The news begins with the reply to the latest letter or visit, and goes on with what that
-  // stirred up.
-  live first_new = @readings.find_last_where(reading => reading.shown is none) else 0
+  live first_new = mailbox.start_of_latest_batch(@readings)
 
   task show_news {
     restart on @first_new
@@ -120,11 +117,12 @@ view Reply(message: Message) {
 }
 
 fn subject(reading: Reading) -> Text {
-  match (reading.document, reading.shown) {
-    (:letter(_), none) => "Re: Dot's letter"
-    (:letter(letter), some(habit)) =>
+  match (reading.document, reading.brought_by) {
+    (:letter(_), :player) => "Re: Dot's letter"
+    (:letter(letter), :neighbor(habit)) =>
       "{letter.to.short_name}'s letter, shown by {habit.from.short_name}"
-    (:record(_), none) => "Re: {reading.document.title()}"
-    (:record(_), some(habit)) => "Re: {reading.document.title()}, shown by {habit.from.short_name}"
+    (:record(_), :player) => "Re: {reading.document.title()}"
+    (:record(_), :neighbor(habit)) =>
+      "Re: {reading.document.title()}, shown by {habit.from.short_name}"
   }
 }

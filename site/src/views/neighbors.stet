@@ -33,7 +33,7 @@ view PipeMap() {
       for habit in Habit.all { <Pipe habit={habit} layer="casing"/> }
       for habit in Habit.all { <Pipe habit={habit} layer="bore"/> }
       for i, reading in game.town.readings key i {
-        if reading.shown is some(habit) { <Pipe habit={habit} layer="water"/> }
+        if reading.brought_by is :neighbor(habit) { <Pipe habit={habit} layer="water"/> }
       }
       for neighbor in Neighbor.all { <Person neighbor={neighbor}/> }
     </svg>

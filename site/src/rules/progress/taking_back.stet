@@ -6,7 +6,7 @@ pub data Errand { reader: Neighbor, document: Document, round: Int }
 
 // This is none for something that a neighbor showed.
 pub fn Progress.errand_behind(self, reading: Reading) -> Errand? {
-  if reading.shown is not none { return none }
+  if reading.brought_by is :neighbor(_) { return none }
   (reader, document) = (reading.reader, reading.document)
   round = match document {
     :letter(letter) => @sent.first_where(it => it.is_of(letter))?.round
@@ -38,7 +38,7 @@ spec fn lacks_only(errand: Errand, before: Town, after: Town) -> Bool {
 spec fn keeps_the_others(errand: Errand, before: Town, after: Town) -> Bool {
   every reading in before.readings {
     is_other = reading.reader != errand.reader or reading.document != errand.document
-    if reading.shown is none and is_other { after.readings.has(reading) }
+    if reading.brought_by is :player and is_other { after.readings.has(reading) }
   }
 }
 
