@@ -132,9 +132,6 @@ const outside_the_week: List<Text> = [
 
 // What a neighbor has done since reading something, and how many nights that takes.
 const since_reading: List<(Text, Int)> = [
-  ("all week", 4),
-  ("down for days", 2),
-  ("before dawn", 1),
   ("this morning, by the first post", 0),
   ("went in this morning", 0),
   ("have begun turning it off", 1),
@@ -165,8 +162,6 @@ fn all_prose() -> List<Text> {
 }
 
 test "what the prose says of dates and times is true by the calendar" {
-  story = all_prose().map(text => plain(text)).join("|")
-  expect time_phrases().filter(it => not story.contains(plain(it.words))).map(it => it.words) == []
   expect time_phrases().filter(it => not it.is_true).map(it => it.words) == []
 }
 
@@ -202,6 +197,13 @@ expect not tells_time(plain("June may read number 11."))
 test "every date and span of time in the prose is listed here" {
   listed = listed_for_neighbors() + off_the_calendar
   expect all_prose().map(text => prose.without(text, listed)).filter(it => tells_time(it)) == []
+}
+
+// A phrase that stayed listed after it had gone would excuse the same words anywhere else.
+test "every phrase that's listed here is in the prose" {
+  story = all_prose().map(text => plain(text)).join("|")
+  listed = listed_for_neighbors() + off_the_calendar
+  expect listed.filter(it => not story.contains(plain(it))) == []
 }
 
 fn listed_for_neighbors() -> List<Text> {
