@@ -47,9 +47,3 @@ main {
   .explained { display: none; }
   main { max-height: none; margin: 6px; }
 }
-
-/* Following the caret would scroll a page that's taller than the screen, controls and all. */
-@media (600px <= width <= 899px) and (height < 560px) {
-  .computer:has(:global(.window-drafts.front)) { min-height: 0; }
-  h1 { flex-basis: auto; }
-}

@@ -89,20 +89,3 @@ footer { padding: 4px 16px 12px; border-top: 2px solid var(--ink); background: v
   footer { padding-inline: 8px; }
   .buttons { justify-content: center; }
 }
-
-/* A phone that's held sideways has room for the controls only beside the draft. */
-@media (600px <= width <= 899px) and (height < 560px) {
-  .editor { flex-direction: row; }
-  .heading, .sheet { padding-inline: 14px; }
-  .sheet { min-height: 96px; }
-
-  footer {
-    width: 340px;
-    padding: 4px 8px;
-    overflow: auto;
-    border-top: 0;
-    border-left: 2px solid var(--ink);
-  }
-
-  .buttons { justify-content: center; }
-}

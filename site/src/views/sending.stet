@@ -43,7 +43,7 @@ pub view Sending(to: Neighbor) {
 }
 
 view Preview(letter: Letter, on.send, on.close) {
-  <dialog.Dialog class="envelope" aria-label="Send this version" on.close={on.close()}>
+  <dialog.Dialog class="preview envelope" aria-label="Send this version" on.close={on.close()}>
     <div>
       <p class="eyebrow">"As it stood on {dates.long(letter.date())}"</p>
       <h2>"To {letter.to.full_name}, who {letter.to.role}"</h2>

@@ -70,6 +70,6 @@ input:focus-visible + svg .outline { stroke: var(--water); stroke-width: 13; }
 .play { width: 5.6rem; }
 
 /* A short sitting has no room for its date on a phone, so there they share the width evenly. */
-@media (max-width: 599px), (width <= 899px) and (height < 560px) {
+@media (max-width: 599px) {
   .sittings button { flex: 1 1 0; padding: 8px 0; }
 }

@@ -10,18 +10,4 @@
 
 .visit-refusal { color: var(--faint); font: 0.8rem/1.4 var(--font-sans); }
 
-.doorstep {
-  display: grid;
-  gap: 14px;
-  width: min(34rem, 100vw - 16px);
-  max-width: none;
-  padding: clamp(12px, 3vw, 24px);
-  border: 2px solid var(--ink);
-  background: var(--chrome);
-  color: var(--ink);
-  font-family: var(--font-sans);
-}
-
-.doorstep > :global(*) { margin: 0; }
-h2 { font: 700 1.35rem/1.25 var(--font-serif); }
-footer { display: flex; justify-content: end; gap: 10px; padding: 0; background: none; }
+.doorstep { --preview-width: 34rem; border: 2px solid var(--ink); font-family: var(--font-sans); }

@@ -55,7 +55,7 @@ fn explain(refusal: VisitRefusal, exhibit: Exhibit) -> Text {
 
 // Another tab can rule the visit out while this is open.
 view Preview(exhibit: Exhibit, refusal: VisitRefusal?, on.go, on.close) {
-  <dialog.Dialog class="doorstep" aria-label="Make a visit" on.close={on.close()}>
+  <dialog.Dialog class="preview doorstep" aria-label="Make a visit" on.close={on.close()}>
     <h2>"Show this to {exhibit.reader.short_name}?"</h2>
     <Record of={exhibit.record}/>
     <p class="cost">
