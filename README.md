@@ -1,143 +1,182 @@
 # The Plumber's Unsent Drafts
 
-Your aunt Dot fixed every pipe in Pell's Ferry, and never finished a letter. This is her computer, with five drafts on it and every key that she pressed.
+This is a short story game that's played in a browser. Your aunt Dot fixed every pipe in Pell's Ferry, and never finished a letter. You have her computer, with five drafts on it and every key that she pressed. You work out why she kept changing her mind, and choose which version each neighbor finally gets. What they read decides whether they come to her memorial, and what they say there.
 
-- **Drafts.** Drag the valve along the pipe to wind a letter back and forth. The arrow keys turn it one keystroke at a time, and Play lets you watch her write.
-- **Calendar and Invoices.** She changed her mind 19 times. Find the record that explains each one.
-- **Send** each neighbor one version. It can be any that ever existed, even half a sentence or the blank page.
-- **Visit** a neighbor who has had their letter, with a record that you've found. There's time for one visit a day, from Monday to Friday.
-- **Mail and Neighbors.** They reply, show each other their letters, and decide whether to come. A letter or a visit can be taken back from its reply.
-- **Memorial.** Hear what they say, and then choose again if you like. All five chairs can be filled.
+This page is safe to read as far as the heading "Spoilers".
 
-To read two windows side by side, drag one by its title, or press its Move across button.
+## Running it
 
-Progress is kept in the browser. The page is written in Stet, whose pages are experimental, and has been tried only in Chromium. It needs Node 22.15 or later.
+You need Stet, and Node 22.15 or later. Stet's pages are experimental, and this one has been tried only in Chromium.
 
     stet run --watch    # serves it at http://127.0.0.1:8080
     stet prove          # proves the claims
     stet test           # runs the tests
     stet release        # writes the site to site/dist
 
-## Where the brief was silent
+### A first letter
 
-- A version is the page after any keystroke, and not just after a finished edit.
-- A passage counts once all of its highlighted words are in the letter, as whole words. The neighbors don't weigh the rest, though they notice if their own letter ends in the middle of a sentence.
-- A retraction doesn't cancel a passage. While "the boy is to blame" is highlighted it counts, even with "No." after it.
-- Walt may be surprised that she knew of the money, even after reading about the oil. Teo may doubt himself after reading about the oil, since her word on that isn't proof to him. June and Mrs. Pym may quote the price of an invoice's parts.
-- A passage moves a neighbor only once. If their own letter has one that they've already been shown, they say so.
-- Once Mrs. Pym has read "The joint that let go was mine", in anybody's letter, or seen the March 12 invoice, she shows nobody a letter that has "the boy is to blame" without that confession. A letter with both still travels. She still answers her own letter, and others still show her theirs.
-- What counts is what she had read when she would have shown it, so the order of sending can change who comes. A copy that went out before she knew has been read, and its replies and its effect stay.
-- News travels before the next letter is sent, and older letters go round first. So if Mrs. Pym is waiting to compare letters with Walt, she shows him hers before a confession in his can reach her.
-- Two secrets do travel. Mrs. Pym shows June the letter with the piano, along with Dot's listening. If Walt owns up, Teo takes that letter on to Mrs. Pym, oil money and all.
-- A saved game keeps its letters, its visits and their order, and all the rest is worked out from those by these rules. The five drafts that can be sent are final, key for key, so saves need no edition.
-- Winding or playing never moves the pipe, its dates or the buttons, on any screen from 360×640 up, or at 844×390. Where the draft and its explanation don't both fit, they scroll. On a phone that's held sideways, the controls go beside them. That's tested on seven screens (steady_controls.tests).
-- A save that can't be read gives way to a new game, and the page says so until that's dismissed. Its text stays where it is, so a reload gets the notice again, until the new game is first saved and it moves to "progress.unread". That's tested on randomly damaged saves (unreadable_saves.tests).
-- Explaining her changes of mind gives hints and offers visits, and is never needed in order to send a version.
+1. Run `stet run --watch` in this folder, and open http://127.0.0.1:8080. Drafts shows june.txt as Dot left it. In a narrow window, press **Drafts** in the dock to see it.
+2. Press **Previous edit**. That winds her last, unfinished words off the page.
+3. Press **Send this version…**, and then **Send it**.
+4. Mail opens, with this reply from June Albrecht:
 
-## Visits
+> It came in the middle of breakfast, hon. I let a whole grill of eggs go.
+>
+> > I put in a new washer
+>
+> I know she did. It hasn't dripped once. I can't tell you how I hate it.
 
-- Explaining a change of mind offers one visit, which shows that invoice or calendar entry to the neighbor whose draft it changed. It's offered under the explanation, and in Neighbors, where each neighbor's visits unfold to say what the records are about. Nothing gives away one that hasn't been found.
-- Neighbors counts the found records that each neighbor has yet to see, from anybody, and says when none is left. The ones that they've seen still unfold.
-- The neighbor must have had their own letter, and must not have seen that record. If a visit can't be made, the page says why.
-- A visit ends the day, and letters take no time. The week begins on Monday, October 13. On Saturday letters still go, but there are no visits. Opening the doors skips to Saturday.
-- site/src/story/exhibits.stet has what each record does to each neighbor's warmth. Some count only with a passage, or with "the truth", which is the confession or the March 12 invoice. A row counts once, when its neighbor has both halves, in either order, and that reply joins them. The invoice isn't the confession, which still moves its reader.
-- The same day, Teo takes March 12 on to Mrs. Pym, and April 8 on to Walt unless Walt has seen it. They reply even if they've had no letter. No other record travels.
-- Whoever a record has moved mentions one such record at the memorial. If several have, it's the one that pulled hardest toward coming for a guest, and toward staying away for an empty chair. A speech or chair that would then go back on itself is reworded.
-- No reply, speech or chair reads as if unaware of a record that its author had seen by then.
-- Every message shows its day, and says so if it changed whether its writer is coming. That compares before and after the whole message.
-- Choosing again takes back the visits too, returns to Monday, and keeps the explanations. A save from before there were visits opens on Monday.
+To try another version, press **Take this back…** under the reply, and then **Take it back**.
 
-## Taking one thing back
+## Playing it
 
-- Each reply to one of the player's own letters or visits has "Take this back…", which asks first. That reply leaves Mail, with the messages that were under "Latest" with it, and the week is as if that one thing had never been done. The neighbor can be sent any version, or the visit is offered again and its day comes back.
-- It never costs the player another letter, visit or explanation, and every other message stays as it is, on its day. What's taken back stays so, after a reload and in every tab.
-- **So it's refused while something later depends on it.** The ticket leaves this open, and the rules below outrank it. The page says what to take back first, and until the doors are open the last letter or visit can always go.
-  - A letter stays while its neighbor has been visited, since a visit needs a letter.
-  - A letter stays if, without it, any later message would go, or read differently, or say something else about coming, or a new one would turn up among them. Otherwise a neighbor would be left answering what they had never read, or their mail would be rewritten.
-  - A visit stays while there's any later letter or visit. Those are dated after it, so giving its day back would allow two visits on one day, or an answer on Monday to a letter that comes on Tuesday.
-- Nothing can be taken back once the doors are open, except by choosing again.
-- If another tab has taken it back, confirming changes nothing, and says so. That holds even if the same version has been sent again since, or the same visit made.
+- In **Drafts**, drag the valve along the pipe to wind a letter back and forth. The arrow keys turn it one keystroke at a time, and Play lets you watch her write.
+- She changed her mind 19 times. Look in **Calendar** and **Invoices** for the record that explains each one. That gives you a hint, and lets you take the record on a visit.
+- Send each neighbor a version, and read the replies in **Mail**. **Neighbors** shows who has read what, and how warm each of them feels toward coming.
+- When you're ready, open the doors in **Memorial**. All five chairs can be filled, and afterward you can choose again.
 
-## The rules that it keeps
+To read two windows side by side, drag one by its title, or press its Move across button.
 
-Three gaps apply to all of these rules. REVIEWS.md has the known bugs.
-- No proof covers what's drawn on the screen. Page tests read that back.
-- No proof says that the page won't stop with an error or hang. They cover the answers that it does give.
-- The proofs know which passages and records a reply or speech is marked as being about, but not what its words mean. The words are tested against hand-made lists of telltale phrases, and a slip in other words gets past those.
+## Known limits
 
-**Every version you send matches her draft at that moment, character for character.**
-- Proved: a letter's text is what you get by pressing that draft's keys one at a time on a blank page, up to the chosen moment. There's a letter for every moment of the draft, and for no other.
-- Proved: until the memorial, you can send to any neighbor who has no letter. The moment that you send is the one that they get, and sending another letter, guessing or holding the memorial doesn't change it.
-- Only tested: turning her scripts into those keys, which is compared with a plain typist at every keystroke; that the editor, the preview and the mail show that text; and that it comes back after a reload. Page tests can't tell one space from several, and look at line breaks only in the preview.
-- A save holds the moment, and never the text, so it relies on the drafts being final. The tests in rules/drafts.tests pin every version that can be sent.
+- In dark high contrast, the key to the highlighting above the draft can't be read.
+- Weeks are counted in the save, so the count starts afresh if the save is erased or can't be read. A question left open from the old game's first week can then pass for one from the new game's.
 
-**Recipients respond only to passages they received or were shown by someone else.**
-- Proved: a passage is in a letter just when its words are there as whole words, so "I have loved your pie" doesn't say "I have loved you".
-- Proved: nobody reads a letter unless it was sent to them, or shown by someone who had already read it, and nobody reads it twice. Neighbors show a letter just when the tables in story/habits.stet call for it.
-- Proved: June never shows Teo a letter with Dot's love or the boat in it. Walt never shows Mrs. Pym that he took the oil money or that it was repaid. Mrs. Pym never shows Walt that Dot listened to her play. Only the whole passage is kept secret, so a letter that stops one key short of it can be shown.
-- Proved: nobody reacts to a passage, or quotes it in a reply, before they have read it. Each reaction comes once, as soon as they have read all the passages that it's about. The speech or empty chair that's picked for them is the first in their table that fits what they have read and whether they're coming.
-- Only tested: that the replies and speeches are then written from those reactions and picks, and that everyone answers each passage in their own letter.
-- Only tested: how warm everyone feels, and so who comes; that everyone has a speech or an empty chair; and that none of those secrets reaches that person through somebody else, except Walt's when Dot tells him to own up. This runs on all 65,520 choices of which passages to send to whom, with no visits, and with Teo's, Mrs. Pym's and Walt's letters in every order. Random games try the other orders.
-- Only tested: that the words of a reply or speech don't speak of, or borrow from, a passage that its author may not have read (story/responses.tests).
-- Only tested, on random weeks: that nobody claims more time with a letter or a record than Mail's dates allow. A reply has had no night to think, and nor has the memorial after Saturday's letters. story/chronology.tests lists what the neighbors say of days, nights and sleep, and fails on a new phrase that has any of its words for those.
-- Only tested: that nobody writes or speaks as if unaware of her love or her bad joint after reading of it, or writes so of the oil money (rules/answers.tests, story/responses.tests and story/awareness.tests).
+## The rules, and how sure they are
 
-**Mrs. Pym never passes on the blame without the confession once she has read that the joint was Dot's, or seen the March 12 invoice.**
-- Proved, for any letters and visits in any order.
-- Only tested: that older letters go round first, which decides what she has read when the blame and the confession cross.
+A rule that's **proved** holds for every game. One that's **only tested** has held in the games that the tests play. The proofs leave three gaps:
+- They don't cover what's drawn on the screen, which page tests read back.
+- They cover the answers that the page gives, and don't say that it won't hang or stop with an error.
+- They know which passages and records a reply or a speech is marked as being about, but not what its words mean. The words are tested against hand-made lists of telltale phrases, and a slip in other words gets past those.
 
-**Nobody responds to a record that they haven't been shown.**
-- Proved: a neighbor sees a record only on a visit, or from Teo once he has seen it, and never twice. Teo passes on only March 12 to Mrs. Pym and April 8 to Walt.
-- Proved: a reply answers a record only once its writer has seen it. A record that can move a neighbor counts once, as soon as they have seen it and know whatever else it needs. Whoever has been moved by records has one of them picked for the memorial, and nobody else has one.
-- Only tested, on every game of up to two letters and two visits, and on random whole weeks: that who sees what, on which day, and everyone's warmth match a plain model; and that no reply, speech or chair reads as if unaware of a record (story/awareness.tests).
-- Only tested: that the words speak of no record that their author may not have seen; that a reply links a record with what it needs, whichever came first; that the record that was picked is mentioned; and that the mention doesn't give away what the speech or chair has just held back (story/mentions.tests).
-- Only tested, on every two letters in both orders: that with no visits the replies and speeches are word for word the ones that were recorded.
+### Letters
 
-**The player shows only records that they have found, at most one a day, and none after Friday.**
-- Proved: each visit shows a record that the player has found, to the neighbor whose draft it changed, after their letter. No two share a day, and all are in the first five days. None is accepted once the doors are open.
-- That holds for any save that opens. One that's been edited to hold a visit that wasn't found doesn't open, and is treated like any save that can't be read.
-- Proved: a visit takes one day, and a letter takes none.
-- Only tested: that each of the 19 changes of mind offers its own visit, that no visit which the rules allow is refused, that a saved visit is played in its place among the letters, and that the desk shows the right day.
+These are proved:
+- A version is the page after any keystroke, so it can be half a sentence or blank. Its text is what you get by pressing that draft's keys one at a time up to that moment, character for character. Every such version can be sent, and no other.
+- Until the doors open, you can send to any neighbor who has no letter, whether or not you've explained anything. They get the version that you chose, and sending another letter, guessing or holding the memorial doesn't change it.
 
-**No visit or letter takes back, rewrites or redates anything that a neighbor has already read or written.**
-- Proved: one more letter or visit changes nothing about who had read what, on which day, who showed it to them, or how they took it. It changes no word of an earlier reply, nor what that says about coming.
-- Only tested, on every two letters in both orders and on random weeks: the page replays the whole week from the save after each move, and that brings back the same earlier mail.
+These are only tested:
+- Her scripts turn into the right keys, which are compared with a plain typist's at every keystroke.
+- The editor, the preview and the mail show that text, also after a reload. Page tests can't tell one space from several, and look at line breaks only in the preview.
+- Winding or playing never moves the pipe, its dates or the buttons, on any screen from 360×640 up, or at 844×390. Seven screens are tried. Where the draft and its explanation don't both fit, they scroll, and on a phone that's held sideways the controls go beside them.
 
-**Taking one thing back never costs the player another letter, visit or explanation.**
-- Checked on every call: the week is replayed without that thing, and it's taken back only if the rest of the mail comes out the same. So all the rules above still hold afterward.
-- Proved, given that check: the messages that go are its reply and what that stirred up. Every other message stays word for word and on its day, and every other letter, visit and explanation stays too. Its reader forgets it, a visit gives back one day, and a letter gives back none.
-- Proved: the page does it only after a yes, and never once the doors are open. A refusal changes nothing.
-- Only tested, on every two letters in both orders and on random weeks: that it's refused only when the rest of the mail would change, that the last thing can always go, and that it can then be done again. Which later thing the page names is tested by examples.
+The build checks that the words which a script erases or moves to are on the page just once. As it runs, the page checks that a draft is never wound to a moment that it doesn't have.
 
-**What's taken back stays so, after a reload and in every tab.**
-- Only tested: that it's gone after a reload and in a second tab, and that older saves open whole.
-- Only tested: that "Take this back…", left open in another tab, takes nothing that was done since. The save counts how often things have been taken back, and marks each letter and visit with that count, so a tab can tell one from the same thing done again.
+### What the neighbors read and say
 
-**A question left open in one tab never wipes or ends a week that was begun since in another.** Once another tab has chosen again, a yes to "Choose again…" or "Leave the rest unsent?" changes nothing, and the page says so.
-- Proved: opening the doors and choosing again each name a week, and change nothing if the save is on another. Choosing again begins a week with a higher number, and never wipes one whose doors haven't been opened.
-- Only tested: that each question names the week in which it was asked. Every question that the page asks is left open while another tab chooses again (old_questions.tests).
-- Weeks are counted in the save. If that's erased or can't be read, the count starts again, and a question from the old game's first week can pass for one from the new game's.
+These are proved:
+- A passage counts just when all of its highlighted words are in the letter, as whole words. A retraction after it doesn't cancel it.
+- Nobody reads a letter or a record unless you brought it, or a neighbor who had read it showed it to them, and nobody reads it twice. Neighbors show things just when the tables in story/habits.stet call for it, and finish doing so that day, before your next move.
+- Nobody reacts to a passage, quotes it or answers a record before they have read it. Each reaction comes once, as soon as they have read all the passages that it's about.
+- Each neighbor's speech or empty chair is the first in their table that fits what they have read and whether they're coming.
+- No letter or visit changes who had read what, on which day, who showed it to them or how they took it. Nor does it change a word of an earlier reply, or what that says about coming.
 
-**Dates in the drafts, invoices and calendar always agree.** One table dates every event, and all three take their dates from it.
-- Proved: each day of the calendar has just the events of that date and her sittings on it, and each job leads to its own invoice. Invoice numbers run in order of date. A draft's sittings do too, and each is within the week after the event that caused it, and before her death.
-- Proved: every job at the diner is on a Tuesday, one of them is on the day of the scan, and the diagnosis comes 140 days after the checkup.
-- Only tested: that the dates, weekdays, months and spans of time inside the prose agree with the table. story/chronology.tests lists each one, or marks it as off the calendar, and fails on a new one that has any of its words for time.
-- Only tested: the dates as they're printed for every event, invoice and sitting in the calendar, the calendar's grid, and that it lists the sittings of just the files that the player can see.
+These are only tested:
+- Older letters go round first.
+- Who reads what, on which day, how warm everyone feels and who comes all match a plain model. It runs on all 65,520 choices of which passages to send to whom, with no visits and in every order that matters. It also runs on every game of up to two letters and two visits, and on random weeks.
+- The replies and speeches are written from those reactions and picks, and everyone has a speech or an empty chair. For every two letters with no visits, they match a recording word for word.
+- Everyone answers each passage in their own letter, and says so if they had already been shown it. They don't weigh the rest of a letter, though they notice if their own ends in the middle of a sentence.
+- Every message shows its day. It says so if its writer's mind about coming is different after the whole message than before it.
+- No reply, speech or chair speaks of a passage or a record that its author may not have read, or borrows from such a passage. Nor does one read as if unaware of a record that its author had seen.
+- Nobody claims more time with a letter or a record than Mail's dates allow. A reply has had no night to think, and nor has the memorial after Saturday's letters.
 
-Checked as the page is built: the words that a script erases or moves to are on the page, just once. Checked as it runs: a draft is never wound to a moment that it doesn't have.
+### Visits
+
+The week begins on Monday, October 13. Letters still go on Saturday, and opening the doors skips to that day. story/exhibits.stet has what each record does to each neighbor's warmth, and the passage or fact that some of them need.
+
+These are proved:
+- A visit shows a record that you've found to the neighbor whose draft it changed. They must have had their own letter, and must not have seen that record.
+- A visit takes the rest of the day, and a letter takes no time. So there's at most one visit a day, from Monday to Friday, and none once the doors are open.
+- A record that can move a neighbor counts once, as soon as they have seen it and know whatever else it needs, in either order.
+- Whoever has been moved by records has one of them picked to mention at the memorial, and nobody else has one.
+
+These are only tested:
+- Each of the 19 changes of mind offers a visit of its own, and nothing gives away one that hasn't been found. It's offered under the explanation, and in Neighbors, where each neighbor's visits unfold to say what the records are about.
+- No visit that the rules allow is refused, and if one can't be made, the page says why. The desk shows the right day.
+- Neighbors counts the found records that each neighbor has yet to see from anybody, and says when none is left. The ones that they've seen still unfold.
+- Of a record and what it needs, the reply to whichever comes second joins the two.
+- The record that's picked is mentioned. It's the one that pulled hardest toward coming for a guest, and toward staying away for an empty chair. A speech or a chair that the mention would go back on is reworded.
+
+### Taking things back
+
+Each reply to one of your own letters or visits has "Take this back…". That removes the reply and the messages that were under "Latest" with it, and the week is as if that one thing had never been done.
+
+It's refused while something later depends on it. That's checked on every call, by replaying the week without it, so all the other rules still hold afterward.
+- A letter stays while its neighbor has been visited. It also stays if, without it, a later message would go, read differently or say something else about coming, or a new one would turn up.
+- A visit stays while there's any later letter or visit, since those are dated after it.
+
+Given that check, these are proved:
+- Every other message stays word for word and on its day, and you lose no other letter, visit or explanation. The reader forgets what they read, and a visit gives back its day.
+- The page takes something back only after a yes, and a refusal changes nothing.
+- Once the doors are open, the only way back is to choose again. That takes back every letter and visit, so that it's Monday again, and keeps the explanations.
+
+These are only tested:
+- It's refused only when the rest of the mail would change, and the page says what to take back first. Until the doors are open, the last letter or visit can always go.
+- The neighbor can then be sent any version, or the visit is offered again.
+
+### Saves and tabs
+
+The game is saved in the browser, and shared by its tabs. A save holds the explanations, letters and visits and their order, and the rest is worked out from those. It has each letter's moment and never its text, so the five drafts that can be sent are final, key for key. Tests pin every version of them.
+
+These are proved:
+- The rules for visits hold for any save that opens. One that's been edited to hold a visit that wasn't found can't be read.
+- Opening the doors and choosing again each name a week, and change nothing if the save is on another. Choosing again begins a week with a higher number, and never wipes one whose doors haven't been opened.
+
+These are only tested:
+- Replaying a save brings back the same mail, with each visit in its place among the letters. What's taken back stays so, after a reload and in every tab.
+- "Choose again…" and "Leave the rest unsent?" name the week in which they were asked. So once another tab has chosen again, a yes changes nothing, and the page says so.
+- The same goes for "Take this back…" once another tab has taken that thing back, even if the same version has been sent since, or the same visit made.
+- Older saves open whole, and one from before there were visits opens on Monday.
+- A save that can't be read gives way to a new game, and the page says so until that's dismissed. Its text stays where it is, so a reload gets the notice again, until the new game is first saved and it moves to "progress.unread".
+
+### Dates
+
+The dates in the drafts, the invoices and the calendar always agree, because all three take them from one table of events.
+
+These are proved:
+- Each day of the calendar has just the events of that date and her sittings on it, and each job leads to its own invoice.
+- Invoice numbers run in order of date. A draft's sittings do too, and each is within the week after the event that caused it, and before her death.
+
+These are only tested:
+- The dates, weekdays, months and spans of time inside the prose agree with the table. story/chronology.tests lists each one, or marks it as off the calendar, and fails on a new phrase that has any of its words for time, days, nights or sleep.
+- Every event, invoice and sitting is printed with its own date, and the calendar's grid is right. The calendar lists the sittings of just the files that you can see.
 
 ## The code
 
 | In site/src | What it has |
 |-|-|
-| story/ | The people, the dates and the prose, mostly as tables. It's all spoilers. |
-| rules/ | Editing histories, letters, the town and the memorial, with no vars or views |
-| state/ | The saved game, the windows, and where each draft is wound to |
-| views/ | The windows and drawings, each with its style sheet |
+| story/ | The people, the dates and the prose, mostly as tables |
+| rules/ | Editing histories, letters, the town, the memorial and the save, with no vars or views |
+| state/ | The saved game, the windows, and where each draft and book is open |
+| views/ | The windows and drawings, with their style sheets |
+| *.tests | The page tests, by subject, whose shared steps are in player.tests |
 
-It uses Stet's look, icons, tabs, dialogs, tooltips and toasts, and extra/data_table for the invoices. These parts were left:
+The story and the tests give the plot away. The spec functions and the tests' plain models repeat the rules on purpose, so that one slip can't change both.
+
+The page uses Stet's look, icons, tabs, dialogs, tooltips and toasts, and extra/data_table for the invoices. These parts were left:
 - extra/diff_view works out the difference between two texts. Here the real keystrokes are known, and are shown one at a time.
 - extra/undo goes back through copies of a value, latest first and in one tab. Here an earlier thing can go while later ones stay.
 - extra/panes tiles the screen, and a desktop's windows overlap.
 - extra/data_table isn't used for the month, whose squares aren't rows of records.
 - The menus and shortcuts widgets have nothing to hold, since every command is a button in plain sight.
+
+## Spoilers
+
+**The rest of this page gives away the story.** Play first, if you mean to.
+
+"The confession" is the passage "The joint that let go was mine", and "the blame" is "the boy is to blame". A neighbor has "the truth" once they have read the confession, in anybody's letter, or seen the March 12 invoice. The invoice isn't the confession, which still moves someone who has seen it.
+
+These are proved:
+- June never shows Teo a letter with Dot's love or the boat in it. Walt never shows Mrs. Pym that he took the oil money or that it was repaid. Mrs. Pym never shows Walt that Dot listened to her play. Only the whole passage is kept secret, so a letter that stops one key short of it can be shown.
+- Once Mrs. Pym has the truth, she shows nobody a letter that has the blame without the confession.
+- The only records that travel are the March 12 invoice, from Teo to Mrs. Pym, and the April 8 invoice, from Teo to Walt.
+- Every job at the diner is on a Tuesday, one of them is on the day of the scan, and the diagnosis comes 140 days after the checkup.
+
+These are only tested:
+- Two secrets do travel. Mrs. Pym shows June the letter with the piano, along with Dot's listening. If Dot tells Walt to own up, Teo takes that letter on to Mrs. Pym, oil money and all. Otherwise no secret reaches, through somebody else, the person that it's kept from.
+- Mrs. Pym still answers her own letter once she has the truth, others still show her theirs, and a letter with both the blame and the confession still travels.
+- What counts is what she had read when she would have shown the blame, so the order of sending can change who comes. A copy that went out before she knew keeps its replies and its effect. If she's waiting to compare letters with Walt, she shows him hers before a confession in his can reach her.
+- Teo does take each of those invoices on, unless the other has seen it. They reply even if they've had no letter.
+- Nobody writes or speaks as if unaware of Dot's love or her bad joint after reading of it, or writes so of the oil money.
+
+Three things may look like slips, and are meant. Walt may be surprised that she knew of the money, even after reading about the oil. Teo may doubt himself after reading about the oil, since her word on that isn't proof to him. June and Mrs. Pym may quote the price of an invoice's parts.

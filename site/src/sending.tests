@@ -84,3 +84,17 @@ test "two tabs can't both write to one neighbor" {
   second.click("Show the version you sent")
   expect text_of(second, ".sheet .paper") == "June, About"
 }
+
+test "the first letter in README.md goes as it's shown there" {
+  tab = open_tab("/")
+  for step in ["Previous edit", "Send this version…", "Send it"] { tab.click(step) }
+  expect text_of(tab, ".front h2, .message h3") == "Mail | June Albrecht"
+  expect tab.texts(css(".message > :is(p, blockquote)")) == [
+    "It came in the middle of breakfast, hon. I let a whole grill of eggs go.",
+    "I put in a new washer",
+    "I know she did. It hasn't dripped once. I can't tell you how I hate it.",
+  ]
+
+  for step in ["Take this back…", "Take it back"] { tab.click(step) }
+  expect tab.is_visible("Send this version…")
+}
